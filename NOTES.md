@@ -1,0 +1,20 @@
+# Notes
+
+## Open questions
+SPEC.md is a short brief. These are the guesses that the owner should look at first.
+
+- **What if a change would overload a planter, or leave too little room?** It's refused, and the reply names the pieces. That goes for a corrected measurement too, so its potter first takes the piece out of the plan. Only a lost support sends pieces to the unplaced list.
+- **What does "everything above it" count?** Every piece whose weight passes through the planter, including what's nested in it. A piece inside a closed pair doesn't carry the planter that covers it, since that rests on the outer rim.
+- **Is a loaded mark final?** Not quite. The kiln master can take one back, from the top down, since a slip would otherwise spoil the plan for good. Nobody else can.
+- **Whose pieces may a potter change?** Anyone's, since the plan is shared. Each piece says who added it and who changed it last.
+- **What happens after the firing?** The brief speaks of one load, so a server holds one. Start the next with a new data folder.
+- **Are all planters round?** They're taken to be, with straight sides, a base no wider than the rim, and a floor as thick as the wall.
+
+## Rules that must always hold
+1. No planter carries more than its limit, counting everything above it. Nor does a shelf.
+2. Nothing floats. Every placed piece stands on a shelf, or on a placed piece that fits it.
+3. Removing a support never drops another piece from the records. What lost its support goes to the unplaced list.
+4. The loading order always puts supports before what rests on them.
+5. A piece that's marked as loaded stays where it is, and only the kiln master marks one.
+6. Everything fits: no piece runs into another, hangs over its shelf or is too tall for it.
+7. Nobody's edit of a piece is overwritten by someone who hadn't seen it.
