@@ -1,11 +1,16 @@
-// Signing up and logging in.
+// Signing up, logging in, and the kiln master's choice of who may work on the plan.
+import json { Json }
 import server/http { Anyone, NoLimit, Request, Response, SignedIn }
 import server/members
 import server/verbs { Verbs }
+import ./access { Master, potter_role, visitor_role }
 import ./state { database }
 
 pub fn add_routes(edit router: http.Router<Text>) {
   router.write("POST /logout", log_out)
+  router.read("GET /members", list_members)
+  router.write("PUT /potters/:id", admit)
+  router.write("DELETE /potters/:id", dismiss)
 
   // These hash a password, so they get a longer time limit.
   router.with(members.slow, group => {
@@ -25,4 +30,27 @@ fn log_in(_: Anyone<NoLimit>, request: Request) -> Response {
 
 fn log_out(caller: SignedIn<Text>, request: Request) -> Response {
   members.log_out(request, caller, database)
+}
+
+data Cursor is http.Query { from: Text = "" }
+data MemberPage is Json { members: List<members.Member>, next: Text? }
+
+fn list_members(_: Master, cursor: Cursor) -> MemberPage {
+  page = database.members().list(cursor.from, 200)
+  MemberPage { members: page.items, next: page.next }
+}
+
+fn admit(master: Master, request: Request, id: Str) -> Response {
+  set_role(master, request, id, potter_role)
+}
+
+fn dismiss(master: Master, request: Request, id: Str) -> Response {
+  set_role(master, request, id, visitor_role)
+}
+
+fn set_role(master: Master, request: Request, id: Str, role: Int) -> Response {
+  database.write(request, master, (_, tx) => {
+    members.set_role(edit tx, id, role, members.as_staff(master), database)
+    http.empty(204)
+  })
 }
