@@ -2,3 +2,4 @@
 
 pub type Length = Int where 1 <= it <= 100_000
 pub type WeightLimit = Int where 0 <= it <= 1_000_000_000
+pub type Weight = Int where 1 <= it <= 1_000_000_000

@@ -1,0 +1,80 @@
+// The shape of a planter, and how two of them go together.
+//
+// A planter is round, with straight sides that widen from its base to its rim. One that rests on
+// another is centred on it, so all the pieces of a stack share an axis.
+import json { Json }
+import ./units { Length, Weight, WeightLimit }
+
+// The rim and the base are outside diameters. The floor is as thick as the wall. The limit is the
+// most that the planter may carry, apart from its own weight.
+pub data Planter {
+  rim_mm: Length,
+  base_mm: Length,
+  height_mm: Length,
+  wall_mm: Length,
+  weight_g: Weight,
+  limit_g: WeightLimit,
+}
+  where base_mm <= rim_mm, "the base can't be wider than the rim",
+    2 * wall_mm < base_mm and wall_mm < height_mm, "the wall is too thick to leave a hollow"
+
+pub Planter is Json
+
+// How a planter rests on another: upright on its floor, upside down on its rim, or upright on the
+// base of one that's upside down.
+pub type Joint = nested | rim_to_rim | base_to_base
+
+// A planter at some height above its shelf.
+pub data Pose { planter: Planter, bottom_mm: Size, is_upside_down: Bool }
+
+pub fn Pose.on_shelf(planter: Planter) -> Pose {
+  Pose { planter, bottom_mm: 0, is_upside_down: false }
+}
+
+pub fn Pose.top_mm(self) -> Int { @bottom_mm + @planter.height_mm }
+
+// Where `planter` would be if it rested on this one.
+pub fn Pose.seat(self, planter: Planter, joint: Joint) -> Pose {
+  bottom_mm = if joint is :nested { @bottom_mm + @planter.wall_mm } else { @top_mm() }
+  Pose { planter, bottom_mm, is_upside_down: joint is :rim_to_rim }
+}
+
+// Whether this one would hold `planter` up, whatever the weights are.
+pub fn Pose.can_seat(self, planter: Planter, joint: Joint) -> Bool {
+  // With this much between two diameters, half of the thinner wall still bears.
+  slack = min(@planter.wall_mm, planter.wall_mm)
+  match joint {
+    :nested => not @is_upside_down and @surrounds(@seat(planter, joint))
+    :rim_to_rim => not @is_upside_down and (planter.rim_mm - @planter.rim_mm).abs() <= slack
+    :base_to_base => @is_upside_down and planter.base_mm <= @planter.base_mm + slack
+  }
+}
+
+// Whether two planters on one axis would need the same space. They may touch.
+pub fn Pose.runs_into(self, other: Pose) -> Bool {
+  shares_heights = @bottom_mm < other.top_mm() and other.bottom_mm < @top_mm()
+  shares_heights and not @surrounds(other) and not other.surrounds(self)
+}
+
+// Whether `inner` is in this one's hollow, at the heights that they share. Sides are straight, so
+// it's enough to look at the lowest and the highest of those.
+fn Pose.surrounds(self, inner: Pose) -> Bool {
+  (low, high) = (max(@bottom_mm, inner.bottom_mm), min(@top_mm(), inner.top_mm()))
+  @has_room_at(low, inner) and @has_room_at(high, inner)
+}
+
+fn Pose.has_room_at(self, level_mm: Int, inner: Pose) -> Bool {
+  if @distance_from_base(level_mm) < @planter.wall_mm { return false }  // That's in the floor.
+  hollow = @scaled_width_at(level_mm) - 2 * @planter.wall_mm * @planter.height_mm
+  inner.scaled_width_at(level_mm) * @planter.height_mm <= hollow * inner.planter.height_mm
+}
+
+fn Pose.distance_from_base(self, level_mm: Int) -> Int {
+  if @is_upside_down { @top_mm() - level_mm } else { level_mm - @bottom_mm }
+}
+
+// The outside diameter at a level, times the planter's height, so that nothing is rounded.
+fn Pose.scaled_width_at(self, level_mm: Int) -> Int {
+  flare = @planter.rim_mm - @planter.base_mm
+  @planter.base_mm * @planter.height_mm + flare * @distance_from_base(level_mm)
+}
