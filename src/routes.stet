@@ -1,25 +1,85 @@
 // The routes that read and edit the plan.
-import server/http { Request, Response }
+import error
+import json
+import server/http { Patch, Request, Response }
+import server/saved_state { Tx }
 import server/verbs { Verbs }
 import ./access { Master, Potter }
+import ./edits { Edit }
+import ./piece { Details }
 import ./shelf { Shelf, ShelfNumber }
-import ./state { database }
-import ./views { PlanView }
+import ./state { State, database }
+import ./views { PieceView, PlanView }
 
 pub fn add_routes(edit router: http.Router<Text>) {
   router.read("GET /plan", show_plan)
+  router.read("GET /pieces/:id", show_piece)
+  router.write("DELETE /pieces/:id", remove_piece)
+
+  // allow(mass-assignment): a potter gives every field of a piece's details.
+  router.write("POST /pieces", add_piece)
+  router.write("PATCH /pieces/:id", describe_piece)
 
   // allow(mass-assignment): the master gives every field of a shelf.
   router.write("PUT /shelves/:number", set_shelf)
 }
 
+// The version of the piece that the caller last saw.
+data Seen is http.Query { version: Int }
+
 fn show_plan(_: Potter, request: Request) -> PlanView {
-  database.read(request, state => views.of_plan(state.shelves.all().to_map()))
+  database.read(request, state => views.of_plan(state.plan()))
+}
+
+fn show_piece(_: Potter, request: Request, id: Str) -> PieceView {
+  database.read(request, state => views.of_piece(id, error.found(state.piece(id))))
+}
+
+fn add_piece(potter: Potter, request: Request, details: Details) -> Response {
+  database.write(request, potter.caller, (state, tx) => {
+    id = tx.new_id()
+    make_edit(edit state, tx, :add_piece(id, details))
+  })
+}
+
+fn describe_piece(
+  potter: Potter,
+  request: Request,
+  id: Str,
+  seen: Seen,
+  patch: Patch<Details>,
+) -> Response {
+  database.write(request, potter.caller, (state, tx) => {
+    details = patch.applied_to(error.found(state.piece(id)).details)
+    make_edit(edit state, tx, :change_piece(id, seen.version, :describe(details)))
+  })
+}
+
+fn remove_piece(potter: Potter, request: Request, id: Str, seen: Seen) -> Response {
+  database.write(request, potter.caller, (state, tx) => {
+    make_edit(edit state, tx, :remove_piece(id, seen.version))
+  })
 }
 
 fn set_shelf(master: Master, request: Request, number: ShelfNumber, shelf: Shelf) -> Response {
-  database.write(request, master, (state, _) => {
-    state.shelves.put(number, shelf)
-    http.json_of(200, shelf)
-  })
+  database.write(
+    request,
+    master,
+    (state, tx) => make_edit(edit state, tx, :set_shelf(number, shelf)),
+  )
+}
+
+fn make_edit(edit state: State, tx: Tx, wanted: Edit) -> Response {
+  member = tx.members.get(tx.user_id) else panic("a signed-in caller is a member")
+  plan = state.apply(wanted, member.name) catch refusal {
+    return http.json(
+      if refusal is :not_found { 404 } else { 409 },
+      json.encode(refusal.explanation()),
+    )
+  }
+
+  http.json_of(
+    if wanted is :add_piece(..) { 201 } else { 200 },
+    views.of_edit(plan, wanted.piece_id()),
+  )
 }

@@ -1,0 +1,21 @@
+// The record of one planter that's meant for this load.
+import json { Json }
+import ./planter { Planter }
+
+pub type Label = Text where 1 <= it.char_count() <= 100
+
+// What a potter says about a piece.
+pub data Details { label: Label, planter: Planter }
+pub Details is Json
+
+// The version goes up with each change, and an edit has to name the one that its potter saw.
+pub data Piece { details: Details, version: Int, added_by: Text, changed_by: Text }
+
+pub fn Piece.new(details: Details, potter: Str) -> Piece {
+  Piece { details, version: 1, added_by: potter, changed_by: potter }
+}
+
+pub fn Piece.note_change(edit self, potter: Str) {
+  @version += 1
+  @changed_by = potter
+}
