@@ -1,5 +1,6 @@
 // The record of one planter that's meant for this load.
 import json { Json }
+import ./placement { Placement }
 import ./planter { Planter }
 
 pub type Label = Text where 1 <= it.char_count() <= 100
@@ -8,11 +9,21 @@ pub type Label = Text where 1 <= it.char_count() <= 100
 pub data Details { label: Label, planter: Planter }
 pub Details is Json
 
+pub type Status = unplaced | planned(Placement)
+
 // The version goes up with each change, and an edit has to name the one that its potter saw.
-pub data Piece { details: Details, version: Int, added_by: Text, changed_by: Text }
+pub data Piece { details: Details, status: Status, version: Int, added_by: Text, changed_by: Text }
 
 pub fn Piece.new(details: Details, potter: Str) -> Piece {
-  Piece { details, version: 1, added_by: potter, changed_by: potter }
+  Piece { details, status: :unplaced, version: 1, added_by: potter, changed_by: potter }
+}
+
+// Returns none if the piece is in the unplaced list.
+pub fn Piece.placement(self) -> Placement? {
+  match @status {
+    :planned(placement) => placement
+    :unplaced => none
+  }
 }
 
 pub fn Piece.note_change(edit self, potter: Str) {

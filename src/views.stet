@@ -16,7 +16,7 @@ pub data PieceView {
 pub PieceView is Json
 
 pub fn of_piece(id: Str, piece: Piece) -> PieceView {
-  Piece { details, version, added_by, changed_by } = piece
+  Piece { details, version, added_by, changed_by, .. } = piece
   PieceView { id, version, details: Flat(details), added_by, changed_by }
 }
 

@@ -1,0 +1,60 @@
+// Planters and plans for the tests to share.
+import ./piece { Details, Piece }
+import ./placement { Placement, Seat, Spot }
+import ./plan { Plan }
+import ./planter { Joint, Planter }
+import ./shelf { Shelf, ShelfNumber }
+import ./units { Distance }
+
+pub const large = Planter {
+  rim_mm: 400,
+  base_mm: 300,
+  height_mm: 300,
+  wall_mm: 10,
+  weight_g: 8_000,
+  limit_g: 30_000,
+}
+
+pub const medium = Planter {
+  rim_mm: 280,
+  base_mm: 200,
+  height_mm: 200,
+  wall_mm: 8,
+  weight_g: 3_000,
+  limit_g: 10_000,
+}
+
+pub const small = Planter {
+  rim_mm: 150,
+  base_mm: 100,
+  height_mm: 100,
+  wall_mm: 5,
+  weight_g: 500,
+  limit_g: 2_000,
+}
+
+pub const wide_shelf = Shelf {
+  width_mm: 2_000,
+  depth_mm: 1_000,
+  headroom_mm: 1_000,
+  limit_g: 200_000,
+}
+
+pub fn at(shelf: ShelfNumber, x_mm: Distance, y_mm: Distance) -> Placement {
+  :shelf(Spot { shelf, x_mm, y_mm })
+}
+
+pub fn on(piece: Str, joint: Joint) -> Placement { :piece(Seat { piece, joint }) }
+
+// A plan with shelves 1 and 2, and with these pieces, whether or not they'd stand.
+pub fn plan_of(pieces: [(Str, Planter, Placement)]) -> Plan {
+  var plan = Plan { shelves: Map.of_pairs([(1, wide_shelf), (2, wide_shelf)]) }
+  for (id, planter, placement) in pieces {
+    plan.pieces[id] = Piece {
+      ..Piece(Details { label: id, planter }, "ann"),
+      status: :planned(placement),
+    }
+  }
+
+  plan
+}
