@@ -1,10 +1,17 @@
 // The kiln's shelves, which the kiln master sets up.
 import json { Json }
-import ./units { Length, WeightLimit }
+import ./units { Distance, Length, WeightLimit }
 
 // Shelves are loaded in the order of their numbers.
 pub type ShelfNumber = Int where 1 <= it <= 1_000
 
 // The headroom is the height from the shelf's surface to whatever is over it.
-pub data Shelf { width_mm: Length, depth_mm: Length, headroom_mm: Length, limit_g: WeightLimit }
+pub data Shelf {
+  width_mm: Length,
+  depth_mm: Length,
+  headroom_mm: Length,
+  limit_g: WeightLimit,
+  gap_mm: Distance = 0,
+}
+
 pub Shelf is Json
