@@ -9,7 +9,8 @@ pub type Label = Text where 1 <= it.char_count() <= 100
 pub data Details { label: Label, planter: Planter }
 pub Details is Json
 
-pub type Status = unplaced | planned(Placement)
+// A piece that has lost its support is unplaced too, but remembers where it was.
+pub type Status = unplaced | lost_support(Placement) | planned(Placement)
 
 // The version goes up with each change, and an edit has to name the one that its potter saw.
 pub data Piece { details: Details, status: Status, version: Int, added_by: Text, changed_by: Text }
@@ -22,7 +23,7 @@ pub fn Piece.new(details: Details, potter: Str) -> Piece {
 pub fn Piece.placement(self) -> Placement? {
   match @status {
     :planned(placement) => placement
-    :unplaced => none
+    :unplaced | :lost_support(_) => none
   }
 }
 

@@ -1,0 +1,115 @@
+// Rechecks support, clearance and weight. Every edit ends here, and only a SafePlan is saved.
+import ./clearance { collide, is_too_tall, overhangs }
+import ./layout { Step, has_step, is_supported, lay_out }
+import ./piece { Piece }
+import ./plan { Plan }
+import ./refusal { Refusal }
+import ./shelf { Shelf }
+import ./weights { carried_by_shelf, carried_by_steps, weight_above, weight_on_shelf }
+
+// A plan with its loading order.
+pub type SafePlan { pub readonly plan: Plan, pub readonly steps: List<Step> }
+  // Nothing floats: each placed piece is in the order, once, after a support that fits it.
+  claim every id, piece in @plan.pieces { piece.placement() is none or has_step(@steps, id) }
+  claim every at in 0..@steps.size { is_supported(@steps[at], @plan, @steps, at) }
+  claim every at in 0..@steps.size {
+    every other in 0..at { @steps[other].id != @steps[at].id }
+  }
+  // Nothing carries more than its limit.
+  claim every at in 0..@steps.size { weight_above(@steps, at) <= @steps[at].pose.planter.limit_g }
+  claim every number, shelf in @plan.shelves { weight_on_shelf(@steps, number) <= shelf.limit_g }
+  // Everything fits.
+  claim every at in 0..@steps.size { has_room(@plan, @steps, at) }
+
+spec fn has_room(plan: Plan, steps: [Step], at: Int) -> Bool {
+  step = steps.get(at) else return false
+  shelf = plan.shelves.get(step.spot.shelf) else return false
+  not overhangs(step, shelf)
+    and not is_too_tall(step, shelf)
+    and every other in 0..at { not collide(steps[other], step, shelf) }
+}
+
+// Whether settling left a piece alone, or did no more than move it to the unplaced list.
+pub spec fn is_kept(was: Piece, now: Piece) -> Bool {
+  now == was
+    or (was.status is :planned(placement)
+      and now.status is :lost_support(last)
+      and last == placement
+      and now.details == was.details
+      and now.version > was.version)
+}
+
+// Moves the pieces that nothing holds up to the unplaced list, in the name of `potter`. Fails with
+// a Refusal if the rest don't fit or are too heavy.
+pub fn settle(proposed: Plan, potter: Str) -> SafePlan {
+  claim if succeeds {
+    every id, was in proposed.pieces {
+      result.plan.pieces.get(id) is some(now) and is_kept(was, now)
+    }
+  }
+
+  steps = lay_out(proposed)
+  check_clearance(proposed, steps)
+  check_weights(proposed, steps)
+  SafePlan { plan: without_floating(proposed, steps, potter), steps }
+}
+
+fn without_floating(proposed: Plan, steps: [Step], potter: Str) -> Plan {
+  claim identical(result.shelves, proposed.shelves)
+  claim every id, _ in result.pieces { proposed.pieces.has(id) }
+  claim every id, was in proposed.pieces {
+    result.pieces.get(id) is some(now)
+      and is_kept(was, now)
+      and if has_step(steps, id) { now == was } else { now.placement() is none }
+  }
+
+  standing = Set.of(steps.map(step => step.id))
+  var plan = copy proposed
+  for id, edit piece in plan.pieces {
+    if piece.status is :planned(placement) and not standing.has(id) {
+      piece.status = :lost_support(copy placement)
+      piece.note_change(potter)
+    }
+  }
+
+  plan
+}
+
+fn check_clearance(plan: Plan, steps: [Step]) {
+  claim if succeeds {
+    every at in 0..steps.size { has_room(plan, steps, at) }
+  }
+
+  for at, step in steps {
+    invariant every earlier in 0..at { has_room(plan, steps, earlier) }
+
+    shelf = plan.shelves.get(step.spot.shelf) else panic("a stack stands on a shelf")
+    if overhangs(step, shelf) { fail Refusal.overhangs(step.id, step.spot.shelf) }
+    if is_too_tall(step, shelf) {
+      fail Refusal.too_tall(step.id, step.pose.top_mm(), shelf.headroom_mm - shelf.gap_mm)
+    }
+
+    for other in 0..at {
+      if collide(steps[other], step, shelf) { fail Refusal.collision(steps[other].id, step.id) }
+    }
+  }
+}
+
+fn check_weights(plan: Plan, steps: [Step]) {
+  claim succeeds
+    == ((every at in 0..steps.size { weight_above(steps, at) <= steps[at].pose.planter.limit_g })
+      and every number, shelf in plan.shelves { weight_on_shelf(steps, number) <= shelf.limit_g })
+
+  carried = carried_by_steps(steps)
+  for at, step in steps {
+    limit_g = step.pose.planter.limit_g
+    if carried[at] > limit_g { fail Refusal.overloaded(step.id, carried[at], limit_g) }
+  }
+
+  for number, shelf in plan.shelves {
+    carried_g = carried_by_shelf(steps, number)
+    if carried_g > shelf.limit_g {
+      fail Refusal.shelf_overloaded(number, carried_g, shelf.limit_g)
+    }
+  }
+}
