@@ -3,31 +3,64 @@
 // An edit is applied to the plan as it is now, and not as its potter last saw it. So edits of
 // different pieces merge, and only an edit of a piece that has since changed is out of date.
 import ./piece { Details, Piece }
+import ./placement { Placement }
 import ./plan { Plan, max_pieces }
 import ./refusal { Refusal }
+import ./safe_plan { SafePlan, is_kept, settle }
 import ./shelf { Shelf, ShelfNumber }
 
 pub type Edit =
   | set_shelf(number: ShelfNumber, shelf: Shelf)
+  | remove_shelf(number: ShelfNumber)
   | add_piece(id: Text, details: Details)
   | change_piece(id: Text, version: Int, change: Change)
   | remove_piece(id: Text, version: Int)
 
-pub type Change = describe(Details)
+pub type Change = describe(Details) | place(Placement) | unplace
 
 // The piece that the edit is about.
 pub fn Edit.piece_id(self) -> Text? {
   match self {
     :add_piece(id, _) | :change_piece(id, _, _) | :remove_piece(id, _) => id
-    :set_shelf(_, _) => none
+    :set_shelf(_, _) | :remove_shelf(_) => none
   }
 }
 
 // Returns the plan as it would be after the edit, or fails with a Refusal.
-pub fn apply(before: Plan, wanted: Edit, potter: Str) -> Plan {
+pub fn apply(before: Plan, wanted: Edit, potter: Str) -> SafePlan {
+  // The other pieces are all still there, and at most have gone to the unplaced list.
+  claim if succeeds {
+    every id, was in before.pieces {
+      wanted.piece_id() == id or (result.plan.pieces.get(id) is some(now) and is_kept(was, now))
+    }
+  }
+
+  // Only an edit of a piece's current version goes through, and then the version goes up.
+  claim if succeeds and wanted is :change_piece(id, version, _) {
+    before.pieces.get(id)?.version == version
+      and result.plan.pieces.get(id) is some(now)
+      and now.version > version
+  }
+
+  claim if succeeds and wanted is :remove_piece(id, version) {
+    before.pieces.get(id)?.version == version
+  }
+
+  after = settle(propose(before, wanted, potter), potter)
+  if wanted is :change_piece(id, _, :place(placement))
+      and after.plan.pieces[id].placement() is none {
+    fail why_unsupported(before, after.plan, id, placement)
+  }
+
+  after
+}
+
+// Makes just the edit that was asked for, without looking at what follows from it.
+fn propose(before: Plan, wanted: Edit, potter: Str) -> Plan {
   var plan = copy before
   match wanted {
     :set_shelf(number, shelf) => plan.shelves[number] = shelf
+    :remove_shelf(number) => if plan.shelves.swap_remove(number) is none { fail Refusal.not_found }
     :add_piece(id, details) => {
       if plan.pieces.has(id) { panic("a new piece's id is in use") }
       if plan.pieces.size >= max_pieces { fail Refusal.too_many_pieces }
@@ -37,6 +70,8 @@ pub fn apply(before: Plan, wanted: Edit, potter: Str) -> Plan {
       var piece = piece_to_edit(before, id, version)
       match change {
         :describe(details) => piece.details = details
+        :place(placement) => piece.status = :planned(placement)
+        :unplace => piece.status = :unplaced
       }
 
       piece.note_change(potter)
@@ -58,4 +93,18 @@ fn piece_to_edit(plan: Plan, id: Str, version: Int) -> Piece {
   }
 
   piece
+}
+
+fn why_unsupported(before: Plan, after: Plan, id: Str, placement: Placement) -> Refusal {
+  seat = match placement {
+    :shelf(spot) => return :no_such_shelf(spot.shelf)
+    :piece(seat) => seat
+  }
+
+  support = before.pieces.get(seat.piece) else return :no_such_support
+  if support.placement() is none { return :support_unplaced(seat.piece) }
+
+  // A support only falls along with the piece if it was resting on that piece.
+  if after.pieces[seat.piece].placement() is none { return :rests_on_itself(id, seat.piece) }
+  :does_not_fit(id, seat.piece, seat.joint)
 }

@@ -1,5 +1,10 @@
 // These tests run the real server on a simulated network, disk and clock.
-import server/scenarios { TestClient, anonymous, as_user, kill, start }
+import json
+import server/scenarios { Reply, TestClient, anonymous, as_user, kill, start }
+import ./piece { Details }
+import ./placement { Placement }
+import ./planter { Planter }
+import ./samples { at, large, medium, on, small }
 
 with scenarios
 
@@ -31,6 +36,45 @@ fn add(potter: TestClient, details: Str = large_pot) -> Text {
   reply = potter.post("/pieces", details)
   expect reply.status() == 201
   reply.text_at("piece.id")
+}
+
+fn place(potter: TestClient, id: Str, version: Int, placement: Placement) -> Reply {
+  potter.put("/pieces/{id}/placement?version={version}", json.encode(placement))
+}
+
+fn add_planter(potter: TestClient, planter: Planter) -> Text {
+  add(potter, json.encode(Details { label: "Pot", planter }))
+}
+
+// The new piece is then at version 2.
+fn add_placed(potter: TestClient, planter: Planter, placement: Placement) -> Text {
+  id = add_planter(potter, planter)
+  expect place(potter, id, 1, placement).status() == 200
+  id
+}
+
+data Kiln { master: TestClient, ann: TestClient, bottom: Text, inner: Text, cover: Text, top: Text }
+
+// Shelf 1 has a closed pair with a small pot in it and a medium one on it. Shelf 2 is empty.
+fn with_stack(scene: fn(Kiln)) {
+  with_server(() => {
+    master = log_in_master()
+    for number in 1..=2 {
+      expect master.put("/shelves/{number}", shelf).status() == 200
+    }
+
+    ann = admit(master, "ann")
+    bottom = add_placed(ann, large, at(1, 500, 500))
+    cover = add_placed(ann, large, on(bottom, :rim_to_rim))
+    top = add_placed(ann, medium, on(cover, :base_to_base))
+    inner = add_placed(ann, small, on(bottom, :nested))
+    scene(Kiln { master, ann, bottom, inner, cover, top })
+  })
+}
+
+fn refusal(reply: Reply) -> Text {
+  expect reply.status() == 409
+  reply.text_at("error")
 }
 
 test "only the kiln master sets up a shelf" {
@@ -115,5 +159,73 @@ test "a planter that couldn't exist is refused" {
     }
 
     expect ann.post("/pieces", large_pot.replace("400", "299")).status() == 400
+  })
+}
+
+test "the plan shows heights and carried weights, and a stack moves as one" {
+  with_stack(Kiln { ann, bottom, top, .. } => {
+    moved = ann.put(
+      "/pieces/{bottom}/placement?version=2",
+      `{"on":"shelf","shelf":2,"x_mm":300,"y_mm":400}`,
+    )
+    expect moved.int_at("piece.position.carried_g") == 11_500
+      and moved.json_at("lost_support") == "[]"
+
+    plan = ann.get("/plan")
+    expect plan.int_at("shelves.0.carried_g") == 0 and plan.int_at("shelves.1.carried_g") == 19_500
+    expect plan.text_at("placed.3.id") == top and plan.int_at("unplaced.size") == 0
+    expect plan.json_at("placed.2.position")
+      == `{"shelf":2,"x_mm":300,"y_mm":400,"bottom_mm":300,"top_mm":600,"upside_down":true,"carried_g":3000}`
+    expect plan.json_at("placed.3") == ann.get("/pieces/{top}").body
+  })
+}
+
+type Loss = removed | unplaced | remeasured | shelf_removed
+
+test "however a support goes, what was on it ends up in the unplaced list" {
+  loss = each(Loss.all)
+  with_stack(Kiln { master, ann, bottom, inner, cover, top } => {
+    reply = match loss {
+      :removed => ann.delete("/pieces/{bottom}?version=2")
+      :unplaced => ann.delete("/pieces/{bottom}/placement?version=2")
+      :remeasured =>
+        ann.patch("/pieces/{bottom}?version=2", `{"planter":{"rim_mm":120,"base_mm":90}}`)
+      :shelf_removed => master.delete("/shelves/1")
+    }
+
+    unplaced = ann.get("/plan").json_at("unplaced")
+    for id in [inner, cover, top] {
+      expect reply.json_at("lost_support").contains(id) and unplaced.contains("\"id\":\"{id}\"")
+    }
+
+    fallen = ann.get("/pieces/{top}")
+    expect fallen.text_at("status") == "lost_support"
+      and fallen.text_at("last_placement.piece") == cover
+    expect place(ann, top, 3, at(2, 500, 500)).json_at("lost_support") == "[]"
+  })
+}
+
+test "an edit that can't be made says why, and changes nothing" {
+  with_stack(Kiln { master, ann, bottom, inner, cover, top } => {
+    (pot, spare) = (add_planter(ann, medium), add_planter(ann, large))
+    before = ann.get("/plan").body
+    expect refusal(place(ann, pot, 1, at(3, 500, 500))) == "no_such_shelf"
+    expect refusal(place(ann, pot, 1, on("gone", :nested))) == "no_such_support"
+    expect refusal(place(ann, pot, 1, on(spare, :nested))) == "support_unplaced"
+    expect refusal(place(ann, pot, 1, on(inner, :nested))) == "does_not_fit"
+    expect refusal(place(ann, bottom, 2, on(top, :nested))) == "rests_on_itself"
+    expect refusal(place(ann, cover, 2, on(cover, :base_to_base))) == "rests_on_itself"
+    expect refusal(place(ann, pot, 1, at(1, 100, 500))) == "overhangs"
+    expect refusal(place(ann, pot, 1, at(1, 839, 500))) == "collision"
+    expect refusal(place(ann, spare, 1, on(bottom, :rim_to_rim))) == "collision"
+    expect refusal(ann.patch("/pieces/{cover}?version=2", `{"planter":{"height_mm":501}}`))
+      == "too_tall"
+    expect refusal(master.put("/shelves/1", shelf.replace("200000", "19499"))) == "shelf_overloaded"
+    expect master.delete("/shelves/3").status() == 404
+
+    heavy = ann.patch("/pieces/{top}?version=2", `{"planter":{"weight_g":21501}}`)
+    expect refusal(heavy) == "overloaded" and heavy.text_at("pieces.0") == bottom
+    expect heavy.text_at("message") == "This piece would carry 30001 g, and its limit is 30000 g."
+    expect ann.get("/plan").body == before
   })
 }

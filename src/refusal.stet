@@ -1,11 +1,17 @@
 // Why an edit can't be made. A case's name is the code that a client gets.
 import json { Json }
 import ./plan { max_pieces }
+import ./planter { Joint }
 
 pub type Refusal =
   | not_found
   | too_many_pieces
   | out_of_date(piece: Text, version: Int, changed_by: Text)
+  | no_such_shelf(shelf: Int)
+  | no_such_support
+  | support_unplaced(support: Text)
+  | rests_on_itself(piece: Text, support: Text)
+  | does_not_fit(piece: Text, support: Text, joint: Joint)
   | overhangs(piece: Text, shelf: Int)
   | too_tall(piece: Text, top_mm: Int, room_mm: Int)
   | collision(first: Text, second: Text)
@@ -29,6 +35,20 @@ pub fn Refusal.explanation(self) -> Explanation {
       "This piece is now at version {version}, from {changed_by}. Look at it again first.",
       [piece],
     )
+    :no_such_shelf(shelf) => explained("no_such_shelf", "There's no shelf {shelf}.")
+    :no_such_support => explained("no_such_support", "The plan has no such piece to rest on.")
+    :support_unplaced(support) => explained(
+      "support_unplaced",
+      "This piece has to be placed before it can hold another.",
+      [support],
+    )
+    :rests_on_itself(piece, support) => explained(
+      "rests_on_itself",
+      "A piece can't rest on itself, or on one that it carries.",
+      [piece, support],
+    )
+    :does_not_fit(piece, support, joint) =>
+      explained("does_not_fit", needs(joint), [piece, support])
     :overhangs(piece, shelf) =>
       explained("overhangs", "This piece would hang over the edge of shelf {shelf}.", [piece])
     :too_tall(piece, top_mm, room_mm) => explained(
@@ -48,4 +68,10 @@ pub fn Refusal.explanation(self) -> Explanation {
       "Shelf {shelf} would carry {carried_g} g, and its limit is {limit_g} g.",
     )
   }
+}
+
+table needs(joint: Joint) -> Str {
+  :nested       => "To nest, the support has to be upright, with room inside for the piece."
+  :rim_to_rim   => "To stack rim to rim, the support has to be upright, with a rim that matches."
+  :base_to_base => "To stack base to base, the support has to be upside down, with a base as wide."
 }

@@ -6,7 +6,9 @@ import server/saved_state { Tx }
 import server/verbs { Verbs }
 import ./access { Master, Potter }
 import ./edits { Edit }
+import ./layout { lay_out }
 import ./piece { Details }
+import ./placement { Placement }
 import ./shelf { Shelf, ShelfNumber }
 import ./state { State, database }
 import ./views { PieceView, PlanView }
@@ -15,6 +17,11 @@ pub fn add_routes(edit router: http.Router<Text>) {
   router.read("GET /plan", show_plan)
   router.read("GET /pieces/:id", show_piece)
   router.write("DELETE /pieces/:id", remove_piece)
+  router.write("DELETE /pieces/:id/placement", unplace_piece)
+  router.write("DELETE /shelves/:number", remove_shelf)
+
+  // allow(mass-assignment): a potter gives every field of a placement.
+  router.write("PUT /pieces/:id/placement", place_piece)
 
   // allow(mass-assignment): a potter gives every field of a piece's details.
   router.write("POST /pieces", add_piece)
@@ -32,7 +39,10 @@ fn show_plan(_: Potter, request: Request) -> PlanView {
 }
 
 fn show_piece(_: Potter, request: Request, id: Str) -> PieceView {
-  database.read(request, state => views.of_piece(id, error.found(state.piece(id))))
+  database.read(request, state => {
+    plan = state.plan()
+    error.found(views.of_piece(plan, lay_out(plan), id))
+  })
 }
 
 fn add_piece(potter: Potter, request: Request, details: Details) -> Response {
@@ -55,6 +65,24 @@ fn describe_piece(
   })
 }
 
+fn place_piece(
+  potter: Potter,
+  request: Request,
+  id: Str,
+  seen: Seen,
+  placement: Placement,
+) -> Response {
+  database.write(request, potter.caller, (state, tx) => {
+    make_edit(edit state, tx, :change_piece(id, seen.version, :place(placement)))
+  })
+}
+
+fn unplace_piece(potter: Potter, request: Request, id: Str, seen: Seen) -> Response {
+  database.write(request, potter.caller, (state, tx) => {
+    make_edit(edit state, tx, :change_piece(id, seen.version, :unplace))
+  })
+}
+
 fn remove_piece(potter: Potter, request: Request, id: Str, seen: Seen) -> Response {
   database.write(request, potter.caller, (state, tx) => {
     make_edit(edit state, tx, :remove_piece(id, seen.version))
@@ -69,17 +97,19 @@ fn set_shelf(master: Master, request: Request, number: ShelfNumber, shelf: Shelf
   )
 }
 
+fn remove_shelf(master: Master, request: Request, number: ShelfNumber) -> Response {
+  database.write(request, master, (state, tx) => make_edit(edit state, tx, :remove_shelf(number)))
+}
+
 fn make_edit(edit state: State, tx: Tx, wanted: Edit) -> Response {
   member = tx.members.get(tx.user_id) else panic("a signed-in caller is a member")
-  plan = state.apply(wanted, member.name) catch refusal {
-    return http.json(
-      if refusal is :not_found { 404 } else { 409 },
-      json.encode(refusal.explanation()),
-    )
+  before = state.plan()
+  after = edits.apply(before, wanted, member.name) catch refusal {
+    status: u16 = if refusal is :not_found { 404 } else { 409 }
+    return http.json(status, json.encode(refusal.explanation()))
   }
 
-  http.json_of(
-    if wanted is :add_piece(..) { 201 } else { 200 },
-    views.of_edit(plan, wanted.piece_id()),
-  )
+  state.save(after)
+  reply = views.of_edit(before, after, wanted.piece_id())
+  http.json_of(if wanted is :add_piece(..) { 201 } else { 200 }, reply)
 }

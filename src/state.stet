@@ -2,12 +2,12 @@
 import server/saved_state { Tx }
 import server/store
 import ./access { master_role, potter_role }
-import ./edits { Edit }
 import ./piece { Piece }
 import ./plan { Plan }
+import ./safe_plan { SafePlan, settle }
 import ./shelf { Shelf, ShelfNumber }
 
-// The tables are private, so that `apply` is the only way to change them.
+// The tables are private, so that `save` is the only way to change them.
 pub type State {
   shelves: store.Table<ShelfNumber, Shelf> = store.Table(),
   pieces: store.Table<Text, Piece> = store.Table(),
@@ -23,23 +23,30 @@ pub fn State.plan(self) -> Plan {
 
 pub fn State.piece(self, id: Str) -> Piece? { @pieces.get(id) }
 
-// Makes the edit, and writes just the rows that it changed.
-pub fn State.apply(edit self, wanted: Edit, potter: Str) -> Plan {
-  before = @plan()
-  after = edits.apply(before, wanted, potter)
-  for number, shelf in after.shelves {
-    if before.shelves.get(number) != shelf { @shelves.put(number, shelf) }
+// Writes just the rows that differ.
+pub fn State.save(edit self, safe: SafePlan) {
+  for number in @shelves.all().keys() {
+    if not safe.plan.shelves.has(number) { @shelves.remove(number) }
   }
 
-  for id, _ in before.pieces {
-    if not after.pieces.has(id) { @pieces.remove(id) }
+  for number, shelf in safe.plan.shelves {
+    if @shelves.get(number) != shelf { @shelves.put(number, shelf) }
   }
 
-  for id, piece in after.pieces {
-    if before.pieces.get(id) != piece { @pieces.put(id, piece) }
+  for id in @pieces.all().keys() {
+    if not safe.plan.pieces.has(id) { @pieces.remove(id) }
   }
 
-  after
+  for id, piece in safe.plan.pieces {
+    if @pieces.get(id) != piece { @pieces.put(id, piece) }
+  }
+}
+
+// Whether the rows, as they're read back, need no settling.
+fn State.is_settled(self) -> Bool {
+  stored = @plan()
+  settled = settle(stored, "") catch _ { return false }
+  settled.plan == stored
 }
 
 pub State is saved_state.Stored {
@@ -59,5 +66,8 @@ pub State is saved_state.Stored {
     })
 
     tx.guard_rule("a piece that changes gets a new version", has_new_version)
+
+    is_safe = (same_shelves and same_pieces) or after.is_settled()
+    tx.guard_rule("every placed piece is supported, has room and isn't overloaded", is_safe)
   }
 }

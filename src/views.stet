@@ -1,47 +1,105 @@
 // What clients are shown.
 import format { Flat }
 import json { Json }
-import ./piece { Details, Piece }
+import ./layout { Step, lay_out }
+import ./piece { Details }
+import ./placement { Placement, Spot }
 import ./plan { Plan }
+import ./safe_plan { SafePlan }
 import ./shelf { Shelf, ShelfNumber }
+import ./weights { carried_by_shelf, carried_by_steps }
+
+// What follows from a placement. Heights are above the shelf.
+data Position { spot: Flat<Spot>, bottom_mm: Int, top_mm: Int, upside_down: Bool, carried_g: Int }
+
+fn position(step: Step, carried_g: Int) -> Position {
+  Position {
+    spot: Flat(step.spot),
+    bottom_mm: step.pose.bottom_mm,
+    top_mm: step.pose.top_mm(),
+    upside_down: step.pose.is_upside_down,
+    carried_g,
+  }
+}
+
+type StatusName = unplaced | lost_support | planned
 
 pub data PieceView {
   id: Text,
   version: Int,
   details: Flat<Details>,
+  status: StatusName,
+  placement: Placement?,
+  position: Position?,
+  last_placement: Placement?,
   added_by: Text,
   changed_by: Text,
 }
 
 pub PieceView is Json
 
-pub fn of_piece(id: Str, piece: Piece) -> PieceView {
-  Piece { details, version, added_by, changed_by, .. } = piece
-  PieceView { id, version, details: Flat(details), added_by, changed_by }
-}
-
-data ShelfView { number: ShelfNumber, shelf: Flat<Shelf> }
-
-pub data PlanView { shelves: List<ShelfView>, unplaced: List<PieceView> }
-pub PlanView is Json
-
-pub fn of_plan(plan: Plan) -> PlanView {
-  PlanView {
-    shelves: plan.shelves.map((number, shelf) => ShelfView { number, shelf: Flat(shelf) }),
-    unplaced: plan.pieces.map((id, piece) => of_piece(id, piece)),
+fn piece_at(plan: Plan, id: Str, position: Position?) -> PieceView {
+  piece = plan.pieces[id]
+  PieceView {
+    id,
+    version: piece.version,
+    details: Flat(piece.details),
+    status: match piece.status {
+      :unplaced => :unplaced
+      :lost_support(_) => :lost_support
+      :planned(_) => :planned
+    },
+    placement: piece.placement(),
+    position,
+    last_placement: if piece.status is :lost_support(last) { last } else { none },
+    added_by: piece.added_by,
+    changed_by: piece.changed_by,
   }
 }
 
-// The reply to an edit. It has the piece that the edit was about, if there still is one.
-pub data EditView { piece: PieceView? }
+// Returns none if the plan has no such piece.
+pub fn of_piece(plan: Plan, steps: [Step], id: Str) -> PieceView? {
+  if not plan.pieces.has(id) { return none }
+  found = steps.find_where(step => step.id == id)
+  piece_at(plan, id, found.map(at => position(steps[at], carried_by_steps(steps)[at])))
+}
+
+data ShelfView { number: ShelfNumber, shelf: Flat<Shelf>, carried_g: Int }
+
+pub data PlanView { shelves: List<ShelfView>, placed: List<PieceView>, unplaced: List<PieceView> }
+pub PlanView is Json
+
+pub fn of_plan(plan: Plan) -> PlanView {
+  steps = lay_out(plan)
+  carried = carried_by_steps(steps)
+  PlanView {
+    shelves: plan.shelves.map((number, shelf) => {
+      ShelfView { number, shelf: Flat(shelf), carried_g: carried_by_shelf(steps, number) }
+    }),
+    placed: List.filled_by(
+      steps.size,
+      at => piece_at(plan, steps[at].id, position(steps[at], carried[at])),
+    ),
+    unplaced: plan.pieces.filter_map((id, piece) => {
+      if piece.placement() is none { piece_at(plan, id, none) } else { none }
+    }),
+  }
+}
+
+// The reply to an edit. It has the piece that the edit was about, if there still is one, and the
+// ids of those that it left without support.
+pub data EditView { piece: PieceView?, lost_support: List<Text> }
 pub EditView is Json
 
-pub fn of_edit(plan: Plan, id: Text?) -> EditView {
+pub fn of_edit(before: Plan, after: SafePlan, edited: Text?) -> EditView {
   EditView {
-    piece: if id is some(key) and plan.pieces.get(key) is some(piece) {
-      of_piece(key, piece)
-    } else {
-      none
-    },
+    piece: if edited is some(id) { of_piece(after.plan, after.steps, id) } else { none },
+    lost_support: after.plan.pieces.filter_map((id, piece) => {
+      if piece.status is :lost_support(_) and before.pieces[id].status != piece.status {
+        id
+      } else {
+        none
+      }
+    }),
   }
 }
