@@ -16,7 +16,7 @@ pub type Edit =
   | change_piece(id: Text, version: Int, change: Change)
   | remove_piece(id: Text, version: Int)
 
-pub type Change = describe(Details) | place(Placement) | unplace
+pub type Change = describe(Details) | place(Placement) | unplace | mark_loaded | unmark
 
 // The piece that the edit is about.
 pub fn Edit.piece_id(self) -> Text? {
@@ -46,6 +46,16 @@ pub fn apply(before: Plan, wanted: Edit, potter: Str) -> SafePlan {
     before.pieces.get(id)?.version == version
   }
 
+  // A loaded piece stays just as it is, until its own mark is taken back.
+  claim if succeeds {
+    every id, was in before.pieces {
+      if was.status is :loaded(_) {
+        result.plan.pieces.get(id) == was
+          or (wanted is :change_piece(edited, _, :unmark) and edited == id)
+      }
+    }
+  }
+
   after = settle(propose(before, wanted, potter), potter)
   if wanted is :change_piece(id, _, :place(placement))
       and after.plan.pieces[id].placement() is none {
@@ -68,22 +78,30 @@ fn propose(before: Plan, wanted: Edit, potter: Str) -> Plan {
     }
     :change_piece(id, version, change) => {
       var piece = piece_to_edit(before, id, version)
-      match change {
-        :describe(details) => piece.details = details
-        :place(placement) => piece.status = :planned(placement)
-        :unplace => piece.status = :unplaced
-      }
-
+      make_change(edit piece, id, change)
       piece.note_change(potter)
       plan.pieces[id] = piece
     }
     :remove_piece(id, version) => {
-      _ = piece_to_edit(before, id, version)
+      if piece_to_edit(before, id, version).status is :loaded(_) { fail Refusal.is_loaded(id) }
       _ = plan.pieces.swap_remove(id)
     }
   }
 
   plan
+}
+
+fn make_change(edit piece: Piece, id: Str, change: Change) {
+  match (piece.status, change) {
+    (:loaded(placement), :unmark) => piece.status = :planned(placement)
+    (:loaded(_), _) => fail Refusal.is_loaded(id)
+    (_, :unmark) => fail Refusal.not_loaded(id)
+    (:planned(placement), :mark_loaded) => piece.status = :loaded(placement)
+    (_, :mark_loaded) => fail Refusal.not_placed(id)
+    (_, :describe(details)) => piece.details = details
+    (_, :place(placement)) => piece.status = :planned(placement)
+    (_, :unplace) => piece.status = :unplaced
+  }
 }
 
 fn piece_to_edit(plan: Plan, id: Str, version: Int) -> Piece {

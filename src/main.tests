@@ -229,3 +229,69 @@ test "an edit that can't be made says why, and changes nothing" {
     expect ann.get("/plan").body == before
   })
 }
+
+fn mark(client: TestClient, id: Str, version: Int = 2) -> Reply {
+  client.put("/pieces/{id}/loaded?version={version}", "")
+}
+
+test "the master loads the kiln by following the order" {
+  with_stack(Kiln { master, ann, bottom, inner, cover, top } => {
+    expect ann.get("/loading-order").status() == 403 and mark(ann, bottom).status() == 403
+    order = master.get("/loading-order")
+    expect List.filled_by(4, i => order.text_at("steps.{i}.instruction")) == [
+      "Stand Pot on shelf 1, 500 mm from the left and 500 mm from the back.",
+      "Nest Pot in Pot (step 1).",
+      "Turn Pot upside down, and set it rim to rim on Pot (step 1).",
+      "Stand Pot base to base on Pot (step 3).",
+    ]
+
+    for i, id in [bottom, inner, cover, top] {
+      expect order.text_at("steps.{i}.piece.id") == id
+      expect mark(master, id).text_at("piece.status") == "loaded"
+    }
+
+    expect master.get("/loading-order").text_at("steps.3.piece.status") == "loaded"
+  })
+}
+
+test "a piece can't be marked before its support, after its cover, or from an old order" {
+  with_stack(Kiln { master, ann, bottom, inner, cover, .. } => {
+    expect refusal(mark(master, add_planter(ann, small), 1)) == "not_placed"
+    expect refusal(mark(master, inner)) == "out_of_order"
+    expect place(ann, bottom, 2, at(2, 500, 500)).status() == 200
+    expect refusal(mark(master, bottom)) == "out_of_date"
+    expect mark(master, bottom, 3).status() == 200
+    expect refusal(mark(master, cover)) == "shut_in"
+
+    // Nor can anything be planned for the inside of a pair that's been closed.
+    expect mark(master, inner).status() == 200 and mark(master, cover).status() == 200
+    tiny = add_planter(ann, Planter { ..small, rim_mm: 60, base_mm: 40 })
+    expect refusal(place(ann, tiny, 1, on(inner, :nested))) == "shut_in"
+  })
+}
+
+test "a loaded piece is fixed until the master takes the mark back" {
+  with_stack(Kiln { master, ann, bottom, inner, top, .. } => {
+    expect mark(master, bottom).status() == 200 and mark(master, inner).status() == 200
+    before = ann.get("/plan").body
+    for client in [ann, master] {
+      expect refusal(place(client, bottom, 3, at(2, 500, 500))) == "is_loaded"
+      expect refusal(client.delete("/pieces/{bottom}/placement?version=3")) == "is_loaded"
+      expect refusal(client.delete("/pieces/{inner}?version=3")) == "is_loaded"
+      expect refusal(client.patch("/pieces/{bottom}?version=3", `{"planter":{"wall_mm":11}}`))
+        == "is_loaded"
+    }
+
+    expect refusal(master.delete("/shelves/1")) == "is_loaded"
+    expect refusal(master.delete("/pieces/{bottom}/loaded?version=3")) == "out_of_order"
+    expect refusal(master.delete("/pieces/{top}/loaded?version=2")) == "not_loaded"
+    expect ann.delete("/pieces/{inner}/loaded?version=3").status() == 403
+    expect ann.get("/plan").body == before
+
+    for id in [inner, bottom] {
+      expect master.delete("/pieces/{id}/loaded?version=3").status() == 200
+    }
+
+    expect place(ann, bottom, 4, at(2, 500, 500)).status() == 200
+  })
+}

@@ -10,7 +10,7 @@ pub data Details { label: Label, planter: Planter }
 pub Details is Json
 
 // A piece that has lost its support is unplaced too, but remembers where it was.
-pub type Status = unplaced | lost_support(Placement) | planned(Placement)
+pub type Status = unplaced | lost_support(Placement) | planned(Placement) | loaded(Placement)
 
 // The version goes up with each change, and an edit has to name the one that its potter saw.
 pub data Piece { details: Details, status: Status, version: Int, added_by: Text, changed_by: Text }
@@ -22,7 +22,7 @@ pub fn Piece.new(details: Details, potter: Str) -> Piece {
 // Returns none if the piece is in the unplaced list.
 pub fn Piece.placement(self) -> Placement? {
   match @status {
-    :planned(placement) => placement
+    :planned(placement) | :loaded(placement) => placement
     :unplaced | :lost_support(_) => none
   }
 }

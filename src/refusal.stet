@@ -17,6 +17,11 @@ pub type Refusal =
   | collision(first: Text, second: Text)
   | overloaded(piece: Text, carried_g: Int, limit_g: Int)
   | shelf_overloaded(shelf: Int, carried_g: Int, limit_g: Int)
+  | is_loaded(piece: Text)
+  | not_loaded(piece: Text)
+  | not_placed(piece: Text)
+  | out_of_order(piece: Text, support: Text)
+  | shut_in(piece: Text, cover: Text)
 
 // `pieces` has the ids of those that the message is about.
 pub data Explanation { error: Text, message: Text, pieces: List<Text> }
@@ -66,6 +71,20 @@ pub fn Refusal.explanation(self) -> Explanation {
     :shelf_overloaded(shelf, carried_g, limit_g) => explained(
       "shelf_overloaded",
       "Shelf {shelf} would carry {carried_g} g, and its limit is {limit_g} g.",
+    )
+    :is_loaded(piece) =>
+      explained("is_loaded", "This piece is in the kiln, so it's fixed.", [piece])
+    :not_loaded(piece) => explained("not_loaded", "This piece isn't marked as loaded.", [piece])
+    :not_placed(piece) => explained("not_placed", "This piece has no place in the plan.", [piece])
+    :out_of_order(piece, support) => explained(
+      "out_of_order",
+      "A piece goes into the kiln after its support, and comes out before it.",
+      [piece, support],
+    )
+    :shut_in(piece, cover) => explained(
+      "shut_in",
+      "A piece goes into the kiln before its cover, and comes out after it.",
+      [piece, cover],
     )
   }
 }

@@ -11,7 +11,7 @@ import ./piece { Details }
 import ./placement { Placement }
 import ./shelf { Shelf, ShelfNumber }
 import ./state { State, database }
-import ./views { PieceView, PlanView }
+import ./views { OrderView, PieceView, PlanView }
 
 pub fn add_routes(edit router: http.Router<Text>) {
   router.read("GET /plan", show_plan)
@@ -19,6 +19,9 @@ pub fn add_routes(edit router: http.Router<Text>) {
   router.write("DELETE /pieces/:id", remove_piece)
   router.write("DELETE /pieces/:id/placement", unplace_piece)
   router.write("DELETE /shelves/:number", remove_shelf)
+  router.read("GET /loading-order", show_loading_order)
+  router.write("PUT /pieces/:id/loaded", mark_loaded)
+  router.write("DELETE /pieces/:id/loaded", unmark)
 
   // allow(mass-assignment): a potter gives every field of a placement.
   router.write("PUT /pieces/:id/placement", place_piece)
@@ -99,6 +102,22 @@ fn set_shelf(master: Master, request: Request, number: ShelfNumber, shelf: Shelf
 
 fn remove_shelf(master: Master, request: Request, number: ShelfNumber) -> Response {
   database.write(request, master, (state, tx) => make_edit(edit state, tx, :remove_shelf(number)))
+}
+
+fn show_loading_order(_: Master, request: Request) -> OrderView {
+  database.read(request, state => views.of_loading_order(state.plan()))
+}
+
+fn mark_loaded(master: Master, request: Request, id: Str, seen: Seen) -> Response {
+  database.write(request, master, (state, tx) => {
+    make_edit(edit state, tx, :change_piece(id, seen.version, :mark_loaded))
+  })
+}
+
+fn unmark(master: Master, request: Request, id: Str, seen: Seen) -> Response {
+  database.write(request, master, (state, tx) => {
+    make_edit(edit state, tx, :change_piece(id, seen.version, :unmark))
+  })
 }
 
 fn make_edit(edit state: State, tx: Tx, wanted: Edit) -> Response {

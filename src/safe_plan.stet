@@ -1,6 +1,7 @@
 // Rechecks support, clearance and weight. Every edit ends here, and only a SafePlan is saved.
 import ./clearance { collide, is_too_tall, overhangs }
 import ./layout { Step, has_step, is_supported, lay_out }
+import ./loading { check_covers, check_supports, is_loaded, is_on_loaded }
 import ./piece { Piece }
 import ./plan { Plan }
 import ./refusal { Refusal }
@@ -20,6 +21,10 @@ pub type SafePlan { pub readonly plan: Plan, pub readonly steps: List<Step> }
   claim every number, shelf in @plan.shelves { weight_on_shelf(@steps, number) <= shelf.limit_g }
   // Everything fits.
   claim every at in 0..@steps.size { has_room(@plan, @steps, at) }
+  // A loaded piece rests only on loaded ones, so nothing under it can move.
+  claim every step in @steps {
+    if is_loaded(@plan, step) { is_on_loaded(@plan, @steps, step) }
+  }
 
 spec fn has_room(plan: Plan, steps: [Step], at: Int) -> Bool {
   step = steps.get(at) else return false
@@ -40,7 +45,7 @@ pub spec fn is_kept(was: Piece, now: Piece) -> Bool {
 }
 
 // Moves the pieces that nothing holds up to the unplaced list, in the name of `potter`. Fails with
-// a Refusal if the rest don't fit or are too heavy.
+// a Refusal if the rest don't fit, are too heavy or couldn't be loaded.
 pub fn settle(proposed: Plan, potter: Str) -> SafePlan {
   claim if succeeds {
     every id, was in proposed.pieces {
@@ -49,21 +54,23 @@ pub fn settle(proposed: Plan, potter: Str) -> SafePlan {
   }
 
   steps = lay_out(proposed)
+  standing = Set.of(steps.map(step => step.id))
+  check_supports(proposed, steps, standing)
   check_clearance(proposed, steps)
   check_weights(proposed, steps)
-  SafePlan { plan: without_floating(proposed, steps, potter), steps }
+  check_covers(proposed, steps)
+  SafePlan { plan: without_floating(proposed, standing, potter), steps }
 }
 
-fn without_floating(proposed: Plan, steps: [Step], potter: Str) -> Plan {
+fn without_floating(proposed: Plan, standing: Set<Text>, potter: Str) -> Plan {
   claim identical(result.shelves, proposed.shelves)
   claim every id, _ in result.pieces { proposed.pieces.has(id) }
   claim every id, was in proposed.pieces {
     result.pieces.get(id) is some(now)
       and is_kept(was, now)
-      and if has_step(steps, id) { now == was } else { now.placement() is none }
+      and if standing.has(id) { now == was } else { now.status is not :planned(_) }
   }
 
-  standing = Set.of(steps.map(step => step.id))
   var plan = copy proposed
   for id, edit piece in plan.pieces {
     if piece.status is :planned(placement) and not standing.has(id) {

@@ -49,6 +49,8 @@ fn State.is_settled(self) -> Bool {
   settled.plan == stored
 }
 
+fn is_loaded(row: Piece?) -> Bool { row?.status is some(:loaded(_)) }
+
 pub State is saved_state.Stored {
   keeps_members = true
 
@@ -66,6 +68,18 @@ pub State is saved_state.Stored {
     })
 
     tx.guard_rule("a piece that changes gets a new version", has_new_version)
+
+    keeps_marks = pieces.all_changes(before.pieces, (_, was, now) => {
+      was == now or not (is_loaded(was) or is_loaded(now))
+    })
+
+    tx.guard_rule("only the kiln master marks pieces", tx.role >= master_role or keeps_marks)
+
+    loaded_stay = pieces.all_changes(before.pieces, (_, was, now) => {
+      not is_loaded(was) or (now?.details == was?.details and now?.placement() == was?.placement())
+    })
+
+    tx.guard_rule("a loaded piece stays where it is", loaded_stay)
 
     is_safe = (same_shelves and same_pieces) or after.is_settled()
     tx.guard_rule("every placed piece is supported, has room and isn't overloaded", is_safe)

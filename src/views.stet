@@ -22,7 +22,7 @@ fn position(step: Step, carried_g: Int) -> Position {
   }
 }
 
-type StatusName = unplaced | lost_support | planned
+type StatusName = unplaced | lost_support | planned | loaded
 
 pub data PieceView {
   id: Text,
@@ -48,6 +48,7 @@ fn piece_at(plan: Plan, id: Str, position: Position?) -> PieceView {
       :unplaced => :unplaced
       :lost_support(_) => :lost_support
       :planned(_) => :planned
+      :loaded(_) => :loaded
     },
     placement: piece.placement(),
     position,
@@ -83,6 +84,40 @@ pub fn of_plan(plan: Plan) -> PlanView {
     unplaced: plan.pieces.filter_map((id, piece) => {
       if piece.placement() is none { piece_at(plan, id, none) } else { none }
     }),
+  }
+}
+
+data StepView { step: Int, instruction: Text, piece: PieceView }
+
+pub data OrderView { steps: List<StepView> }
+pub OrderView is Json
+
+// Steps are numbered from 1, and those that are done stay in the list.
+pub fn of_loading_order(plan: Plan) -> OrderView {
+  steps = lay_out(plan)
+  carried = carried_by_steps(steps)
+  OrderView {
+    steps: List.filled_by(steps.size, at => StepView {
+      step: at + 1,
+      instruction: instruction(plan, steps, steps[at]),
+      piece: piece_at(plan, steps[at].id, position(steps[at], carried[at])),
+    }),
+  }
+}
+
+fn instruction(plan: Plan, steps: [Step], step: Step) -> Text {
+  piece = plan.pieces[step.id]
+  label = piece.details.label
+  Spot { shelf, x_mm, y_mm } = step.spot
+  below = step.support
+    else return "Stand {label} on shelf {shelf}, {x_mm} mm from the left and {y_mm} mm from the back."
+
+  some(:piece(seat)) = piece.placement() else panic("a step with a support is placed on it")
+  support = "{plan.pieces[steps[below].id].details.label} (step {below + 1})"
+  match seat.joint {
+    :nested => "Nest {label} in {support}."
+    :rim_to_rim => "Turn {label} upside down, and set it rim to rim on {support}."
+    :base_to_base => "Stand {label} base to base on {support}."
   }
 }
 

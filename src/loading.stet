@@ -1,0 +1,57 @@
+// Keeps the loaded marks true to what can be done in a real kiln.
+import ./layout { Step }
+import ./plan { Plan }
+import ./refusal { Refusal }
+
+pub fn is_loaded(plan: Plan, step: Step) -> Bool {
+  plan.pieces.get(step.id)?.status is some(:loaded(_))
+}
+
+pub spec fn is_on_loaded(plan: Plan, steps: [Step], step: Step) -> Bool {
+  below = step.support else return true
+  steps.get(below) is some(support) and is_loaded(plan, support)
+}
+
+// Fails unless every loaded piece still stands, on a shelf or on another loaded piece.
+pub fn check_supports(plan: Plan, steps: [Step], standing: Set<Text>) {
+  claim if succeeds {
+    every id, piece in plan.pieces {
+      if piece.status is :loaded(_) { standing.has(id) }
+    }
+  }
+
+  claim if succeeds {
+    every step in steps {
+      if is_loaded(plan, step) { is_on_loaded(plan, steps, step) }
+    }
+  }
+
+  for id, piece in plan.pieces {
+    if piece.status is :loaded(_) and not standing.has(id) { fail Refusal.is_loaded(id) }
+  }
+
+  for step in steps {
+    if step.support is some(below) and is_loaded(plan, step) and not is_loaded(plan, steps[below]) {
+      fail Refusal.out_of_order(step.id, steps[below].id)
+    }
+  }
+}
+
+// Fails if a piece that's still to be loaded is inside a pair whose cover is already on.
+pub fn check_covers(plan: Plan, steps: [Step]) {
+  var cover_on = Map<Size, Text>()
+  for step in steps {
+    if step.pose.is_upside_down and is_loaded(plan, step) and step.support is some(below) {
+      cover_on[below] = step.id
+    }
+  }
+
+  var shut_in_by = Map<Size, Text>()
+  for at, step in steps {
+    below = step.support else continue
+    own_cover = if step.pose.is_upside_down { none } else { cover_on.get(below) }
+    cover = own_cover else shut_in_by.get(below) else continue
+    if not is_loaded(plan, step) { fail Refusal.shut_in(step.id, cover) }
+    shut_in_by[at] = cover
+  }
+}
