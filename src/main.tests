@@ -1,5 +1,8 @@
 // These tests run the real server on a simulated network, disk and clock.
 import json
+import tasks
+import server/access_test { Customer }
+import server/request_search
 import server/scenarios { Reply, TestClient, anonymous, as_user, kill, start }
 import ./piece { Details }
 import ./placement { Placement }
@@ -294,4 +297,122 @@ test "a loaded piece is fixed until the master takes the mark back" {
 
     expect place(ann, bottom, 4, at(2, 500, 500)).status() == 200
   })
+}
+
+// `simulate(only: [])` has no faults, and just tries other orders of the server's tasks.
+test "placements from two workshops merge, unless together they're too heavy" {
+  (weight_g, accepted) = each((9_250, 2), (9_251, 1))
+  with_stack(Kiln { master, ann, bottom, inner, top, .. } => {
+    expect ann.patch("/pieces/{top}?version=2", `{"planter":{"limit_g":20000}}`).status() == 200
+    expect ann.patch("/pieces/{inner}?version=2", `{"planter":{"limit_g":20000}}`).status() == 200
+    (potters, supports) = ([ann, admit(master, "bo")], [inner, top])
+    ids = potters.map(potter => add_planter(potter, Planter {
+      ..small,
+      rim_mm: 60,
+      base_mm: 40,
+      weight_g,
+    }))
+
+    replies = simulate(only: [], () => {
+      tasks.map_index(2, i => place(potters[i], ids[i], 1, on(supports[i], :nested)))
+    })
+
+    expect replies.count(reply => reply.status() == 200) == accepted
+    expect replies.all(reply => reply.status() == 200 or refusal(reply) == "overloaded")
+    expect ann.get("/pieces/{bottom}").int_at("position.carried_g") == 11_500 + accepted * weight_g
+  })
+}
+
+test "when a piece is moved and marked at once, one of the two is told to look again" {
+  with_stack(Kiln { master, ann, bottom, .. } => {
+    replies = simulate(only: [], () => tasks.map_index(2, i => {
+      if i == 0 { mark(master, bottom) } else { place(ann, bottom, 2, at(2, 500, 500)) }
+    }))
+
+    is_marked = replies[0].status() == 200
+    expect refusal(replies[if is_marked { 1 } else { 0 }]) == "out_of_date"
+    piece = ann.get("/pieces/{bottom}")
+    expect piece.text_at("status") == if is_marked { "loaded" } else { "planned" }
+    expect piece.int_at("position.shelf") == if is_marked { 1 } else { 2 }
+  })
+}
+
+test "a piece that's placed as its support is removed ends up unplaced" {
+  with_stack(Kiln { master, ann, top, .. } => {
+    (bo, id) = (admit(master, "bo"), add_planter(ann, small))
+    replies = simulate(only: [], () => tasks.map_index(2, i => {
+      if i == 0 {
+        place(ann, id, 1, on(top, :nested))
+      } else {
+        bo.delete("/pieces/{top}?version=2")
+      }
+    }))
+
+    was_placed = replies[0].status() == 200
+    expect was_placed or refusal(replies[0]) == "no_such_support"
+    expect replies[1].json_at("lost_support").contains(id) == was_placed
+    expect ann.get("/plan").text_at("unplaced.0.id") == id
+  })
+}
+
+// This runs many times, with a crash, a power loss or a disk fault at each write in turn.
+test "whatever fails, a support and its stack leave together, and a retry does it once" {
+  with_stack(Kiln { ann, bottom, top, .. } => {
+    keyed = ann.with_header("idempotency-key", "broken-pot")
+    reply = simulate(() => keyed.delete("/pieces/{bottom}?version=2"))
+
+    plan = ann.get("/plan")
+    counts = (plan.int_at("placed.size"), plan.int_at("unplaced.size"))
+    expect counts == (0, 3) or (counts == (4, 0) and reply.end is not :status(200))
+
+    expect keyed.delete("/pieces/{bottom}?version=2").int_at("lost_support.size") == 3
+    expect ann.get("/pieces/{top}").int_at("version") == 3
+  })
+}
+
+// Sends each route a request that works, for the next two tests to vary. Everyone shares the plan,
+// so a "customer" is just a workshop, with a shelf of its own.
+fn set_up_workshop(name: Str) -> Customer {
+  (master, potter, visitor) =
+    (log_in_master(), admit(log_in_master(), name), enter("/join", "{name}-visitor"))
+  number = 1 + master.get("/plan").int_at("shelves.size")
+  for each_number in [number, 1_000] { _ = master.put("/shelves/{each_number}", shelf) }
+  _ = master.delete("/shelves/1000")
+
+  bottom = add_placed(potter, large, at(number, 500, 500))
+  inner = add_placed(potter, medium, on(bottom, :nested))
+  cover = add_placed(potter, large, on(bottom, :rim_to_rim))
+  top = add_placed(potter, small, on(cover, :base_to_base))
+  _ = potter.patch(
+    "/pieces/{inner}?version=2",
+    json.object().put("label", name).put("planter", medium).finish(),
+  )
+  _ = potter.delete("/pieces/{cover}/placement?version=2")
+  _ = potter.delete("/pieces/{top}?version=3")
+
+  // for the search to place
+  for planter in [large, medium, small] { _ = add_planter(potter, planter) }
+  _ = mark(master, bottom)
+  _ = mark(master, inner, 3)
+  _ = master.delete("/pieces/{inner}/loaded?version=4")
+  Customer {
+    people: [master, potter],
+    refused: [
+      (visitor, "/* except /join /login /logout /healthz"),
+      (
+        potter,
+        "/* except /join /login /logout /healthz /plan /pieces /pieces/:id /pieces/:id/placement",
+      ),
+    ],
+  }
+}
+
+test "each route refuses those who lack its role" {
+  set_time_limit(5m)
+  access_test.run(with_server, set_up_workshop, [:shared("/*")])
+}
+
+test "no sequence of requests breaks a rule, panics or gets a 500" (seed: request_search.Seed) {
+  set_time_limit(5m)
+  request_search.run(with_server, seed, set_up_workshop)
 }

@@ -1,0 +1,75 @@
+// These tests break each rule in `State.rules` on purpose. The routes never do, so nothing else
+// would notice if a rule were weakened or removed.
+import ./access { visitor_role }
+import ./piece { Status }
+import ./samples { at, large, medium, on, plan_of, small, wide_shelf }
+
+// The name of the rule that refuses the edit, or "" if none does.
+fn broken_rule(role: Int, make_edit: fn(edit State)) -> Text {
+  var before = State {}
+  before.save(
+    settle(
+      plan_of([
+        ("loaded", large, at(1, 500, 500)),
+        ("middle", medium, on("loaded", :nested)),
+        ("inner", small, on("middle", :nested)),
+      ]),
+      "ann",
+    )
+  )
+  set_status(edit before, "loaded", :loaded(at(1, 500, 500)))
+
+  var after = copy before, tx = saved_state.fake_tx("ann", Moment.epoch(), role)
+  make_edit(edit after)
+  saved_state.run_rules(before, after, edit tx)
+  tx.broken_rule?.text() else ""
+}
+
+fn change(edit state: State, id: Str, make_edit: fn(edit Piece)) {
+  expect state.pieces.update(id, piece => {
+    make_edit(edit piece)
+    piece.version += 1
+  })
+}
+
+fn set_status(edit state: State, id: Str, status: Status) {
+  change(edit state, id, piece => piece.status = status)
+}
+
+test "each change needs its role" {
+  expect broken_rule(master_role, state => state.shelves.put(3, wide_shelf)) == ""
+  expect broken_rule(potter_role, state => state.shelves.put(3, wide_shelf)).contains("shelves")
+  expect broken_rule(potter_role, state => state.pieces.remove("inner")) == ""
+  expect broken_rule(visitor_role, state => state.pieces.remove("inner")).contains("only potters")
+
+  (id, status) = each(
+    ("middle", Status.loaded(on("loaded", :nested))),
+    ("loaded", Status.planned(at(1, 500, 500))),
+  )
+  expect broken_rule(master_role, state => set_status(edit state, id, status)) == ""
+  expect broken_rule(potter_role, state => set_status(edit state, id, status)).contains("marks")
+}
+
+test "a piece that changes gets a new version" {
+  rule = broken_rule(
+    potter_role,
+    state => _ = state.pieces.update("inner", piece => piece.status = :unplaced),
+  )
+  expect rule.contains("version")
+}
+
+test "not even the master moves a loaded piece" {
+  rule =
+    broken_rule(master_role, state => set_status(edit state, "loaded", :loaded(at(2, 500, 500))))
+  expect rule.contains("stays where it is")
+}
+
+test "nothing floats or is overloaded" {
+  expect broken_rule(master_role, state => state.pieces.remove("middle")).contains("supported")
+  expect broken_rule(master_role, state => state.shelves.remove(1)).contains("supported")
+  rule = broken_rule(master_role, state => {
+    change(edit state, "inner", piece => piece.details.planter.weight_g = 10_001)
+  })
+
+  expect rule.contains("overloaded")
+}
