@@ -16,7 +16,9 @@ import ./state { database }
 
 fn add_routes(edit router: http.Router<Text>) {
   accounts.add_routes(edit router)
-  routes.add_routes(edit router)
+
+  // Every edit compares each pair of pieces, which for the largest plan is over the usual limit.
+  router.with(http.Options { cpu: 2s }, group => routes.add_routes(edit group))
   router.health("/healthz", () => true)
 }
 
