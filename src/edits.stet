@@ -46,6 +46,18 @@ pub fn apply(before: Plan, wanted: Edit, potter: Str) -> SafePlan {
     before.pieces.get(id)?.version == version
   }
 
+  // A piece that's placed goes just where its potter asked.
+  claim if succeeds and wanted is :change_piece(id, _, :place(placement)) {
+    result.plan.pieces.get(id)?.status is some(:planned(made)) and made == placement
+  }
+
+  // Only a request to remove a piece takes it out of the records.
+  claim if succeeds {
+    every id, _ in before.pieces {
+      result.plan.pieces.has(id) or (wanted is :remove_piece(removed, _) and removed == id)
+    }
+  }
+
   // A loaded piece stays just as it is, until its own mark is taken back.
   claim if succeeds {
     every id, was in before.pieces {

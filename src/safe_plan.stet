@@ -1,9 +1,10 @@
 // Rechecks support, clearance and weight. Every edit ends here, and only a SafePlan is saved.
 import ./clearance { collide, is_too_tall, overhangs }
-import ./layout { Step, has_step, is_supported, lay_out }
+import ./layout { Step, has_step, is_held_by, is_on_a_shelf, is_supported, lay_out }
 import ./loading { check_covers, check_supports, is_loaded, is_on_loaded }
 import ./piece { Piece }
 import ./plan { Plan }
+import ./planter { Planter }
 import ./refusal { Refusal }
 import ./shelf { Shelf }
 import ./weights { carried_by_shelf, carried_by_steps, weight_above, weight_on_shelf }
@@ -29,8 +30,10 @@ pub type SafePlan { pub readonly plan: Plan, pub readonly steps: List<Step> }
 spec fn has_room(plan: Plan, steps: [Step], at: Int) -> Bool {
   step = steps.get(at) else return false
   shelf = plan.shelves.get(step.spot.shelf) else return false
-  not overhangs(step, shelf)
-    and not is_too_tall(step, shelf)
+  Planter { rim_mm, height_mm, .. } = step.pose.planter
+  rim_mm <= 2 * step.spot.x_mm <= 2 * shelf.width_mm - rim_mm
+    and rim_mm <= 2 * step.spot.y_mm <= 2 * shelf.depth_mm - rim_mm
+    and step.pose.bottom_mm + height_mm + shelf.gap_mm <= shelf.headroom_mm
     and every other in 0..at { not collide(steps[other], step, shelf) }
 }
 
@@ -50,6 +53,16 @@ pub fn settle(proposed: Plan, potter: Str) -> SafePlan {
   claim if succeeds {
     every id, was in proposed.pieces {
       result.plan.pieces.get(id) is some(now) and is_kept(was, now)
+    }
+  }
+
+  // Nothing is unplaced while its shelf is there, or while a piece that stands would hold it.
+  claim if succeeds {
+    every id, was in proposed.pieces {
+      if is_on_a_shelf(was, proposed)
+          or (any support in result.steps { is_held_by(was, support) }) {
+        result.plan.pieces.get(id) == was
+      }
     }
   }
 

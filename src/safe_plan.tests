@@ -1,4 +1,3 @@
-import ./planter { Planter }
 import ./samples { at, large, medium, on, plan_of, small }
 
 // The bottom one carries 11,500 g, and the top is at 800 mm.
