@@ -61,7 +61,6 @@ fn press_down(steps: [Step], upper: Size, edit carried: List<Int>) {
   weight_g = steps[upper].pose.planter.weight_g
   var reached = upper
   while steps[reached].support is some(below) {
-    invariant reached <= upper and carried.size == steps.size
     invariant every at in 0..reached {
       carried[at] == (old carried)[at]
         and is_above(steps, upper, at) == is_above(steps, reached, at)
