@@ -4,6 +4,8 @@ import ./plan { Plan }
 import ./refusal { Refusal }
 
 pub fn is_loaded(plan: Plan, step: Step) -> Bool {
+  claim result == (plan.pieces.get(step.id) is some(piece) and piece.status is :loaded(_))
+
   plan.pieces.get(step.id)?.status is some(:loaded(_))
 }
 
