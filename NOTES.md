@@ -18,3 +18,14 @@ SPEC.md is a short brief. These are the guesses that the owner should look at fi
 5. A piece that's marked as loaded stays where it is, and only the kiln master marks one.
 6. Everything fits: no piece runs into another, hangs over its shelf or is too tall for it.
 7. Nobody's edit of a piece is overwritten by someone who hadn't seen it.
+
+## Other rules
+- Two rims match if their diameters differ by no more than the thinner wall. A base may be narrower than the base under it, or wider by that much.
+- A nested piece is centred, so only one stands directly in a planter. More can go in or on that one.
+- Stacks have to be apart as seen from above, even where one rim could pass over another. Pieces within a stack may touch, whatever the shelf's gap.
+- A piece loses its support when its shelf is removed, when the piece under it is deleted, unplaced or turned over, or when either is remeasured so that they no longer fit. All that's on it or in it is unplaced too, piece by piece, and nothing returns by itself.
+- Losing its support gives a piece a new version, in the name of whoever caused it. Being carried along with a moved stack doesn't.
+- The loading order goes by shelf number, then from back to front, then from left to right, a whole stack at a time.
+- The master may load stacks and shelves in any order. Within a stack, a support goes first, and a cover goes after all that it shuts in. Nothing can be planned for the inside of a pair whose cover is loaded.
+- A loaded piece's label and measurements are fixed along with its position. Its shelf can't be removed, and can be changed only so that everything still fits.
+- A dismissed potter's pieces stay in the plan. Accounts aren't deleted.

@@ -1,5 +1,8 @@
 // A server on which potters plan one kiln load together. NOTES.md has the rules that must always
-// hold.
+// hold, and README.md says what checks each.
+//
+// A request goes from routes.stet to edits.stet, which proposes a new plan. safe_plan.stet settles
+// or refuses that, state.stet saves it, and views.stet makes the reply.
 
 import cores
 import settings
