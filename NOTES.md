@@ -22,6 +22,7 @@ SPEC.md is a short brief. These are the guesses that the owner should look at fi
 ## Other rules
 - Two rims match if their diameters differ by no more than the thinner wall. A base may be narrower than the base under it, or wider by that much.
 - A nested piece is centred, so only one stands directly in a planter. More can go in or on that one.
+- A planter can have a second cover, if both rims match its own and one cover fits under the other. The wider one shuts in the narrower, and all that stands on it.
 - Stacks have to be apart as seen from above, even where one rim could pass over another. Pieces within a stack may touch, whatever the shelf's gap.
 - A piece loses its support when its shelf is removed, when the piece under it is deleted, unplaced or turned over, or when either is remeasured so that they no longer fit. All that's on it or in it is unplaced too, piece by piece, and nothing returns by itself.
 - Losing its support gives a piece a new version, in the name of whoever caused it. Being carried along with a moved stack doesn't.

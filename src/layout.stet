@@ -146,8 +146,8 @@ fn riders_by_support(plan: Plan) -> Map<Text, List<Rider>> {
   riders
 }
 
-// The riders that fit `support`, which is at position `at`. The one to load first is last, and
-// that's what is nested, since it can't go in once the planter is covered.
+// The riders that fit `support`, which is at position `at`. The one to load first is last, so
+// each cover comes ahead of what it shuts in.
 fn seated_on(support: Step, at: Size, riders: [Rider]) -> List<Step> {
   claim every step in result {
     step.support == at and any rider in riders {
@@ -169,6 +169,6 @@ fn seated_on(support: Step, at: Size, riders: [Rider]) -> List<Step> {
     }
   }
 
-  seated.sort_by(step => -step.pose.bottom_mm)
+  seated.sort_by(step => -step.pose.cover_width_mm())
   seated
 }

@@ -1,4 +1,4 @@
-import ./samples { at, large, medium, on, plan_of, small }
+import ./samples { at, large, medium, narrow_cover, on, plan_of, small, wide_cover }
 
 fn order(plan: Plan) -> Text { lay_out(plan).map(step => step.id).join(" ") }
 
@@ -26,6 +26,19 @@ test "a piece goes in before the cover, even if it starts higher than the cover 
   ])
 
   expect order(plan) == "bottom inner inner_cover inner_top cover"
+}
+
+test "of two covers on one planter, the inner one goes first, with what's on it" {
+  (first, second) = each((0, 1), (1, 0))
+  covers = [("narrow", narrow_cover), ("wide", wide_cover)]
+  plan = plan_of([
+    ("bottom", large, at(1, 500, 500)),
+    (covers[first].0, covers[first].1, on("bottom", :rim_to_rim)),
+    (covers[second].0, covers[second].1, on("bottom", :rim_to_rim)),
+    ("between", small, on("narrow", :base_to_base)),
+  ])
+
+  expect order(plan) == "bottom narrow between wide"
 }
 
 test "shelves are loaded by number, from the back, and then from the left" {

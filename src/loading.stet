@@ -41,19 +41,34 @@ pub fn check_supports(plan: Plan, steps: [Step], standing: Set<Text>) {
 
 // Fails if a piece that's still to be loaded is inside a pair whose cover is already on.
 pub fn check_covers(plan: Plan, steps: [Step]) {
-  var cover_on = Map<Size, Text>()
-  for step in steps {
+  covers = widest_loaded_covers(plan, steps)
+  var shut_in_by = Map<Size, Size>()
+  for at, step in steps {
+    below = step.support else continue
+    cover = if covers.get(below) is some(own) and is_wider_cover(steps[own], step) {
+      own
+    } else {
+      shut_in_by.get(below) else continue
+    }
+
+    if not is_loaded(plan, step) { fail Refusal.shut_in(step.id, steps[cover].id) }
+    shut_in_by[at] = cover
+  }
+}
+
+// From the position of each covered planter to that of its outermost cover in the kiln.
+fn widest_loaded_covers(plan: Plan, steps: [Step]) -> Map<Size, Size> {
+  var covers = Map<Size, Size>()
+  for at, step in steps {
     if step.pose.is_upside_down and is_loaded(plan, step) and step.support is some(below) {
-      cover_on[below] = step.id
+      if covers.get(below) is some(other) and is_wider_cover(steps[other], step) { continue }
+      covers[below] = at
     }
   }
 
-  var shut_in_by = Map<Size, Text>()
-  for at, step in steps {
-    below = step.support else continue
-    own_cover = if step.pose.is_upside_down { none } else { cover_on.get(below) }
-    cover = own_cover else shut_in_by.get(below) else continue
-    if not is_loaded(plan, step) { fail Refusal.shut_in(step.id, cover) }
-    shut_in_by[at] = cover
-  }
+  covers
+}
+
+fn is_wider_cover(step: Step, other: Step) -> Bool {
+  step.pose.cover_width_mm() > other.pose.cover_width_mm()
 }

@@ -7,7 +7,7 @@ import server/scenarios { Reply, TestClient, anonymous, as_user, kill, start }
 import ./piece { Details }
 import ./placement { Placement }
 import ./planter { Planter }
-import ./samples { at, large, medium, on, small }
+import ./samples { at, large, medium, narrow_cover, on, small, wide_cover }
 
 with scenarios
 
@@ -270,6 +270,22 @@ test "a piece can't be marked before its support, after its cover, or from an ol
     expect mark(master, inner).status() == 200 and mark(master, cover).status() == 200
     tiny = add_planter(ann, Planter { ..small, rim_mm: 60, base_mm: 40 })
     expect refusal(place(ann, tiny, 1, on(inner, :nested))) == "shut_in"
+  })
+}
+
+test "a cover that goes over another is marked after it, and after what stands on it" {
+  with_stack(Kiln { master, ann, .. } => {
+    bottom = add_placed(ann, large, at(2, 500, 500))
+    narrow = add_placed(ann, narrow_cover, on(bottom, :rim_to_rim))
+    wide = add_placed(ann, wide_cover, on(bottom, :rim_to_rim))
+    between = add_placed(ann, small, on(narrow, :base_to_base))
+    for id in [bottom, narrow, between] {
+      expect refusal(mark(master, wide)) == if id == bottom { "out_of_order" } else { "shut_in" }
+      expect mark(master, id).status() == 200
+    }
+
+    expect mark(master, wide).status() == 200
+    expect refusal(master.delete("/pieces/{between}/loaded?version=3")) == "shut_in"
   })
 }
 

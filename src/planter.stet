@@ -33,6 +33,12 @@ pub fn Pose.on_shelf(planter: Planter) -> Pose {
 
 pub fn Pose.top_mm(self) -> Int { @bottom_mm + @planter.height_mm }
 
+// How wide a rim it has as a cover, or 0 if it's upright. Of the pieces that rest on one planter,
+// a cover shuts in those for which this is less: what's nested, and any narrower cover.
+pub fn Pose.cover_width_mm(self) -> Int {
+  if @is_upside_down { @planter.rim_mm } else { 0 }
+}
+
 // Where `planter` would be if it rested on this one.
 pub fn Pose.seat(self, planter: Planter, joint: Joint) -> Pose {
   bottom_mm = if joint is :nested { @bottom_mm + @planter.wall_mm } else { @top_mm() }
