@@ -1,11 +1,11 @@
 // Makes long runs of random edits, on the real plan and on the model.
 import random
-import ./model { Model, Pot, headroom_mm, shelf_limit_g }
+import ./model { Model, Pot }
 import ./planter { Joint, Planter }
 import ./samples { at, large, medium, on, small, wide_shelf }
 import ./weights { carried_by_steps }
 
-const weak_shelf = Shelf { ..wide_shelf, headroom_mm, limit_g: shelf_limit_g }
+const weak_shelf = Shelf { ..wide_shelf, limit_g: 30_000 }
 const planters = [large, large, Planter { ..large, limit_g: 11_000 }, medium, medium, small]
 
 fn random_id(edit rng: random.Rng) -> Text { "{rng.below(10)}" }
@@ -39,8 +39,8 @@ fn random_edit(edit rng: random.Rng, plan: Plan) -> Edit {
 fn expected_after(before: Model, wanted: Edit) -> Model? {
   var model = copy before
   match wanted {
-    :set_shelf(number, _) => model.shelves.add(number)
-    :remove_shelf(number) => if not model.shelves.swap_remove(number) { return none }
+    :set_shelf(number, shelf) => model.shelves[number] = shelf
+    :remove_shelf(number) => if model.shelves.swap_remove(number) is none { return none }
     :add_piece(id, details) => model.pots[id] = Pot { planter: details.planter }
     :remove_piece(id, _) => if model.pots.swap_remove(id)?.is_loaded == true { return none }
     :change_piece(id, _, change) => {
@@ -61,6 +61,8 @@ fn expected_after(before: Model, wanted: Edit) -> Model? {
 }
 
 fn expect_same(safe: SafePlan, model: Model) {
+  expect model.shelves
+    == Map.of_pairs(safe.plan.shelves.map((number, shelf) => (Int(number), shelf)))
   expect model.pots == Map.of_pairs(safe.plan.pieces.map((id, piece) => {
     is_loaded = piece.status is :loaded(_)
     (id, Pot { planter: piece.details.planter, placement: piece.placement(), is_loaded })
@@ -70,14 +72,15 @@ fn expect_same(safe: SafePlan, model: Model) {
   expect order.sorted() == model.placed().sorted()
   for index, step in safe.steps {
     expect carried[index] == model.carried_g(step.id)
-      and step.pose.top_mm() == model.top_mm(step.id)
+      and step.pose == model.pose(step.id)
+      and step.spot == model.spot(step.id)
     expect model.goes_after(step.id).all(earlier => order[..index].has(earlier))
   }
 }
 
 test "the plan agrees with the model, and no loaded piece moves" {
   var rng = random.new(each(0..20)), safe = settle(Plan {}, "ann")
-  var model = Model { shelves: Set(), pots: Map() }
+  var model = Model { shelves: Map(), pots: Map() }
   for _ in 0..3_000 {
     wanted = random_edit(edit rng, safe.plan)
     expected = expected_after(model, wanted)

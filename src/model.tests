@@ -1,16 +1,11 @@
 // A slow, plain plan, written from the rules. It uses the server's data types, and none of its
 // functions.
-//
-// It has no geometry. It only knows the three sample planters, each of which is narrow enough to
-// go anywhere inside a larger one, and spots that are far apart.
-import ./placement { Placement }
-import ./planter { Planter }
+import ./placement { Placement, Spot }
+import ./planter { Planter, Pose }
+import ./shelf { Shelf }
 
 pub data Pot { planter: Planter, placement: Placement? = none, is_loaded: Bool = false }
-pub data Model { shelves: Set<Int>, pots: Map<Text, Pot> }
-
-pub const headroom_mm = 1_000
-pub const shelf_limit_g = 30_000
+pub data Model { shelves: Map<Int, Shelf>, pots: Map<Text, Pot> }
 
 fn Model.support(self, id: Str) -> Text? {
   if @pots[id].placement is some(:piece(seat)) { seat.piece } else { none }
@@ -27,11 +22,13 @@ fn Model.stands(self, id: Str, depth: Int = 0) -> Bool {
     some(:shelf(spot)) => @shelves.has(spot.shelf)
     some(:piece(seat)) => {
       if depth > @pots.size or not @stands(seat.piece, depth + 1) { return false }
-      (upper, lower) = (pot.planter.rim_mm, @pots[seat.piece].planter.rim_mm)
+      if @is_cover(seat.piece) != (seat.joint is :base_to_base) { return false }
+      (upper, lower) = (pot.planter, @pots[seat.piece].planter)
+      walls = [upper.wall_mm, lower.wall_mm]
       match seat.joint {
-        :nested => not @is_cover(seat.piece) and upper < lower
-        :rim_to_rim => not @is_cover(seat.piece) and upper == lower
-        :base_to_base => @is_cover(seat.piece) and upper <= lower
+        :nested => not shares_clay(@pose(id), @pose(seat.piece))
+        :rim_to_rim => walls.all(wall => lower.rim_mm - wall <= upper.rim_mm <= lower.rim_mm + wall)
+        :base_to_base => walls.all(wall => upper.base_mm <= lower.base_mm + wall)
       }
     }
   }
@@ -47,16 +44,23 @@ pub fn Model.placed(self) -> List<Text> {
   @pots.keys().filter(id => @pots[id].placement is not none)
 }
 
-// What has to be in the kiln before this piece: its support, and for a cover, all that it shuts in.
+// What has to be in the kiln before this piece: its support, and whatever couldn't be lowered in
+// past it.
 pub fn Model.goes_after(self, id: Str) -> List<Text> {
   support = @support(id) else return []
   [support] + @shut_in_by(id)
 }
 
-fn Model.shut_in_by(self, id: Str) -> List<Text> {
+// This goes by the shapes alone, and not by what rests on what, as the server does.
+pub fn Model.shut_in_by(self, id: Str) -> List<Text> {
   if not @is_cover(id) { return [] }
-  support = @support(id) else return []
-  @placed().filter(other => @is_over(other, support) and other != id and not @is_over(other, id))
+  cover = @pose(id)
+  @placed().filter(other => {
+    other != id
+      and @spot(other) == @spot(id)
+      and not @is_over(id, other)
+      and has_clay_over(cover, @pose(other))
+  })
 }
 
 fn Model.is_over(self, upper: Str, lower: Str) -> Bool {
@@ -67,38 +71,97 @@ pub fn Model.carried_g(self, id: Str) -> Int {
   @placed().filter(other => @is_over(other, id)).sum(other => @pots[other].planter.weight_g)
 }
 
-pub fn Model.top_mm(self, id: Str) -> Int {
-  height_mm = @pots[id].planter.height_mm
-  some(:piece(seat)) = @pots[id].placement else return height_mm
-  lower = @pots[seat.piece].planter
-  sunk_mm = if seat.joint is :nested { lower.height_mm - lower.wall_mm } else { 0 }
-  @top_mm(seat.piece) - sunk_mm + height_mm
+pub fn Model.pose(self, id: Str) -> Pose {
+  Pose { planter: @pots[id].planter, bottom_mm: @bottom_mm(id), is_upside_down: @is_cover(id) }
 }
 
-fn Model.is_on_shelf(self, id: Str, number: Int) -> Bool {
-  if @support(id) is some(below) { return @is_on_shelf(below, number) }
-  @pots[id].placement is some(:shelf(spot)) and spot.shelf == number
+fn Model.bottom_mm(self, id: Str) -> Int {
+  some(:piece(seat)) = @pots[id].placement else return 0
+  lower = @pots[seat.piece].planter
+  @bottom_mm(seat.piece) + if seat.joint is :nested { lower.wall_mm } else { lower.height_mm }
+}
+
+pub fn Model.spot(self, id: Str) -> Spot {
+  match @pots[id].placement else panic("only a placed piece has a spot") {
+    :shelf(spot) => spot
+    :piece(seat) => @spot(seat.piece)
+  }
 }
 
 pub fn Model.is_allowed(self) -> Bool {
+  if @pots.any((_, pot) => pot.is_loaded and pot.placement is none) { return false }
   placed = @placed()
-  for id, pot in @pots {
-    if pot.placement is none {
-      if pot.is_loaded { return false }
-      continue
-    }
-
-    if @carried_g(id) > pot.planter.limit_g or @top_mm(id) > headroom_mm { return false }
-    if placed.any(other => other != id and @pots[other].placement == pot.placement) { return false }
-    if @shut_in_by(id).any(inner => @top_mm(inner) > @top_mm(id) - pot.planter.wall_mm) {
-      return false
-    }
-
+  for index, id in placed {
+    pot = @pots[id]
+    if @carried_g(id) > pot.planter.limit_g or not @is_within_shelf(id) { return false }
+    if placed[..index].any(other => @are_in_the_way(id, other)) { return false }
     if pot.is_loaded and @goes_after(id).any(other => not @pots[other].is_loaded) { return false }
   }
 
-  @shelves.all(number => {
-    placed.filter(id => @is_on_shelf(id, number)).sum(id => @pots[id].planter.weight_g)
-      <= shelf_limit_g
+  @shelves.all((number, shelf) => {
+    placed.filter(id => @spot(id).shelf == number).sum(id => @pots[id].planter.weight_g)
+      <= shelf.limit_g
   })
+}
+
+fn Model.radius_mm(self, id: Str) -> F64 { F64(@pots[id].planter.rim_mm) / 2.0 }
+
+fn Model.is_within_shelf(self, id: Str) -> Bool {
+  Spot { shelf: number, x_mm, y_mm } = @spot(id)
+  shelf = @shelves[number]
+  to_edges = [Int(x_mm), y_mm, shelf.width_mm - x_mm, shelf.depth_mm - y_mm]
+  to_edges.all(mm => F64(mm) >= @radius_mm(id))
+    and shelf.headroom_mm - top_of(@pose(id)) >= shelf.gap_mm
+}
+
+fn Model.are_in_the_way(self, a: Str, b: Str) -> Bool {
+  (here, there) = (@spot(a), @spot(b))
+  if here == there { return shares_clay(@pose(a), @pose(b)) }
+  here.shelf == there.shelf and @spare_mm(a, b) < 0.0
+}
+
+// How much more air than the shelf's gap there is between two rims, as seen from above.
+pub fn Model.spare_mm(self, a: Str, b: Str) -> F64 {
+  (here, there) = (@spot(a), @spot(b))
+  centres = (F64(here.x_mm - there.x_mm).powi(2) + F64(here.y_mm - there.y_mm).powi(2)).sqrt()
+  centres - @radius_mm(a) - @radius_mm(b) - F64(@shelves[here.shelf].gap_mm)
+}
+
+// ## Shapes
+// A planter is cut into slices a millimetre thick, each of which is a ring of clay or a disc.
+
+fn top_of(pose: Pose) -> Int { pose.bottom_mm + pose.planter.height_mm }
+
+// The diameters between which there's clay, at the lower face (0) or the upper face (1) of a slice.
+fn ring(pose: Pose, slice_mm: Int, face: Int) -> (F64, F64) {
+  Planter { rim_mm, base_mm, height_mm, wall_mm, .. } = pose.planter
+  up = slice_mm - pose.bottom_mm
+  is_floor = if pose.is_upside_down { up >= height_mm - wall_mm } else { up < wall_mm }
+  from_base = if pose.is_upside_down { height_mm - up - face } else { up + face }
+  outside = F64(base_mm) + F64((rim_mm - base_mm) * from_base) / F64(height_mm)
+  (if is_floor { 0.0 } else { outside - F64(2 * wall_mm) }, outside)
+}
+
+// Rounding mustn't turn a touch into an overlap.
+const hair_mm = 0.000_000_1
+
+fn is_inside_at(inner: Pose, outer: Pose, slice_mm: Int) -> Bool {
+  [0, 1].all(face => ring(inner, slice_mm, face).1 <= ring(outer, slice_mm, face).0 + hair_mm)
+}
+
+fn shares_clay(a: Pose, b: Pose) -> Bool {
+  for mm in max(a.bottom_mm, b.bottom_mm)..min(top_of(a), top_of(b)) {
+    if not is_inside_at(a, b, mm) and not is_inside_at(b, a, mm) { return true }
+  }
+
+  false
+}
+
+// Whether `lower` would hit `upper` if it were lifted straight out, or lowered straight in.
+pub fn has_clay_over(upper: Pose, lower: Pose) -> Bool {
+  for bottom_mm in reverse lower.bottom_mm..top_of(upper) {
+    if shares_clay(upper, Pose { ..lower, bottom_mm }) { return true }
+  }
+
+  false
 }
