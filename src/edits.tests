@@ -1,6 +1,6 @@
 // Makes long runs of random edits, on the real plan and on the model.
 import random
-import ./model { Model, Pot }
+import ./model { Model, Pot, has_clay_over }
 import ./planter { Joint, Planter }
 import ./samples { at, large, medium, on, small, wide_shelf }
 import ./weights { carried_by_steps }
@@ -70,6 +70,7 @@ fn expect_same(safe: SafePlan, model: Model) {
 
   (order, carried) = (safe.steps.map(step => step.id), carried_by_steps(safe.steps))
   expect order.sorted() == model.placed().sorted()
+  expect safe.steps.map(step => (step.spot.shelf, step.spot.y_mm, step.spot.x_mm)).is_sorted()
   for index, step in safe.steps {
     expect carried[index] == model.carried_g(step.id)
       and step.pose == model.pose(step.id)
@@ -78,28 +79,165 @@ fn expect_same(safe: SafePlan, model: Model) {
   }
 }
 
-test "the plan agrees with the model, and no loaded piece moves" {
-  var rng = random.new(each(0..20)), safe = settle(Plan {}, "ann")
-  var model = Model { shelves: Map(), pots: Map() }
-  for _ in 0..3_000 {
-    wanted = random_edit(edit rng, safe.plan)
-    expected = expected_after(model, wanted)
-    after = apply(safe.plan, wanted, "ann") catch _ {
-      expect expected is none
-      continue
+// The harm that the rules on order are there to prevent, whatever those rules say.
+fn expect_can_be_loaded(safe: SafePlan) {
+  is_in = safe.steps.map(step => safe.plan.pieces[step.id].status is :loaded(_))
+  for index, step in safe.steps {
+    for other_index, other in safe.steps {
+      is_in_first = other_index < index or (is_in[other_index] and not is_in[index])
+      if is_in_first and other.spot == step.spot { expect not has_clay_over(other.pose, step.pose) }
     }
+  }
+}
 
-    for was in safe.steps {
-      if model.pots[was.id].is_loaded {
-        expect after.steps.any(
-          now => now.id == was.id and now.spot == was.spot and now.pose == was.pose
+// The real plan and the model, and the codes of the refusals that they've agreed on.
+data Both { safe: SafePlan, model: Model, refusals: Set<Text> = Set() }
+
+fn Both.new() -> Both {
+  Both { safe: settle(Plan {}, "ann"), model: Model { shelves: Map(), pots: Map() } }
+}
+
+// Returns whether the edit was accepted.
+fn Both.make(edit self, wanted: Edit) -> Bool {
+  expected = expected_after(@model, wanted)
+  after = apply(@safe.plan, wanted, "ann") catch refusal {
+    expect expected is none
+    @refusals.add(refusal.explanation().error)
+    return false
+  }
+
+  for was in @safe.steps {
+    if @model.pots[was.id].is_loaded {
+      expect after.steps.any(
+        now => now.id == was.id and now.spot == was.spot and now.pose == was.pose
+      )
+    }
+  }
+
+  @model = expected else panic("the model refuses this edit")
+  expect_same(after, @model)
+  expect_can_be_loaded(after)
+  @safe = after
+  true
+}
+
+test "the plan agrees with the model, and no loaded piece moves" {
+  var rng = random.new(each(0..20)), both = Both()
+  for _ in 0..3_000 { _ = both.make(random_edit(edit rng, both.safe.plan)) }
+}
+
+// ## A crowded kiln
+// Planters and shelves are only millimetres across, so that many edits are within one of a limit.
+
+fn between(edit rng: random.Rng, low: Int, high: Int) -> Int { low + rng.below(high - low + 1) }
+
+fn tiny_details(edit rng: random.Rng) -> Details {
+  (rim_mm, wall_mm) = (between(edit rng, 5, 12), between(edit rng, 1, 2))
+  planter = Planter {
+    rim_mm,
+    base_mm: if rng.below(3) == 0 { rim_mm } else { between(edit rng, 2 * wall_mm + 1, rim_mm) },
+    height_mm: wall_mm + [1, 1, 2, 4, 7][rng.below(5)],
+    wall_mm,
+    weight_g: between(edit rng, 1, 3),
+    limit_g: between(edit rng, 0, 30),
+  }
+
+  Details { label: "Pot", planter }
+}
+
+fn tiny_shelf(edit rng: random.Rng) -> Shelf {
+  Shelf {
+    width_mm: between(edit rng, 20, 40),
+    depth_mm: between(edit rng, 14, 30),
+    headroom_mm: between(edit rng, 8, 30),
+    limit_g: between(edit rng, 8, 40),
+    gap_mm: between(edit rng, 0, 3),
+  }
+}
+
+fn crowded_edit(edit rng: random.Rng, plan: Plan) -> Edit {
+  (id, number) = ("{rng.below(14)}", 1 + rng.below(2))
+  if not plan.shelves.has(number) { return :set_shelf(number, tiny_shelf(edit rng)) }
+  piece = plan.pieces.get(id) else return :add_piece(id, tiny_details(edit rng))
+  is_idle = piece.placement() is none
+  change: Change = match if is_idle and rng.below(8) > 0 { rng.below(50) } else { rng.below(100) } {
+    0..=5 => :place(at(number, between(edit rng, 2, 30), between(edit rng, 2, 20)))
+    6..=44 => :place(on("{rng.below(14)}", Joint.all[rng.below(3)]))
+    45..=52 => :describe(tiny_details(edit rng))
+    53..=72 => :mark_loaded
+    73..=88 => :unmark
+    89..=96 => return :set_shelf(number, tiny_shelf(edit rng))
+    97 => :unplace
+    98 => return :remove_piece(id, piece.version)
+    else => return :remove_shelf(number)
+  }
+
+  :change_piece(id, piece.version, change)
+}
+
+// The rare things that a run is there to try.
+type Rarity =
+  | rims_exactly_a_gap_apart
+  | loaded_cover_over_a_cover
+  | shelf_shrunk_under_loaded
+  | shelf_too_small_for_loaded
+  | shelf_too_small_for_planned
+
+fn Both.rarities(self) -> List<Rarity> {
+  var found = List<Rarity>()
+  for index, step in @safe.steps {
+    for other in @safe.steps[..index] {
+      if other.spot.shelf != step.spot.shelf { continue }
+      if other.spot != step.spot
+          and @model.shelves[step.spot.shelf].gap_mm > 0
+          and @model.spare_mm(step.id, other.id) == 0.0 {
+        found.push(:rims_exactly_a_gap_apart)
+      }
+
+      if other.support is not none
+          and other.support == step.support
+          and other.pose.is_upside_down
+          and @model.pots[step.id].is_loaded {
+        found.push(:loaded_cover_over_a_cover)
+      }
+    }
+  }
+
+  found
+}
+
+test "the plan agrees with the model in a crowded kiln, whose shelves change" {
+  set_time_limit(120s)
+  var rng = random.new(1), refusals = Set<Text>(), seen = Set<Rarity>()
+  for _ in 0..40 {
+    var both = Both()
+    for _ in 0..3_000 {
+      wanted = crowded_edit(edit rng, both.safe.plan)
+      :set_shelf(number, shelf) = wanted else {
+        if both.make(wanted) { seen.extend(both.rarities()) }
+        continue
+      }
+
+      has_loaded = both.safe.steps.any(
+        step => step.spot.shelf == number and both.model.pots[step.id].is_loaded
+      )
+      is_narrower = both.model.shelves.get(number) is some(was) and shelf.width_mm < was.width_mm
+      if not both.make(wanted) {
+        seen.add(
+          if has_loaded { :shelf_too_small_for_loaded } else { :shelf_too_small_for_planned }
         )
+      } else if has_loaded and is_narrower {
+        seen.add(:shelf_shrunk_under_loaded)
       }
     }
 
-    model = expected else panic("the model refuses this edit")
-    expect_same(after, model)
-    safe = after
+    refusals.add_all(both.refusals)
+  }
+
+  // A change to the generator mustn't quietly leave these out.
+  expect seen == Set.of(Rarity.all)
+  for code in "overhangs too_tall collision overloaded shelf_overloaded does_not_fit shut_in".words() {
+    expect refusals.has(code)
   }
 }
 
