@@ -2,6 +2,7 @@
 //
 // An edit is applied to the plan as it is now, and not as its potter last saw it. So edits of
 // different pieces merge, and only an edit of a piece that has since changed is out of date.
+import ./layout { would_stand }
 import ./piece { Details, Piece }
 import ./placement { Placement }
 import ./plan { Plan, max_pieces }
@@ -26,12 +27,82 @@ pub fn Edit.piece_id(self) -> Text? {
   }
 }
 
+// What shelf `number` has to be after the edit.
+spec fn shelf_after(before: Plan, wanted: Edit, number: ShelfNumber) -> Shelf? {
+  match wanted {
+    :set_shelf(changed, shelf) if changed == number => shelf
+    :remove_shelf(removed) if removed == number => none
+    else => before.shelves.get(number)
+  }
+}
+
+// Whether `now` is `was` with just this change made to its details and its status.
+spec fn is_changed_as_asked(was: Piece, now: Piece, change: Change) -> Bool {
+  match change {
+    // New measurements may cost the piece its own support.
+    :describe(details) => now.details == details
+      and (now.status == was.status
+        or (was.status is :planned(placement) and now.status == :lost_support(placement)))
+    :place(placement) => now.details == was.details and now.status == :planned(placement)
+    :unplace => now.details == was.details and now.status is :unplaced
+    :mark_loaded => now.details == was.details
+      and was.status is :planned(placement)
+      and now.status == :loaded(placement)
+    // It can only lose its support if it was floating already, which no saved piece is.
+    :unmark => now.details == was.details
+      and was.status is :loaded(placement)
+      and (now.status == :planned(placement) or now.status == :lost_support(placement))
+  }
+}
+
 // Returns the plan as it would be after the edit, or fails with a Refusal.
 pub fn apply(before: Plan, wanted: Edit, potter: Str) -> SafePlan {
+  // A shelf is set or removed as asked, and no other shelf changes.
+  claim if succeeds {
+    every number: ShelfNumber {
+      result.plan.shelves.get(number) == shelf_after(before, wanted, number)
+    }
+  }
+
+  // A new piece starts in the unplaced list, and doesn't replace another.
+  claim if succeeds and wanted is :add_piece(id, details) {
+    not before.pieces.has(id)
+      and result.plan.pieces.get(id)
+        == Piece { details, status: :unplaced, version: 1, added_by: potter, changed_by: potter }
+  }
+
+  // No other edit adds one.
+  claim if succeeds {
+    every id, _ in result.plan.pieces {
+      before.pieces.has(id) or (wanted is :add_piece(added, _) and added == id)
+    }
+  }
+
+  // A piece is changed as asked, in the potter's name.
+  claim if succeeds and wanted is :change_piece(id, _, change) {
+    before.pieces.get(id) is some(was)
+      and result.plan.pieces.get(id) is some(now)
+      and is_changed_as_asked(was, now, change)
+      and now.added_by == was.added_by
+      and now.changed_by == potter
+  }
+
+  claim if succeeds and wanted is :remove_piece(id, _) { not result.plan.pieces.has(id) }
+
   // The other pieces are all still there, and at most have gone to the unplaced list.
   claim if succeeds {
     every id, was in before.pieces {
-      wanted.piece_id() == id or (result.plan.pieces.get(id) is some(now) and is_kept(was, now))
+      wanted.piece_id() == id
+        or (result.plan.pieces.get(id) is some(now) and is_kept(was, now, potter))
+    }
+  }
+
+  // A piece only loses its support if nothing in the new plan would hold it where it was.
+  claim if succeeds {
+    every id, now in result.plan.pieces {
+      if now.status is :lost_support(last) and before.pieces.get(id)?.status != now.status {
+        not would_stand(Piece { ..now, status: :planned(last) }, result.plan, result.steps)
+      }
     }
   }
 

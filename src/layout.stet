@@ -49,6 +49,10 @@ pub spec fn is_held_by(piece: Piece, support: Step) -> Bool {
     and support.pose.can_seat(piece.details.planter, seat.joint)
 }
 
+pub spec fn would_stand(piece: Piece, plan: Plan, steps: [Step]) -> Bool {
+  is_on_a_shelf(piece, plan) or any support in steps { is_held_by(piece, support) }
+}
+
 // Returns the pieces that are held up, in loading order: shelf by shelf, from the back to the
 // front, and a whole stack at a time. A piece is left out if its shelf is gone, or if its support
 // is gone, is left out or doesn't fit it.

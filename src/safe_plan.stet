@@ -1,6 +1,6 @@
 // Rechecks support, clearance and weight. Every edit ends here, and only a SafePlan is saved.
 import ./clearance { collide, is_too_tall, overhangs }
-import ./layout { Step, has_step, is_held_by, is_on_a_shelf, is_supported, lay_out }
+import ./layout { Step, has_step, is_supported, lay_out, would_stand }
 import ./loading { check_covers, check_supports, is_loaded, is_on_loaded }
 import ./piece { Piece }
 import ./plan { Plan }
@@ -38,31 +38,35 @@ spec fn has_room(plan: Plan, steps: [Step], at: Int) -> Bool {
 }
 
 // Whether settling left a piece alone, or did no more than move it to the unplaced list.
-pub spec fn is_kept(was: Piece, now: Piece) -> Bool {
+pub spec fn is_kept(was: Piece, now: Piece, potter: Str) -> Bool {
   now == was
     or (was.status is :planned(placement)
       and now.status is :lost_support(last)
       and last == placement
       and now.details == was.details
+      and now.added_by == was.added_by
+      and now.changed_by == potter
       and now.version > was.version)
 }
 
 // Moves the pieces that nothing holds up to the unplaced list, in the name of `potter`. Fails with
 // a Refusal if the rest don't fit, are too heavy or couldn't be loaded.
 pub fn settle(proposed: Plan, potter: Str) -> SafePlan {
+  claim if succeeds { identical(result.plan.shelves, proposed.shelves) }
+  claim if succeeds {
+    every id, _ in result.plan.pieces { proposed.pieces.has(id) }
+  }
+
   claim if succeeds {
     every id, was in proposed.pieces {
-      result.plan.pieces.get(id) is some(now) and is_kept(was, now)
+      result.plan.pieces.get(id) is some(now) and is_kept(was, now, potter)
     }
   }
 
   // Nothing is unplaced while its shelf is there, or while a piece that stands would hold it.
   claim if succeeds {
     every id, was in proposed.pieces {
-      if is_on_a_shelf(was, proposed)
-          or (any support in result.steps { is_held_by(was, support) }) {
-        result.plan.pieces.get(id) == was
-      }
+      if would_stand(was, proposed, result.steps) { result.plan.pieces.get(id) == was }
     }
   }
 
@@ -80,7 +84,7 @@ fn without_floating(proposed: Plan, standing: Set<Text>, potter: Str) -> Plan {
   claim every id, _ in result.pieces { proposed.pieces.has(id) }
   claim every id, was in proposed.pieces {
     result.pieces.get(id) is some(now)
-      and is_kept(was, now)
+      and is_kept(was, now, potter)
       and if standing.has(id) { now == was } else { now.status is not :planned(_) }
   }
 
