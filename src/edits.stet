@@ -48,7 +48,8 @@ spec fn is_changed_as_asked(was: Piece, now: Piece, change: Change) -> Bool {
     :mark_loaded => now.details == was.details
       and was.status is :planned(placement)
       and now.status == :loaded(placement)
-    // It can only lose its support if it was floating already, which no saved piece is.
+    // It could only lose its support if it were floating already. same_places.stet proves that in a
+    // saved plan it doesn't.
     :unmark => now.details == was.details
       and was.status is :loaded(placement)
       and (now.status == :planned(placement) or now.status == :lost_support(placement))
