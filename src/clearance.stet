@@ -1,5 +1,6 @@
 // Whether there's room for each piece. A shelf's `gap_mm` is the air to leave beside and over its
 // stacks.
+import ./clay { share_no_clay }
 import ./layout { Step }
 import ./shelf { Shelf }
 
@@ -14,9 +15,28 @@ pub fn is_too_tall(step: Step, shelf: Shelf) -> Bool {
   step.pose.top_mm() + shelf.gap_mm > shelf.headroom_mm
 }
 
+// Whether two pieces on a shelf leave each other room. In one stack, they have no clay in the same
+// place. Otherwise their centres are at least both radiuses and the gap apart.
+pub spec fn leave_room(a: Step, b: Step, shelf: Shelf) -> Bool {
+  opaque
+
+  if a.spot == b.spot { return share_no_clay(a.pose, b.pose) }
+  a.spot.shelf != b.spot.shelf or are_apart(a, b, shelf.gap_mm)
+}
+
+// This is in half millimetres, in which a radius is a whole number.
+spec fn are_apart(a: Step, b: Step, gap_mm: Int) -> Bool {
+  (x, y) = (2 * b.spot.x_mm - 2 * a.spot.x_mm, 2 * b.spot.y_mm - 2 * a.spot.y_mm)
+  reach = a.pose.planter.rim_mm + 2 * gap_mm + b.pose.planter.rim_mm
+  reach * reach <= x * x + y * y
+}
+
 // Whether two pieces are in each other's way. Pieces of different stacks have to be apart as seen
 // from above, whatever their heights, so that either can be lowered in after the other.
 pub fn collide(a: Step, b: Step, shelf: Shelf) -> Bool {
+  claim result or leave_room(a, b, shelf)
+  claim if a.spot != b.spot and leave_room(a, b, shelf) { not result }
+
   if a.spot.shelf != b.spot.shelf { return false }
   (across, back) = (a.spot.x_mm - b.spot.x_mm, a.spot.y_mm - b.spot.y_mm)
   if across == 0 and back == 0 { return a.pose.runs_into(b.pose) }

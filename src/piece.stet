@@ -21,6 +21,13 @@ pub fn Piece.new(details: Details, potter: Str) -> Piece {
 
 // Returns none if the piece is in the unplaced list.
 pub fn Piece.placement(self) -> Placement? {
+  // The code and its claims both call this, so only these would notice a mistake in it.
+  claim if result is some(placement) {
+    @status == :planned(placement) or @status == :loaded(placement)
+  }
+
+  claim if result is none { @status is :unplaced | :lost_support(_) }
+
   match @status {
     :planned(placement) | :loaded(placement) => placement
     :unplaced | :lost_support(_) => none

@@ -3,6 +3,7 @@
 // A planter is round, with straight sides that widen from its base to its rim. One that rests on
 // another is centred on it, so all the pieces of a stack share an axis.
 import json { Json }
+import ./clay { is_in_hollow, is_in_hollow_at, share_no_clay, two_levels_are_enough }
 import ./units { Length, Weight, WeightLimit }
 
 // The rim and the base are outside diameters. The floor is as thick as the wall. The limit is the
@@ -45,8 +46,35 @@ pub fn Pose.seat(self, planter: Planter, joint: Joint) -> Pose {
   Pose { planter, bottom_mm, is_upside_down: joint is :rim_to_rim }
 }
 
+spec fn is_within_both_walls(excess_mm: Int, a: Planter, b: Planter) -> Bool {
+  excess_mm <= a.wall_mm and excess_mm <= b.wall_mm
+}
+
 // Whether this one would hold `planter` up, whatever the weights are.
 pub fn Pose.can_seat(self, planter: Planter, joint: Joint) -> Bool {
+  // The code and the claims on a layout both call this, so only these would notice a mistake in it.
+  claim if joint is :rim_to_rim {
+    result
+      == (not @is_upside_down
+        and is_within_both_walls(planter.rim_mm - @planter.rim_mm, planter, @planter)
+        and is_within_both_walls(@planter.rim_mm - planter.rim_mm, planter, @planter))
+  }
+
+  claim if joint is :base_to_base {
+    result
+      == (@is_upside_down
+        and is_within_both_walls(planter.base_mm - @planter.base_mm, planter, @planter))
+  }
+
+  claim if joint is :nested {
+    result
+      == (not @is_upside_down and is_in_hollow(self, Pose {
+        planter,
+        bottom_mm: @bottom_mm + @planter.wall_mm,
+        is_upside_down: false,
+      }))
+  }
+
   // With this much between two diameters, half of the thinner wall still bears.
   slack = min(@planter.wall_mm, planter.wall_mm)
   match joint {
@@ -58,6 +86,9 @@ pub fn Pose.can_seat(self, planter: Planter, joint: Joint) -> Bool {
 
 // Whether two planters on one axis would need the same space. They may touch.
 pub fn Pose.runs_into(self, other: Pose) -> Bool {
+  claim result or share_no_clay(self, other)
+
+  proof two_levels_are_enough(self, other)
   shares_heights = @bottom_mm < other.top_mm() and other.bottom_mm < @top_mm()
   shares_heights and not @surrounds(other) and not other.surrounds(self)
 }
@@ -65,11 +96,15 @@ pub fn Pose.runs_into(self, other: Pose) -> Bool {
 // Whether `inner` is in this one's hollow, at the heights that they share. Sides are straight, so
 // it's enough to look at the lowest and the highest of those.
 fn Pose.surrounds(self, inner: Pose) -> Bool {
+  claim result == is_in_hollow(self, inner)
+
   (low, high) = (max(@bottom_mm, inner.bottom_mm), min(@top_mm(), inner.top_mm()))
   @has_room_at(low, inner) and @has_room_at(high, inner)
 }
 
 fn Pose.has_room_at(self, level_mm: Int, inner: Pose) -> Bool {
+  claim result == is_in_hollow_at(self, inner, level_mm)
+
   if @distance_from_base(level_mm) < @planter.wall_mm { return false }  // That's in the floor.
   hollow = @scaled_width_at(level_mm) - 2 * @planter.wall_mm * @planter.height_mm
   inner.scaled_width_at(level_mm) * @planter.height_mm <= hollow * inner.planter.height_mm

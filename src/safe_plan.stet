@@ -1,5 +1,5 @@
 // Rechecks support, clearance and weight. Every edit ends here, and only a SafePlan is saved.
-import ./clearance { collide, is_too_tall, overhangs }
+import ./clearance { collide, is_too_tall, leave_room, overhangs }
 import ./layout { Step, has_step, is_supported, lay_out, would_stand }
 import ./loading { check_covers, check_supports, is_loaded, is_on_loaded }
 import ./piece { Piece }
@@ -34,7 +34,7 @@ spec fn has_room(plan: Plan, steps: [Step], at: Int) -> Bool {
   rim_mm <= 2 * step.spot.x_mm <= 2 * shelf.width_mm - rim_mm
     and rim_mm <= 2 * step.spot.y_mm <= 2 * shelf.depth_mm - rim_mm
     and step.pose.bottom_mm + height_mm + shelf.gap_mm <= shelf.headroom_mm
-    and every other in 0..at { not collide(steps[other], step, shelf) }
+    and every other in 0..at { leave_room(steps[other], step, shelf) }
 }
 
 // Whether settling left a piece alone, or did no more than move it to the unplaced list.
