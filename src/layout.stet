@@ -1,4 +1,8 @@
 // Works out where each piece stands, by building the load up from the shelves.
+import ./covers {
+  fills_before_covering, goes_over, has_waited_its_turn, may_go_before,
+  taking_turns_fills_before_covering,
+}
 import ./piece { Piece }
 import ./placement { Placement, Seat, Spot }
 import ./plan { Plan }
@@ -74,6 +78,9 @@ pub fn lay_out(plan: Plan) -> List<Step> {
     }
   }
 
+  // Each cover comes after all that it shuts in.
+  claim fills_before_covering(result)
+
   riders = riders_by_support(plan)
   var steps = List<Step>(), pending = stack_bottoms(plan), done = Set<Text>()
   while pending.pop() is some(step) {
@@ -91,6 +98,10 @@ pub fn lay_out(plan: Plan) -> List<Step> {
       }
     }
 
+    invariant every at in 0..steps.size { has_waited_its_turn(steps[at], steps, at) }
+    invariant every waiting in pending { has_waited_its_turn(waiting, steps, steps.size) }
+    invariant is_next_last(pending)
+
     if done.has(step.id) { continue }
     done.add(step.id)
     if riders.get(step.id) is some(on_it) { pending.append(seated_on(step, steps.size, on_it)) }
@@ -98,7 +109,14 @@ pub fn lay_out(plan: Plan) -> List<Step> {
     steps.push(step)
   }
 
+  proof taking_turns_fills_before_covering(steps)
   steps
+}
+
+spec fn is_next_last(pending: [Step]) -> Bool {
+  every sooner in 0..pending.size {
+    every later in 0..sooner { may_go_before(pending[sooner], pending[later]) }
+  }
 }
 
 // The pieces that stand on shelves. The one to load first is last.
@@ -164,6 +182,8 @@ fn seated_on(support: Step, at: Size, riders: [Rider]) -> List<Step> {
   claim every rider in riders {
     if support.pose.can_seat(rider.planter, rider.seat.joint) { has_step(result, rider.id) }
   }
+
+  claim is_next_last(result)
 
   var seated = List<Step>()
   for Rider { id, planter, seat } in riders {

@@ -1,4 +1,5 @@
 // Keeps the loaded marks true to what can be done in a real kiln.
+import ./covers { goes_over, is_shut_in }
 import ./layout { Step }
 import ./plan { Plan }
 import ./refusal { Refusal }
@@ -39,11 +40,36 @@ pub fn check_supports(plan: Plan, steps: [Step], standing: Set<Text>) {
   }
 }
 
+pub spec fn is_under_a_loaded_cover(plan: Plan, steps: [Step], inner: Int) -> Bool {
+  any cover in steps { is_loaded(plan, cover) and is_shut_in(steps, inner, cover) }
+}
+
 // Fails if a piece that's still to be loaded is inside a pair whose cover is already on.
 pub fn check_covers(plan: Plan, steps: [Step]) {
+  proved require every at in 0..steps.size {
+    if steps[at].support is some(below) { below < at }
+  }
+
+  claim succeeds == every at in 0..steps.size {
+    if is_under_a_loaded_cover(plan, steps, at) { is_loaded(plan, steps[at]) }
+  }
+
   covers = widest_loaded_covers(plan, steps)
   var shut_in_by = Map<Size, Size>()
   for at, step in steps {
+    invariant every inner, cover in shut_in_by {
+      inner < at
+        and cover < steps.size
+        and is_loaded(plan, steps[cover])
+        and is_shut_in(steps, inner, steps[cover])
+    }
+
+    invariant every inner in 0..at {
+      if is_under_a_loaded_cover(plan, steps, inner) {
+        shut_in_by.has(inner) and is_loaded(plan, steps[inner])
+      }
+    }
+
     below = step.support else continue
     cover = if covers.get(below) is some(own) and is_wider_cover(steps[own], step) {
       own
@@ -56,8 +82,24 @@ pub fn check_covers(plan: Plan, steps: [Step]) {
   }
 }
 
+spec fn is_loaded_cover_on(plan: Plan, step: Step, below: Int) -> Bool {
+  step.pose.is_upside_down and is_loaded(plan, step) and step.support == below
+}
+
 // From the position of each covered planter to that of its outermost cover in the kiln.
 fn widest_loaded_covers(plan: Plan, steps: [Step]) -> Map<Size, Size> {
+  claim every below, at in result {
+    at < steps.size and is_loaded_cover_on(plan, steps[at], below)
+  }
+
+  claim every step in steps {
+    if step.support is some(below) and is_loaded_cover_on(plan, step, below) {
+      result.get(below) is some(at)
+        and at < steps.size
+        and steps[at].pose.planter.rim_mm >= step.pose.planter.rim_mm
+    }
+  }
+
   var covers = Map<Size, Size>()
   for at, step in steps {
     if step.pose.is_upside_down and is_loaded(plan, step) and step.support is some(below) {

@@ -1,7 +1,8 @@
 // Rechecks support, clearance and weight. Every edit ends here, and only a SafePlan is saved.
 import ./clearance { collide, is_too_tall, leave_room, overhangs }
+import ./covers { fills_before_covering }
 import ./layout { Step, has_step, is_supported, lay_out, would_stand }
-import ./loading { check_covers, check_supports, is_loaded, is_on_loaded }
+import ./loading { check_covers, check_supports, is_loaded, is_on_loaded, is_under_a_loaded_cover }
 import ./piece { Piece }
 import ./plan { Plan }
 import ./planter { Planter }
@@ -25,6 +26,11 @@ pub type SafePlan { pub readonly plan: Plan, pub readonly steps: List<Step> }
   // A loaded piece rests only on loaded ones, so nothing under it can move.
   claim every step in @steps {
     if is_loaded(@plan, step) { is_on_loaded(@plan, @steps, step) }
+  }
+  // Contents go in before their cover, both in the order and in the marks.
+  claim fills_before_covering(@steps)
+  claim every at in 0..@steps.size {
+    if is_under_a_loaded_cover(@plan, @steps, at) { is_loaded(@plan, @steps[at]) }
   }
 
 spec fn has_room(plan: Plan, steps: [Step], at: Int) -> Bool {
