@@ -1,7 +1,7 @@
 // Makes long runs of random edits, on the real plan and on the model.
 import random
 import ./model { Model, Pot, has_clay_over }
-import ./planter { Joint, Planter }
+import ./planter { Joint, Planter, Pose }
 import ./samples { at, large, medium, on, small, wide_shelf }
 import ./weights { carried_by_steps }
 
@@ -79,19 +79,28 @@ fn expect_same(safe: SafePlan, model: Model) {
   }
 }
 
+// The real plan and the model.
+data Both {
+  safe: SafePlan,
+  model: Model,
+  refusals: Set<Text> = Set(),         // the codes of those that they've agreed on
+  cleared: Set<(Pose, Pose)> = Set(),  // pairs that needn't be lowered past each other again
+}
+
 // The harm that the rules on order are there to prevent, whatever those rules say.
-fn expect_can_be_loaded(safe: SafePlan) {
+fn Both.expect_can_be_loaded(edit self, safe: SafePlan) {
   is_in = safe.steps.map(step => safe.plan.pieces[step.id].status is :loaded(_))
   for index, step in safe.steps {
     for other_index, other in safe.steps {
       is_in_first = other_index < index or (is_in[other_index] and not is_in[index])
-      if is_in_first and other.spot == step.spot { expect not has_clay_over(other.pose, step.pose) }
+      pair = (other.pose, step.pose)
+      if is_in_first and other.spot == step.spot and not @cleared.has(pair) {
+        expect not has_clay_over(other.pose, step.pose)
+        @cleared.add(pair)
+      }
     }
   }
 }
-
-// The real plan and the model, and the codes of the refusals that they've agreed on.
-data Both { safe: SafePlan, model: Model, refusals: Set<Text> = Set() }
 
 fn Both.new() -> Both {
   Both { safe: settle(Plan {}, "ann"), model: Model { shelves: Map(), pots: Map() } }
@@ -116,7 +125,7 @@ fn Both.make(edit self, wanted: Edit) -> Bool {
 
   @model = expected else panic("the model refuses this edit")
   expect_same(after, @model)
-  expect_can_be_loaded(after)
+  @expect_can_be_loaded(after)
   @safe = after
   true
 }
