@@ -17,28 +17,47 @@ pub State is store.Tables
 
 pub const database = saved_state.Database<State>.new()
 
+// Whether the tables have just the plan's shelves and pieces.
+pub spec fn State.holds(self, plan: Plan) -> Bool {
+  (every number: ShelfNumber { @shelves.row(number) == plan.shelves.get(number) })
+    and every id: Text { @pieces.row(id) == plan.pieces.get(id) }
+}
+
 pub fn State.plan(self) -> Plan {
+  claim @holds(result)
+
   Plan { shelves: @shelves.all().to_map(), pieces: @pieces.all().to_map() }
 }
 
 pub fn State.piece(self, id: Str) -> Piece? { @pieces.get(id) }
 
-// Writes just the rows that differ.
 pub fn State.save(edit self, safe: SafePlan) {
-  for number in @shelves.all().keys() {
-    if not safe.plan.shelves.has(number) { @shelves.remove(number) }
+  claim @holds(safe.plan)
+
+  set_rows(edit @shelves, safe.plan.shelves)
+  set_rows(edit @pieces, safe.plan.pieces)
+}
+
+// Writes just the rows that differ.
+fn set_rows<K: store.SavedKey + Key, V: Copy + Owned + Equal>(
+  edit table: store.Table<K, V>,
+  rows: Map<K, V>,
+) {
+  claim every key: K { table.row(key) == rows.get(key) }
+
+  keys = table.all().keys()
+  for done, key in keys {
+    invariant every other: K {
+      if table.row(other) is not none { rows.has(other) or keys[done..].has(other) }
+    }
+
+    if not rows.has(key) { table.remove(key) }
   }
 
-  for number, shelf in safe.plan.shelves {
-    if @shelves.get(number) != shelf { @shelves.put(number, shelf) }
-  }
+  for key, row in rows {
+    invariant every other: K { table.row(other) == rows.get(other) or _rest.has(other) }
 
-  for id in @pieces.all().keys() {
-    if not safe.plan.pieces.has(id) { @pieces.remove(id) }
-  }
-
-  for id, piece in safe.plan.pieces {
-    if @pieces.get(id) != piece { @pieces.put(id, piece) }
+    if table.get(key) != row { table.put(key, row) }
   }
 }
 
