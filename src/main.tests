@@ -371,6 +371,23 @@ test "a piece that's placed as its support is removed ends up unplaced" {
   })
 }
 
+test "a potter who's dismissed during an edit either makes it or is refused" {
+  with_stack(Kiln { master, ann, top, .. } => {
+    ann_id = master.get("/members").text_at("members.1.id")
+    replies = simulate(only: [], () => tasks.map_index(2, i => {
+      if i == 0 {
+        master.delete("/potters/{ann_id}")
+      } else {
+        ann.delete("/pieces/{top}?version=2")
+      }
+    }))
+
+    is_gone = master.get("/pieces/{top}").status() == 404
+    expect replies[0].status() == 204 and replies[1].status() == if is_gone { 200 } else { 403 }
+    expect ann.get("/plan").status() == 403
+  })
+}
+
 // This runs many times, with a crash, a power loss or a disk fault at each write in turn.
 test "whatever fails, a support and its stack leave together, and a retry does it once" {
   with_stack(Kiln { ann, bottom, top, .. } => {

@@ -4,7 +4,7 @@ import json
 import server/http { Patch, Request, Response }
 import server/saved_state { Tx }
 import server/verbs { Verbs }
-import ./access { Master, Potter }
+import ./access { Master, Potter, role_for }
 import ./edits { Edit }
 import ./layout { lay_out }
 import ./piece { Details }
@@ -121,6 +121,8 @@ fn unmark(master: Master, request: Request, id: Str, seen: Seen) -> Response {
 }
 
 fn make_edit(edit state: State, tx: Tx, wanted: Edit) -> Response {
+  // A route has checked its caller already, but the rules' proofs only see what's checked here.
+  if tx.role < role_for(wanted) { fail error.forbidden() }
   member = tx.members.get(tx.user_id) else panic("a signed-in caller is a member")
   before = state.plan()
   after = edits.apply(before, wanted, member.name) catch refusal {

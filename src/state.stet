@@ -78,21 +78,29 @@ pub State is saved_state.Stored {
 
     same_shelves = shelves.all_changes(before.shelves, (_, was, now) => was == now)
     same_pieces = pieces.all_changes(before.pieces, (_, was, now) => was == now)
-    tx.guard_rule("only the kiln master changes shelves", tx.role >= master_role or same_shelves)
-    tx.guard_rule("only potters change pieces", tx.role >= potter_role or same_pieces)
+    kept_shelf_role =
+      tx.keeps_rule("only the kiln master changes shelves", tx.role >= master_role or same_shelves)
+    proved require kept_shelf_role
+
+    kept_piece_role =
+      tx.keeps_rule("only potters change pieces", tx.role >= potter_role or same_pieces)
+    proved require kept_piece_role
 
     has_new_version = pieces.all_changes(before.pieces, (_, was, now) => match (was, now) {
       (some(earlier), some(later)) => later == earlier or later.version > earlier.version
       else => true
     })
 
-    tx.guard_rule("a piece that changes gets a new version", has_new_version)
+    kept_versions = tx.keeps_rule("a piece that changes gets a new version", has_new_version)
+    proved require kept_versions
 
     keeps_marks = pieces.all_changes(before.pieces, (_, was, now) => {
       was == now or not (is_loaded(was) or is_loaded(now))
     })
 
-    tx.guard_rule("only the kiln master marks pieces", tx.role >= master_role or keeps_marks)
+    kept_mark_role =
+      tx.keeps_rule("only the kiln master marks pieces", tx.role >= master_role or keeps_marks)
+    proved require kept_mark_role
 
     loaded_stay = pieces.all_changes(before.pieces, (_, was, now) => {
       not is_loaded(was) or (now?.details == was?.details and now?.placement() == was?.placement())
