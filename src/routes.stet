@@ -9,6 +9,8 @@ import ./edits { Edit }
 import ./layout { lay_out }
 import ./piece { Details }
 import ./placement { Placement }
+import ./safe_plan { SafePlan }
+import ./same_places { keeps_loaded_records, no_edit_moves_a_loaded_piece }
 import ./shelf { Shelf, ShelfNumber }
 import ./state { State, database }
 import ./views { OrderView, PieceView, PlanView }
@@ -121,6 +123,13 @@ fn unmark(master: Master, request: Request, id: Str, seen: Seen) -> Response {
 }
 
 fn make_edit(edit state: State, tx: Tx, wanted: Edit) -> Response {
+  // An edit that's accepted was applied to the stored rows, and its result is what's stored now.
+  claim if succeeds and result.status < 400 {
+    any edits.apply(before, applied, _) returned after {
+      (old state).holds(before) and applied == wanted and state.holds(after.plan)
+    }
+  }
+
   // A route has checked its caller already, but the rules' proofs only see what's checked here.
   if tx.role < role_for(wanted) { fail error.forbidden() }
   member = tx.members.get(tx.user_id) else panic("a signed-in caller is a member")
@@ -131,6 +140,12 @@ fn make_edit(edit state: State, tx: Tx, wanted: Edit) -> Response {
   }
 
   state.save(after)
+  prove every saved: SafePlan {
+    if (old state).holds(saved.plan) { keeps_loaded_records(saved.plan, after.plan) }
+  } by {
+    no_edit_moves_a_loaded_piece(saved, before, wanted, member.name)
+  }
+
   reply = views.of_edit(before, after, wanted.piece_id())
   http.json_of(if wanted is :add_piece(..) { 201 } else { 200 }, reply)
 }

@@ -33,6 +33,8 @@ pub type SafePlan { pub readonly plan: Plan, pub readonly steps: List<Step> }
     if is_under_a_loaded_cover(@plan, @steps, at) { is_loaded(@plan, @steps[at]) }
   }
 
+pub spec fn SafePlan.empty() -> SafePlan { SafePlan { plan: Plan {}, steps: [] } }
+
 spec fn has_room(plan: Plan, steps: [Step], at: Int) -> Bool {
   step = steps.get(at) else return false
   shelf = plan.shelves.get(step.spot.shelf) else return false

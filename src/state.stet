@@ -5,6 +5,7 @@ import ./access { master_role, potter_role }
 import ./piece { Piece }
 import ./plan { Plan }
 import ./safe_plan { SafePlan, settle }
+import ./same_places { keeps_loaded_places, loaded_pieces_stay }
 import ./shelf { Shelf, ShelfNumber }
 
 // The tables are private, so that `save` is the only way to change them.
@@ -16,12 +17,6 @@ pub type State {
 pub State is store.Tables
 
 pub const database = saved_state.Database<State>.new()
-
-// Whether the tables have just the plan's shelves and pieces.
-pub spec fn State.holds(self, plan: Plan) -> Bool {
-  (every number: ShelfNumber { @shelves.row(number) == plan.shelves.get(number) })
-    and every id: Text { @pieces.row(id) == plan.pieces.get(id) }
-}
 
 pub fn State.plan(self) -> Plan {
   claim @holds(result)
@@ -110,5 +105,71 @@ pub State is saved_state.Stored {
 
     is_safe = (same_shelves and same_pieces) or after.is_settled()
     tx.guard_rule("every placed piece is supported, has room and isn't overloaded", is_safe)
+
+    // Those two are proved as well, for every change that starts from a safe plan. They stay as
+    // guards for rows that an older version saved. Only tests skip a proof (package.stet).
+    if not tx.skips_proof {
+      proved require if before.is_safe() { after.is_safe() }
+      proved require if before.is_safe() { loaded_stay }
+      proof keeping_rows_keeps_places(before, after)
+      proved require after.keeps_loaded_places(before)
+    }
+  }
+}
+
+// ## What the claims above mean
+
+// Whether the tables have just the plan's shelves and pieces.
+pub spec fn State.holds(self, plan: Plan) -> Bool {
+  (every number: ShelfNumber { @shelves.row(number) == plan.shelves.get(number) })
+    and every id: Text { @pieces.row(id) == plan.pieces.get(id) }
+}
+
+// Whether the rows are those of a plan of which all of SafePlan's claims are true.
+pub spec fn State.is_safe(self) -> Bool {
+  any safe: SafePlan { @holds(safe.plan) }
+}
+
+pub proof fn new_state_is_safe() {
+  claim State {}.is_safe()
+
+  prove State {}.holds(SafePlan.empty().plan)
+}
+
+// Whether each piece that was loaded is on the same spot, at the same height and the same way up.
+spec fn State.keeps_loaded_places(self, before: State) -> Bool {
+  opaque
+
+  every was: SafePlan {
+    every now: SafePlan {
+      if before.holds(was.plan) and @holds(now.plan) { keeps_loaded_places(was, now) }
+    }
+  }
+}
+
+// Whether each piece that was loaded has the same details and placement.
+spec fn State.keeps_loaded_rows(self, before: State) -> Bool {
+  every id: Text {
+    if before.pieces.row(id) is some(was) and was.status is :loaded(_) {
+      @pieces.row(id) is some(now)
+        and now.details == was.details
+        and now.placement() == was.placement()
+    }
+  }
+}
+
+proof fn keeping_rows_keeps_places(before: State, after: State) {
+  claim if not before.is_safe() or after.keeps_loaded_rows(before) {
+    after.keeps_loaded_places(before)
+  }
+
+  prove every was: SafePlan {
+    every now: SafePlan {
+      if before.holds(was.plan) and after.holds(now.plan) and after.keeps_loaded_rows(before) {
+        keeps_loaded_places(was, now)
+      }
+    }
+  } by {
+    loaded_pieces_stay(was, now)
   }
 }
