@@ -43,6 +43,12 @@ pub spec fn has_step(steps: [Step], id: Str) -> Bool {
   any step in steps { step.id == id }
 }
 
+pub spec fn has_no_repeats(steps: [Step]) -> Bool {
+  every at in 0..steps.size {
+    every other in 0..at { steps[other].id != steps[at].id }
+  }
+}
+
 pub spec fn is_on_a_shelf(piece: Piece, plan: Plan) -> Bool {
   piece.placement() is some(:shelf(spot)) and plan.shelves.has(spot.shelf)
 }
@@ -57,29 +63,24 @@ pub spec fn would_stand(piece: Piece, plan: Plan, steps: [Step]) -> Bool {
   is_on_a_shelf(piece, plan) or any support in steps { is_held_by(piece, support) }
 }
 
+// Whether the steps are a loading order of just those pieces that are held up.
+pub spec fn is_layout(plan: Plan, steps: [Step]) -> Bool {
+  // Each piece comes after its support, and none comes twice.
+  (every at in 0..steps.size { is_supported(steps[at], plan, steps, at) })
+    and has_no_repeats(steps)
+    // Nothing that's held up is left out.
+    and (every id, piece in plan.pieces {
+      if would_stand(piece, plan, steps) { has_step(steps, id) }
+    })
+    // Each cover comes after all that it shuts in.
+    and fills_before_covering(steps)
+}
+
 // Returns the pieces that are held up, in loading order: shelf by shelf, from the back to the
 // front, and a whole stack at a time. A piece is left out if its shelf is gone, or if its support
 // is gone, is left out or doesn't fit it.
 pub fn lay_out(plan: Plan) -> List<Step> {
-  // Each piece comes after its support, and none comes twice.
-  claim every at in 0..result.size { is_supported(result[at], plan, result, at) }
-  claim every at in 0..result.size {
-    every other in 0..at { result[other].id != result[at].id }
-  }
-
-  // Nothing that's held up is left out.
-  claim every id, piece in plan.pieces {
-    if is_on_a_shelf(piece, plan) { has_step(result, id) }
-  }
-
-  claim every support in result {
-    every id, piece in plan.pieces {
-      if is_held_by(piece, support) { has_step(result, id) }
-    }
-  }
-
-  // Each cover comes after all that it shuts in.
-  claim fills_before_covering(result)
+  claim is_layout(plan, result)
 
   riders = riders_by_support(plan)
   var steps = List<Step>(), pending = stack_bottoms(plan), done = Set<Text>()

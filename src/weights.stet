@@ -3,7 +3,7 @@ import ./layout { Step }
 import ./shelf { ShelfNumber }
 
 // Whether the weight of the step at `upper` passes through the one at `lower`.
-spec fn is_above(steps: [Step], upper: Int, lower: Int) -> Bool {
+pub spec fn is_above(steps: [Step], upper: Int, lower: Int) -> Bool {
   claim if result { lower < upper }
   decreases upper
 
@@ -13,7 +13,7 @@ spec fn is_above(steps: [Step], upper: Int, lower: Int) -> Bool {
     and (below == lower or is_above(steps, below, lower))
 }
 
-spec fn weight_if_above(steps: [Step], upper: Int, lower: Int) -> Int {
+pub spec fn weight_if_above(steps: [Step], upper: Int, lower: Int) -> Int {
   if steps.get(upper) is some(step) and is_above(steps, upper, lower) {
     step.pose.planter.weight_g
   } else {
