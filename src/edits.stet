@@ -130,6 +130,16 @@ pub fn apply(before: Plan, wanted: Edit, potter: Str) -> SafePlan {
     }
   }
 
+  // Only marking a piece makes it loaded.
+  claim if succeeds {
+    every id, now in result.plan.pieces {
+      if now.status is :loaded(_) {
+        before.pieces.get(id) == now
+          or (wanted is :change_piece(edited, _, :mark_loaded) and edited == id)
+      }
+    }
+  }
+
   // A loaded piece stays just as it is, until its own mark is taken back.
   claim if succeeds {
     every id, was in before.pieces {

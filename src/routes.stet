@@ -40,11 +40,25 @@ pub fn add_routes(edit router: http.Router<Text>) {
 data Seen is http.Query { version: Int }
 
 fn show_plan(_: Potter, request: Request) -> PlanView {
-  database.read(request, state => views.of_plan(state.plan()))
+  claim if succeeds {
+    any saved_state.Database<State>.read<PlanView>(_, _, _) returned view {
+      identical(view, result)
+    }
+  }
+
+  database.read(request, state => {
+    claim views.shows_plan(result, state.plan())
+
+    views.of_plan(state.plan())
+  })
 }
 
 fn show_piece(_: Potter, request: Request, id: Str) -> PieceView {
   database.read(request, state => {
+    claim if succeeds {
+      views.shows_piece(result, state.plan(), lay_out(state.plan()), id)
+    }
+
     plan = state.plan()
     error.found(views.of_piece(plan, lay_out(plan), id))
   })
@@ -107,7 +121,17 @@ fn remove_shelf(master: Master, request: Request, number: ShelfNumber) -> Respon
 }
 
 fn show_loading_order(_: Master, request: Request) -> OrderView {
-  database.read(request, state => views.of_loading_order(state.plan()))
+  claim if succeeds {
+    any saved_state.Database<State>.read<OrderView>(_, _, _) returned view {
+      identical(view, result)
+    }
+  }
+
+  database.read(request, state => {
+    claim views.shows_order(result, state.plan())
+
+    views.of_loading_order(state.plan())
+  })
 }
 
 fn mark_loaded(master: Master, request: Request, id: Str, seen: Seen) -> Response {

@@ -1,13 +1,16 @@
 // What clients are shown.
+part views_claims
+
 import format { Flat }
 import json { Json }
-import ./layout { Step, lay_out }
+import ./layout { Step, has_step, is_layout, lay_out }
 import ./piece { Details }
 import ./placement { Placement, Spot }
-import ./plan { Plan }
+import ./plan { Plan, has_same_rows }
+import ./read_back { reads_back_the_same }
 import ./safe_plan { SafePlan }
 import ./shelf { Shelf, ShelfNumber }
-import ./weights { carried_by_shelf, carried_by_steps }
+import ./weights { carried_by_shelf, carried_by_steps, weight_above, weight_on_shelf }
 
 // What follows from a placement. Heights are above the shelf.
 data Position { spot: Flat<Spot>, bottom_mm: Int, top_mm: Int, upside_down: Bool, carried_g: Int }
@@ -39,6 +42,8 @@ pub data PieceView {
 pub PieceView is Json
 
 fn piece_at(plan: Plan, id: Str, position: Position?) -> PieceView {
+  claim shows_record(result, plan, id) and result.position == position
+
   piece = plan.pieces[id]
   PieceView {
     id,
@@ -60,6 +65,9 @@ fn piece_at(plan: Plan, id: Str, position: Position?) -> PieceView {
 
 // Returns none if the plan has no such piece.
 pub fn of_piece(plan: Plan, steps: [Step], id: Str) -> PieceView? {
+  claim (result is not none) == plan.pieces.has(id)
+  claim if result is some(view) { shows_piece(view, plan, steps, id) }
+
   if not plan.pieces.has(id) { return none }
   found = steps.find_where(step => step.id == id)
   piece_at(plan, id, found.map(at => position(steps[at], carried_by_steps(steps)[at])))
@@ -71,20 +79,32 @@ pub data PlanView { shelves: List<ShelfView>, placed: List<PieceView>, unplaced:
 pub PlanView is Json
 
 pub fn of_plan(plan: Plan) -> PlanView {
+  claim shows_plan(result, plan)
+
   steps = lay_out(plan)
   carried = carried_by_steps(steps)
-  PlanView {
-    shelves: plan.shelves.map((number, shelf) => {
-      ShelfView { number, shelf: Flat(shelf), carried_g: carried_by_shelf(steps, number) }
-    }),
-    placed: List.filled_by(
-      steps.size,
-      at => piece_at(plan, steps[at].id, position(steps[at], carried[at])),
-    ),
-    unplaced: plan.pieces.filter_map((id, piece) => {
-      if piece.placement() is none { piece_at(plan, id, none) } else { none }
-    }),
+  placed =
+    List.filled_by(steps.size, at => piece_at(plan, steps[at].id, position(steps[at], carried[at])))
+  PlanView { shelves: shelves_of(plan, steps), placed, unplaced: unplaced_in(plan) }
+}
+
+fn shelves_of(plan: Plan, steps: [Step]) -> List<ShelfView> {
+  claim shows_shelves(result, plan, steps)
+
+  plan.shelves.map((number, shelf) => {
+    ShelfView { number, shelf: Flat(shelf), carried_g: carried_by_shelf(steps, number) }
+  })
+}
+
+fn unplaced_in(plan: Plan) -> List<PieceView> {
+  claim shows_unplaced(result, plan)
+
+  var unplaced = List<PieceView>()
+  for id, piece in plan.pieces {
+    if piece.placement() is none { unplaced.push(piece_at(plan, id, none)) }
   }
+
+  unplaced
 }
 
 data StepView { step: Int, instruction: Text, piece: PieceView }
@@ -94,6 +114,8 @@ pub OrderView is Json
 
 // Steps are numbered from 1, and those that are done stay in the list.
 pub fn of_loading_order(plan: Plan) -> OrderView {
+  claim shows_order(result, plan)
+
   steps = lay_out(plan)
   carried = carried_by_steps(steps)
   OrderView {
@@ -127,6 +149,19 @@ pub data EditView { piece: PieceView?, lost_support: List<Text> }
 pub EditView is Json
 
 pub fn of_edit(before: Plan, after: SafePlan, edited: Text?) -> EditView {
+  claim if edited is some(id) and after.plan.pieces.has(id) {
+    result.piece is some(view) and shows_piece(view, after.plan, after.steps, id)
+  } else {
+    result.piece is none
+  }
+
+  claim every id: Text {
+    result.lost_support.has(id)
+      == (after.plan.pieces.get(id) is some(now)
+        and now.status is :lost_support(_)
+        and before.pieces.get(id)?.status != now.status)
+  }
+
   EditView {
     piece: if edited is some(id) { of_piece(after.plan, after.steps, id) } else { none },
     lost_support: after.plan.pieces.filter_map((id, piece) => {
