@@ -4,6 +4,7 @@ import tasks
 import server/access_test { Customer }
 import server/request_search
 import server/scenarios { Reply, TestClient, anonymous, as_user, kill, start }
+import server/two_worlds
 import ./piece { Details }
 import ./placement { Placement }
 import ./planter { Planter }
@@ -257,6 +258,50 @@ test "the master loads the kiln by following the order" {
   })
 }
 
+// The claims stop at the records that are written as JSON, and say nothing of an instruction's
+// words.
+test "a step's words and JSON name the right pieces and numbers" {
+  with_server(() => {
+    master = log_in_master()
+    expect master.put("/shelves/7", shelf).status() == 200
+    (ann, bo) = (admit(master, "ann"), admit(master, "bo"))
+    [urn, lid, tub, cup] = [("Urn", large), ("Lid", large), ("Tub", medium), ("Cup", small)].map(
+      ((label, planter)) => add(ann, json.encode(Details { label, planter }))
+    ) else panic("there are four")
+    for (id, placement) in [
+      (urn, at(7, 600, 400)),
+      (lid, on(urn, :rim_to_rim)),
+      (tub, on(lid, :base_to_base)),
+      (cup, on(tub, :nested)),
+    ] {
+      expect place(bo, id, 1, placement).status() == 200
+    }
+
+    (order, plan) = (master.get("/loading-order"), ann.get("/plan"))
+    expect List.filled_by(4, i => order.text_at("steps.{i}.instruction")) == [
+      "Stand Urn on shelf 7, 600 mm from the left and 400 mm from the back.",
+      "Turn Lid upside down, and set it rim to rim on Urn (step 1).",
+      "Stand Tub base to base on Lid (step 2).",
+      "Nest Cup in Tub (step 3).",
+    ]
+
+    for i in 0..4 {
+      expect order.int_at("steps.{i}.step") == i + 1
+      expect order.json_at("steps.{i}.piece") == plan.json_at("placed.{i}")
+    }
+
+    expect plan.json_at("placed.2").replace(tub, "TUB").replace(lid, "LID")
+      == `{"id":"TUB","version":2,"label":"Tub","planter":{"rim_mm":280,"base_mm":200,`
+        + `"height_mm":200,"wall_mm":8,"weight_g":3000,"limit_g":10000},"status":"planned",`
+        + `"placement":{"on":"piece","piece":"LID","joint":"base_to_base"},`
+        + `"position":{"shelf":7,"x_mm":600,"y_mm":400,"bottom_mm":600,"top_mm":800,`
+        + `"upside_down":false,"carried_g":500},"added_by":"ann","changed_by":"bo"}`
+    expect plan.json_at("shelves")
+      == `[{"number":7,"width_mm":2000,"depth_mm":1000,"headroom_mm":1000,"limit_g":200000,`
+        + `"gap_mm":0,"carried_g":19500}]`
+  })
+}
+
 test "a piece can't be marked before its support, after its cover, or from an old order" {
   with_stack(Kiln { master, ann, bottom, inner, cover, .. } => {
     expect refusal(mark(master, add_planter(ann, small), 1)) == "not_placed"
@@ -400,6 +445,17 @@ test "whatever fails, a support and its stack leave together, and a retry does i
 
     expect keyed.delete("/pieces/{bottom}?version=2").int_at("lost_support.size") == 3
     expect ann.get("/pieces/{top}").int_at("version") == 3
+  })
+}
+
+test "someone who hasn't been admitted can't tell what's in the plan" {
+  two_worlds.run(with_server, worlds => {
+    master = log_in_master()
+    (ann, visitor) = (admit(master, "ann"), enter("/join", "vic"))
+    _ = worlds.secretly(owner: ann, outsiders: [visitor, anonymous()], () => {
+      expect master.put("/shelves/1", shelf).status() == 200
+      place(ann, add(ann), 1, at(1, 500, 500))
+    })
   })
 }
 
