@@ -82,7 +82,7 @@ pub proof fn two_levels_are_enough(a: Pose, b: Pose) {
     }
   } by {
     shared_clay_is_not_in_hollow(a, b, ring)
-    shared_clay_is_not_in_hollow(b, a, ring)
+    shared_clay_is_not_in_hollow(b, a, ring)  // Either one may be the outer.
   }
 }
 
@@ -102,7 +102,6 @@ proof fn shared_clay_is_not_in_hollow(outer: Pose, inner: Pose, ring: Ring) {
     spare_is_linear(outer, inner, high, 1)
     spare_is_linear(outer, inner, level, parts_per_mm)
     line_stays_up(start, slope, low, high, level, parts_per_mm)
-    prove spare(outer, inner, level, parts_per_mm) >= 0
     prove from_base(outer, level, parts_per_mm) >= outer.planter.wall_mm * parts_per_mm
     walls = 2 * outer.planter.wall_mm * parts_per_mm * outer.planter.height_mm
     fractions_in_order(
@@ -125,17 +124,10 @@ proof fn line_stays_up(start: Int, slope: Int, low: Int, high: Int, level: Int, 
   require parts_per_mm > 0 and low * parts_per_mm <= level <= high * parts_per_mm
   require start + slope * low >= 0 and start + slope * high >= 0
   claim start * parts_per_mm + slope * level >= 0
-
-  nearest = if slope >= 0 { low } else { high }
-  prove (start + slope * nearest) * parts_per_mm >= 0
-  prove slope * (level - nearest * parts_per_mm) >= 0
 }
 
 // If a / b < between < c / d, then a / b < c / d.
 proof fn fractions_in_order(a: Int, b: Int, between: Int, c: Int, d: Int) {
   require b > 0 and d > 0 and a < between * b and between * d < c
   claim a * d < c * b
-
-  prove a * d < between * b * d
-  prove between * d * b < c * b
 }

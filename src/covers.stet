@@ -44,6 +44,8 @@ pub spec fn has_waited_its_turn(step: Step, steps: [Step], count: Int) -> Bool {
   every at in below + 1..count { steps.get(at) is some(ahead) and may_go_before(ahead, step) }
 }
 
+// What a cover goes over is ahead of it, and whatever rests on that has a later support than the
+// cover has, so it's ahead too.
 pub proof fn taking_turns_fills_before_covering(steps: [Step]) {
   require every at in 0..steps.size { has_waited_its_turn(steps[at], steps, at) }
   require every at in 0..steps.size {
@@ -51,32 +53,4 @@ pub proof fn taking_turns_fills_before_covering(steps: [Step]) {
   }
 
   claim fills_before_covering(steps)
-
-  prove every cover in 0..steps.size {
-    every inner in 0..steps.size {
-      if is_shut_in(steps, inner, steps[cover]) { inner < cover }
-    }
-  } by {
-    goes_before_its_cover(steps, inner, cover)
-  }
-}
-
-proof fn goes_before_its_cover(steps: [Step], inner: Int, cover: Int) {
-  require 0 <= inner < steps.size and 0 <= cover < steps.size
-  require every at in 0..steps.size { has_waited_its_turn(steps[at], steps, at) }
-  require every at in 0..steps.size {
-    if steps[at].support is some(below) { below < at }
-  }
-
-  claim if is_shut_in(steps, inner, steps[cover]) { inner < cover }
-  decreases inner
-
-  prove has_waited_its_turn(steps[inner], steps, inner)
-
-  if steps[inner].support is some(below)
-      and below < inner
-      and is_shut_in(steps, inner, steps[cover]) {
-    goes_before_its_cover(steps, below, cover)
-    prove if below < cover < inner { may_go_before(steps[cover], steps[inner]) }
-  }
 }

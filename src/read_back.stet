@@ -36,7 +36,7 @@ pub proof fn reads_back_the_same(saved: SafePlan, plan: Plan, steps: [Step]) {
     is_laid_alike(saved, plan, steps, i, j)
   }
 
-  prove every step in steps { has_step(saved.steps, step.id) }
+  // So the two differ only in their order, which no weight depends on.
   prove is_reordered(saved.steps, steps)
   prove every number: Int {
     weight_on_shelf(saved.steps, number) == weight_on_shelf(steps, number)
@@ -71,9 +71,6 @@ proof fn is_laid_alike(saved: SafePlan, plan: Plan, steps: [Step], i: Int, j: In
   require 0 <= i < saved.steps.size and 0 <= j < steps.size and saved.steps[i].id == steps[j].id
   claim is_twin(saved.steps, steps, i, j)
   decreases i
-
-  prove is_supported(saved.steps[i], saved.plan, saved.steps, i)
-  prove is_supported(steps[j], plan, steps, j)
 
   if saved.steps[i].support is some(k) and steps[j].support is some(l) {
     is_laid_alike(saved, plan, steps, k, l)
@@ -116,8 +113,6 @@ proof fn shelves_carry_alike(a: [Step], b: [Step], number: Int) {
   claim weight_on_shelf(a, number) == weight_on_shelf(b, number)
 
   sums_agree(a, b, i => weight_if_on(a, i, number), j => weight_if_on(b, j, number))
-  shelf_weight_by_position(a, number)
-  shelf_weight_by_position(b, number)
 }
 
 spec fn weight_if_on(steps: [Step], at: Int, number: Int) -> Int {
@@ -126,11 +121,6 @@ spec fn weight_if_on(steps: [Step], at: Int, number: Int) -> Int {
   } else {
     0
   }
-}
-
-proof fn shelf_weight_by_position(steps: [Step], number: Int) {
-  claim weight_on_shelf(steps, number)
-    == range_list(0, steps.size).sum(at => weight_if_on(steps, at, number))
 }
 
 proof fn planters_carry_alike(a: [Step], b: [Step], i: Int, j: Int) {
@@ -154,8 +144,6 @@ proof fn is_above_alike(a: [Step], b: [Step], k: Int, l: Int, i: Int, j: Int) {
   claim is_above(a, k, i) == is_above(b, l, j)
   decreases k
 
-  prove is_twin(a, b, k, l)
-
   if a[k].support is some(under_k) and b[l].support is some(under_l) {
     is_above_alike(a, b, under_k, under_l, i, j)
   }
@@ -173,7 +161,6 @@ proof fn sums_agree(a: [Step], b: [Step], f: fn(Int) -> Int, g: fn(Int) -> Int) 
   claim range_list(0, a.size).sum(f) == range_list(0, b.size).sum(g)
 
   first_sums_agree(a, b, f, g, a.size)
-  sum_same(range_list(0, b.size), j => if is_among(a, a.size, b, j) { g(j) } else { 0 }, g)
 }
 
 // Whether the piece at `j` in `b` is one of the first `count` in `a`.

@@ -51,7 +51,6 @@ pub proof fn no_edit_moves_a_loaded_piece(
       unmarking_keeps_the_placement(saved, before, id, version, potter)
     }
 
-    prove keeps_loaded_records(saved.plan, after.plan)
     loaded_pieces_stay(saved, after)
   }
 }

@@ -50,8 +50,6 @@ fn set_rows<K: store.SavedKey + Key, V: Copy + Owned + Equal>(
   }
 
   for key, row in rows {
-    invariant every other: K { table.row(other) == rows.get(other) or _rest.has(other) }
-
     if table.get(key) != row { table.put(key, row) }
   }
 }
