@@ -5,6 +5,7 @@ SPEC.md is a short brief. These are the guesses that the owner should look at fi
 
 - **What if a change would overload a planter, or leave too little room?** It's refused, and the reply names the pieces. That goes for a corrected measurement too, so its potter first takes the piece out of the plan. Only a lost support sends pieces to the unplaced list.
 - **What does "everything above it" count?** Every piece whose weight passes through the planter, including what's nested in it. A piece inside a closed pair doesn't carry the planter that covers it, since that rests on the outer rim.
+- **May a planter have two covers?** Yes, if both rims match its own and one cover fits under the other. The wider one shuts in the narrower and all that stands on it, so it goes in last.
 - **Is a loaded mark final?** Not quite. The kiln master can take one back, from the top down, since a slip would otherwise spoil the plan for good. Nobody else can.
 - **Whose pieces may a potter change?** Anyone's, since the plan is shared. Each piece says who added it and who changed it last.
 - **What happens after the firing?** The brief speaks of one load, so a server holds one. Start the next with a new data folder.
@@ -14,7 +15,7 @@ SPEC.md is a short brief. These are the guesses that the owner should look at fi
 1. No planter carries more than its limit, counting everything above it. Nor does a shelf.
 2. Nothing floats. Every placed piece stands on a shelf, or on a placed piece that fits it.
 3. Removing a support never drops another piece from the records. What lost its support goes to the unplaced list.
-4. The loading order always puts supports before what rests on them.
+4. The loading order always puts supports before what rests on them, and contents before their cover.
 5. A piece that's marked as loaded stays where it is, and only the kiln master marks one.
 6. Everything fits: no piece runs into another, hangs over its shelf or is too tall for it.
 7. Nobody's edit of a piece is overwritten by someone who hadn't seen it.
@@ -22,7 +23,6 @@ SPEC.md is a short brief. These are the guesses that the owner should look at fi
 ## Other rules
 - Two rims match if their diameters differ by no more than the thinner wall. A base may be narrower than the base under it, or wider by that much.
 - A nested piece is centred, so only one stands directly in a planter. More can go in or on that one.
-- A planter can have a second cover, if both rims match its own and one cover fits under the other. The wider one shuts in the narrower, and all that stands on it.
 - Stacks have to be apart as seen from above, even where one rim could pass over another. Pieces within a stack may touch, whatever the shelf's gap.
 - A piece loses its support when its shelf is removed, when the piece under it is deleted, unplaced or turned over, or when either is remeasured so that they no longer fit. All that's on it or in it is unplaced too, piece by piece, and nothing returns by itself.
 - Losing its support gives a piece a new version, in the name of whoever caused it. Being carried along with a moved stack doesn't.

@@ -69,20 +69,46 @@ An edit's reply has its `piece`, and in `lost_support` the ids of the pieces tha
 src/refusal.stet lists the reasons, and NOTES.md has the finer rules.
 
 ## What's proved
-These hold of the plan that comes out of any accepted edit. The claims are in src/safe_plan.stet and src/edits.stet.
+**The stored plan.** These hold of a new server, and every route keeps them, as will any that's added later (src/state.stet and src/safe_plan.stet).
 
 - No planter carries more than its limit, counting everything above it, and nor does a shelf.
-- Every placed piece is in the loading order exactly once, on a shelf that exists or after the piece that it rests on. Its height follows from that piece's.
-- No piece leaves the records unless the edit asks to delete that piece. The pieces that an edit isn't about are unchanged, or go to the unplaced list with their details, and they only go there if nothing holds them up.
-- No piece hangs over its shelf's edge or is too tall for it. Every piece has passed the test of fit with its support, and every pair the test for collisions. The geometry in those two tests is only tested.
-- A loaded piece's record doesn't change until its mark is taken back, and it rests only on loaded pieces.
-- An edit of a piece is only accepted at that piece's current version, and a placed piece goes where it was asked to.
+- Every placed piece is in the loading order exactly once, on a shelf that exists or after a piece that fits it. Its height follows from that piece's.
+- A cover comes after all that it shuts in, and is only marked as loaded if all of that is. It shuts in what's nested in the planter that it covers, any narrower cover on that planter, and whatever those hold up (src/covers.stet).
+- No piece hangs over its shelf's edge or is too tall for it. No two planters of a stack have clay in the same place (src/clay.stet), and the rims of different stacks are at least the shelf's gap apart.
+- A loaded piece rests only on loaded pieces. No change alters its details, its spot, its height or which way up it is, not even the one that takes its mark back.
+- Only the kiln master changes shelves or marks, and only a potter or the master changes pieces. A piece whose record changes gets a higher version.
+
+**An accepted edit** (src/edits.stet).
+
+- It's applied to the stored plan, and its result is what's stored.
+- It does what was asked, whether that's to add, correct, place, unplace, mark, unmark or delete a piece, or to set or remove a shelf. It adds no other piece, and changes no other shelf.
+- It names the current version of the piece that it changes or deletes.
+- No other piece leaves the records. The others are unchanged, or go to the unplaced list with their details.
+- A piece only loses its support if nothing in the new plan would hold it where it was.
+
+**The replies** (src/views_claims.stet).
+
+- `GET /loading-order` and `GET /plan` list every placed piece once, after its support and ahead of any cover that shuts it in. The order's steps are numbered from 1.
+- Each piece is shown with its own record, and with the spot, heights and carried weight that were found safe (src/read_back.stet). So no planter or shelf is shown over its limit.
+- `GET /plan` also has every shelf and every unplaced piece, once each.
+- `GET /pieces/:id` and an edit's reply show their piece in the same way, and `lost_support` has just the pieces that the edit left without support.
+
+**Where the proofs stop.**
+
+- They don't say that an edit is ever accepted, and they leave out calls that panic or run out of time.
+- They begin at the edit that a handler makes from its request, and end at the record that's written as JSON.
+- They take the libraries' word for storage, routing and who is signed in.
+- Rows that an older version saved aren't known to be safe until a change to the plan has passed the checks below.
 
 ## What's checked as it runs
-Before any change is saved, src/state.stet rechecks the rows themselves: that the plan is safe, that no loaded piece has moved, that changed pieces have new versions, and that the caller has the role for it.
+Before any change is saved, src/state.stet also rechecks the rows themselves: that the plan is safe, that no loaded piece's details or placement have changed, that changed pieces have new versions, and that the caller has the role for it.
 
 ## What's only tested
-- That safe edits are accepted, and that what's inside a closed pair is loaded before its cover. Random edits are compared with a plain model.
-- The geometry of fit and collisions, by examples and against a model that slices the planters.
-- Who may call each route, the replies' JSON, edits at the same moment, and crashes and disk faults during an edit.
+- That safe edits are accepted, and that a refusal gives the right reason. Random edits are compared with a plain model, both for tall stacks and for a crowded kiln with near neighbours, gaps, second covers and shelves that shrink. The reasons are tested by examples.
+- That planters which would just fit in one stack aren't refused or unplaced, against models that slice them.
+- That the rule on covers is enough, so that each piece can be lowered straight into its place in turn.
+- That the order goes by shelf, from back to front and from left to right.
+- That each route makes the edit that its request asks for, and the replies' JSON and the instructions' words.
+- Who may call each route, and that someone who hasn't been admitted can't tell what's in the plan.
+- Edits at the same moment, a dismissal during an edit, and crashes and disk faults during an edit.
 - Size. test/run.stet plans and loads 600 planters. slow/largest.py builds the costliest plan allowed, one nest of 5,000, where an edit took about 0.5 s and a read 0.1 s. An edit's time grows with the square of the number of placed pieces, and is about 10 ms at 1,000.
