@@ -1,4 +1,6 @@
 // Starts the real server on plans that an older version saved, when the rules allowed more.
+import json
+import random
 import server/rules
 import server/saved_state
 import server/scenarios { TestClient, anonymous, as_user, run_command, start }
@@ -6,7 +8,7 @@ import server/store
 import ./main
 import ./piece { Piece }
 import ./plan { Plan }
-import ./samples { at, large, narrow_cover, on, plan_of, wide_cover }
+import ./samples { at, large, narrow_cover, on, plan_of, small, wide_cover }
 import ./shelf { Shelf, ShelfNumber }
 
 with scenarios
@@ -74,5 +76,65 @@ test "a plan can still be edited if two of its outer covers were marked too earl
 
   with_saved(plan, () => {
     expect start_as_master().delete("/pieces/wide1/loaded?version=1").status() == 200
+  })
+}
+
+// Up to four stacks with two covers each. Any piece may be marked if its support is.
+fn randomly_marked_plan(edit rng: random.Rng) -> Plan {
+  var plan = plan_of([])
+  for stack in 0..=rng.below(4) {
+    for id, piece in plan_of([
+      ("bottom{stack}", large, at(1, 250 + 500 * stack, 500)),
+      ("inner{stack}", small, on("bottom{stack}", :nested)),
+      ("narrow{stack}", narrow_cover, on("bottom{stack}", :rim_to_rim)),
+      ("between{stack}", small, on("narrow{stack}", :base_to_base)),
+      ("wide{stack}", wide_cover, on("bottom{stack}", :rim_to_rim)),
+      ("top{stack}", small, on("wide{stack}", :base_to_base)),
+    ]).pieces {
+      plan.pieces[id] = piece
+      can_be_marked = piece.placement() is not some(:piece(seat)) or is_loaded(plan, seat.piece)
+      if can_be_marked and rng.below(3) > 0 { mark(edit plan, id) }
+    }
+  }
+
+  plan
+}
+
+fn is_loaded(plan: Plan, id: Str) -> Bool { plan.pieces[id].status is :loaded(_) }
+
+test "however a saved plan was marked, no piece is lost, and the master can finish and unload it" {
+  var rng = random.new(each(0..20))
+  plan = randomly_marked_plan(edit rng)
+  with_saved(plan, () => {
+    master = start_as_master()
+    for id, piece in plan.pieces {
+      shown = master.get("/pieces/{id}")
+      expect (shown.text_at("status") == "loaded") == is_loaded(plan, id)
+
+      // A piece may only leave its place if it isn't in the kiln, and something that covers it is.
+      if shown.text_at("status") == "lost_support" {
+        (name, stack) = (id[..id.size - 1], id[id.size - 1..])
+        expect (name is "inner" | "narrow" | "between" and is_loaded(plan, "wide{stack}"))
+          or (name == "inner" and is_loaded(plan, "narrow{stack}"))
+        expect shown.json_at("last_placement") == json.encode(piece.placement())
+        expect shown.int_at("version") == 2
+      } else {
+        expect shown.json_at("placement") == json.encode(piece.placement())
+        expect shown.int_at("version") == 1
+      }
+    }
+
+    order = master.get("/loading-order")
+    ids = List.filled_by(order.int_at("steps.size"), i => order.text_at("steps.{i}.piece.id"))
+    for id in ids {
+      if not is_loaded(plan, id) {
+        expect master.put("/pieces/{id}/loaded?version=1", "").status() == 200
+      }
+    }
+
+    for id in reverse ids {
+      version = if is_loaded(plan, id) { 1 } else { 2 }
+      expect master.delete("/pieces/{id}/loaded?version={version}").status() == 200
+    }
   })
 }
