@@ -3,7 +3,7 @@
 ## Open questions
 SPEC.md is a short brief. These are the guesses that the owner should look at first.
 
-- **What if a change would overload a planter, or leave too little room?** It's refused, and the reply names the pieces. That goes for a corrected measurement too, so its potter first takes the piece out of the plan. Only a lost support sends pieces to the unplaced list.
+- **What if a change would overload a planter, or leave too little room?** It's refused, and the reply names the pieces. That goes for a corrected measurement too, so its potter first takes the piece out of the plan. An edit only sends other pieces to the unplaced list if they lose their support.
 - **What does "everything above it" count?** Every piece whose weight passes through the planter, including what's nested in it. A piece inside a closed pair doesn't carry the planter that covers it, since that rests on the outer rim.
 - **May a planter have two covers?** Yes, if both rims match its own and one cover fits under the other. The wider one shuts in the narrower and all that stands on it, so it goes in last.
 - **Is a loaded mark final?** Not quite. The kiln master can take one back, from the top down, since a slip would otherwise spoil the plan for good. Nobody else can.
@@ -29,4 +29,5 @@ SPEC.md is a short brief. These are the guesses that the owner should look at fi
 - The loading order goes by shelf number, then from back to front, then from left to right, a whole stack at a time.
 - The master may load stacks and shelves in any order. Within a stack, a support goes first, and a cover goes after all that it shuts in. Nothing can be planned for the inside of a pair whose cover is loaded.
 - A loaded piece's label and measurements are fixed along with its position. Its shelf can't be removed, and can be changed only so that everything still fits.
+- If a plan that an older version saved has a cover marked ahead of something that it shuts in, that piece goes to the unplaced list as the server starts. It shows as `lost_support`, changed by "an upgrade". The server doesn't start on a saved plan that breaks any other rule.
 - A dismissed potter's pieces stay in the plan. Accounts aren't deleted.

@@ -78,6 +78,8 @@ src/refusal.stet lists the reasons, and NOTES.md has the finer rules.
 - A loaded piece rests only on loaded pieces. No change alters its details, its spot, its height or which way up it is, not even the one that takes its mark back.
 - Only the kiln master changes shelves or marks, and only a potter or the master changes pieces. A piece whose record changes gets a higher version.
 
+As the server starts, it checks the saved plan. If an older version left it unsafe, it's mended with no potter involved, or else the server doesn't start. Mending loses no piece, and changes no shelf or loaded piece.
+
 **An accepted edit** (src/edits.stet).
 
 - It's applied to the stored plan, and its result is what's stored.
@@ -98,7 +100,6 @@ src/refusal.stet lists the reasons, and NOTES.md has the finer rules.
 - They don't say that an edit is ever accepted, and they leave out calls that panic or run out of time.
 - They begin at the edit that a handler makes from its request, and end at the record that's written as JSON.
 - They take the libraries' word for storage, routing and who is signed in.
-- Rows that an older version saved aren't known to be safe until a change to the plan has passed the checks below.
 
 ## What's checked as it runs
 Before any change is saved, src/state.stet also rechecks the rows themselves: that the plan is safe, that no loaded piece's details or placement have changed, that changed pieces have new versions, and that the caller has the role for it.
@@ -111,4 +112,5 @@ Before any change is saved, src/state.stet also rechecks the rows themselves: th
 - That each route makes the edit that its request asks for, and the replies' JSON and the instructions' words.
 - Who may call each route, and that someone who hasn't been admitted can't tell what's in the plan.
 - Edits at the same moment, a dismissal during an edit, and crashes and disk faults during an edit.
+- That the check at the start is made, and that it only unplaces what a loaded cover shuts in.
 - Size. test/run.stet plans and loads 600 planters. slow/largest.py builds the costliest plan allowed, one nest of 5,000, where an edit took about 0.5 s and a read 0.1 s. An edit's time grows with the square of the number of placed pieces, and is about 10 ms at 1,000.

@@ -4,7 +4,7 @@
 That's 1,000 shelves, and 5,000 planters nested in one stack, so that every pair has to be compared
 in full. It takes a few minutes to build. Usage: PROGRAM=tmp/main PORT=8099 slow/largest.py
 """
-import http.client, json, os, subprocess, tempfile, time
+import contextlib, http.client, json, os, subprocess, tempfile, time
 
 SHELVES, PIECES, PER_STACK = 1000, 5000, 100
 SHELF = dict(width_mm=100_000, depth_mm=100_000, headroom_mm=100_000, limit_g=10**9)
@@ -15,13 +15,17 @@ headers = {"content-type": "application/json"}
 versions = {}
 
 
+def report(started, title):
+    print(f"{(time.monotonic() - started) * 1000:5.0f} ms  {title}", flush=True)
+
+
 def call(method, path, body=None, status=200, title=None):
     started = time.monotonic()
     connection.request(method, path, body and json.dumps(body), headers)
     reply = connection.getresponse()
     data = reply.read()
     if title:
-        print(f"{(time.monotonic() - started) * 1000:5.0f} ms  {title}", flush=True)
+        report(started, title)
     assert reply.status == status, (method, path, reply.status, data)
     result = json.loads(data)
     if "piece" in result:
@@ -47,7 +51,7 @@ def details(index):
     return dict(label="\U0001fab4" * 100, planter=dict(shape, weight_g=200_000, limit_g=10**9))
 
 
-def run():
+def build_plan():
     headers["authorization"] = "Bearer " + call("POST", "/login", LOGIN)["token"]
     ids = [call("POST", "/pieces", details(i), 201)["piece"]["id"] for i in range(PIECES)]
 
@@ -62,7 +66,10 @@ def run():
         call("PUT", f"/shelves/{number}", SHELF)
     for i in range(PER_STACK, PIECES, PER_STACK):
         edit("PUT", ids[i], "/placement", nested_in(ids[i - 1]))
+    return ids
 
+
+def try_each_route(ids):
     assert len(call("GET", "/plan", title="read the plan")["placed"]) == PIECES
     order = call("GET", "/loading-order", title="read the loading order")
     assert [step["piece"]["id"] for step in order["steps"]] == ids
@@ -81,17 +88,28 @@ def run():
     assert fallen == ids[1:-1]
 
 
-with tempfile.TemporaryDirectory() as folder:
+@contextlib.contextmanager
+def server(folder):
     settings = dict(DATA=folder, MASTER_NAME=LOGIN["name"], MASTER_PASSWORD=LOGIN["password"])
-    server = subprocess.Popen(
+    started = time.monotonic()
+    process = subprocess.Popen(
         [os.environ["PROGRAM"]],
         env=os.environ | settings,
         stdout=subprocess.PIPE,
         stderr=subprocess.DEVNULL,
     )
     try:
-        server.stdout.readline()  # It prints a line once it's listening.
-        run()
+        process.stdout.readline()  # It prints a line once it's listening.
+        report(started, "start")
+        yield
     finally:
-        server.terminate()
-        server.wait()
+        connection.close()
+        process.terminate()
+        process.wait()
+
+
+with tempfile.TemporaryDirectory() as folder:
+    with server(folder):
+        ids = build_plan()
+    with server(folder):
+        try_each_route(ids)

@@ -54,6 +54,20 @@ pub fn check_covers(plan: Plan, steps: [Step]) {
     if is_under_a_loaded_cover(plan, steps, at) { is_loaded(plan, steps[at]) }
   }
 
+  for inner, cover in loaded_covers_over(plan, steps) {
+    if not is_loaded(plan, steps[inner]) { fail Refusal.shut_in(steps[inner].id, steps[cover].id) }
+  }
+}
+
+// From the position of each piece that's shut in to that of a loaded cover over it.
+pub fn loaded_covers_over(plan: Plan, steps: [Step]) -> Map<Size, Size> {
+  proved require every at in 0..steps.size {
+    if steps[at].support is some(below) { below < at }
+  }
+
+  claim every inner, cover in result { inner < steps.size and cover < steps.size }
+  claim every at in 0..steps.size { result.has(at) == is_under_a_loaded_cover(plan, steps, at) }
+
   covers = widest_loaded_covers(plan, steps)
   var shut_in_by = Map<Size, Size>()
   for at, step in steps {
@@ -65,21 +79,18 @@ pub fn check_covers(plan: Plan, steps: [Step]) {
     }
 
     invariant every inner in 0..at {
-      if is_under_a_loaded_cover(plan, steps, inner) {
-        shut_in_by.has(inner) and is_loaded(plan, steps[inner])
-      }
+      if is_under_a_loaded_cover(plan, steps, inner) { shut_in_by.has(inner) }
     }
 
     below = step.support else continue
-    cover = if covers.get(below) is some(own) and is_wider_cover(steps[own], step) {
+    shut_in_by[at] = if covers.get(below) is some(own) and is_wider_cover(steps[own], step) {
       own
     } else {
       shut_in_by.get(below) else continue
     }
-
-    if not is_loaded(plan, step) { fail Refusal.shut_in(step.id, steps[cover].id) }
-    shut_in_by[at] = cover
   }
+
+  shut_in_by
 }
 
 spec fn is_loaded_cover_on(plan: Plan, step: Step, below: Int) -> Bool {

@@ -12,9 +12,11 @@ import server/auth
 import server/config
 import server/http
 import server/members
+import server/rules
 import server/saved_state
 import ./access { master_role }
 import ./accounts
+import ./refusal { Refusal }
 import ./routes
 import ./state { database }
 
@@ -43,6 +45,11 @@ fn main() {
   // Check the settings first, since opening the data may upgrade it, and that can't be undone.
   http_config.validate(host)
   with saved_state.Store = database.open() {
+    database.change(rules.no_caller(), (state, _) => state.upgrade()) catch Refusal(refusal) {
+      Log.line("the saved plan breaks a rule, and has to be mended with the version that saved it")
+      fail refusal
+    }
+
     members.add_admin_from_env("MASTER_NAME", "MASTER_PASSWORD", database, role: master_role)
     cores.each(config.core_count(port), _ => {
       http.serve(

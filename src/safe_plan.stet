@@ -2,7 +2,10 @@
 import ./clearance { collide, is_too_tall, leave_room, overhangs }
 import ./covers { fills_before_covering }
 import ./layout { Step, has_step, is_supported, lay_out, would_stand }
-import ./loading { check_covers, check_supports, is_loaded, is_on_loaded, is_under_a_loaded_cover }
+import ./loading {
+  check_covers, check_supports, is_loaded, is_on_loaded, is_under_a_loaded_cover,
+  loaded_covers_over,
+}
 import ./piece { Piece }
 import ./plan { Plan }
 import ./planter { Planter }
@@ -85,6 +88,30 @@ pub fn settle(proposed: Plan, potter: Str) -> SafePlan {
   check_weights(proposed, steps)
   check_covers(proposed, steps)
   SafePlan { plan: without_floating(proposed, standing, potter), steps }
+}
+
+// Settles a plan that an older version saved. That could have a cover marked ahead of something
+// that it shuts in, which can't be loaded now, and so goes to the unplaced list.
+pub fn settle_older(saved: Plan, changed_by: Str) -> SafePlan {
+  claim if succeeds { identical(result.plan.shelves, saved.shelves) }
+  claim if succeeds {
+    every id, _ in result.plan.pieces { saved.pieces.has(id) }
+  }
+
+  claim if succeeds {
+    every id, was in saved.pieces {
+      result.plan.pieces.get(id) is some(now) and is_kept(was, now, changed_by)
+    }
+  }
+
+  steps = lay_out(saved)
+  shut_in = loaded_covers_over(saved, steps)
+  var in_reach = Set<Text>()
+  for at, step in steps {
+    if not shut_in.has(at) { in_reach.add(step.id) }
+  }
+
+  settle(without_floating(saved, in_reach, changed_by), changed_by)
 }
 
 fn without_floating(proposed: Plan, standing: Set<Text>, potter: Str) -> Plan {

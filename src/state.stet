@@ -4,7 +4,7 @@ import server/store
 import ./access { master_role, potter_role }
 import ./piece { Piece }
 import ./plan { Plan }
-import ./safe_plan { SafePlan, settle }
+import ./safe_plan { SafePlan, settle, settle_older }
 import ./same_places { keeps_loaded_places, loaded_pieces_stay }
 import ./shelf { Shelf, ShelfNumber }
 
@@ -33,6 +33,14 @@ pub fn State.save(edit self, safe: SafePlan) {
   set_rows(edit @pieces, safe.plan.pieces)
 }
 
+// An edit is refused unless it leaves the whole plan safe, so rows that an older version saved
+// could block every one. This mends them, or fails with a Refusal if it can't.
+pub fn State.upgrade(edit self) {
+  claim if succeeds { @is_safe() }
+
+  if not @is_settled() { @save(settle_older(@plan(), "an upgrade")) }
+}
+
 // Writes just the rows that differ.
 fn set_rows<K: store.SavedKey + Key, V: Copy + Owned + Equal>(
   edit table: store.Table<K, V>,
@@ -56,6 +64,8 @@ fn set_rows<K: store.SavedKey + Key, V: Copy + Owned + Equal>(
 
 // Whether the rows, as they're read back, need no settling.
 fn State.is_settled(self) -> Bool {
+  claim if result { @is_safe() }
+
   stored = @plan()
   settled = settle(stored, "") catch _ { return false }
   settled.plan == stored
@@ -75,8 +85,11 @@ pub State is saved_state.Stored {
       tx.keeps_rule("only the kiln master changes shelves", tx.role >= master_role or same_shelves)
     proved require kept_shelf_role
 
-    kept_piece_role =
-      tx.keeps_rule("only potters change pieces", tx.role >= potter_role or same_pieces)
+    // Rows are only unsettled before `upgrade`, which has no caller.
+    kept_piece_role = tx.keeps_rule(
+      "only potters change pieces",
+      tx.role >= potter_role or same_pieces or not before.is_settled(),
+    )
     proved require kept_piece_role
 
     has_new_version = pieces.all_changes(before.pieces, (_, was, now) => match (was, now) {

@@ -138,3 +138,11 @@ test "however a saved plan was marked, no piece is lost, and the master can fini
     }
   })
 }
+
+test "the server doesn't start on a saved plan that it can't make safe" {
+  plan = plan_of([("a", large, at(1, 500, 500)), ("b", large, at(1, 600, 500))])
+  with_saved(plan, () => {
+    ended = run_command("")
+    expect ended.exit_code == 1 and ended.stderr.contains(`collision("a", "b")`)
+  })
+}
