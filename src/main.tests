@@ -148,6 +148,17 @@ test "an edit has to name the piece's current version" {
   })
 }
 
+test "a correction that only suits the version that its potter saw is out of date" {
+  with_server(() => {
+    master = log_in_master()
+    (ann, bo) = (admit(master, "ann"), admit(master, "bo"))
+    id = add(ann)
+    expect bo.patch("/pieces/{id}?version=1", `{"planter":{"rim_mm":320}}`).status() == 200
+    expect refusal(ann.patch("/pieces/{id}?version=1", `{"planter":{"base_mm":350}}`))
+      == "out_of_date"
+  })
+}
+
 test "a planter that couldn't exist is refused" {
   with_server(() => {
     ann = admit(log_in_master(), "ann")
