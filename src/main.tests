@@ -159,6 +159,40 @@ test "a correction that only suits the version that its potter saw is out of dat
   })
 }
 
+// Sets one of the piece's lengths, and keeps the others.
+fn remeasure(potter: TestClient, id: Str, version: Int, field: Str, mm: Int) -> Reply {
+  patch = json.object().object("planter", json.object().put(field, mm)).finish()
+  potter.patch("/pieces/{id}?version={version}", patch)
+}
+
+test "whatever someone else has changed, each edit of the old version is told to look again" {
+  // Each suits a large planter by itself, and many pairs of them don't.
+  lengths = [
+    ("rim_mm", 300),
+    ("rim_mm", 500),
+    ("base_mm", 21),
+    ("base_mm", 400),
+    ("height_mm", 11),
+    ("wall_mm", 1),
+    ("wall_mm", 149),
+  ]
+  (their_field, their_mm) = lengths[each(0..lengths.size)]
+  with_stack(Kiln { master, ann, bottom, .. } => {
+    expect remeasure(master, bottom, 2, their_field, their_mm).status() == 200
+    before = ann.get("/plan").body
+    replies = lengths.map(((field, mm)) => remeasure(ann, bottom, 2, field, mm)) + [
+      place(ann, bottom, 2, at(2, 500, 500)),
+      ann.delete("/pieces/{bottom}/placement?version=2"),
+      ann.delete("/pieces/{bottom}?version=2"),
+      mark(master, bottom),
+      master.delete("/pieces/{bottom}/loaded?version=2"),
+    ]
+
+    for reply in replies { expect refusal(reply) == "out_of_date" }
+    expect ann.get("/plan").body == before
+  })
+}
+
 test "a planter that couldn't exist is refused" {
   with_server(() => {
     ann = admit(log_in_master(), "ann")
