@@ -198,7 +198,8 @@ fn make_change(edit piece: Piece, id: Str, change: Change) {
   }
 }
 
-fn piece_to_edit(plan: Plan, id: Str, version: Int) -> Piece {
+// Fails with a Refusal unless the piece is still at that version.
+pub fn piece_to_edit(plan: Plan, id: Str, version: Int) -> Piece {
   piece = plan.pieces.get(id) else fail Refusal.not_found
   if piece.version != version {
     fail Refusal.out_of_date(id, piece.version, piece.changed_by)

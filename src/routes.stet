@@ -9,6 +9,7 @@ import ./edits { Edit }
 import ./layout { lay_out }
 import ./piece { Details }
 import ./placement { Placement }
+import ./refusal { Refusal }
 import ./safe_plan { SafePlan }
 import ./same_places { keeps_loaded_records, no_edit_moves_a_loaded_piece }
 import ./shelf { Shelf, ShelfNumber }
@@ -79,7 +80,12 @@ fn describe_piece(
   patch: Patch<Details>,
 ) -> Response {
   database.write(request, potter.caller, (state, tx) => {
-    details = patch.applied_to(error.found(state.piece(id)).details)
+    // A patch only makes sense on the version that its potter saw.
+    piece = edits.piece_to_edit(state.plan(), id, seen.version) catch refusal {
+      return refuse(refusal)
+    }
+
+    details = patch.applied_to(piece.details)
     make_edit(edit state, tx, :change_piece(id, seen.version, :describe(details)))
   })
 }
@@ -158,10 +164,7 @@ fn make_edit(edit state: State, tx: Tx, wanted: Edit) -> Response {
   if tx.role < role_for(wanted) { fail error.forbidden() }
   member = tx.members.get(tx.user_id) else panic("a signed-in caller is a member")
   before = state.plan()
-  after = edits.apply(before, wanted, member.name) catch refusal {
-    status: u16 = if refusal is :not_found { 404 } else { 409 }
-    return http.json(status, json.encode(refusal.explanation()))
-  }
+  after = edits.apply(before, wanted, member.name) catch refusal { return refuse(refusal) }
 
   state.save(after)
   prove every saved: SafePlan {
@@ -172,4 +175,9 @@ fn make_edit(edit state: State, tx: Tx, wanted: Edit) -> Response {
 
   reply = views.of_edit(before, after, wanted.piece_id())
   http.json_of(if wanted is :add_piece(..) { 201 } else { 200 }, reply)
+}
+
+fn refuse(refusal: Refusal) -> Response {
+  status: u16 = if refusal is :not_found { 404 } else { 409 }
+  http.json(status, json.encode(refusal.explanation()))
 }

@@ -24,8 +24,6 @@ pub fn State.plan(self) -> Plan {
   Plan { shelves: @shelves.all().to_map(), pieces: @pieces.all().to_map() }
 }
 
-pub fn State.piece(self, id: Str) -> Piece? { @pieces.get(id) }
-
 pub fn State.save(edit self, safe: SafePlan) {
   claim @holds(safe.plan)
 
