@@ -14,7 +14,7 @@ import ./safe_plan { SafePlan }
 import ./same_places { keeps_loaded_records, no_edit_moves_a_loaded_piece }
 import ./shelf { Shelf, ShelfNumber }
 import ./state { State, database }
-import ./views { OrderView, PieceView, PlanView }
+import ./views { EditView, OrderView, PieceView, PlanView }
 
 pub fn add_routes(edit router: http.Router<Text>) {
   router.read("GET /plan", show_plan)
@@ -55,6 +55,12 @@ fn show_plan(_: Potter, request: Request) -> PlanView {
 }
 
 fn show_piece(_: Potter, request: Request, id: Str) -> PieceView {
+  claim if succeeds {
+    any saved_state.Database<State>.read<PieceView>(_, _, _) returned view {
+      identical(view, result)
+    }
+  }
+
   database.read(request, state => {
     claim if succeeds {
       views.shows_piece(result, state.plan(), lay_out(state.plan()), id)
@@ -157,6 +163,18 @@ fn make_edit(edit state: State, tx: Tx, wanted: Edit) -> Response {
   claim if succeeds and result.status < 400 {
     any edits.apply(before, applied, _) returned after {
       (old state).holds(before) and applied == wanted and state.holds(after.plan)
+    }
+  }
+
+  // Its reply is about that edit's piece, and compares the rows as they were with those stored now.
+  claim if succeeds and result.status < 400 {
+    any views.of_edit(before, after, edited) returned reply {
+      (old state).holds(before)
+        and state.holds(after.plan)
+        and edited == wanted.piece_id()
+        and any http.json_of<EditView>(_, sent) returned response {
+          identical(sent, reply) and identical(response, result)
+        }
     }
   }
 

@@ -4,7 +4,7 @@ import server/store
 import ./access { master_role, potter_role }
 import ./piece { Piece }
 import ./plan { Plan }
-import ./safe_plan { SafePlan, settle, settle_older }
+import ./safe_plan { SafePlan, is_kept, settle, settle_older }
 import ./same_places { keeps_loaded_places, loaded_pieces_stay }
 import ./shelf { Shelf, ShelfNumber }
 
@@ -31,12 +31,22 @@ pub fn State.save(edit self, safe: SafePlan) {
   set_rows(edit @pieces, safe.plan.pieces)
 }
 
+// Who the pieces that `upgrade` unplaces say they were changed by.
+const upgrader = "an upgrade"
+
 // An edit is refused unless it leaves the whole plan safe, so rows that an older version saved
 // could block every one. This mends them, or fails with a Refusal if it can't.
 pub fn State.upgrade(edit self) {
   claim if succeeds { @is_safe() }
+  claim if succeeds {
+    every id: Text {
+      if (old self).pieces.row(id) is some(was) {
+        @pieces.row(id) is some(now) and is_kept(was, now, upgrader)
+      }
+    }
+  }
 
-  if not @is_settled() { @save(settle_older(@plan(), "an upgrade")) }
+  if not @is_settled() { @save(settle_older(@plan(), upgrader)) }
 }
 
 // Writes just the rows that differ.
