@@ -5,6 +5,9 @@ SPEC.md is a short brief. These are the guesses that the owner should look at fi
 
 - **What if a change would overload a planter, or leave too little room?** It's refused, and the reply names the pieces. That goes for a corrected measurement too, so its potter first takes the piece out of the plan. An edit only sends other pieces to the unplaced list if they lose their support.
 - **What does "everything above it" count?** Every piece whose weight passes through the planter, including what's nested in it. A piece inside a closed pair doesn't carry the planter that covers it, since that rests on the outer rim.
+- **May a cover touch what it shuts in?** Yes, and none of its weight is counted there. So a nested piece with a limit of 0 may reach right up to the cover's floor, or have its rim level with the outer one and partly under the cover's. In a real kiln it could take some of the load. The other choice is to require some air there, which needs a figure from the owner.
+- **Can a loaded shelf block another?** No. Shelves are taken to be within reach at any time, so a piece can be planned for shelf 1 after shelf 2 is loaded. If each shelf is set on props over the last, that should be refused.
+- **May a label be any text?** Yes, of 1 to 100 characters, even if it's blank, has a line break or is the same as another's. The instructions have it word for word, so a potter could make one misleading. The other choice is to refuse such labels.
 - **May a planter have two covers?** Yes, if both rims match its own and one cover fits under the other. The wider one shuts in the narrower and all that stands on it, so it goes in last.
 - **Is a loaded mark final?** Not quite. The kiln master can take one back, from the top down, since a slip would otherwise spoil the plan for good. Nobody else can.
 - **Whose pieces may a potter change?** Anyone's, since the plan is shared. Each piece says who added it and who changed it last.

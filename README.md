@@ -78,7 +78,7 @@ src/refusal.stet lists the reasons, and NOTES.md has the finer rules.
 - A loaded piece rests only on loaded pieces. No change alters its details, its spot, its height or which way up it is, not even the one that takes its mark back.
 - Only the kiln master changes shelves or marks, and only a potter or the master changes pieces. A piece whose record changes gets a higher version.
 
-As the server starts, it checks the saved plan. If an older version left it unsafe, it's mended with no potter involved, or else the server doesn't start. Mending loses no piece, and changes no shelf or loaded piece.
+The server checks the saved plan as it starts. If an older version left it unsafe, the server mends it or doesn't start. A plan that passes or is mended meets these rules too. Mending is the one change that needs no potter, and it loses no piece and changes no shelf or loaded piece.
 
 **An accepted edit** (src/edits.stet).
 
@@ -99,6 +99,7 @@ As the server starts, it checks the saved plan. If an older version left it unsa
 
 - They don't say that an edit is ever accepted, and they leave out calls that panic or run out of time.
 - They begin at the edit that a handler makes from its request, and end at the record that's written as JSON.
+- A piece's weight is counted on the piece that it's placed on, and on all that holds that up. It isn't counted on one that it only touches, as a cover may touch its contents.
 - They take the libraries' word for storage, routing and who is signed in.
 
 ## What's checked as it runs
@@ -112,5 +113,5 @@ Before any change is saved, src/state.stet also rechecks the rows themselves: th
 - That each route makes the edit that its request asks for, and the replies' JSON and the instructions' words.
 - Who may call each route, and that someone who hasn't been admitted can't tell what's in the plan.
 - Edits at the same moment, a dismissal during an edit, and crashes and disk faults during an edit.
-- That the check at the start is made, and that it only unplaces what a loaded cover shuts in.
+- That the server doesn't skip the check at its start, and that mending only unplaces what a loaded cover shuts in.
 - Size. test/run.stet plans and loads 600 planters. slow/largest.py builds the costliest plan allowed, one nest of 5,000, where an edit took about 0.5 s and a read 0.1 s. An edit's time grows with the square of the number of placed pieces, and is about 10 ms at 1,000.
