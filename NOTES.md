@@ -3,16 +3,8 @@
 ## Open questions
 SPEC.md is a short brief. These are the guesses that the owner should look at first.
 
-- **What if a change would overload a planter, or leave too little room?** It's refused, and the reply names the pieces. That goes for a corrected measurement too, so its potter first takes the piece out of the plan. An edit only sends other pieces to the unplaced list if they lose their support.
-- **What does "everything above it" count?** Every piece whose weight passes through the planter, including what's nested in it. A piece inside a closed pair doesn't carry the planter that covers it, since that rests on the outer rim.
 - **May a cover touch what it shuts in?** Yes, and none of its weight is counted there. So a nested piece with a limit of 0 may reach right up to the cover's floor, or have its rim level with the outer one and partly under the cover's. In a real kiln it could take some of the load. The other choice is to require some air there, which needs a figure from the owner.
-- **Can a loaded shelf block another?** No. Shelves are taken to be within reach at any time, so a piece can be planned for shelf 1 after shelf 2 is loaded. If each shelf is set on props over the last, that should be refused.
 - **May a label be any text?** Yes, of 1 to 100 characters, even if it's blank, has a line break or is the same as another's. The instructions have it word for word, so a potter could make one misleading. The other choice is to refuse such labels.
-- **May a planter have two covers?** Yes, if both rims match its own and one cover fits under the other. The wider one shuts in the narrower and all that stands on it, so it goes in last.
-- **Is a loaded mark final?** Not quite. The kiln master can take one back, from the top down, since a slip would otherwise spoil the plan for good. Nobody else can.
-- **Whose pieces may a potter change?** Anyone's, since the plan is shared. Each piece says who added it and who changed it last.
-- **What happens after the firing?** The brief speaks of one load, so a server holds one. Start the next with a new data folder.
-- **Are all planters round?** They're taken to be, with straight sides, a base no wider than the rim, and a floor as thick as the wall.
 
 ## Rules that must always hold
 1. No planter carries more than its limit, counting everything above it. Nor does a shelf.
@@ -24,13 +16,21 @@ SPEC.md is a short brief. These are the guesses that the owner should look at fi
 7. Nobody's edit of a piece is overwritten by someone who hadn't seen it.
 
 ## Other rules
+- A server holds one load. The next starts with a new data folder.
+- Planters are round, with straight sides, a base no wider than the rim, and a floor as thick as the wall.
+- A change that would overload a planter, or leave too little room, is refused, and the reply names the pieces. That goes for a corrected measurement too, so its potter first takes the piece out of the plan. An edit only sends other pieces to the unplaced list if they lose their support.
+- "Everything above it" is every piece whose weight passes through the planter, including what's nested in it. A piece inside a closed pair doesn't carry the planter that covers it, since that rests on the outer rim.
+- A potter may change anyone's pieces. Each piece says who added it and who changed it last.
 - Two rims match if their diameters differ by no more than the thinner wall. A base may be narrower than the base under it, or wider by that much.
+- A planter may have two covers, if both rims match its own and one cover fits under the other. The wider one shuts in the narrower and all that stands on it, so it goes in last.
 - A nested piece is centred, so only one stands directly in a planter. More can go in or on that one.
 - Stacks have to be apart as seen from above, even where one rim could pass over another. Pieces within a stack may touch, whatever the shelf's gap.
 - A piece loses its support when its shelf is removed, when the piece under it is deleted, unplaced or turned over, or when either is remeasured so that they no longer fit. All that's on it or in it is unplaced too, piece by piece, and nothing returns by itself.
 - Losing its support gives a piece a new version, in the name of whoever caused it. Being carried along with a moved stack doesn't.
 - The loading order goes by shelf number, then from back to front, then from left to right, a whole stack at a time.
 - The master may load stacks and shelves in any order. Within a stack, a support goes first, and a cover goes after all that it shuts in. Nothing can be planned for the inside of a pair whose cover is loaded.
+- Shelves are within reach at any time, so a piece can be planned for shelf 1 after shelf 2 is loaded.
+- The kiln master can take a loaded mark back, from the top down. Nobody else can.
 - A loaded piece's label and measurements are fixed along with its position. Its shelf can't be removed, and can be changed only so that everything still fits.
 - If a plan that an older version saved has a cover marked ahead of something that it shuts in, that piece goes to the unplaced list as the server starts. It shows as `lost_support`, changed by "an upgrade". The server doesn't start on a saved plan that breaks any other rule.
 - A dismissed potter's pieces stay in the plan. Accounts aren't deleted.
