@@ -9,6 +9,7 @@ import ./piece { Details }
 import ./placement { Placement }
 import ./planter { Planter }
 import ./samples { at, large, medium, narrow_cover, on, small, wide_cover }
+import ./units { Length }
 
 with scenarios
 
@@ -278,6 +279,54 @@ test "an edit that can't be made says why, and changes nothing" {
     expect ann.get("/plan").body == before
   })
 }
+
+// ## Air under a cover
+
+fn fragile(rim_mm: Length, base_mm: Length, height_mm: Length) -> Planter {
+  Planter { rim_mm, base_mm, height_mm, wall_mm: 10, weight_g: 1_000, limit_g: 0 }
+}
+
+// The scene gets a potter, and the id of a large planter that stands on a shelf.
+fn with_bottom(scene: fn(TestClient, Text)) {
+  with_server(() => {
+    master = log_in_master()
+    headroom = shelf.replace(`"headroom_mm":1000`, `"headroom_mm":900`)
+    expect master.put("/shelves/1", headroom).status() == 200
+    ann = admit(master, "ann")
+    scene(ann, add_placed(ann, large, at(1, 500, 500)))
+  })
+}
+
+fn expect_too_close(reply: Reply, inner: Str, cover: Str) {
+  expect refusal(reply) == "too_close" and reply.text_at("message").contains(" 5 mm ")
+  expect reply.json_at("pieces") == "[\"{inner}\",\"{cover}\"]"
+}
+
+test "a cover's floor needs air over a nested pot" {
+  height_mm = each(580, 576, 575, 581)  // The pot stands 10 mm up, and the floor is at 590 mm.
+  with_bottom((ann, bottom) => {
+    pot = add_placed(ann, fragile(150, 100, height_mm), on(bottom, :nested))
+    cover = add_planter(ann, large)
+    before = ann.get("/plan").body
+    reply = place(ann, cover, 1, on(bottom, :rim_to_rim))
+    if height_mm == 575 {
+      expect reply.status() == 200
+      expect ann.get("/pieces/{pot}").int_at("position.carried_g") == 0
+      expect ann.get("/pieces/{bottom}").int_at("position.carried_g") == 9_000
+      return
+    }
+
+    if height_mm == 581 {
+      expect refusal(reply) == "collision"
+    } else {
+      expect_too_close(reply, pot, cover)
+    }
+
+    expect ann.get("/plan").body == before
+  })
+}
+
+// ## Loading
 
 fn mark(client: TestClient, id: Str, version: Int = 2) -> Reply {
   client.put("/pieces/{id}/loaded?version={version}", "")
