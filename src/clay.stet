@@ -37,6 +37,17 @@ pub spec fn share_no_clay(a: Pose, b: Pose) -> Bool {
   every ring: Ring { not (is_in_clay(ring, a) and is_in_clay(ring, b)) }
 }
 
+// Whether `upper` could sink by up to `air_mm`, and never have clay in the same place as `lower`.
+pub spec fn could_sink(upper: Pose, lower: Pose, air_mm: Int) -> Bool {
+  opaque
+
+  every ring: Ring {
+    every sunk in 0..=air_mm * ring.parts_per_mm {
+      not (is_in_clay(ring, lower) and is_in_clay(Ring { ..ring, level: ring.level + sunk }, upper))
+    }
+  }
+}
+
 // If a slip above left a planter with no clay, anything would pass for sharing none.
 pub proof fn every_planter_has_clay(pose: Pose) {
   claim not share_no_clay(pose, pose)

@@ -35,7 +35,7 @@ fn random_edit(edit rng: random.Rng, plan: Plan) -> Edit {
   :change_piece(id, piece.version, change)
 }
 
-// Returns none if the edit should be refused.
+// Returns none if the edit should be refused, whatever air it leaves under covers.
 fn expected_after(before: Model, wanted: Edit) -> Model? {
   var model = copy before
   match wanted {
@@ -57,7 +57,7 @@ fn expected_after(before: Model, wanted: Edit) -> Model? {
 
   model.unplace_what_floats()
   if wanted is :change_piece(id, _, :place(_)) and model.pots[id].placement is none { return none }
-  if model.is_allowed() { model } else { none }
+  if model.is_allowed_but_for_air() { model } else { none }
 }
 
 fn expect_same(safe: SafePlan, model: Model) {
@@ -109,12 +109,16 @@ fn Both.new() -> Both {
 // Returns whether the edit was accepted.
 fn Both.make(edit self, wanted: Edit) -> Bool {
   expected = expected_after(@model, wanted)
+  lacks_air = expected is some(model) and model.placed().any(id => model.lacks_air(id))
   after = apply(@safe.plan, wanted, "ann") catch refusal {
-    expect expected is none
-    @refusals.add(refusal.explanation().error)
+    // A lack of air is only the reason if there's no other.
+    code = refusal.explanation().error
+    expect if code == "too_close" { lacks_air } else { expected is none }
+    @refusals.add(code)
     return false
   }
 
+  expect not lacks_air
   for was in @safe.steps {
     if @model.pots[was.id].is_loaded {
       expect after.steps.any(

@@ -88,7 +88,18 @@ pub fn Model.spot(self, id: Str) -> Spot {
   }
 }
 
-pub fn Model.is_allowed(self) -> Bool {
+// Whether a cover that sank by 5 mm would hit anything but the pieces that hold it up. This too
+// goes by the shapes alone.
+pub fn Model.lacks_air(self, id: Str) -> Bool {
+  @is_cover(id) and @placed().any(other => {
+    other != id
+      and @spot(other) == @spot(id)
+      and not @is_over(id, other)
+      and is_within_5_mm(@pose(id), @pose(other))
+  })
+}
+
+pub fn Model.is_allowed_but_for_air(self) -> Bool {
   if @pots.any((_, pot) => pot.is_loaded and pot.placement is none) { return false }
   placed = @placed()
   for index, id in placed {
@@ -155,6 +166,10 @@ fn shares_clay(a: Pose, b: Pose) -> Bool {
   }
 
   false
+}
+
+fn is_within_5_mm(upper: Pose, lower: Pose) -> Bool {
+  [1, 2, 3, 4, 5].any(mm => shares_clay(upper, Pose { ..lower, bottom_mm: lower.bottom_mm + mm }))
 }
 
 // Whether `lower` would hit `upper` if it were lifted straight out, or lowered straight in.

@@ -1,6 +1,7 @@
 // Rechecks support, clearance and weight. Every edit ends here, and only a SafePlan is saved.
+import ./clay { could_sink }
 import ./clearance { collide, is_too_tall, leave_room, overhangs }
-import ./covers { fills_before_covering }
+import ./covers { fills_before_covering, is_shut_in }
 import ./layout { Step, has_step, is_supported, lay_out, would_stand }
 import ./loading {
   check_covers, check_supports, is_loaded, is_on_loaded, is_under_a_loaded_cover,
@@ -26,6 +27,8 @@ pub type SafePlan { pub readonly plan: Plan, pub readonly steps: List<Step> }
   claim every number, shelf in @plan.shelves { weight_on_shelf(@steps, number) <= shelf.limit_g }
   // Everything fits.
   claim every at in 0..@steps.size { has_room(@plan, @steps, at) }
+  // No cover bears on its contents.
+  claim has_air_under_covers(@steps)
   // A loaded piece rests only on loaded ones, so nothing under it can move.
   claim every step in @steps {
     if is_loaded(@plan, step) { is_on_loaded(@plan, @steps, step) }
@@ -46,6 +49,18 @@ spec fn has_room(plan: Plan, steps: [Step], at: Int) -> Bool {
     and rim_mm <= 2 * step.spot.y_mm <= 2 * shelf.depth_mm - rim_mm
     and step.pose.bottom_mm + height_mm + shelf.gap_mm <= shelf.headroom_mm
     and every other in 0..at { leave_room(steps[other], step, shelf) }
+}
+
+spec fn has_air_under_covers(steps: [Step]) -> Bool {
+  opaque
+
+  every cover in 0..steps.size {
+    every inner in 0..steps.size {
+      if is_shut_in(steps, inner, steps[cover]) {
+        could_sink(steps[cover].pose, steps[inner].pose, 5)
+      }
+    }
+  }
 }
 
 // Whether settling left a piece alone, or did no more than move it to the unplaced list.
