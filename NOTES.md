@@ -3,7 +3,6 @@
 ## Open questions
 SPEC.md is a short brief. These are the guesses that the owner should look at first.
 
-- **May a cover touch what it shuts in?** Yes, and none of its weight is counted there. So a nested piece with a limit of 0 may reach right up to the cover's floor, or have its rim level with the outer one and partly under the cover's. In a real kiln it could take some of the load. The other choice is to require some air there, which needs a figure from the owner.
 - **May a label be any text?** Yes, of 1 to 100 characters, even if it's blank, has a line break or is the same as another's. The instructions have it word for word, so a potter could make one misleading. The other choice is to refuse such labels.
 
 ## Rules that must always hold
@@ -14,6 +13,7 @@ SPEC.md is a short brief. These are the guesses that the owner should look at fi
 5. A piece that's marked as loaded stays where it is, and only the kiln master marks one.
 6. Everything fits: no piece runs into another, hangs over its shelf or is too tall for it.
 7. Nobody's edit of a piece is overwritten by someone who hadn't seen it.
+8. Every cover has 5 mm of air over all that it shuts in: it could sink that far without running into any of them.
 
 ## Other rules
 - A server holds one load. The next starts with a new data folder.
@@ -24,7 +24,9 @@ SPEC.md is a short brief. These are the guesses that the owner should look at fi
 - Two rims match if their diameters differ by no more than the thinner wall. A base may be narrower than the base under it, or wider by that much.
 - A planter may have two covers, if both rims match its own and one cover fits under the other. The wider one shuts in the narrower and all that stands on it, so it goes in last.
 - A nested piece is centred, so only one stands directly in a planter. More can go in or on that one.
-- Stacks have to be apart as seen from above, even where one rim could pass over another. Pieces within a stack may touch, whatever the shelf's gap.
+- Stacks have to be apart as seen from above, even where one rim could pass over another. Pieces within a stack may touch, whatever the shelf's gap, so long as covers have their air.
+- A cover's 5 mm are fixed, whatever the shelf's gap, and exactly 5 mm is enough. They apply under its floor, its rim and its sloping wall, at any depth in a stack, and to a narrower cover and whatever stands on that. Upright walls may touch side by side.
+- An edit that would leave less air gets 409 `too_close`, unless there's another reason to refuse it. The reply names the inner piece and then its cover. If several lack air, it names the first such cover in the loading order, and the first such piece under it.
 - A piece loses its support when its shelf is removed, when the piece under it is deleted, unplaced or turned over, or when either is remeasured so that they no longer fit. All that's on it or in it is unplaced too, piece by piece, and nothing returns by itself.
 - Losing its support gives a piece a new version, in the name of whoever caused it. Being carried along with a moved stack doesn't.
 - The loading order goes by shelf number, then from back to front, then from left to right, a whole stack at a time.

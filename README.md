@@ -57,7 +57,7 @@ Lengths are whole millimetres, up to 100,000, and weights are whole grams, up to
 A planter's `rim_mm` and `base_mm` are outside diameters, and `limit_g` is the most that it may carry. A shelf's `gap_mm`, which is 0 if it's left out, is the air to leave between its stacks and over them. `x_mm` and `y_mm` locate a stack's centre from the shelf's left and back edges. A piece on another has one of three joints:
 
 - `nested`: upright, on the floor of an upright planter. It may stick out.
-- `rim_to_rim`: upside down, on the rim of an upright planter.
+- `rim_to_rim`: upside down, on the rim of an upright planter. This is a cover, and it needs 5 mm of air over all that it shuts in, or the edit gets 409 `too_close`.
 - `base_to_base`: upright, on a planter that's upside down.
 
 **Edits merge** as long as they're of different pieces and the plan stays safe. `version` is the version of the piece that you last saw, and if it has changed since, you get 409 `out_of_date`. Send an `idempotency-key` header to make a retry safe.
@@ -74,6 +74,7 @@ src/refusal.stet lists the reasons, and NOTES.md has the finer rules.
 - No planter carries more than its limit, counting everything above it, and nor does a shelf.
 - Every placed piece is in the loading order exactly once, on a shelf that exists or after a piece that fits it. Its height follows from that piece's.
 - A cover comes after all that it shuts in, and is only marked as loaded if all of that is. It shuts in what's nested in the planter that it covers, any narrower cover on that planter, and whatever those hold up (src/covers.stet).
+- A cover could sink by up to 5 mm without running into anything that it shuts in.
 - No piece hangs over its shelf's edge or is too tall for it. No two planters of a stack have clay in the same place (src/clay.stet), and the rims of different stacks are at least the shelf's gap apart.
 - A loaded piece rests only on loaded pieces. No change alters its details, its spot, its height or which way up it is, not even the one that takes its mark back.
 - Only the kiln master changes shelves or marks, and only a potter or the master changes pieces. A piece whose record changes gets a higher version.
@@ -99,7 +100,7 @@ The server checks the saved plan as it starts. If an older version left it unsaf
 
 - They don't say that an edit is ever accepted, and they leave out calls that panic or run out of time.
 - They begin at the edit that a handler makes from its request, and end at the record that's written as JSON.
-- A piece's weight is counted on the piece that it's placed on, and on all that holds that up. It isn't counted on one that it only touches, as a cover may touch its contents.
+- A piece's weight is counted on the piece that it's placed on, and on all that holds that up. It isn't counted on one that it only touches from the side.
 - They take the libraries' word for storage, routing and who is signed in.
 
 ## What's checked as it runs
@@ -107,8 +108,8 @@ Before any change is saved, src/state.stet also rechecks the rows themselves: th
 
 ## What's only tested
 - That safe edits are accepted, and that a refusal gives the right reason. Random edits are compared with a plain model, both for tall stacks and for a crowded kiln with near neighbours, gaps, second covers and shelves that shrink. The reasons are tested by examples.
-- That planters which would just fit in one stack aren't refused or unplaced, against models that slice them.
-- That the rule on covers is enough, so that each piece can be lowered straight into its place in turn.
+- That planters which would just fit in one stack, or leave just enough air, aren't refused or unplaced, against models that slice them.
+- That the rules on covers are enough, so that each piece can be lowered straight into its place in turn, and a cover that sank 5 mm would hit only the pieces that hold it up.
 - That the order goes by shelf, from back to front and from left to right.
 - That each route makes the edit that its request asks for, and the replies' JSON and the instructions' words.
 - Who may call each route, and that someone who hasn't been admitted can't tell what's in the plan.

@@ -102,19 +102,38 @@ proof fn shared_clay_is_not_in_hollow(outer: Pose, inner: Pose, ring: Ring) {
   claim lowest_shared(outer, inner) < highest_shared(outer, inner)
     and not is_in_hollow(outer, inner)
 
+  (low, high) = (lowest_shared(outer, inner), highest_shared(outer, inner))
+  prove low * ring.parts_per_mm < ring.level < high * ring.parts_per_mm
+  prove low < high
+  if is_in_hollow(outer, inner) { clay_stays_in_hollow(outer, inner, ring) }
+}
+
+// Whether the ring is clear of the planter's floor, and no wider than its hollow.
+spec fn is_ring_in_hollow(ring: Ring, pose: Pose) -> Bool {
+  Ring { parts_per_mm, level, diameter } = ring
+  wall = pose.planter.wall_mm * parts_per_mm
+  from_base(pose, level, parts_per_mm) >= wall
+    and (diameter + 2 * wall) * pose.planter.height_mm <= outside(pose, level, parts_per_mm)
+}
+
+proof fn clay_stays_in_hollow(outer: Pose, inner: Pose, ring: Ring) {
+  require is_in_hollow(outer, inner) and is_in_clay(ring, inner)
+  require lowest_shared(outer, inner) * ring.parts_per_mm
+    <= ring.level
+    <= highest_shared(outer, inner) * ring.parts_per_mm
+  claim is_ring_in_hollow(ring, outer)
+
   Ring { parts_per_mm, level, diameter } = ring
   (low, high) = (lowest_shared(outer, inner), highest_shared(outer, inner))
-  prove low * parts_per_mm < level < high * parts_per_mm
-  prove low < high
-  if is_in_hollow(outer, inner) {
-    start = spare(outer, inner, 0, 1)
-    slope = spare(outer, inner, 1, 0)
-    spare_is_linear(outer, inner, low, 1)
-    spare_is_linear(outer, inner, high, 1)
-    spare_is_linear(outer, inner, level, parts_per_mm)
-    line_stays_up(start, slope, low, high, level, parts_per_mm)
-    prove from_base(outer, level, parts_per_mm) >= outer.planter.wall_mm * parts_per_mm
-    walls = 2 * outer.planter.wall_mm * parts_per_mm * outer.planter.height_mm
+  start = spare(outer, inner, 0, 1)
+  slope = spare(outer, inner, 1, 0)
+  spare_is_linear(outer, inner, low, 1)
+  spare_is_linear(outer, inner, high, 1)
+  spare_is_linear(outer, inner, level, parts_per_mm)
+  line_stays_up(start, slope, low, high, level, parts_per_mm)
+  prove from_base(outer, level, parts_per_mm) >= outer.planter.wall_mm * parts_per_mm
+  walls = 2 * outer.planter.wall_mm * parts_per_mm * outer.planter.height_mm
+  if outside(outer, level, parts_per_mm) - walls < diameter * outer.planter.height_mm {
     fractions_in_order(
       outside(outer, level, parts_per_mm) - walls,
       outer.planter.height_mm,
@@ -141,4 +160,44 @@ proof fn line_stays_up(start: Int, slope: Int, low: Int, high: Int, level: Int, 
 proof fn fractions_in_order(a: Int, b: Int, between: Int, c: Int, d: Int) {
   require b > 0 and d > 0 and a < between * b and between * d < c
   claim a * d < c * b
+}
+
+// ## Why it's enough to look at where a cover would end up
+
+// `raised` is where `inner` is, as seen from a cover that has sunk all the way. A cover's hollow
+// only narrows towards its floor, so there was no less room on the way there.
+pub proof fn sinking_all_the_way_is_enough(cover: Pose, inner: Pose, raised: Pose, air_mm: Int) {
+  require cover.is_upside_down and raised.bottom_mm == inner.bottom_mm + air_mm
+  require raised.planter == inner.planter and raised.is_upside_down == inner.is_upside_down
+  claim if raised.bottom_mm + raised.planter.height_mm <= cover.bottom_mm
+      or is_in_hollow(cover, raised) {
+    could_sink(cover, inner, air_mm)
+  }
+
+  prove every ring: Ring {
+    every sunk in 0..=air_mm * ring.parts_per_mm {
+      if is_in_clay(ring, inner) and is_in_clay(Ring { ..ring, level: ring.level + sunk }, cover) {
+        raised.bottom_mm + raised.planter.height_mm > cover.bottom_mm
+          and not is_in_hollow(cover, raised)
+      }
+    }
+  } by {
+    hit = Ring { ..ring, level: ring.level + sunk }
+    end = Ring { ..ring, level: ring.level + air_mm * ring.parts_per_mm }
+    prove is_in_clay(end, raised)
+    hit_on_the_way_is_not_in_hollow(cover, raised, hit, end)
+  }
+}
+
+proof fn hit_on_the_way_is_not_in_hollow(cover: Pose, raised: Pose, hit: Ring, end: Ring) {
+  require cover.is_upside_down and is_in_clay(hit, cover) and is_in_clay(end, raised)
+  require hit.parts_per_mm == end.parts_per_mm
+    and hit.diameter == end.diameter
+    and hit.level <= end.level
+  claim raised.bottom_mm + raised.planter.height_mm > cover.bottom_mm
+    and not is_in_hollow(cover, raised)
+
+  prove outside(cover, end.level, end.parts_per_mm) <= outside(cover, hit.level, end.parts_per_mm)
+
+  if is_in_hollow(cover, raised) { clay_stays_in_hollow(cover, raised, end) }
 }

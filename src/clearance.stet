@@ -1,7 +1,9 @@
 // Whether there's room for each piece. A shelf's `gap_mm` is the air to leave beside and over its
 // stacks.
-import ./clay { share_no_clay }
+import ./clay { could_sink, share_no_clay }
+import ./covers { is_shut_in }
 import ./layout { Step }
+import ./planter { cover_air_mm }
 import ./shelf { Shelf }
 
 // A rim is a planter's widest part, so it's the rims that have to stay over the shelf.
@@ -44,4 +46,27 @@ pub fn collide(a: Step, b: Step, shelf: Shelf) -> Bool {
   // Both sides are doubled and squared, so that nothing is rounded.
   needed = a.pose.planter.rim_mm + b.pose.planter.rim_mm + 2 * shelf.gap_mm
   4 * (across * across + back * back) < needed * needed
+}
+
+// If the step at `at` is a cover, returns the first piece that it shuts in with too little air. In
+// a loading order, what it shuts in is all that comes between its support and itself.
+pub fn too_close_under(steps: [Step], at: Size) -> Size? {
+  require at < steps.size
+  claim if result is some(inner) { inner < at }
+  claim if result is none {
+    every inner in 0..at {
+      if is_shut_in(steps, inner, steps[at]) {
+        could_sink(steps[at].pose, steps[inner].pose, cover_air_mm)
+      }
+    }
+  }
+
+  cover = steps[at]
+  if not cover.pose.is_upside_down { return none }
+  covered = try cover.support
+  for inner in covered + 1..at {
+    if not cover.pose.has_air_over(steps[inner].pose) { return inner }
+  }
+
+  none
 }

@@ -12,7 +12,10 @@ pub spec fn goes_over(cover: Step, step: Step) -> Bool {
 
 // Whether `cover` goes over the step at `inner`, or over something that holds it up.
 pub spec fn is_shut_in(steps: [Step], inner: Int, cover: Step) -> Bool {
-  claim if result { cover.support is some(covered) and covered < inner }
+  claim if result {
+    cover.pose.is_upside_down and cover.support is some(covered) and covered < inner
+  }
+
   decreases inner
 
   step = steps.get(inner) else return false

@@ -158,6 +158,16 @@ fn tiny_details(edit rng: random.Rng) -> Details {
   Details { label: "Pot", planter }
 }
 
+// An upright cover that's a millimetre too short to go over `inner`, or just tall enough. Chance
+// alone would seldom leave air between two covers.
+fn outer_cover(edit rng: random.Rng, inner: Planter) -> Details {
+  (rim_mm, height_mm) = (inner.rim_mm + 2, inner.height_mm + between(edit rng, 5, 6))
+  Details {
+    label: "Pot",
+    planter: Planter { ..inner, rim_mm, base_mm: rim_mm, height_mm, wall_mm: 1 },
+  }
+}
+
 fn tiny_shelf(edit rng: random.Rng) -> Shelf {
   Shelf {
     width_mm: between(edit rng, 20, 40),
@@ -173,6 +183,20 @@ fn crowded_edit(edit rng: random.Rng, plan: Plan) -> Edit {
   if not plan.shelves.has(number) { return :set_shelf(number, tiny_shelf(edit rng)) }
   piece = plan.pieces.get(id) else return :add_piece(id, tiny_details(edit rng))
   is_idle = piece.placement() is none
+  if is_idle
+      and plan.pieces.get("{rng.below(14)}") is some(other)
+      and other.placement() is some(:piece(seat))
+      and seat.joint is :rim_to_rim
+      and rng.below(2) == 0 {
+    inner = other.details.planter
+    is_wide_enough = piece.details.planter.rim_mm == inner.rim_mm + 2 and rng.below(4) > 0
+    return :change_piece(
+      id,
+      piece.version,
+      if is_wide_enough { :place(:piece(seat)) } else { :describe(outer_cover(edit rng, inner)) },
+    )
+  }
+
   change: Change = match if is_idle and rng.below(8) > 0 { rng.below(50) } else { rng.below(100) } {
     0..=5 => :place(at(number, between(edit rng, 2, 30), between(edit rng, 2, 20)))
     6..=44 => :place(on("{rng.below(14)}", Joint.all[rng.below(3)]))
@@ -249,7 +273,7 @@ test "the plan agrees with the model in a crowded kiln, whose shelves change" {
 
   // A change to the generator mustn't quietly leave these out.
   expect seen == Set.of(Rarity.all)
-  for code in "overhangs too_tall collision overloaded shelf_overloaded does_not_fit shut_in".words() {
+  for code in "overhangs too_tall collision overloaded shelf_overloaded does_not_fit shut_in too_close".words() {
     expect refusals.has(code)
   }
 }

@@ -326,6 +326,85 @@ test "a cover's floor needs air over a nested pot" {
   })
 }
 
+test "a cover's rim needs air over a rim that's partly under it" {
+  height_mm = each(290, 286, 285)
+  with_bottom((ann, bottom) => {
+    pot = add_placed(ann, fragile(370, 270, height_mm), on(bottom, :nested))
+    cover = add_planter(ann, Planter { ..large, wall_mm: 20 })
+    reply = place(ann, cover, 1, on(bottom, :rim_to_rim))
+    if height_mm == 285 {
+      expect reply.status() == 200
+    } else {
+      expect_too_close(reply, pot, cover)
+    }
+  })
+}
+
+test "a piece can't be placed, moved or remeasured to within 5 mm of a cover's sloping wall" {
+  with_bottom((ann, bottom) => {
+    cover = add_placed(ann, large, on(bottom, :rim_to_rim))
+    tall = add_planter(ann, fragile(340, 200, 406))
+    expect_too_close(place(ann, tall, 1, on(bottom, :nested)), tall, cover)
+    expect place(ann, tall, 1, at(1, 1_500, 500)).status() == 200
+    expect_too_close(place(ann, tall, 2, on(bottom, :nested)), tall, cover)
+
+    pot = add_placed(ann, fragile(340, 200, 405), on(bottom, :nested))
+    before = ann.get("/plan").body
+    expect_too_close(remeasure(ann, pot, 2, "height_mm", 406), pot, cover)
+    expect_too_close(remeasure(ann, cover, 2, "height_mm", 299), pot, cover)
+    expect_too_close(remeasure(ann, bottom, 2, "height_mm", 299), pot, cover)
+    expect ann.get("/plan").body == before
+  })
+}
+
+test "a cover's upright wall may touch a pot from the side" {
+  with_bottom((ann, bottom) => {
+    _ = add_placed(ann, fragile(380, 200, 400), on(bottom, :nested))
+    cover = add_planter(ann, Planter { ..large, base_mm: 400 })
+    expect place(ann, cover, 1, on(bottom, :rim_to_rim)).status() == 200
+  })
+}
+
+test "a cover needs air over a pot that's nested in another" {
+  height_mm = each(566, 565)
+  with_bottom((ann, bottom) => {
+    pot = add_placed(ann, Planter { ..fragile(200, 150, 100), limit_g: 5_000 }, on(bottom, :nested))
+    second = add_placed(ann, fragile(100, 80, height_mm), on(pot, :nested))
+    cover = add_planter(ann, large)
+    reply = place(ann, cover, 1, on(bottom, :rim_to_rim))
+    if height_mm == 565 {
+      expect reply.status() == 200
+    } else {
+      expect_too_close(reply, second, cover)
+    }
+  })
+}
+
+test "a cover needs air over a narrower cover, and over what stands on that" {
+  with_bottom((ann, bottom) => {
+    narrow = add_placed(ann, narrow_cover, on(bottom, :rim_to_rim))
+    wide = add_placed(ann, wide_cover, on(bottom, :rim_to_rim))
+
+    // Their rims touch side by side, so the outer wall can't lean in at all.
+    expect_too_close(remeasure(ann, wide, 2, "base_mm", 409), narrow, wide)
+    between = add_placed(ann, fragile(150, 100, 185), on(narrow, :base_to_base))
+    expect_too_close(remeasure(ann, between, 2, "height_mm", 186), between, wide)
+  })
+}
+
+test "an edit that also breaks another rule gets that rule's reason" {
+  with_bottom((ann, bottom) => {
+    cover = add_placed(ann, large, on(bottom, :rim_to_rim))
+    heavy = add_planter(ann, Planter { ..fragile(150, 100, 580), weight_g: 22_001 })
+    expect refusal(place(ann, heavy, 1, on(bottom, :nested))) == "overloaded"
+
+    master = log_in_master()
+    expect mark(master, bottom).status() == 200 and mark(master, cover).status() == 200
+    pot = add_planter(ann, fragile(150, 100, 580))
+    expect refusal(place(ann, pot, 1, on(bottom, :nested))) == "shut_in"
+  })
+}
+
 // ## Loading
 
 fn mark(client: TestClient, id: Str, version: Int = 2) -> Reply {
@@ -453,6 +532,8 @@ test "a loaded piece is fixed until the master takes the mark back" {
     expect place(ann, bottom, 4, at(2, 500, 500)).status() == 200
   })
 }
+
+// ## Several callers, faults and outsiders
 
 // `simulate(only: [])` has no faults, and just tries other orders of the server's tasks.
 test "placements from two workshops merge, unless together they're too heavy" {

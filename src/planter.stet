@@ -3,7 +3,10 @@
 // A planter is round, with straight sides that widen from its base to its rim. One that rests on
 // another is centred on it, so all the pieces of a stack share an axis.
 import json { Json }
-import ./clay { is_in_hollow, is_in_hollow_at, share_no_clay, two_levels_are_enough }
+import ./clay {
+  could_sink, is_in_hollow, is_in_hollow_at, share_no_clay, sinking_all_the_way_is_enough,
+  two_levels_are_enough,
+}
 import ./units { Length, Weight, WeightLimit }
 
 // The rim and the base are outside diameters. The floor is as thick as the wall. The limit is the
@@ -24,6 +27,9 @@ pub Planter is Json
 // How a planter rests on another: upright on its floor, upside down on its rim, or upright on the
 // base of one that's upside down.
 pub type Joint = nested | rim_to_rim | base_to_base
+
+// The air that a cover needs over all that it shuts in, whatever the shelf's gap is.
+pub const cover_air_mm = 5
 
 // A planter at some height above its shelf.
 pub data Pose { planter: Planter, bottom_mm: Size, is_upside_down: Bool }
@@ -91,6 +97,19 @@ pub fn Pose.runs_into(self, other: Pose) -> Bool {
   proof two_levels_are_enough(self, other)
   shares_heights = @bottom_mm < other.top_mm() and other.bottom_mm < @top_mm()
   shares_heights and not @surrounds(other) and not other.surrounds(self)
+}
+
+// Whether this cover could sink by `cover_air_mm` without running into a piece that it shuts in.
+pub fn Pose.has_air_over(self, inner: Pose) -> Bool {
+  claim if result and @is_upside_down { could_sink(self, inner, cover_air_mm) }
+
+  // The piece is raised instead, since a low cover would sink through its shelf.
+  raised = Pose { ..inner, bottom_mm: inner.bottom_mm + cover_air_mm }
+  proof if @is_upside_down {
+    sinking_all_the_way_is_enough(self, inner, raised, cover_air_mm)
+  }
+
+  raised.top_mm() <= @bottom_mm or @surrounds(raised)
 }
 
 // Whether `inner` is in this one's hollow, at the heights that they share. Sides are straight, so

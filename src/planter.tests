@@ -83,6 +83,19 @@ test "planters run into each other just when some slice has clay of both in one 
   expect a.runs_into(b) == shares_clay
 }
 
+test "a cover has air over a piece inside it just when it could sink 5 mm and hit nothing" (
+  outer: Sketch,
+  inner: Sketch,
+) {
+  // The cover is made wide, so that the piece is often inside it.
+  lid = Sketch { ..outer, hollow: 12, is_upside_down: true }.pose()
+  piece = inner.pose()
+  if piece.top_mm() > lid.top_mm() or piece.planter.rim_mm >= lid.planter.rim_mm { return }
+  hits =
+    [0, 1, 2, 3, 4, 5].any(mm => lid.runs_into(Pose { ..piece, bottom_mm: piece.bottom_mm + mm }))
+  expect lid.has_air_over(piece) == not hits
+}
+
 test "a planter never runs into one that can seat it" (lower: Sketch, upper: Sketch, joint: Joint) {
   (support, planter) = (lower.pose(), upper.pose().planter)
   if support.can_seat(planter, joint) { expect not support.runs_into(support.seat(planter, joint)) }

@@ -1,7 +1,7 @@
 // Why an edit can't be made. A case's name is the code that a client gets.
 import json { Json }
 import ./plan { max_pieces }
-import ./planter { Joint }
+import ./planter { Joint, cover_air_mm }
 
 pub type Refusal =
   | not_found
@@ -15,6 +15,7 @@ pub type Refusal =
   | overhangs(piece: Text, shelf: Int)
   | too_tall(piece: Text, top_mm: Int, room_mm: Int)
   | collision(first: Text, second: Text)
+  | too_close(piece: Text, cover: Text)
   | overloaded(piece: Text, carried_g: Int, limit_g: Int)
   | shelf_overloaded(shelf: Int, carried_g: Int, limit_g: Int)
   | is_loaded(piece: Text)
@@ -63,6 +64,11 @@ pub fn Refusal.explanation(self) -> Explanation {
     )
     :collision(first, second) =>
       explained("collision", "These pieces would be in each other's way.", [first, second])
+    :too_close(piece, cover) => explained(
+      "too_close",
+      "A cover needs {cover_air_mm} mm of air over all that it shuts in.",
+      [piece, cover],
+    )
     :overloaded(piece, carried_g, limit_g) => explained(
       "overloaded",
       "This piece would carry {carried_g} g, and its limit is {limit_g} g.",

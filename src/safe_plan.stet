@@ -1,6 +1,6 @@
 // Rechecks support, clearance and weight. Every edit ends here, and only a SafePlan is saved.
 import ./clay { could_sink }
-import ./clearance { collide, is_too_tall, leave_room, overhangs }
+import ./clearance { collide, is_too_tall, leave_room, overhangs, too_close_under }
 import ./covers { fills_before_covering, is_shut_in }
 import ./layout { Step, has_step, is_supported, lay_out, would_stand }
 import ./loading {
@@ -102,6 +102,7 @@ pub fn settle(proposed: Plan, potter: Str) -> SafePlan {
   check_clearance(proposed, steps)
   check_weights(proposed, steps)
   check_covers(proposed, steps)
+  check_air(steps)  // This is last, so that any other reason is given ahead of it.
   SafePlan { plan: without_floating(proposed, standing, potter), steps }
 }
 
@@ -165,6 +166,17 @@ fn check_clearance(plan: Plan, steps: [Step]) {
 
     for other in 0..at {
       if collide(steps[other], step, shelf) { fail Refusal.collision(steps[other].id, step.id) }
+    }
+  }
+}
+
+fn check_air(steps: [Step]) {
+  proved require fills_before_covering(steps)
+  claim if succeeds { has_air_under_covers(steps) }
+
+  for at, step in steps {
+    if too_close_under(steps, at) is some(inner) {
+      fail Refusal.too_close(steps[inner].id, step.id)
     }
   }
 }

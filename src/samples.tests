@@ -35,7 +35,7 @@ pub const small = Planter {
 
 // Both can cover a large planter at once, with the narrow one under the wide one.
 pub const narrow_cover = Planter { ..large, rim_mm: 390, base_mm: 200, height_mm: 100 }
-pub const wide_cover = Planter { ..large, rim_mm: 410, base_mm: 400 }
+pub const wide_cover = Planter { ..large, rim_mm: 410, base_mm: 410 }
 
 pub const wide_shelf = Shelf {
   width_mm: 2_000,
