@@ -34,5 +34,7 @@ SPEC.md is a short brief. These are the guesses that the owner should look at fi
 - Shelves are within reach at any time, so a piece can be planned for shelf 1 after shelf 2 is loaded.
 - The kiln master can take a loaded mark back, from the top down. Nobody else can.
 - A loaded piece's label and measurements are fixed along with its position. Its shelf can't be removed, and can be changed only so that everything still fits.
-- If a plan that an older version saved has a cover marked ahead of something that it shuts in, that piece goes to the unplaced list as the server starts. It shows as `lost_support`, changed by "an upgrade". The server doesn't start on a saved plan that breaks any other rule.
+- If a plan that an older version saved has a cover marked ahead of something that it shuts in, that piece goes to the unplaced list as the server starts. It shows as `lost_support`, changed by "an upgrade".
+- After that, each saved cover that lacks its air goes to the unplaced list in the same way, with all that stands on it. They're judged together, so an outer cover goes even if it only lacked air over an inner one that goes too.
+- The server says why and doesn't start if such a cover is marked as loaded, or if the saved plan breaks any other rule.
 - A dismissed potter's pieces stay in the plan. Accounts aren't deleted.

@@ -9,6 +9,8 @@ An HTTP service on which potters plan one kiln load together. They stand planter
 
 Those two settings make the kiln master's account on the first start. It listens on `HOST` and `PORT` (127.0.0.1:8080), and keeps its data in the folder `DATA` (data/).
 
+On a plan that an older version saved, each cover with less than 5 mm of air over its contents goes to the unplaced list as the server starts, with all that stands on it. **If such a cover is already marked as loaded, the server names it and doesn't start.** Run the older version to take the mark back, and then start this one again.
+
 In another shell, the master sets up a shelf and admits Ann. She plans a pair rim to rim, and the master starts to load it.
 
 ```sh
@@ -114,5 +116,5 @@ Before any change is saved, src/state.stet also rechecks the rows themselves: th
 - That each route makes the edit that its request asks for, and the replies' JSON and the instructions' words.
 - Who may call each route, and that someone who hasn't been admitted can't tell what's in the plan.
 - Edits at the same moment, a dismissal during an edit, and crashes and disk faults during an edit.
-- That the server doesn't skip the check at its start, and that mending only unplaces what a loaded cover shuts in.
+- That the server doesn't skip the check at its start, and that mending only unplaces what a loaded cover shuts in, covers that lack air, and what stands on those.
 - Size. test/run.stet plans and loads 600 planters. slow/largest.py builds the costliest plan allowed, one nest of 5,000, where an edit took about 0.5 s and a read 0.1 s. An edit's time grows with the square of the number of placed pieces, and is about 10 ms at 1,000.

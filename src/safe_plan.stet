@@ -106,8 +106,9 @@ pub fn settle(proposed: Plan, potter: Str) -> SafePlan {
   SafePlan { plan: without_floating(proposed, standing, potter), steps }
 }
 
-// Settles a plan that an older version saved. That could have a cover marked ahead of something
-// that it shuts in, which can't be loaded now, and so goes to the unplaced list.
+// Settles a plan that an older version saved. An unmarked piece under a loaded cover can't be
+// loaded now, so it goes to the unplaced list. Then so does each unmarked cover that lacks air over
+// what's left.
 pub fn settle_older(saved: Plan, changed_by: Str) -> SafePlan {
   claim if succeeds { identical(result.plan.shelves, saved.shelves) }
   claim if succeeds {
@@ -120,14 +121,31 @@ pub fn settle_older(saved: Plan, changed_by: Str) -> SafePlan {
     }
   }
 
-  steps = lay_out(saved)
-  shut_in = loaded_covers_over(saved, steps)
-  var in_reach = Set<Text>()
+  loadable = without_floating(saved, in_reach(saved), changed_by)
+  settle(without_floating(loadable, with_air(loadable), changed_by), changed_by)
+}
+
+// The pieces that stand, apart from those under a loaded cover.
+fn in_reach(plan: Plan) -> Set<Text> {
+  steps = lay_out(plan)
+  shut_in = loaded_covers_over(plan, steps)
+  var ids = Set<Text>()
   for at, step in steps {
-    if not shut_in.has(at) { in_reach.add(step.id) }
+    if not shut_in.has(at) { ids.add(step.id) }
   }
 
-  settle(without_floating(saved, in_reach, changed_by), changed_by)
+  ids
+}
+
+// The pieces that stand, apart from the covers that lack air.
+fn with_air(plan: Plan) -> Set<Text> {
+  steps = lay_out(plan)
+  var ids = Set<Text>()
+  for at, step in steps {
+    if too_close_under(steps, at) is none { ids.add(step.id) }
+  }
+
+  ids
 }
 
 fn without_floating(proposed: Plan, standing: Set<Text>, potter: Str) -> Plan {

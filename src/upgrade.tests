@@ -3,11 +3,12 @@ import json
 import random
 import server/rules
 import server/saved_state
-import server/scenarios { TestClient, anonymous, as_user, run_command, start }
+import server/scenarios { TestClient, anonymous, as_user, kill, run_command, start }
 import server/store
 import ./main
 import ./piece { Piece }
 import ./plan { Plan }
+import ./planter { Planter }
 import ./samples { at, large, narrow_cover, on, plan_of, small, wide_cover }
 import ./shelf { Shelf, ShelfNumber }
 
@@ -145,4 +146,75 @@ test "the server doesn't start on a saved plan that it can't make safe" {
     ended = run_command("")
     expect ended.exit_code == 1 and ended.stderr.contains(`collision("a", "b")`)
   })
+}
+
+// ## Air under a cover
+
+// The pot reaches the cover's floor.
+fn touching_plan() -> Plan {
+  pot = Planter { ..small, height_mm: 580, wall_mm: 10, weight_g: 1_000, limit_g: 0 }
+  plan_of([
+    ("bottom", large, at(1, 500, 500)),
+    ("pot", pot, on("bottom", :nested)),
+    ("cover", large, on("bottom", :rim_to_rim)),
+    ("top", small, on("cover", :base_to_base)),
+  ])
+}
+
+// Just the pieces in `fallen` have changed, and only by going to the unplaced list.
+fn expect_mended(master: TestClient, saved: Plan, fallen: List<Text>) {
+  for id, piece in saved.pieces {
+    shown = master.get("/pieces/{id}")
+    expect shown.text_at("label") == piece.details.label
+    expect shown.json_at("planter") == json.encode(piece.details.planter)
+    (status, version, changed_by, field) = if fallen.has(id) {
+      ("lost_support", 2, "an upgrade", "last_placement")
+    } else {
+      (if is_loaded(saved, id) { "loaded" } else { "planned" }, 1, "ann", "placement")
+    }
+
+    expect shown.text_at("status") == status and shown.int_at("version") == version
+    expect shown.text_at("changed_by") == changed_by
+    expect shown.json_at(field) == json.encode(piece.placement())
+  }
+}
+
+test "a saved cover that lacks air is unplaced, with what stands on it" {
+  var plan = touching_plan()
+  for id in ["bottom", "pot"].first_items(each(0..=2)) { mark(edit plan, id) }
+  with_saved(plan, () => {
+    expect_mended(start_as_master(), plan, ["cover", "top"])
+    kill()
+    expect_mended(start_as_master(), plan, ["cover", "top"])
+  })
+}
+
+test "of two saved covers, each is unplaced just if it lacks air" {
+  (pot_mm, wide_base_mm) = (each(375, 376), each(410, 400))
+  plan = plan_of([
+    ("bottom", large, at(1, 500, 500)),
+    ("pot", Planter { ..small, height_mm: pot_mm }, on("bottom", :nested)),
+    ("narrow", narrow_cover, on("bottom", :rim_to_rim)),
+    ("wide", Planter { ..wide_cover, base_mm: wide_base_mm }, on("bottom", :rim_to_rim)),
+  ])
+
+  var fallen = List<Text>()
+  if pot_mm == 376 { fallen.push("narrow") }
+  if wide_base_mm == 400 { fallen.push("wide") }
+  with_saved(plan, () => expect_mended(start_as_master(), plan, fallen))
+}
+
+test "the server doesn't start if a cover that lacks air is in the kiln" {
+  var plan = touching_plan()
+  for id in ["bottom", "pot", "cover"] { mark(edit plan, id) }
+  with_saved(plan, () => {
+    ended = run_command("")
+    expect ended.exit_code == 1 and ended.stderr.contains(`too_close("pot", "cover")`)
+  })
+}
+
+test "a loaded cover needs no air over a piece that it has shut out of the kiln" {
+  var plan = touching_plan()
+  for id in ["bottom", "cover"] { mark(edit plan, id) }
+  with_saved(plan, () => expect_mended(start_as_master(), plan, ["pot"]))
 }
