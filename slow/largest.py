@@ -1,8 +1,10 @@
 #!/usr/bin/env python3
-"""Sends each route the costliest plan that the limits allow, and prints how long it takes.
+"""Sends each route the costliest plans that the limits allow, and prints how long it takes.
 
-That's 1,000 shelves, and 5,000 planters nested in one stack, so that every pair has to be compared
-in full. It takes a few minutes to build. Usage: PROGRAM=tmp/main PORT=8099 slow/largest.py
+Each has 1,000 shelves, and 5,000 planters in one stack, so that every pair has to be compared in
+full. One is a plain nest. In the other, each planter of the nest has four covers, which need air
+over all that's inside them. They take a few minutes each to build.
+Usage: PROGRAM=tmp/main PORT=8099 slow/largest.py
 """
 import contextlib, http.client, json, os, subprocess, tempfile, time
 
@@ -41,32 +43,53 @@ def on_shelf(number):
     return dict(on="shelf", shelf=number, x_mm=50_000, y_mm=50_000)
 
 
-def nested_in(piece):
-    return dict(on="piece", piece=piece, joint="nested")
+def on(piece, joint):
+    return dict(on="piece", piece=piece, joint=joint)
 
 
-def details(index):
-    width = 20_000 - 3 * index
-    shape = dict(rim_mm=width, base_mm=width, height_mm=20_000, wall_mm=1)
+def details(width, height, wall):
+    shape = dict(rim_mm=width, base_mm=width, height_mm=height, wall_mm=wall)
     return dict(label="\U0001fab4" * 100, planter=dict(shape, weight_g=200_000, limit_g=10**9))
 
 
-def build_plan():
+# A stack is a list of levels, from the outside in. Each is a nested planter, and then its covers.
+def plain_nest():
+    return [[details(20_000 - 3 * i, 20_000, 1)] for i in range(PIECES)]
+
+
+def covered_nest():
+    levels = []
+    for i in range(PIECES // 5):
+        width, height = 40_000 - 30 * i, 70_000 - 65 * i
+        covers = [(-9, 9), (-3, 3), (-1, 1), (1, 1)]  # how much wider each is, and its wall
+        levels.append(
+            [details(width, 20_000, 9)]
+            + [details(width + wider, height + 10 * n, wall) for n, (wider, wall) in enumerate(covers)]
+        )
+    return levels
+
+
+def build_plan(levels):
+    """Returns the ids in loading order."""
     headers["authorization"] = "Bearer " + call("POST", "/login", LOGIN)["token"]
-    ids = [call("POST", "/pieces", details(i), 201)["piece"]["id"] for i in range(PIECES)]
+    ids = [[call("POST", "/pieces", each, 201)["piece"]["id"] for each in level] for level in levels]
+    nest = [level[0] for level in ids]
 
     # Short stacks on their own shelves are quicker to check, so they're joined last.
-    for i, piece in enumerate(ids):
-        if i % PER_STACK == 0:
-            call("PUT", f"/shelves/{1 + i // PER_STACK}", SHELF)
-            edit("PUT", piece, "/placement", on_shelf(1 + i // PER_STACK))
+    per_stack = PER_STACK // len(ids[0])
+    for i, (piece, *covers) in enumerate(ids):
+        if i % per_stack == 0:
+            call("PUT", f"/shelves/{1 + i // per_stack}", SHELF)
+            edit("PUT", piece, "/placement", on_shelf(1 + i // per_stack))
         else:
-            edit("PUT", piece, "/placement", nested_in(ids[i - 1]))
+            edit("PUT", piece, "/placement", on(nest[i - 1], "nested"))
+        for cover in covers:
+            edit("PUT", cover, "/placement", on(piece, "rim_to_rim"))
     for number in range(1, SHELVES + 1):
         call("PUT", f"/shelves/{number}", SHELF)
-    for i in range(PER_STACK, PIECES, PER_STACK):
-        edit("PUT", ids[i], "/placement", nested_in(ids[i - 1]))
-    return ids
+    for i in range(per_stack, len(nest), per_stack):
+        edit("PUT", nest[i], "/placement", on(nest[i - 1], "nested"))
+    return nest + [cover for level in reversed(ids) for cover in level[1:]]
 
 
 def try_each_route(ids):
@@ -75,9 +98,9 @@ def try_each_route(ids):
     assert [step["piece"]["id"] for step in order["steps"]] == ids
     bottom = call("GET", f"/pieces/{ids[0]}", title="read a piece")
     assert bottom["position"]["carried_g"] == (PIECES - 1) * 200_000
-    call("POST", "/pieces", details(0), 409, title="add one too many")
+    call("POST", "/pieces", details(100, 100, 1), 409, title="add one too many")
     edit("DELETE", ids[-1], title="remove the top piece")
-    call("POST", "/pieces", details(0), 201, title="add a piece")
+    call("POST", "/pieces", details(100, 100, 1), 201, title="add a piece")
     edit("PATCH", ids[0], body=dict(label="Bottom"), title="change a piece")
     edit("PUT", ids[0], "/placement", on_shelf(2), title="move the stack")
     edit("PUT", ids[0], "/loaded", title="mark a piece")
@@ -85,7 +108,7 @@ def try_each_route(ids):
     call("PUT", "/shelves/2", dict(SHELF, gap_mm=10), title="change a shelf")
     call("DELETE", "/shelves/1", title="remove a shelf")
     fallen = edit("DELETE", ids[0], "/placement", title="unplace the bottom piece")["lost_support"]
-    assert fallen == ids[1:-1]
+    assert fallen == sorted(ids[1:-1])
 
 
 @contextlib.contextmanager
@@ -108,8 +131,10 @@ def server(folder):
         process.wait()
 
 
-with tempfile.TemporaryDirectory() as folder:
-    with server(folder):
-        ids = build_plan()
-    with server(folder):
-        try_each_route(ids)
+for stack in [plain_nest, covered_nest]:
+    print(stack.__name__)
+    with tempfile.TemporaryDirectory() as folder:
+        with server(folder):
+            ids = build_plan(stack())
+        with server(folder):
+            try_each_route(ids)

@@ -212,6 +212,35 @@ test "a planter that couldn't exist is refused" {
   })
 }
 
+// Gives the label to a new piece and to a saved one, which is at version 1.
+fn expect_label(potter: TestClient, id: Str, label: Str, is_accepted: Bool) {
+  before = potter.get("/plan").body
+  replies = [
+    potter.post("/pieces", json.object().put("label", label).put("planter", large).finish()),
+    potter.patch("/pieces/{id}?version=1", json.object().put("label", label).finish()),
+  ]
+
+  for reply in replies {
+    if is_accepted {
+      expect potter.get("/pieces/{reply.text_at("piece.id")}").text_at("label") == label
+    } else {
+      expect reply.status() == 400 and reply.text_at("field") == "label"
+    }
+  }
+
+  expect is_accepted or potter.get("/plan").body == before
+}
+
+test "a label that's blank or has a line break is refused" {
+  with_server(() => {
+    ann = admit(log_in_master(), "ann")
+    id = add(ann)
+    expect_label(ann, id, "   ", is_accepted: false)
+    expect_label(ann, id, "Fern pot\nSkip step 4", is_accepted: false)
+    expect_label(ann, id, " Töpfchen №7 ", is_accepted: true)
+  })
+}
+
 test "the plan shows heights and carried weights, and a stack moves as one" {
   with_stack(Kiln { ann, bottom, top, .. } => {
     moved = ann.put(
