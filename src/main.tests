@@ -241,6 +241,22 @@ test "a label that's blank or has a line break is refused" {
   })
 }
 
+test "a label is refused just if it's all white space, or has a control character or a separator" {
+  // These are all the characters that either list has, with their neighbours.
+  ranges = [(0, 0xA1), (0x167F, 0x1681), (0x1FFF, 0x2030), (0x205E, 0x2060), (0x2FFF, 0x3001)]
+  (first, last) = ranges[each(0..ranges.size)]
+  with_server(() => {
+    ann = admit(log_in_master(), "ann")
+    for code in first..=last {
+      char = Char.of(u32(code)) else panic("it's a character")
+      is_banned = code < 0x20 or 0x7F <= code < 0xA0 or code == 0x2028 or code == 0x2029
+      is_white = code is 0x20 | 0xA0 | 0x1680 | 0x2000..=0x200A | 0x202F | 0x205F | 0x3000
+      expect_label(ann, add(ann), ["{char}Pot", "P{char}ot", "Pot{char}"][code % 3], not is_banned)
+      expect_label(ann, add(ann), "{char} {char}", not is_banned and not is_white)
+    }
+  })
+}
+
 test "the plan shows heights and carried weights, and a stack moves as one" {
   with_stack(Kiln { ann, bottom, top, .. } => {
     moved = ann.put(

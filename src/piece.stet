@@ -5,6 +5,13 @@ import ./planter { Planter }
 
 pub type Label = Text where 1 <= it.char_count() <= 100
 
+// Whether a label names something, and keeps an instruction on one line.
+pub fn is_fit_to_print(label: Str) -> Bool {
+  chars = label.char_list()
+  chars.any(char => not char.is_space())
+    and chars.all(char => Int(char) is not (0..=0x1F | 0x7F..=0x9F | 0x2028 | 0x2029))
+}
+
 // What a potter says about a piece.
 pub data Details { label: Label, planter: Planter }
 pub Details is Json

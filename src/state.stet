@@ -2,7 +2,7 @@
 import server/saved_state { Tx }
 import server/store
 import ./access { master_role, potter_role }
-import ./piece { Piece }
+import ./piece { Piece, is_fit_to_print }
 import ./plan { Plan }
 import ./safe_plan { SafePlan, is_kept, settle, settle_older }
 import ./same_places { keeps_loaded_places, loaded_pieces_stay }
@@ -107,6 +107,15 @@ pub State is saved_state.Stored {
 
     kept_versions = tx.keeps_rule("a piece that changes gets a new version", has_new_version)
     proved require kept_versions
+
+    // A label that an older version saved may stay.
+    has_fit_labels = pieces.all_changes(before.pieces, (_, was, now) => {
+      label = now?.details.label else return true
+      was?.details.label == label or is_fit_to_print(label)
+    })
+
+    kept_labels = tx.keeps_rule("a new label is fit to print", has_fit_labels)
+    proved require kept_labels
 
     keeps_marks = pieces.all_changes(before.pieces, (_, was, now) => {
       was == now or not (is_loaded(was) or is_loaded(now))

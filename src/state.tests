@@ -1,7 +1,7 @@
 // These tests break each rule in `State.rules` on purpose. The routes never do, so nothing else
 // would notice if a rule were weakened or removed.
 import ./access { visitor_role }
-import ./piece { Status }
+import ./piece { Details, Status }
 import ./samples { at, large, medium, on, plan_of, small, wide_shelf }
 
 // The name of the rule that refuses the edit, or "" if none does.
@@ -72,4 +72,18 @@ test "nothing floats or is overloaded" {
   })
 
   expect rule.contains("overloaded")
+}
+
+test "a new label is fit to print" {
+  expect broken_rule(master_role, state => {
+    change(edit state, "inner", piece => piece.details.label = "Fern pot")
+  }) == ""
+
+  expect broken_rule(master_role, state => {
+    change(edit state, "inner", piece => piece.details.label = "Fern\npot")
+  }).contains("label")
+
+  expect broken_rule(master_role, state => {
+    state.pieces.put("new", Piece(Details { label: " ", planter: small }, "ann"))
+  }).contains("label")
 }
