@@ -3,7 +3,6 @@
 ## Open questions
 SPEC.md is a short brief. These are the guesses that the owner should look at first.
 
-- **May a label be any text?** Yes, of 1 to 100 characters, even if it's blank, has a line break or is the same as another's. The instructions have it word for word, so a potter could make one misleading. The other choice is to refuse such labels.
 
 ## Rules that must always hold
 1. No planter carries more than its limit, counting everything above it. Nor does a shelf.
@@ -14,6 +13,7 @@ SPEC.md is a short brief. These are the guesses that the owner should look at fi
 6. Everything fits: no piece runs into another, hangs over its shelf or is too tall for it.
 7. Nobody's edit of a piece is overwritten by someone who hadn't seen it.
 8. Every cover has 5 mm of air over all that it shuts in: it could sink that far without running into any of them.
+9. A label that's given isn't all white space, and has no control character, U+2028 or U+2029.
 
 ## Other rules
 - A server holds one load. The next starts with a new data folder.
@@ -37,4 +37,5 @@ SPEC.md is a short brief. These are the guesses that the owner should look at fi
 - If a plan that an older version saved has a cover marked ahead of something that it shuts in, that piece goes to the unplaced list as the server starts. It shows as `lost_support`, changed by "an upgrade".
 - After that, each saved cover that lacks its air goes to the unplaced list in the same way, with all that stands on it. They're judged together, so an outer cover goes even if it only lacked air over an inner one that goes too.
 - The server says why and doesn't start if such a cover is marked as loaded, or if the saved plan breaks any other rule.
+- White space in a label is what Unicode calls White_Space. A label that's already saved stays, and blocks no other edit, but gets 400 if it's sent again and breaks rule 9.
 - A dismissed potter's pieces stay in the plan. Accounts aren't deleted.

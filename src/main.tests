@@ -241,6 +241,17 @@ test "a label that's blank or has a line break is refused" {
   })
 }
 
+test "a label has 1 to 100 characters, and can't be cleared" {
+  with_server(() => {
+    ann = admit(log_in_master(), "ann")
+    id = add(ann)
+    expect ann.patch("/pieces/{id}?version=1", `{"label":null}`).status() == 400
+    expect_label(ann, id, "", is_accepted: false)
+    expect_label(ann, id, "ö".repeat(101), is_accepted: false)
+    expect_label(ann, id, "ö".repeat(100), is_accepted: true)
+  })
+}
+
 test "a label is refused just if it's all white space, or has a control character or a separator" {
   // These are all the characters that either list has, with their neighbours.
   ranges = [(0, 0xA1), (0x167F, 0x1681), (0x1FFF, 0x2030), (0x205E, 0x2060), (0x2FFF, 0x3001)]

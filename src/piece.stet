@@ -5,6 +5,10 @@ import ./planter { Planter }
 
 pub type Label = Text where 1 <= it.char_count() <= 100
 
+// A label as it may be given now. One that an older version saved may be any Label.
+pub type NewLabel = Label
+  where is_fit_to_print(it), "can't be all white space, or have a control character or a line break"
+
 // Whether a label names something, and keeps an instruction on one line.
 pub fn is_fit_to_print(label: Str) -> Bool {
   chars = label.char_list()

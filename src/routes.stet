@@ -1,14 +1,15 @@
 // The routes that read and edit the plan.
 import error
-import json
+import json { Json }
 import server/http { Patch, Request, Response }
 import server/saved_state { Tx }
 import server/verbs { Verbs }
 import ./access { Master, Potter, role_for }
 import ./edits { Edit }
 import ./layout { lay_out }
-import ./piece { Details }
+import ./piece { Details, NewLabel }
 import ./placement { Placement }
+import ./planter { Planter }
 import ./refusal { Refusal }
 import ./safe_plan { SafePlan }
 import ./same_places { keeps_loaded_records, no_edit_moves_a_loaded_piece }
@@ -71,19 +72,25 @@ fn show_piece(_: Potter, request: Request, id: Str) -> PieceView {
   })
 }
 
-fn add_piece(potter: Potter, request: Request, details: Details) -> Response {
+data NewPiece is Json { label: NewLabel, planter: Planter }
+
+fn add_piece(potter: Potter, request: Request, new: NewPiece) -> Response {
   database.write(request, potter.caller, (state, tx) => {
     id = tx.new_id()
-    make_edit(edit state, tx, :add_piece(id, details))
+    make_edit(edit state, tx, :add_piece(id, Details { label: new.label, planter: new.planter }))
   })
 }
+
+// The label is none unless the patch gives one, since a saved label needn't be a NewLabel.
+data Correction { label: NewLabel?, planter: Planter }
+Correction is Json { null_is_none = false }
 
 fn describe_piece(
   potter: Potter,
   request: Request,
   id: Str,
   seen: Seen,
-  patch: Patch<Details>,
+  patch: Patch<Correction>,
 ) -> Response {
   database.write(request, potter.caller, (state, tx) => {
     // A patch only makes sense on the version that its potter saw.
@@ -91,7 +98,9 @@ fn describe_piece(
       return refuse(refusal)
     }
 
-    details = patch.applied_to(piece.details)
+    Correction { label, planter } =
+      patch.applied_to(Correction { label: none, planter: piece.details.planter })
+    details = Details { label: label else piece.details.label, planter }
     make_edit(edit state, tx, :change_piece(id, seen.version, :describe(details)))
   })
 }

@@ -218,3 +218,24 @@ test "a loaded cover needs no air over a piece that it has shut out of the kiln"
   for id in ["bottom", "cover"] { mark(edit plan, id) }
   with_saved(plan, () => expect_mended(start_as_master(), plan, ["pot"]))
 }
+
+// ## Labels and shelves
+
+test "a saved label that couldn't be given now stays, and blocks no other edit" {
+  label: Text = each("Fern pot\nSkip step 4", "   ")
+  var plan = touching_plan()
+  for id in ["pot", "cover"] { plan.pieces[id].details.label = label }
+  with_saved(plan, () => {
+    master = start_as_master()
+    expect_mended(master, plan, ["cover", "top"])
+    corrected = master.patch("/pieces/pot?version=1", `{"planter":{"weight_g":1100}}`)
+    expect corrected.int_at("piece.planter.weight_g") == 1_100
+    expect corrected.text_at("piece.label") == label
+
+    again = json.object().put("label", label).finish()
+    expect master.patch("/pieces/pot?version=2", again).status() == 400
+    expect master.put("/pieces/bottom/loaded?version=1", "").status() == 200
+    expect master.put("/pieces/pot/loaded?version=2", "").status() == 200
+    expect master.patch("/pieces/cover?version=2", `{"label":"Lid"}`).status() == 200
+  })
+}
