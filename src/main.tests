@@ -93,6 +93,19 @@ test "only the kiln master sets up a shelf" {
   })
 }
 
+fn shelf_with(headroom_mm: Int, gap_mm: Int) -> Text {
+  shelf.replace(`"headroom_mm":1000`, "\"headroom_mm\":{headroom_mm},\"gap_mm\":{gap_mm}")
+}
+
+test "a shelf's gap has to be less than its headroom" {
+  with_server(() => {
+    master = log_in_master()
+    expect master.put("/shelves/1", shelf_with(400, gap_mm: each(500, 400))).status() == 400
+    expect master.get("/plan").int_at("shelves.size") == 0
+    expect master.put("/shelves/1", shelf_with(400, gap_mm: 399)).status() == 200
+  })
+}
+
 test "the plan is only open to those whom the master has admitted" {
   with_server(() => {
     (master, ann) = (log_in_master(), enter("/join", "ann"))
@@ -346,8 +359,7 @@ fn fragile(rim_mm: Length, base_mm: Length, height_mm: Length) -> Planter {
 fn with_bottom(scene: fn(TestClient, Text)) {
   with_server(() => {
     master = log_in_master()
-    headroom = shelf.replace(`"headroom_mm":1000`, `"headroom_mm":900`)
-    expect master.put("/shelves/1", headroom).status() == 200
+    expect master.put("/shelves/1", shelf_with(900, gap_mm: 0)).status() == 200
     ann = admit(master, "ann")
     scene(ann, add_placed(ann, large, at(1, 500, 500)))
   })
