@@ -93,6 +93,15 @@ pub State is saved_state.Stored {
       tx.keeps_rule("only the kiln master changes shelves", tx.role >= master_role or same_shelves)
     proved require kept_shelf_role
 
+    // A shelf that an older version saved may stay.
+    have_room = shelves.all_changes(before.shelves, (_, was, now) => {
+      shelf = now else return true
+      was == now or shelf.gap_mm < shelf.headroom_mm
+    })
+
+    kept_room = tx.keeps_rule("a shelf that's set has some room", have_room)
+    proved require kept_room
+
     // Rows are only unsettled before `upgrade`, which has no caller.
     kept_piece_role = tx.keeps_rule(
       "only potters change pieces",

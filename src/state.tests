@@ -87,3 +87,10 @@ test "a new label is fit to print" {
     state.pieces.put("new", Piece(Details { label: " ", planter: small }, "ann"))
   }).contains("label")
 }
+
+test "a shelf that's set has some room" {
+  (gap_mm, is_refused) = each((999, false), (1_000, true))
+  rule =
+    broken_rule(master_role, state => state.shelves.put(each(2, 3), Shelf { ..wide_shelf, gap_mm }))
+  expect if is_refused { rule.contains("some room") } else { rule == "" }
+}

@@ -9,7 +9,7 @@ import ./main
 import ./piece { Piece }
 import ./plan { Plan }
 import ./planter { Planter }
-import ./samples { at, large, narrow_cover, on, plan_of, small, wide_cover }
+import ./samples { at, large, narrow_cover, on, plan_of, small, wide_cover, wide_shelf }
 import ./shelf { Shelf, ShelfNumber }
 
 with scenarios
@@ -237,5 +237,24 @@ test "a saved label that couldn't be given now stays, and blocks no other edit" 
     expect master.put("/pieces/bottom/loaded?version=1", "").status() == 200
     expect master.put("/pieces/pot/loaded?version=2", "").status() == 200
     expect master.patch("/pieces/cover?version=2", `{"label":"Lid"}`).status() == 200
+  })
+}
+
+test "a saved shelf with no room stays, and blocks no other edit" {
+  var plan = plan_of([("pot", small, at(1, 500, 500))])
+  plan.shelves[2].headroom_mm = 400
+  plan.shelves[2].gap_mm = each(400, 500)
+  with_saved(plan, () => {
+    master = start_as_master()
+    expect master.put("/shelves/3", json.encode(wide_shelf)).status() == 200
+    expect master.put("/pieces/pot/placement?version=1", json.encode(at(3, 500, 500))).status()
+      == 200
+    expect master.get("/plan").int_at("shelves.1.gap_mm") == plan.shelves[2].gap_mm
+
+    refused = master.put("/pieces/pot/placement?version=2", json.encode(at(2, 500, 500)))
+    expect refused.text_at("message")
+      == "This piece would reach 100 mm, and its shelf has room for 0 mm."
+    expect master.put("/shelves/2", json.encode(plan.shelves[2])).status() == 400
+    expect master.put("/shelves/2", json.encode(wide_shelf)).status() == 200
   })
 }
