@@ -14,6 +14,7 @@ SPEC.md is a short brief. These are the guesses that the owner should look at fi
 7. Nobody's edit of a piece is overwritten by someone who hadn't seen it.
 8. Every cover has 5 mm of air over all that it shuts in: it could sink that far without running into any of them.
 9. A label that's given isn't all white space, and has no control character, U+2028 or U+2029.
+10. A shelf that's set has a gap that's less than its headroom.
 
 ## Other rules
 - A server holds one load. The next starts with a new data folder.
@@ -38,4 +39,5 @@ SPEC.md is a short brief. These are the guesses that the owner should look at fi
 - After that, each saved cover that lacks its air goes to the unplaced list in the same way, with all that stands on it. They're judged together, so an outer cover goes even if it only lacked air over an inner one that goes too.
 - The server says why and doesn't start if such a cover is marked as loaded, or if the saved plan breaks any other rule.
 - White space in a label is what Unicode calls White_Space. A label that's already saved stays, and blocks no other edit, but gets 400 if it's sent again and breaks rule 9.
+- A shelf that's already saved with a gap as large as its headroom, or larger, stays, and blocks no other edit. A piece that's placed on it gets `too_tall`, with room for 0 mm.
 - A dismissed potter's pieces stay in the plan. Accounts aren't deleted.

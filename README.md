@@ -58,7 +58,7 @@ Lengths are whole millimetres, up to 100,000, and weights are whole grams, up to
 
 A `label` has 1 to 100 characters. It gets 400 if it's all white space, or has a control character (U+0000 to U+001F, or U+007F to U+009F), U+2028 or U+2029. Any other is kept exactly as sent, and two pieces may share one.
 
-A planter's `rim_mm` and `base_mm` are outside diameters, and `limit_g` is the most that it may carry. A shelf's `gap_mm`, which is 0 if it's left out, is the air to leave between its stacks and over them. `x_mm` and `y_mm` locate a stack's centre from the shelf's left and back edges. A piece on another has one of three joints:
+A planter's `rim_mm` and `base_mm` are outside diameters, and `limit_g` is the most that it may carry. A shelf's `gap_mm`, which is 0 if it's left out, is the air to leave between its stacks and over them. It has to be less than `headroom_mm`, or the shelf gets 400. `x_mm` and `y_mm` locate a stack's centre from the shelf's left and back edges. A piece on another has one of three joints:
 
 - `nested`: upright, on the floor of an upright planter. It may stick out.
 - `rim_to_rim`: upside down, on the rim of an upright planter. This is a cover, and it needs 5 mm of air over all that it shuts in, or the edit gets 409 `too_close`.
@@ -83,6 +83,7 @@ src/refusal.stet lists the reasons, and NOTES.md has the finer rules.
 - A loaded piece rests only on loaded pieces. No change alters its details, its spot, its height or which way up it is, not even the one that takes its mark back.
 - Only the kiln master changes shelves or marks, and only a potter or the master changes pieces. A piece whose record changes gets a higher version.
 - A piece is only given a label that has passed the check on labels. Which characters that refuses is only tested.
+- A shelf is only added or changed with a gap that's less than its headroom.
 
 The server checks the saved plan as it starts. If an older version left it unsafe, the server mends it or doesn't start. A plan that passes or is mended meets these rules too. Mending is the one change that needs no potter, and it loses no piece and changes no shelf or loaded piece.
 
@@ -109,7 +110,7 @@ The server checks the saved plan as it starts. If an older version left it unsaf
 - They take the libraries' word for storage, routing and who is signed in.
 
 ## What's checked as it runs
-Before any change is saved, src/state.stet also rechecks the rows themselves: that the plan is safe, that no loaded piece's details or placement have changed, that changed pieces have new versions, that new labels pass their check, and that the caller has the role for it.
+Before any change is saved, src/state.stet also rechecks the rows themselves: that the plan is safe, that no loaded piece's details or placement have changed, that changed pieces have new versions, that new labels and shelves pass their checks, and that the caller has the role for it.
 
 ## What's only tested
 - That safe edits are accepted, and that a refusal gives the right reason. Random edits are compared with a plain model, both for tall stacks and for a crowded kiln with near neighbours, gaps, second covers and shelves that shrink. The reasons are tested by examples.

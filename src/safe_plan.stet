@@ -179,7 +179,7 @@ fn check_clearance(plan: Plan, steps: [Step]) {
     shelf = plan.shelves.get(step.spot.shelf) else panic("a stack stands on a shelf")
     if overhangs(step, shelf) { fail Refusal.overhangs(step.id, step.spot.shelf) }
     if is_too_tall(step, shelf) {
-      fail Refusal.too_tall(step.id, step.pose.top_mm(), shelf.headroom_mm - shelf.gap_mm)
+      fail Refusal.too_tall(step.id, step.pose.top_mm(), shelf.room_mm())
     }
 
     for other in 0..at {
