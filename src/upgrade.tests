@@ -1,16 +1,22 @@
 // Starts the real server on plans that an older version saved, when the rules allowed more.
 import json
 import random
+import server/auth
+import server/http { Anyone, NoLimit, Request, Response, SignedIn }
+import server/members
 import server/rules
 import server/saved_state
 import server/scenarios { TestClient, anonymous, as_user, kill, run_command, start }
 import server/store
+import server/verbs { Verbs }
+import ./accounts
 import ./main
 import ./piece { Piece }
 import ./plan { Plan }
 import ./planter { Planter }
 import ./samples { at, large, narrow_cover, on, plan_of, small, wide_cover, wide_shelf }
 import ./shelf { Shelf, ShelfNumber }
+import ./state { database }
 
 with scenarios
 
@@ -42,9 +48,11 @@ fn save_unchecked(plan: Plan) -> u8 {
 }
 
 // The server isn't running yet when the scene begins.
-fn with_saved(plan: Plan, scene: fn()) {
+fn with_saved(plan: Plan, scene: fn()) { serving_saved(main.main, plan, scene) }
+
+fn serving_saved(server: concurrent fn() -> u8, plan: Plan, scene: fn()) {
   scenarios.run(
-    main.main,
+    server,
     autostart: false,
     settings: ["MASTER_NAME=mira", "MASTER_PASSWORD=mira password", "DATA=data"],
     other_programs: _ => save_unchecked(plan),
@@ -256,5 +264,58 @@ test "a saved shelf with no room stays, and blocks no other edit" {
       == "This piece would reach 100 mm, and its shelf has room for 0 mm."
     expect master.put("/shelves/2", json.encode(plan.shelves[2])).status() == 400
     expect master.put("/shelves/2", json.encode(wide_shelf)).status() == 200
+  })
+}
+
+// ## Who may mend
+
+// The real store and its rules, behind a server that skips the mending, and lets requests ask for
+// it.
+fn careless_server() {
+  with saved_state.Store = database.open() {
+    http.serve(
+      "127.0.0.1",
+      8090,
+      http.Config { staff_role: 2 },
+      sign_in,
+      http.coded_errors,
+      add_careless_routes,
+      store: database.upkeep(),
+    )
+  }
+}
+
+fn run_careless_server() -> u8 {
+  careless_server() catch _ { return 1 }
+  0
+}
+
+fn sign_in(request: http.SignInRequest) -> auth.SignIn<Text> {
+  members.identify_caller(request, database.members())
+}
+
+fn add_careless_routes(edit router: http.Router<Text>) {
+  accounts.add_routes(edit router)
+  router.write("POST /mend", mend_for_member)
+  router.read("GET /as-saved", (_: Anyone) => {
+    http.text(200, "{database.state().plan() == touching_plan()}")
+  })
+}
+
+fn mend_for_member(caller: SignedIn<Text>, request: Request) -> Response {
+  database.write(request, caller, (state, _) => {
+    state.upgrade() catch _ { panic("this plan can be mended") }
+    http.empty(204)
+  })
+}
+
+test "a route can't mend the plan for a member who hasn't been admitted" {
+  serving_saved(run_careless_server, touching_plan(), () => {
+    start([])
+    joined = anonymous().post("/join", "name=vic&password=vic+password", :form)
+    expect as_user("vic").with_login(joined).post("/mend", "").status() == 500
+    kill()
+    start([])
+    expect anonymous().get("/as-saved").body == "true"
   })
 }
