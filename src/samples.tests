@@ -62,3 +62,14 @@ pub fn plan_of(pieces: [(Str, Planter, Placement)]) -> Plan {
 
   plan
 }
+
+// An older version could save this. The pot reaches the cover's floor.
+pub fn touching_plan() -> Plan {
+  pot = Planter { ..small, height_mm: 580, wall_mm: 10, weight_g: 1_000, limit_g: 0 }
+  plan_of([
+    ("bottom", large, at(1, 500, 500)),
+    ("pot", pot, on("bottom", :nested)),
+    ("cover", large, on("bottom", :rim_to_rim)),
+    ("top", small, on("cover", :base_to_base)),
+  ])
+}

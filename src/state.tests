@@ -2,7 +2,7 @@
 // would notice if a rule were weakened or removed.
 import ./access { visitor_role }
 import ./piece { Details, Status }
-import ./samples { at, large, medium, on, plan_of, small, wide_shelf }
+import ./samples { at, large, medium, on, plan_of, small, touching_plan, wide_shelf }
 
 // The name of the rule that refuses the edit, or "" if none does.
 fn broken_rule(role: Int, make_edit: fn(edit State)) -> Text {
@@ -18,8 +18,11 @@ fn broken_rule(role: Int, make_edit: fn(edit State)) -> Text {
     )
   )
   set_status(edit before, "loaded", :loaded(at(1, 500, 500)))
+  broken_rule_from(before, "ann", role, make_edit)
+}
 
-  var after = copy before, tx = saved_state.fake_tx("ann", Moment.epoch(), role)
+fn broken_rule_from(before: State, user: Str, role: Int, make_edit: fn(edit State)) -> Text {
+  var after = copy before, tx = saved_state.fake_tx(user, Moment.epoch(), role)
   make_edit(edit after)
   saved_state.run_rules(before, after, edit tx)
   tx.broken_rule?.text() else ""
@@ -48,6 +51,34 @@ test "each change needs its role" {
   )
   expect broken_rule(master_role, state => set_status(edit state, id, status)) == ""
   expect broken_rule(potter_role, state => set_status(edit state, id, status)).contains("marks")
+}
+
+type Saved = safe | lacking_air | colliding | overloaded | floating
+
+test "whatever state the saved plan is in, a change to a piece needs a potter" {
+  var plan = touching_plan()
+  saved = each(Saved.all)
+  if saved is not :lacking_air {
+    plan.pieces["pot"].details.planter.height_mm = if saved is :colliding { 581 } else { 575 }
+    if saved is :overloaded { plan.pieces["bottom"].details.planter.limit_g = 0 }
+    if saved is :floating { plan.pieces["top"].status = :planned(on("gone", :nested)) }
+  }
+
+  var before = State {}
+  set_rows(edit before.shelves, plan.shelves)
+  set_rows(edit before.pieces, plan.pieces)
+
+  // A change that's made for nobody has the user "", as one in a public route does.
+  (user, role) = each(("ann", potter_role), ("vic", visitor_role), ("", visitor_role))
+  rule = broken_rule_from(before, user, role, state => {
+    if saved is :lacking_air {
+      state.upgrade() catch _ { panic("this plan can be mended") }
+    } else {
+      for id in ["top", "cover", "pot"] { state.pieces.remove(id) }
+    }
+  })
+
+  expect if role == potter_role { rule == "" } else { rule.contains("only potters") }
 }
 
 test "a piece that changes gets a new version" {

@@ -14,9 +14,11 @@ import ./main
 import ./piece { Piece }
 import ./plan { Plan }
 import ./planter { Planter }
-import ./samples { at, large, narrow_cover, on, plan_of, small, wide_cover, wide_shelf }
+import ./samples {
+  at, large, narrow_cover, on, plan_of, small, touching_plan, wide_cover, wide_shelf,
+}
 import ./shelf { Shelf, ShelfNumber }
-import ./state { database }
+import ./state { State, database }
 
 with scenarios
 
@@ -158,17 +160,6 @@ test "the server doesn't start on a saved plan that it can't make safe" {
 
 // ## Air under a cover
 
-// The pot reaches the cover's floor.
-fn touching_plan() -> Plan {
-  pot = Planter { ..small, height_mm: 580, wall_mm: 10, weight_g: 1_000, limit_g: 0 }
-  plan_of([
-    ("bottom", large, at(1, 500, 500)),
-    ("pot", pot, on("bottom", :nested)),
-    ("cover", large, on("bottom", :rim_to_rim)),
-    ("top", small, on("cover", :base_to_base)),
-  ])
-}
-
 // Just the pieces in `fallen` have changed, and only by going to the unplaced list.
 fn expect_mended(master: TestClient, saved: Plan, fallen: List<Text>) {
   for id, piece in saved.pieces {
@@ -297,23 +288,31 @@ fn sign_in(request: http.SignInRequest) -> auth.SignIn<Text> {
 fn add_careless_routes(edit router: http.Router<Text>) {
   accounts.add_routes(edit router)
   router.write("POST /mend", mend_for_member)
+  router.write("POST /mend-for-nobody", mend_for_nobody)
   router.read("GET /as-saved", (_: Anyone) => {
     http.text(200, "{database.state().plan() == touching_plan()}")
   })
 }
 
 fn mend_for_member(caller: SignedIn<Text>, request: Request) -> Response {
-  database.write(request, caller, (state, _) => {
-    state.upgrade() catch _ { panic("this plan can be mended") }
-    http.empty(204)
-  })
+  database.write(request, caller, (state, _) => mend(edit state))
 }
 
-test "a route can't mend the plan for a member who hasn't been admitted" {
+fn mend_for_nobody(_: Anyone<NoLimit>, request: Request) -> Response {
+  database.write(request, rules.no_caller(), (state, _) => mend(edit state))
+}
+
+fn mend(edit state: State) -> Response {
+  state.upgrade() catch _ { return http.empty(409) }
+  http.empty(204)
+}
+
+test "a route can't mend the plan for a member who hasn't been admitted, or for nobody" {
+  path = each("/mend", "/mend-for-nobody")
   serving_saved(run_careless_server, touching_plan(), () => {
     start([])
     joined = anonymous().post("/join", "name=vic&password=vic+password", :form)
-    expect as_user("vic").with_login(joined).post("/mend", "").status() == 500
+    expect as_user("vic").with_login(joined).post(path, "").status() == 500
     kill()
     start([])
     expect anonymous().get("/as-saved").body == "true"
