@@ -15,6 +15,8 @@ SPEC.md is a short brief. These are the guesses that the owner should look at fi
 8. Every cover has 5 mm of air over all that it shuts in: it could sink that far without running into any of them.
 9. A label that's given isn't all white space, and has no control character, U+2028 or U+2029.
 10. A shelf that's set has a gap that's less than its headroom.
+11. No request changes a piece unless it comes from a potter or the master, whatever state the saved plan is in. Only the mending at the server's start needs neither.
+12. No piece is lost from a saved plan as the server starts, and no loaded piece moves.
 
 ## Other rules
 - A server holds one load. The next starts with a new data folder.

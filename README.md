@@ -81,11 +81,11 @@ src/refusal.stet lists the reasons, and NOTES.md has the finer rules.
 - A cover could sink by up to 5 mm without running into anything that it shuts in.
 - No piece hangs over its shelf's edge or is too tall for it. No two planters of a stack have clay in the same place (src/clay.stet), and the rims of different stacks are at least the shelf's gap apart.
 - A loaded piece rests only on loaded pieces. No change alters its details, its spot, its height or which way up it is, not even the one that takes its mark back.
-- Only the kiln master changes shelves or marks, and only a potter or the master changes pieces. A piece whose record changes gets a higher version.
+- Only the kiln master changes shelves or marks, and no request changes a piece unless it's from a potter or the master, even if the saved plan is unsafe. A piece whose record changes gets a higher version.
 - A piece is only given a label that has passed the check on labels. Which characters that refuses is only tested.
 - A shelf is only added or changed with a gap that's less than its headroom.
 
-The server checks the saved plan as it starts. If an older version left it unsafe, the server mends it or doesn't start. A plan that passes or is mended meets these rules too. Mending is the one change that needs no potter, and it loses no piece and changes no shelf or loaded piece.
+The server checks the saved plan as it starts. If an older version left it unsafe, the server mends it or doesn't start. A plan that passes or is mended meets these rules too. Mending loses no piece, and changes no shelf or loaded piece. It's the one change that needs no potter, and no route can pass for it.
 
 **An accepted edit** (src/edits.stet).
 

@@ -8,3 +8,6 @@ limits src/main.stet
   may edit ($DATA or data) including $MORE_DATA
   // The rules in src/state.stet are proved for every change.
   nobody may use saved_state.Tx.skip_proof
+  // The mending at the start is the one change that's made for someone other than its caller.
+  only src/main may use saved_state.OpenStore.operator, saved_state.Tx.act_for
+  nobody may use saved_state.Database.background

@@ -18,9 +18,12 @@ import ./access { master_role }
 import ./accounts
 import ./refusal { Refusal }
 import ./routes
-import ./state { database }
+import ./state { database, upgrader }
 
 fn add_routes(edit router: http.Router<Text>) {
+  // So no request passes for the mending at the start.
+  claim never uses saved_state.Tx.act_for
+
   accounts.add_routes(edit router)
 
   // Every edit compares each pair of pieces, which for the largest plan is over the usual limit.
@@ -44,8 +47,13 @@ fn main() {
 
   // Check the settings first, since opening the data may upgrade it, and that can't be undone.
   http_config.validate(host)
-  with saved_state.Store = database.open() {
-    database.change(rules.no_caller(), (state, _) => state.upgrade()) catch Refusal(refusal) {
+  opened = database.open()
+  operator = opened.operator()  // A route that had this could change pieces with no potter.
+  with saved_state.Store = take opened {
+    database.change(rules.no_caller(), (state, tx) => {
+      tx.act_for(operator, upgrader)
+      state.upgrade()
+    }) catch Refusal(refusal) {
       Log.line("the saved plan breaks a rule, and has to be mended with the version that saved it")
       fail refusal
     }

@@ -31,8 +31,9 @@ pub fn State.save(edit self, safe: SafePlan) {
   set_rows(edit @pieces, safe.plan.pieces)
 }
 
-// Who the pieces that `upgrade` unplaces say they were changed by.
-const upgrader = "an upgrade"
+// Who the mending at the start is made for, and who its pieces say they were changed by. It's no
+// member's id, and acting for it takes the store's Operator, which only main has (package.stet).
+pub const upgrader = "an upgrade"
 
 // An edit is refused unless it leaves the whole plan safe, so rows that an older version saved
 // could block every one. This mends them, or fails with a Refusal if it can't.
@@ -102,10 +103,10 @@ pub State is saved_state.Stored {
     kept_room = tx.keeps_rule("a shelf that's set has some room", have_room)
     proved require kept_room
 
-    // Rows are only unsettled before `upgrade`, which has no caller.
+    is_mending = tx.user_id == upgrader and not before.is_settled()
     kept_piece_role = tx.keeps_rule(
       "only potters change pieces",
-      tx.role >= potter_role or same_pieces or not before.is_settled(),
+      tx.role >= potter_role or same_pieces or is_mending,
     )
     proved require kept_piece_role
 
