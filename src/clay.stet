@@ -102,9 +102,6 @@ proof fn shared_clay_is_not_in_hollow(outer: Pose, inner: Pose, ring: Ring) {
   claim lowest_shared(outer, inner) < highest_shared(outer, inner)
     and not is_in_hollow(outer, inner)
 
-  (low, high) = (lowest_shared(outer, inner), highest_shared(outer, inner))
-  prove low * ring.parts_per_mm < ring.level < high * ring.parts_per_mm
-  prove low < high
   if is_in_hollow(outer, inner) { clay_stays_in_hollow(outer, inner, ring) }
 }
 
@@ -131,7 +128,6 @@ proof fn clay_stays_in_hollow(outer: Pose, inner: Pose, ring: Ring) {
   spare_is_linear(outer, inner, high, 1)
   spare_is_linear(outer, inner, level, parts_per_mm)
   line_stays_up(start, slope, low, high, level, parts_per_mm)
-  prove from_base(outer, level, parts_per_mm) >= outer.planter.wall_mm * parts_per_mm
   walls = 2 * outer.planter.wall_mm * parts_per_mm * outer.planter.height_mm
   if outside(outer, level, parts_per_mm) - walls < diameter * outer.planter.height_mm {
     fractions_in_order(
@@ -184,7 +180,6 @@ pub proof fn sinking_all_the_way_is_enough(cover: Pose, inner: Pose, raised: Pos
   } by {
     hit = Ring { ..ring, level: ring.level + sunk }
     end = Ring { ..ring, level: ring.level + air_mm * ring.parts_per_mm }
-    prove is_in_clay(end, raised)
     hit_on_the_way_is_not_in_hollow(cover, raised, hit, end)
   }
 }
