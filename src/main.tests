@@ -100,7 +100,9 @@ fn shelf_with(headroom_mm: Int, gap_mm: Int) -> Text {
 test "a shelf's gap has to be less than its headroom" {
   with_server(() => {
     master = log_in_master()
-    expect master.put("/shelves/1", shelf_with(400, gap_mm: each(500, 400))).status() == 400
+    refused = master.put("/shelves/1", shelf_with(400, gap_mm: each(500, 400)))
+    expect refused.status() == 400
+    expect refused.text_at("message") == "gap_mm: has to be less than the headroom"
     expect master.get("/plan").int_at("shelves.size") == 0
     expect master.put("/shelves/1", shelf_with(400, gap_mm: 399)).status() == 200
   })

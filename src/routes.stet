@@ -13,7 +13,7 @@ import ./planter { Planter }
 import ./refusal { Refusal }
 import ./safe_plan { SafePlan }
 import ./same_places { keeps_loaded_records, no_edit_moves_a_loaded_piece }
-import ./shelf { NewShelf, ShelfNumber }
+import ./shelf { NewShelf, Shelf, ShelfNumber }
 import ./state { State, database }
 import ./views { EditView, OrderView, PieceView, PlanView }
 
@@ -129,7 +129,8 @@ fn remove_piece(potter: Potter, request: Request, id: Str, seen: Seen) -> Respon
   })
 }
 
-fn set_shelf(master: Master, request: Request, number: ShelfNumber, shelf: NewShelf) -> Response {
+fn set_shelf(master: Master, request: Request, number: ShelfNumber, given: Shelf) -> Response {
+  shelf = error.check_field("gap_mm", NewShelf.of(given), "has to be less than the headroom")
   database.write(
     request,
     master,

@@ -17,8 +17,7 @@ pub data Shelf {
 pub Shelf is Json
 
 // A shelf as it may be set now. One that an older version saved may be any Shelf.
-pub type NewShelf = Shelf
-  where it.gap_mm < it.headroom_mm, "the gap has to be less than the headroom"
+pub type NewShelf = Shelf where it.gap_mm < it.headroom_mm
 
 // How tall a stack may be. A shelf that an older version saved may have no room at all.
 pub fn Shelf.room_mm(self) -> Int { max(@headroom_mm - @gap_mm, 0) }
