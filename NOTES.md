@@ -1,8 +1,10 @@
 # Notes
 
 ## Open questions
-SPEC.md is a short brief. These are the guesses that the owner should look at first.
+These are the guesses that the owner should look at first.
 
+- **Is a label of invisible characters blank?** No. White space is taken to be what Unicode calls White_Space, so a label that's only a zero-width space (U+200B) is accepted, and so is one with a mark that turns the text's direction. The other choice is to refuse those too.
+- **Should a saved outer cover stay, if it only lacks air over an inner cover that's being unplaced?** No. Covers are judged together as they were saved, so both go, and a potter can put the outer one back.
 
 ## Rules that must always hold
 1. No planter carries more than its limit, counting everything above it. Nor does a shelf.
@@ -38,8 +40,8 @@ SPEC.md is a short brief. These are the guesses that the owner should look at fi
 - The kiln master can take a loaded mark back, from the top down. Nobody else can.
 - A loaded piece's label and measurements are fixed along with its position. Its shelf can't be removed, and can be changed only so that everything still fits.
 - If a plan that an older version saved has a cover marked ahead of something that it shuts in, that piece goes to the unplaced list as the server starts. It shows as `lost_support`, changed by "an upgrade".
-- After that, each saved cover that lacks its air goes to the unplaced list in the same way, with all that stands on it. They're judged together, so an outer cover goes even if it only lacked air over an inner one that goes too.
-- The server says why and doesn't start if such a cover is marked as loaded, or if the saved plan breaks any other rule.
-- White space in a label is what Unicode calls White_Space. A label that's already saved stays, and blocks no other edit, but gets 400 if it's sent again and breaks rule 9.
+- After that, each saved cover that lacks its air goes to the unplaced list in the same way, with all that stands on it.
+- The server says why and doesn't start if a loaded cover lacks air over a loaded piece, or if the saved plan breaks any other rule.
+- A label that's already saved stays, and blocks no other edit, but gets 400 if it's sent again and breaks rule 9.
 - A shelf that's already saved with a gap as large as its headroom, or larger, stays, and blocks no other edit. A piece that's placed on it gets `too_tall`, with room for 0 mm.
 - A dismissed potter's pieces stay in the plan. Accounts aren't deleted.

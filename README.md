@@ -121,4 +121,4 @@ Before any change is saved, src/state.stet also rechecks the rows themselves: th
 - Who may call each route, and that someone who hasn't been admitted can't tell what's in the plan.
 - Edits at the same moment, a dismissal during an edit, and crashes and disk faults during an edit.
 - That the server doesn't skip the check at its start, and that mending only unplaces what a loaded cover shuts in, covers that lack air, and what stands on those.
-- Size. test/run.stet plans and loads 600 planters. slow/largest.py builds the costliest plan allowed, one nest of 5,000, where an edit took about 0.5 s and a read 0.1 s. An edit's time grows with the square of the number of placed pieces, and is about 10 ms at 1,000.
+- Size. test/run.stet plans and loads 600 planters. slow/largest.py builds the costliest plans allowed, which are one nest of 5,000, and one in which 4,000 of those are covers. An edit took about 0.5 s in the first and up to 1 s in the second, and a read 0.1 s. The store gives an edit about 1 s of CPU, so on a slower machine the second may be too much. An edit's time grows with the square of the number of placed pieces, and is about 10 ms at 1,000.
