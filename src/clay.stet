@@ -1,10 +1,11 @@
 // Where a planter has clay, point by point. This is what the claims on fit and collisions mean, so
 // it uses none of the code that it judges.
+import ./circles { circles_scale, circles_widen, distances_add, is_in_circle, is_inside_circle }
 import ./planter { Planter, Pose }
 
-// A height above the shelf, and a diameter about a stack's axis. Both are counted in parts of a
-// millimetre, which can be as fine as you like.
-pub spec data Ring { parts_per_mm: Int, level: Int, diameter: Int }
+// A place on a shelf, and a height above it. All are counted in parts of a millimetre, which can be
+// as fine as you like.
+pub spec data Point { parts_per_mm: Int, x: Int, y: Int, level: Int }
 
 // How far a level is from the planter's base, towards its rim.
 spec fn from_base(pose: Pose, level: Int, parts_per_mm: Int) -> Int {
@@ -19,31 +20,49 @@ spec fn outside(pose: Pose, level: Int, parts_per_mm: Int) -> Int {
   rim_mm * along + base_mm * (height_mm * parts_per_mm - along)
 }
 
-// Whether the ring is within the planter's floor or its wall, and not just on their surface.
-spec fn is_in_clay(ring: Ring, pose: Pose) -> Bool {
-  Ring { parts_per_mm, level, diameter } = ring
-  (height_mm, wall) = (pose.planter.height_mm, pose.planter.wall_mm * parts_per_mm)
-  along = from_base(pose, level, parts_per_mm)
-  parts_per_mm > 0
-    and 0 < along < height_mm * parts_per_mm
-    and diameter * height_mm < outside(pose, level, parts_per_mm)
-    and (along < wall or (diameter + 2 * wall) * height_mm > outside(pose, level, parts_per_mm))
+// The same, inside the wall.
+spec fn hollow(pose: Pose, level: Int, parts_per_mm: Int) -> Int {
+  outside(pose, level, parts_per_mm)
+    - 2 * pose.planter.wall_mm * parts_per_mm * pose.planter.height_mm
 }
 
-// Whether two planters on one axis have no clay in the same place.
+// How far the point is to the right of the planter's centre, and to the front of it. Each is
+// doubled and times the height, to compare with those diameters.
+spec fn across(pose: Pose, point: Point) -> Int {
+  2 * (point.x - pose.x_mm * point.parts_per_mm) * pose.planter.height_mm
+}
+
+spec fn forward(pose: Pose, point: Point) -> Int {
+  2 * (point.y - pose.y_mm * point.parts_per_mm) * pose.planter.height_mm
+}
+
+// Whether the point is within the planter's floor or its wall, and not just on their surface.
+spec fn is_in_clay(point: Point, pose: Pose) -> Bool {
+  Point { parts_per_mm, level, .. } = point
+  (x, y) = (across(pose, point), forward(pose, point))
+  along = from_base(pose, level, parts_per_mm)
+  parts_per_mm > 0
+    and 0 < along < pose.planter.height_mm * parts_per_mm
+    and is_inside_circle(x, y, outside(pose, level, parts_per_mm))
+    and (along < pose.planter.wall_mm * parts_per_mm
+      or not is_in_circle(x, y, hollow(pose, level, parts_per_mm)))
+}
+
+// Whether two planters on one shelf have no clay in the same place.
 pub spec fn share_no_clay(a: Pose, b: Pose) -> Bool {
   opaque
 
-  every ring: Ring { not (is_in_clay(ring, a) and is_in_clay(ring, b)) }
+  every point: Point { not (is_in_clay(point, a) and is_in_clay(point, b)) }
 }
 
 // Whether `upper` could sink by up to `air_mm`, and never have clay in the same place as `lower`.
 pub spec fn could_sink(upper: Pose, lower: Pose, air_mm: Int) -> Bool {
   opaque
 
-  every ring: Ring {
-    every sunk in 0..=air_mm * ring.parts_per_mm {
-      not (is_in_clay(ring, lower) and is_in_clay(Ring { ..ring, level: ring.level + sunk }, upper))
+  every point: Point {
+    every sunk in 0..=air_mm * point.parts_per_mm {
+      not (is_in_clay(point, lower)
+        and is_in_clay(Point { ..point, level: point.level + sunk }, upper))
     }
   }
 }
@@ -53,20 +72,23 @@ pub proof fn every_planter_has_clay(pose: Pose) {
   claim not share_no_clay(pose, pose)
 
   up = if pose.is_upside_down { 2 * pose.planter.height_mm - 1 } else { 1 }
-  prove is_in_clay(Ring { parts_per_mm: 2, level: 2 * pose.bottom_mm + up, diameter: 0 }, pose)
+  (x, y, level) = (2 * pose.x_mm, 2 * pose.y_mm, 2 * pose.bottom_mm + up)
+  prove is_in_clay(Point { parts_per_mm: 2, x, y, level }, pose)
 }
 
 // ## Why it's enough to look at two levels
 
-// What's left of `outer`'s hollow beside `inner`, times both heights.
+// How much wider `outer`'s hollow is than `inner`, times both heights.
 spec fn spare(outer: Pose, inner: Pose, level: Int, parts_per_mm: Int) -> Int {
-  walls = 2 * outer.planter.wall_mm * parts_per_mm * outer.planter.height_mm
-  (outside(outer, level, parts_per_mm) - walls) * inner.planter.height_mm
+  hollow(outer, level, parts_per_mm) * inner.planter.height_mm
     - outside(inner, level, parts_per_mm) * outer.planter.height_mm
 }
 
 pub spec fn is_in_hollow_at(outer: Pose, inner: Pose, level_mm: Int) -> Bool {
-  from_base(outer, level_mm, 1) >= outer.planter.wall_mm and spare(outer, inner, level_mm, 1) >= 0
+  scale = 2 * outer.planter.height_mm * inner.planter.height_mm
+  (x, y) = ((inner.x_mm - outer.x_mm) * scale, (inner.y_mm - outer.y_mm) * scale)
+  from_base(outer, level_mm, 1) >= outer.planter.wall_mm
+    and is_in_circle(x, y, spare(outer, inner, level_mm, 1))
 }
 
 spec fn lowest_shared(a: Pose, b: Pose) -> Int { max(a.bottom_mm, b.bottom_mm) }
@@ -85,59 +107,99 @@ pub proof fn two_levels_are_enough(a: Pose, b: Pose) {
     share_no_clay(a, b)
   }
 
-  prove every ring: Ring {
-    if is_in_clay(ring, a) and is_in_clay(ring, b) {
+  prove every point: Point {
+    if is_in_clay(point, a) and is_in_clay(point, b) {
       lowest_shared(a, b) < highest_shared(a, b)
         and not is_in_hollow(a, b)
         and not is_in_hollow(b, a)
     }
   } by {
-    shared_clay_is_not_in_hollow(a, b, ring)
-    shared_clay_is_not_in_hollow(b, a, ring)  // Either one may be the outer.
+    shared_clay_is_not_in_hollow(a, b, point)
+    shared_clay_is_not_in_hollow(b, a, point)  // Either one may be the outer.
   }
 }
 
-proof fn shared_clay_is_not_in_hollow(outer: Pose, inner: Pose, ring: Ring) {
-  require is_in_clay(ring, outer) and is_in_clay(ring, inner)
+proof fn shared_clay_is_not_in_hollow(outer: Pose, inner: Pose, point: Point) {
+  require is_in_clay(point, outer) and is_in_clay(point, inner)
   claim lowest_shared(outer, inner) < highest_shared(outer, inner)
     and not is_in_hollow(outer, inner)
 
-  if is_in_hollow(outer, inner) { clay_stays_in_hollow(outer, inner, ring) }
+  if is_in_hollow(outer, inner) { clay_stays_in_hollow(outer, inner, point) }
 }
 
-// Whether the ring is clear of the planter's floor, and no wider than its hollow.
-spec fn is_ring_in_hollow(ring: Ring, pose: Pose) -> Bool {
-  Ring { parts_per_mm, level, diameter } = ring
-  wall = pose.planter.wall_mm * parts_per_mm
-  from_base(pose, level, parts_per_mm) >= wall
-    and (diameter + 2 * wall) * pose.planter.height_mm <= outside(pose, level, parts_per_mm)
+// Whether the point is clear of the planter's floor, and within its hollow.
+spec fn is_point_in_hollow(point: Point, pose: Pose) -> Bool {
+  Point { parts_per_mm, level, .. } = point
+  from_base(pose, level, parts_per_mm) >= pose.planter.wall_mm * parts_per_mm
+    and is_in_circle(across(pose, point), forward(pose, point), hollow(pose, level, parts_per_mm))
 }
 
-proof fn clay_stays_in_hollow(outer: Pose, inner: Pose, ring: Ring) {
-  require is_in_hollow(outer, inner) and is_in_clay(ring, inner)
-  require lowest_shared(outer, inner) * ring.parts_per_mm
-    <= ring.level
-    <= highest_shared(outer, inner) * ring.parts_per_mm
-  claim is_ring_in_hollow(ring, outer)
+// From the outer centre to the inner one, and from there to the point, is no further than the
+// hollow reaches.
+proof fn clay_stays_in_hollow(outer: Pose, inner: Pose, point: Point) {
+  require is_in_hollow(outer, inner) and is_in_clay(point, inner)
+  require lowest_shared(outer, inner) * point.parts_per_mm
+    <= point.level
+    <= highest_shared(outer, inner) * point.parts_per_mm
+  claim is_point_in_hollow(point, outer)
 
-  Ring { parts_per_mm, level, diameter } = ring
+  Point { parts_per_mm, level, .. } = point
+  (outer_mm, inner_mm) = (outer.planter.height_mm, inner.planter.height_mm)
+  scale = 2 * outer_mm * inner_mm
+  has_room_between(outer, inner, level, parts_per_mm)
+  circles_scale(
+    across(inner, point),
+    forward(inner, point),
+    outside(inner, level, parts_per_mm),
+    outer_mm,
+  )
+  distances_add(
+    across(inner, point) * outer_mm,
+    forward(inner, point) * outer_mm,
+    outside(inner, level, parts_per_mm) * outer_mm,
+    (inner.x_mm - outer.x_mm) * scale * parts_per_mm,
+    (inner.y_mm - outer.y_mm) * scale * parts_per_mm,
+    spare(outer, inner, level, parts_per_mm),
+  )
+  circles_scale(
+    across(outer, point),
+    forward(outer, point),
+    hollow(outer, level, parts_per_mm),
+    inner_mm,
+  )
+}
+
+proof fn has_room_between(outer: Pose, inner: Pose, level: Int, parts_per_mm: Int) {
+  require is_in_hollow(outer, inner) and parts_per_mm > 0
+  require lowest_shared(outer, inner) * parts_per_mm
+    <= level
+    <= highest_shared(outer, inner) * parts_per_mm
+
+  spec scale = 2 * outer.planter.height_mm * inner.planter.height_mm
+  spec x = (inner.x_mm - outer.x_mm) * scale
+  spec y = (inner.y_mm - outer.y_mm) * scale
+  claim is_in_circle(x * parts_per_mm, y * parts_per_mm, spare(outer, inner, level, parts_per_mm))
+
   (low, high) = (lowest_shared(outer, inner), highest_shared(outer, inner))
-  start = spare(outer, inner, 0, 1)
-  slope = spare(outer, inner, 1, 0)
+  least = min(spare(outer, inner, low, 1), spare(outer, inner, high, 1))
   spare_is_linear(outer, inner, low, 1)
   spare_is_linear(outer, inner, high, 1)
   spare_is_linear(outer, inner, level, parts_per_mm)
-  line_stays_up(start, slope, low, high, level, parts_per_mm)
-  walls = 2 * outer.planter.wall_mm * parts_per_mm * outer.planter.height_mm
-  if outside(outer, level, parts_per_mm) - walls < diameter * outer.planter.height_mm {
-    fractions_in_order(
-      outside(outer, level, parts_per_mm) - walls,
-      outer.planter.height_mm,
-      diameter,
-      outside(inner, level, parts_per_mm),
-      inner.planter.height_mm,
-    )
-  }
+  line_stays_up(
+    spare(outer, inner, 0, 1) - least,
+    spare(outer, inner, 1, 0),
+    low,
+    high,
+    level,
+    parts_per_mm,
+  )
+  circles_scale(x, y, least, parts_per_mm)
+  circles_widen(
+    x * parts_per_mm,
+    y * parts_per_mm,
+    least * parts_per_mm,
+    spare(outer, inner, level, parts_per_mm),
+  )
 }
 
 proof fn spare_is_linear(outer: Pose, inner: Pose, level: Int, parts_per_mm: Int) {
@@ -152,47 +214,49 @@ proof fn line_stays_up(start: Int, slope: Int, low: Int, high: Int, level: Int, 
   claim start * parts_per_mm + slope * level >= 0
 }
 
-// If a / b < between < c / d, then a / b < c / d.
-proof fn fractions_in_order(a: Int, b: Int, between: Int, c: Int, d: Int) {
-  require b > 0 and d > 0 and a < between * b and between * d < c
-  claim a * d < c * b
-}
-
 // ## Why it's enough to look at where a cover would end up
 
 // `raised` is where `inner` is, as seen from a cover that has sunk all the way. A cover's hollow
 // only narrows towards its floor, so there was no less room on the way there.
 pub proof fn sinking_all_the_way_is_enough(cover: Pose, inner: Pose, raised: Pose, air_mm: Int) {
   require cover.is_upside_down and raised.bottom_mm == inner.bottom_mm + air_mm
+  require raised.x_mm == inner.x_mm and raised.y_mm == inner.y_mm
   require raised.planter == inner.planter and raised.is_upside_down == inner.is_upside_down
   claim if raised.bottom_mm + raised.planter.height_mm <= cover.bottom_mm
       or is_in_hollow(cover, raised) {
     could_sink(cover, inner, air_mm)
   }
 
-  prove every ring: Ring {
-    every sunk in 0..=air_mm * ring.parts_per_mm {
-      if is_in_clay(ring, inner) and is_in_clay(Ring { ..ring, level: ring.level + sunk }, cover) {
+  prove every point: Point {
+    every sunk in 0..=air_mm * point.parts_per_mm {
+      if is_in_clay(point, inner)
+          and is_in_clay(Point { ..point, level: point.level + sunk }, cover) {
         raised.bottom_mm + raised.planter.height_mm > cover.bottom_mm
           and not is_in_hollow(cover, raised)
       }
     }
   } by {
-    hit = Ring { ..ring, level: ring.level + sunk }
-    end = Ring { ..ring, level: ring.level + air_mm * ring.parts_per_mm }
+    hit = Point { ..point, level: point.level + sunk }
+    end = Point { ..point, level: point.level + air_mm * point.parts_per_mm }
     hit_on_the_way_is_not_in_hollow(cover, raised, hit, end)
   }
 }
 
-proof fn hit_on_the_way_is_not_in_hollow(cover: Pose, raised: Pose, hit: Ring, end: Ring) {
+proof fn hit_on_the_way_is_not_in_hollow(cover: Pose, raised: Pose, hit: Point, end: Point) {
   require cover.is_upside_down and is_in_clay(hit, cover) and is_in_clay(end, raised)
   require hit.parts_per_mm == end.parts_per_mm
-    and hit.diameter == end.diameter
+    and hit.x == end.x
+    and hit.y == end.y
     and hit.level <= end.level
   claim raised.bottom_mm + raised.planter.height_mm > cover.bottom_mm
     and not is_in_hollow(cover, raised)
 
-  prove outside(cover, end.level, end.parts_per_mm) <= outside(cover, hit.level, end.parts_per_mm)
+  circles_widen(
+    across(cover, end),
+    forward(cover, end),
+    hollow(cover, end.level, end.parts_per_mm),
+    hollow(cover, hit.level, end.parts_per_mm),
+  )
 
   if is_in_hollow(cover, raised) { clay_stays_in_hollow(cover, raised, end) }
 }

@@ -20,6 +20,8 @@ pub spec fn is_supported(step: Step, plan: Plan, steps: [Step], count: Int) -> B
     :shelf(spot) => plan.shelves.has(spot.shelf)
       and step.support is none
       and step.spot == spot
+      and step.pose.x_mm == spot.x_mm
+      and step.pose.y_mm == spot.y_mm
       and step.pose.bottom_mm == 0
       and not step.pose.is_upside_down
     :piece(seat) => step.support is some(below)
@@ -130,7 +132,12 @@ fn stack_bottoms(plan: Plan) -> List<Step> {
   var bottoms = List<Step>()
   for id, piece in plan.pieces {
     if piece.placement() is some(:shelf(spot)) and plan.shelves.has(spot.shelf) {
-      bottoms.push(Step { id, spot, pose: Pose.on_shelf(piece.details.planter), support: none })
+      bottoms.push(Step {
+        id,
+        spot,
+        pose: Pose.on_shelf(piece.details.planter, spot.x_mm, spot.y_mm),
+        support: none,
+      })
     }
   }
 

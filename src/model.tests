@@ -72,7 +72,14 @@ pub fn Model.carried_g(self, id: Str) -> Int {
 }
 
 pub fn Model.pose(self, id: Str) -> Pose {
-  Pose { planter: @pots[id].planter, bottom_mm: @bottom_mm(id), is_upside_down: @is_cover(id) }
+  Spot { x_mm, y_mm, .. } = @spot(id)
+  Pose {
+    planter: @pots[id].planter,
+    x_mm,
+    y_mm,
+    bottom_mm: @bottom_mm(id),
+    is_upside_down: @is_cover(id),
+  }
 }
 
 fn Model.bottom_mm(self, id: Str) -> Int {
@@ -156,19 +163,33 @@ fn ring(pose: Pose, slice_mm: Int, face: Int) -> (F64, F64) {
 // Rounding mustn't turn a touch into an overlap.
 const hair_mm = 0.000_000_1
 
-fn is_inside_at(inner: Pose, outer: Pose, slice_mm: Int) -> Bool {
-  [0, 1].all(face => ring(inner, slice_mm, face).1 <= ring(outer, slice_mm, face).0 + hair_mm)
+pub fn between_centres_mm(a: Pose, b: Pose) -> F64 {
+  (F64(a.x_mm - b.x_mm).powi(2) + F64(a.y_mm - b.y_mm).powi(2)).sqrt()
 }
 
-fn shares_clay(a: Pose, b: Pose) -> Bool {
+fn is_inside_at(inner: Pose, outer: Pose, slice_mm: Int) -> Bool {
+  shift_mm = 2.0 * between_centres_mm(inner, outer)
+  [0, 1].all(
+    face => ring(inner, slice_mm, face).1 + shift_mm <= ring(outer, slice_mm, face).0 + hair_mm
+  )
+}
+
+fn are_side_by_side_at(a: Pose, b: Pose, slice_mm: Int) -> Bool {
+  shift_mm = 2.0 * between_centres_mm(a, b)
+  [0, 1].all(face => ring(a, slice_mm, face).1 + ring(b, slice_mm, face).1 <= shift_mm + hair_mm)
+}
+
+pub fn shares_clay(a: Pose, b: Pose) -> Bool {
   for mm in max(a.bottom_mm, b.bottom_mm)..min(top_of(a), top_of(b)) {
-    if not is_inside_at(a, b, mm) and not is_inside_at(b, a, mm) { return true }
+    if not (is_inside_at(a, b, mm) or is_inside_at(b, a, mm) or are_side_by_side_at(a, b, mm)) {
+      return true
+    }
   }
 
   false
 }
 
-fn is_within_5_mm(upper: Pose, lower: Pose) -> Bool {
+pub fn is_within_5_mm(upper: Pose, lower: Pose) -> Bool {
   [1, 2, 3, 4, 5].any(mm => shares_clay(upper, Pose { ..lower, bottom_mm: lower.bottom_mm + mm }))
 }
 

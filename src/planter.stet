@@ -1,12 +1,13 @@
 // The shape of a planter, and how two of them go together.
 //
 // A planter is round, with straight sides that widen from its base to its rim. One that rests on
-// another is centred on it, so all the pieces of a stack share an axis.
+// another is centred on it, unless it's nested.
 import json { Json }
 import ./clay {
   could_sink, is_in_hollow, is_in_hollow_at, share_no_clay, sinking_all_the_way_is_enough,
   two_levels_are_enough,
 }
+import ./circles { is_within }
 import ./units { Length, Weight, WeightLimit }
 
 // The rim and the base are outside diameters. The floor is as thick as the wall. The limit is the
@@ -31,11 +32,12 @@ pub type Joint = nested | rim_to_rim | base_to_base
 // The air that a cover needs over all that it shuts in, whatever the shelf's gap is.
 pub const cover_air_mm = 5
 
-// A planter at some height above its shelf.
-pub data Pose { planter: Planter, bottom_mm: Size, is_upside_down: Bool }
+// A planter at some height above its shelf. Its centre is measured from the shelf's left edge and
+// from its back edge.
+pub data Pose { planter: Planter, x_mm: Int, y_mm: Int, bottom_mm: Size, is_upside_down: Bool }
 
-pub fn Pose.on_shelf(planter: Planter) -> Pose {
-  Pose { planter, bottom_mm: 0, is_upside_down: false }
+pub fn Pose.on_shelf(planter: Planter, x_mm: Int, y_mm: Int) -> Pose {
+  Pose { planter, x_mm, y_mm, bottom_mm: 0, is_upside_down: false }
 }
 
 pub fn Pose.top_mm(self) -> Int { @bottom_mm + @planter.height_mm }
@@ -46,18 +48,20 @@ pub fn Pose.cover_width_mm(self) -> Int {
   if @is_upside_down { @planter.rim_mm } else { 0 }
 }
 
-// Where `planter` would be if it rested on this one.
-pub fn Pose.seat(self, planter: Planter, joint: Joint) -> Pose {
+// Where `planter` would be if it rested on this one, that far to the right and to the front.
+pub fn Pose.seat(self, planter: Planter, joint: Joint, dx_mm: Int = 0, dy_mm: Int = 0) -> Pose {
   bottom_mm = if joint is :nested { @bottom_mm + @planter.wall_mm } else { @top_mm() }
-  Pose { planter, bottom_mm, is_upside_down: joint is :rim_to_rim }
+  (x_mm, y_mm) = (@x_mm + dx_mm, @y_mm + dy_mm)
+  Pose { planter, x_mm, y_mm, bottom_mm, is_upside_down: joint is :rim_to_rim }
 }
 
 spec fn is_within_both_walls(excess_mm: Int, a: Planter, b: Planter) -> Bool {
   excess_mm <= a.wall_mm and excess_mm <= b.wall_mm
 }
 
-// Whether this one would hold `planter` up, whatever the weights are.
-pub fn Pose.can_seat(self, planter: Planter, joint: Joint) -> Bool {
+// Whether this one would hold `planter` up, whatever the weights are. Only a nested one has
+// offsets.
+pub fn Pose.can_seat(self, planter: Planter, joint: Joint, dx_mm: Int = 0, dy_mm: Int = 0) -> Bool {
   // The code and the claims on a layout both call this, so only these would notice a mistake in it.
   claim if joint is :rim_to_rim {
     result
@@ -76,6 +80,8 @@ pub fn Pose.can_seat(self, planter: Planter, joint: Joint) -> Bool {
     result
       == (not @is_upside_down and is_in_hollow(self, Pose {
         planter,
+        x_mm: @x_mm + dx_mm,
+        y_mm: @y_mm + dy_mm,
         bottom_mm: @bottom_mm + @planter.wall_mm,
         is_upside_down: false,
       }))
@@ -84,13 +90,14 @@ pub fn Pose.can_seat(self, planter: Planter, joint: Joint) -> Bool {
   // With this much between two diameters, half of the thinner wall still bears.
   slack = min(@planter.wall_mm, planter.wall_mm)
   match joint {
-    :nested => not @is_upside_down and @surrounds(@seat(planter, joint))
+    :nested => not @is_upside_down and @surrounds(@seat(planter, joint, dx_mm, dy_mm))
     :rim_to_rim => not @is_upside_down and (planter.rim_mm - @planter.rim_mm).abs() <= slack
     :base_to_base => @is_upside_down and planter.base_mm <= @planter.base_mm + slack
   }
 }
 
-// Whether two planters on one axis would need the same space. They may touch.
+// Whether two planters share some heights, with neither in the other's hollow. They may touch. If
+// one is over the other's centre, that's just when they'd need the same space.
 pub fn Pose.runs_into(self, other: Pose) -> Bool {
   claim result or share_no_clay(self, other)
 
@@ -126,7 +133,11 @@ fn Pose.has_room_at(self, level_mm: Int, inner: Pose) -> Bool {
 
   if @distance_from_base(level_mm) < @planter.wall_mm { return false }  // That's in the floor.
   hollow = @scaled_width_at(level_mm) - 2 * @planter.wall_mm * @planter.height_mm
-  inner.scaled_width_at(level_mm) * @planter.height_mm <= hollow * inner.planter.height_mm
+  spare = hollow * inner.planter.height_mm - inner.scaled_width_at(level_mm) * @planter.height_mm
+
+  // It can be off centre by half of what's left of the diameter.
+  scale = 2 * @planter.height_mm * inner.planter.height_mm
+  is_within((inner.x_mm - @x_mm) * scale, (inner.y_mm - @y_mm) * scale, spare)
 }
 
 fn Pose.distance_from_base(self, level_mm: Int) -> Int {

@@ -1,9 +1,11 @@
+import ./model
+
 fn pot(rim_mm: Length, base_mm: Length, height_mm: Length, wall_mm: Length = 10) -> Planter {
   Planter { rim_mm, base_mm, height_mm, wall_mm, weight_g: 1, limit_g: 0 }
 }
 
 const large = pot(400, 300, 300)
-const upright = Pose.on_shelf(large)
+const upright = Pose.on_shelf(large, 500, 500)
 const cover = upright.seat(large, :rim_to_rim)
 
 test "a nested planter stands on the floor, and a stacked one on top" {
@@ -36,6 +38,17 @@ test "a nested planter has to clear the wall all the way up" {
   expect not upright.can_seat(pot(313, 284, 90), :nested)
 }
 
+test "a nested planter may stand off centre until its base or its rim touches the wall" {
+  tub = Pose.on_shelf(pot(900, 700, 500, wall_mm: 20), 500, 500)
+  fern = pot(150, 100, 140)  // Its base has 284 mm to spare.
+  expect tub.can_seat(fern, :nested, each(284, -284), 0) and tub.can_seat(fern, :nested, -200, 201)
+  expect not tub.can_seat(fern, :nested, 0, each(285, -285))
+  expect not tub.can_seat(fern, :nested, -201, 201)
+
+  bowl = pot(224, 100, 140)  // Its rim has 250 mm.
+  expect tub.can_seat(bowl, :nested, 150, 200) and not tub.can_seat(bowl, :nested, 151, 200)
+}
+
 test "a planter that sticks out may be covered, if it fits in the cover too" {
   expect not upright.seat(pot(200, 150, 580), :nested).runs_into(cover)
   expect upright.seat(pot(200, 150, 581), :nested).runs_into(cover)  // It hits the cover's floor.
@@ -49,7 +62,7 @@ data Sketch { wall: Wall, hollow: Few, flare: Few, depth: Few, bottom: Few, is_u
 fn Sketch.pose(self) -> Pose {
   base = 2 * @wall + 1 + 2 * @hollow
   planter = pot(base + @flare, base, @wall + 1 + @depth, @wall)
-  Pose { planter, bottom_mm: @bottom, is_upside_down: @is_upside_down }
+  Pose { planter, x_mm: 0, y_mm: 0, bottom_mm: @bottom, is_upside_down: @is_upside_down }
 }
 
 // The diameters between which a planter has clay at a level, or none if it doesn't reach there.
@@ -96,13 +109,50 @@ test "a cover has air over a piece inside it just when it could sink 5 mm and hi
   expect lid.has_air_over(piece) == not hits
 }
 
+type Shift = Int where -8 <= it <= 8
+
+test "an off-centre planter fits, and has air, just when its slices do" (
+  outer: Sketch,
+  inner: Sketch,
+  x_mm: Shift,
+  y_mm: Shift,
+) {
+  // The outer one is made wide, so that it's always over the other's centre.
+  wide = Sketch { ..outer, hollow: 12 }.pose()
+  piece = Pose { ..inner.pose(), x_mm, y_mm }
+  expect wide.runs_into(piece) == model.shares_clay(wide, piece)
+  expect piece.runs_into(wide) == wide.runs_into(piece)
+  if not wide.is_upside_down {
+    seated = wide.seat(piece.planter, :nested, x_mm, y_mm)
+    expect wide.can_seat(piece.planter, :nested, x_mm, y_mm) == not model.shares_clay(wide, seated)
+  } else if piece.top_mm() <= wide.top_mm() and piece.planter.rim_mm < wide.planter.rim_mm {
+    expect wide.has_air_over(piece)
+      == not (wide.runs_into(piece) or model.is_within_5_mm(wide, piece))
+  }
+}
+
 test "a planter never runs into one that can seat it" (lower: Sketch, upper: Sketch, joint: Joint) {
   (support, planter) = (lower.pose(), upper.pose().planter)
   if support.can_seat(planter, joint) { expect not support.runs_into(support.seat(planter, joint)) }
 }
 
 test "the largest measurements don't overflow" (a: Planter, b: Planter, joint: Joint) {
-  support = Pose { planter: a, bottom_mm: 1_000_000_000, is_upside_down: joint is :base_to_base }
+  support = Pose {
+    planter: a,
+    x_mm: 0,
+    y_mm: 0,
+    bottom_mm: 1_000_000_000,
+    is_upside_down: joint is :base_to_base,
+  }
+
   seated = support.seat(b, joint)
   if support.can_seat(b, joint) { expect not seated.runs_into(support) }
+}
+
+test "nor do the largest offsets" {
+  widest = pot(100_000, 100_000, 100_000, wall_mm: 1)
+  (support, thin) = (Pose.on_shelf(widest, 100_000, 0), pot(4, 4, 100_000, wall_mm: 1))
+  expect support.can_seat(thin, :nested, 49_997, 0)
+    and not support.can_seat(thin, :nested, 49_997, 1)
+  expect not support.can_seat(widest, :nested, each(100_000, -100_000), each(100_000, -100_000))
 }
