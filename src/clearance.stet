@@ -8,8 +8,8 @@ import ./shelf { Shelf }
 
 // A rim is a planter's widest part, so it's the rims that have to stay over the shelf.
 pub fn overhangs(step: Step, shelf: Shelf) -> Bool {
-  nearest_edge_x = min(step.spot.x_mm, shelf.width_mm - step.spot.x_mm)
-  nearest_edge_y = min(step.spot.y_mm, shelf.depth_mm - step.spot.y_mm)
+  nearest_edge_x = min(step.pose.x_mm, shelf.width_mm - step.pose.x_mm)
+  nearest_edge_y = min(step.pose.y_mm, shelf.depth_mm - step.pose.y_mm)
   2 * min(nearest_edge_x, nearest_edge_y) < step.pose.planter.rim_mm
 }
 
@@ -28,7 +28,7 @@ pub spec fn leave_room(a: Step, b: Step, shelf: Shelf) -> Bool {
 
 // This is in half millimetres, in which a radius is a whole number.
 spec fn are_apart(a: Step, b: Step, gap_mm: Int) -> Bool {
-  (x, y) = (2 * b.spot.x_mm - 2 * a.spot.x_mm, 2 * b.spot.y_mm - 2 * a.spot.y_mm)
+  (x, y) = (2 * b.pose.x_mm - 2 * a.pose.x_mm, 2 * b.pose.y_mm - 2 * a.pose.y_mm)
   reach = a.pose.planter.rim_mm + 2 * gap_mm + b.pose.planter.rim_mm
   reach * reach <= x * x + y * y
 }
@@ -40,10 +40,10 @@ pub fn collide(a: Step, b: Step, shelf: Shelf) -> Bool {
   claim if a.spot != b.spot and leave_room(a, b, shelf) { not result }
 
   if a.spot.shelf != b.spot.shelf { return false }
-  (across, back) = (a.spot.x_mm - b.spot.x_mm, a.spot.y_mm - b.spot.y_mm)
-  if across == 0 and back == 0 { return a.pose.runs_into(b.pose) }
+  if a.spot == b.spot { return a.pose.runs_into(b.pose) }
 
   // Both sides are doubled and squared, so that nothing is rounded.
+  (across, back) = (a.pose.x_mm - b.pose.x_mm, a.pose.y_mm - b.pose.y_mm)
   needed = a.pose.planter.rim_mm + b.pose.planter.rim_mm + 2 * shelf.gap_mm
   4 * (across * across + back * back) < needed * needed
 }

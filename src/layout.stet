@@ -8,8 +8,9 @@ import ./placement { Placement, Seat, Spot }
 import ./plan { Plan }
 import ./planter { Planter, Pose }
 
-// One piece in the loading order. `support` is the position in that order of the piece under it,
-// or none if it's on the shelf.
+// One piece in the loading order. `spot` is where its stack stands, and its pose has its own
+// centre. `support` is the position in that order of the piece under it, or none if it's on the
+// shelf.
 pub data Step { id: Text, spot: Spot, pose: Pose, support: Size? }
 
 // Whether a step is where the plan says, on a shelf or on one of the first `count` steps.
@@ -36,9 +37,11 @@ spec fn rests_on(step: Step, support: Step, seat: Seat) -> Bool {
   lower = support.pose.planter
   rise = if seat.joint is :nested { lower.wall_mm } else { lower.height_mm }
   step.spot == support.spot
+    and step.pose.x_mm == support.pose.x_mm + (seat.dx_mm else 0)
+    and step.pose.y_mm == support.pose.y_mm + (seat.dy_mm else 0)
     and step.pose.bottom_mm == support.pose.bottom_mm + rise
     and step.pose.is_upside_down == (seat.joint is :rim_to_rim)
-    and support.pose.can_seat(step.pose.planter, seat.joint)
+    and support.pose.can_seat(step.pose.planter, seat.joint, seat.offsets())
 }
 
 pub spec fn has_step(steps: [Step], id: Str) -> Bool {
@@ -58,7 +61,7 @@ pub spec fn is_on_a_shelf(piece: Piece, plan: Plan) -> Bool {
 pub spec fn is_held_by(piece: Piece, support: Step) -> Bool {
   piece.placement() is some(:piece(seat))
     and seat.piece == support.id
-    and support.pose.can_seat(piece.details.planter, seat.joint)
+    and support.pose.can_seat(piece.details.planter, seat.joint, seat.offsets())
 }
 
 pub spec fn would_stand(piece: Piece, plan: Plan, steps: [Step]) -> Bool {
@@ -188,15 +191,17 @@ fn seated_on(support: Step, at: Size, riders: [Rider]) -> List<Step> {
   }
 
   claim every rider in riders {
-    if support.pose.can_seat(rider.planter, rider.seat.joint) { has_step(result, rider.id) }
+    if support.pose.can_seat(rider.planter, rider.seat.joint, rider.seat.offsets()) {
+      has_step(result, rider.id)
+    }
   }
 
   claim is_next_last(result)
 
   var seated = List<Step>()
   for Rider { id, planter, seat } in riders {
-    if support.pose.can_seat(planter, seat.joint) {
-      pose = support.pose.seat(planter, seat.joint)
+    if support.pose.can_seat(planter, seat.joint, seat.offsets()) {
+      pose = support.pose.seat(planter, seat.joint, seat.offsets())
       seated.push(Step { id, spot: support.spot, pose, support: at })
     }
   }

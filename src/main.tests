@@ -8,7 +8,7 @@ import server/two_worlds
 import ./piece { Details }
 import ./placement { Placement }
 import ./planter { Planter }
-import ./samples { at, large, medium, narrow_cover, on, small, wide_cover }
+import ./samples { at, inside, large, medium, narrow_cover, on, small, wide_cover }
 import ./units { Length }
 
 with scenarios
@@ -603,6 +603,137 @@ test "a loaded piece is fixed until the master takes the mark back" {
   })
 }
 
+// ## Off centre
+
+fn sized(
+  label: Str,
+  rim_mm: Length,
+  base_mm: Length,
+  height_mm: Length,
+  wall_mm: Length,
+) -> Details {
+  weight_g = if label == "Tub" { 30_000 } else { 700 }
+  Details {
+    label,
+    planter: Planter { rim_mm, base_mm, height_mm, wall_mm, weight_g, limit_g: 60_000 },
+  }
+}
+
+const a_tub = sized("Tub", 900, 700, 500, 20)
+const a_pot = sized("Pot", 150, 100, 140, 8)
+const a_dish = sized("Dish", 400, 380, 60, 10)
+
+// The scene gets the master and a potter.
+fn with_deep_shelf(scene: fn(TestClient, TestClient)) {
+  with_server(() => {
+    master = log_in_master()
+    deep = `{"width_mm":2000,"depth_mm":1200,"headroom_mm":1200,"limit_g":500000,"gap_mm":15}`
+    expect master.put("/shelves/1", deep).status() == 200
+    scene(master, admit(master, "ann"))
+  })
+}
+
+// The scene also gets the id of a tub that stands there.
+fn with_tub(scene: fn(TestClient, TestClient, Text)) {
+  with_deep_shelf((master, ann) => scene(master, ann, stand(ann, a_tub, at(1, 500, 500))))
+}
+
+// The new piece is then at version 2.
+fn stand(potter: TestClient, details: Details, placement: Placement) -> Text {
+  id = add(potter, json.encode(details))
+  expect place(potter, id, 1, placement).status() == 200
+  id
+}
+
+// Places a piece at whatever version it has. Returns "ok", or the reason for a refusal.
+fn move(potter: TestClient, id: Str, placement: Placement) -> Text {
+  before = potter.get("/plan").body
+  reply = place(potter, id, potter.get("/pieces/{id}").int_at("version"), placement)
+  if reply.status() == 200 { return "ok" }
+  expect potter.get("/plan").body == before
+  refusal(reply)
+}
+
+// Its x, y, bottom and top.
+fn position(potter: TestClient, id: Str) -> List<Int> {
+  piece = potter.get("/pieces/{id}")
+  ["x", "y", "bottom", "top"].map(name => piece.int_at("position.{name}_mm"))
+}
+
+test "a nested pot may stand off centre, as far as its planter's wall" {
+  with_tub((_, ann, tub) => {
+    pot = stand(ann, a_pot, inside(tub, 284, 0))
+    expect move(ann, pot, inside(tub, -200, 201)) == "ok"
+    expect move(ann, pot, inside(tub, 285, 0)) == "does_not_fit"
+    expect move(ann, pot, inside(tub, -201, 201)) == "does_not_fit"
+    expect move(ann, pot, inside(tub, 100_000, -100_000)) == "does_not_fit"
+  })
+}
+
+test "an offset is a whole number within its range, and only goes with nesting" {
+  field = each("dx_mm", "dy_mm")
+  with_tub((_, ann, tub) => {
+    pot = add(ann, json.encode(a_pot))
+    wrong = ["1.5", "100001", "-100001", "null", `"5"`].map(value => (on(tub, :nested), value))
+    others = [on(tub, :rim_to_rim), on(tub, :base_to_base), at(1, 1_500, 500)]
+    for (placement, value) in wrong + others.flat_map(other => [(other, "0"), (other, "5")]) {
+      body = json.encode(placement).replace("}", ",\"{field}\":{value}}")
+      expect ann.put("/pieces/{pot}/placement?version=1", body).status() == 400
+    }
+  })
+}
+
+test "a placement and its instruction show the offsets, and outlast a crash" {
+  (given, shown, words) = each(
+    ("", "", ""),
+    (`,"dx_mm":0`, "", ""),
+    (`,"dx_mm":0,"dy_mm":0`, "", ""),
+    (`,"dx_mm":150`, `,"dx_mm":150,"dy_mm":0`, ", off centre by 150 mm to the right"),
+    (`,"dy_mm":-1`, `,"dx_mm":0,"dy_mm":-1`, ", off centre by 1 mm to the back"),
+    (
+      `,"dy_mm":40,"dx_mm":-120`,
+      `,"dx_mm":-120,"dy_mm":40`,
+      ", off centre by 120 mm to the left and 40 mm to the front",
+    ),
+  )
+  with_tub((master, ann, tub) => {
+    pot = add(ann, json.encode(a_pot))
+    centred = json.encode(on(tub, :nested))
+    placed = ann.put("/pieces/{pot}/placement?version=1", centred.replace("}", "{given}}"))
+    expect placed.json_at("piece.placement") == centred.replace("}", "{shown}}")
+
+    kill()
+    start([])
+    order = master.get("/loading-order")
+    expect order.json_at("steps.1.piece") == placed.json_at("piece")
+    expect order.text_at("steps.1.instruction") == "Nest Pot in Tub (step 1){words}."
+  })
+}
+
+test "offsets add up, and a piece takes along what's in it" {
+  with_tub((_, ann, tub) => {
+    dish = stand(ann, a_dish, inside(tub, 100, 0))
+    pot = stand(ann, a_pot, inside(dish, 50, -20))
+    cover = stand(ann, a_pot, on(pot, :rim_to_rim))
+    expect position(ann, pot) == [650, 480, 30, 170]
+    expect move(ann, tub, at(1, 600, 500)) == "ok"
+    expect position(ann, pot) == [750, 480, 30, 170]
+      and position(ann, cover) == [750, 480, 170, 310]
+    expect ann.get("/pieces/{pot}").int_at("version") == 2
+  })
+}
+
+test "a piece that reaches past its planter's rim stays over the shelf, and away from other stacks" {
+  with_deep_shelf((_, ann) => {
+    dish = stand(ann, a_dish, at(1, 200, 500))
+    _ = stand(ann, a_dish, at(1, 615, 500))
+    vase = stand(ann, sized("Vase", 300, 100, 400, 5), inside(dish, -50, 0))
+    expect move(ann, vase, inside(dish, 50, 0)) == "ok"
+    expect move(ann, vase, inside(dish, -51, 0)) == "overhangs"
+    expect move(ann, vase, inside(dish, 51, 0)) == "collision"
+  })
+}
+
 // ## Several callers, faults and outsiders
 
 // `simulate(only: [])` has no faults, and just tries other orders of the server's tasks.
@@ -717,6 +848,8 @@ fn set_up_workshop(name: Str) -> Customer {
   inner = add_placed(potter, medium, on(bottom, :nested))
   cover = add_placed(potter, large, on(bottom, :rim_to_rim))
   top = add_placed(potter, small, on(cover, :base_to_base))
+  spare = add_placed(potter, small, inside(inner, 10, -10))
+  _ = place(potter, spare, 2, at(number, 1_500, 500))
   _ = potter.patch(
     "/pieces/{inner}?version=2",
     json.object().put("label", name).put("planter", medium).finish(),

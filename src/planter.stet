@@ -8,7 +8,7 @@ import ./clay {
   two_levels_are_enough,
 }
 import ./circles { is_within }
-import ./units { Length, Weight, WeightLimit }
+import ./units { Length, Offset, Weight, WeightLimit }
 
 // The rim and the base are outside diameters. The floor is as thick as the wall. The limit is the
 // most that the planter may carry, apart from its own weight.
@@ -48,10 +48,10 @@ pub fn Pose.cover_width_mm(self) -> Int {
   if @is_upside_down { @planter.rim_mm } else { 0 }
 }
 
-// Where `planter` would be if it rested on this one, that far to the right and to the front.
-pub fn Pose.seat(self, planter: Planter, joint: Joint, dx_mm: Int = 0, dy_mm: Int = 0) -> Pose {
+// Where `planter` would be if it rested on this one. The offsets are to the right and to the front.
+pub fn Pose.seat(self, planter: Planter, joint: Joint, offsets: (Offset, Offset) = (0, 0)) -> Pose {
   bottom_mm = if joint is :nested { @bottom_mm + @planter.wall_mm } else { @top_mm() }
-  (x_mm, y_mm) = (@x_mm + dx_mm, @y_mm + dy_mm)
+  (x_mm, y_mm) = (@x_mm + offsets.0, @y_mm + offsets.1)
   Pose { planter, x_mm, y_mm, bottom_mm, is_upside_down: joint is :rim_to_rim }
 }
 
@@ -59,9 +59,13 @@ spec fn is_within_both_walls(excess_mm: Int, a: Planter, b: Planter) -> Bool {
   excess_mm <= a.wall_mm and excess_mm <= b.wall_mm
 }
 
-// Whether this one would hold `planter` up, whatever the weights are. Only a nested one has
-// offsets.
-pub fn Pose.can_seat(self, planter: Planter, joint: Joint, dx_mm: Int = 0, dy_mm: Int = 0) -> Bool {
+// Whether this one would hold `planter` up, whatever the weights are.
+pub fn Pose.can_seat(
+  self,
+  planter: Planter,
+  joint: Joint,
+  offsets: (Offset, Offset) = (0, 0),
+) -> Bool {
   // The code and the claims on a layout both call this, so only these would notice a mistake in it.
   claim if joint is :rim_to_rim {
     result
@@ -80,8 +84,8 @@ pub fn Pose.can_seat(self, planter: Planter, joint: Joint, dx_mm: Int = 0, dy_mm
     result
       == (not @is_upside_down and is_in_hollow(self, Pose {
         planter,
-        x_mm: @x_mm + dx_mm,
-        y_mm: @y_mm + dy_mm,
+        x_mm: @x_mm + offsets.0,
+        y_mm: @y_mm + offsets.1,
         bottom_mm: @bottom_mm + @planter.wall_mm,
         is_upside_down: false,
       }))
@@ -90,7 +94,7 @@ pub fn Pose.can_seat(self, planter: Planter, joint: Joint, dx_mm: Int = 0, dy_mm
   // With this much between two diameters, half of the thinner wall still bears.
   slack = min(@planter.wall_mm, planter.wall_mm)
   match joint {
-    :nested => not @is_upside_down and @surrounds(@seat(planter, joint, dx_mm, dy_mm))
+    :nested => not @is_upside_down and @surrounds(@seat(planter, joint, offsets))
     :rim_to_rim => not @is_upside_down and (planter.rim_mm - @planter.rim_mm).abs() <= slack
     :base_to_base => @is_upside_down and planter.base_mm <= @planter.base_mm + slack
   }

@@ -41,12 +41,13 @@ test "a nested planter has to clear the wall all the way up" {
 test "a nested planter may stand off centre until its base or its rim touches the wall" {
   tub = Pose.on_shelf(pot(900, 700, 500, wall_mm: 20), 500, 500)
   fern = pot(150, 100, 140)  // Its base has 284 mm to spare.
-  expect tub.can_seat(fern, :nested, each(284, -284), 0) and tub.can_seat(fern, :nested, -200, 201)
-  expect not tub.can_seat(fern, :nested, 0, each(285, -285))
-  expect not tub.can_seat(fern, :nested, -201, 201)
+  expect tub.can_seat(fern, :nested, (each(284, -284), 0))
+    and tub.can_seat(fern, :nested, (-200, 201))
+  expect not tub.can_seat(fern, :nested, (0, each(285, -285)))
+  expect not tub.can_seat(fern, :nested, (-201, 201))
 
   bowl = pot(224, 100, 140)  // Its rim has 250 mm.
-  expect tub.can_seat(bowl, :nested, 150, 200) and not tub.can_seat(bowl, :nested, 151, 200)
+  expect tub.can_seat(bowl, :nested, (150, 200)) and not tub.can_seat(bowl, :nested, (151, 200))
 }
 
 test "a planter that sticks out may be covered, if it fits in the cover too" {
@@ -123,8 +124,9 @@ test "an off-centre planter fits, and has air, just when its slices do" (
   expect wide.runs_into(piece) == model.shares_clay(wide, piece)
   expect piece.runs_into(wide) == wide.runs_into(piece)
   if not wide.is_upside_down {
-    seated = wide.seat(piece.planter, :nested, x_mm, y_mm)
-    expect wide.can_seat(piece.planter, :nested, x_mm, y_mm) == not model.shares_clay(wide, seated)
+    seated = wide.seat(piece.planter, :nested, (x_mm, y_mm))
+    expect wide.can_seat(piece.planter, :nested, (x_mm, y_mm))
+      == not model.shares_clay(wide, seated)
   } else if piece.top_mm() <= wide.top_mm() and piece.planter.rim_mm < wide.planter.rim_mm {
     expect wide.has_air_over(piece)
       == not (wide.runs_into(piece) or model.is_within_5_mm(wide, piece))
@@ -152,7 +154,7 @@ test "the largest measurements don't overflow" (a: Planter, b: Planter, joint: J
 test "nor do the largest offsets" {
   widest = pot(100_000, 100_000, 100_000, wall_mm: 1)
   (support, thin) = (Pose.on_shelf(widest, 100_000, 0), pot(4, 4, 100_000, wall_mm: 1))
-  expect support.can_seat(thin, :nested, 49_997, 0)
-    and not support.can_seat(thin, :nested, 49_997, 1)
-  expect not support.can_seat(widest, :nested, each(100_000, -100_000), each(100_000, -100_000))
+  expect support.can_seat(thin, :nested, (49_997, 0))
+    and not support.can_seat(thin, :nested, (49_997, 1))
+  expect not support.can_seat(widest, :nested, (each(100_000, -100_000), each(100_000, -100_000)))
 }

@@ -113,7 +113,7 @@ fn place_piece(
   placement: Placement,
 ) -> Response {
   database.write(request, potter.caller, (state, tx) => {
-    make_edit(edit state, tx, :change_piece(id, seen.version, :place(placement)))
+    make_edit(edit state, tx, :change_piece(id, seen.version, :place(placement.normalized())))
   })
 }
 

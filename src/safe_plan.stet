@@ -45,8 +45,8 @@ spec fn has_room(plan: Plan, steps: [Step], at: Int) -> Bool {
   step = steps.get(at) else return false
   shelf = plan.shelves.get(step.spot.shelf) else return false
   Planter { rim_mm, height_mm, .. } = step.pose.planter
-  rim_mm <= 2 * step.spot.x_mm <= 2 * shelf.width_mm - rim_mm
-    and rim_mm <= 2 * step.spot.y_mm <= 2 * shelf.depth_mm - rim_mm
+  rim_mm <= 2 * step.pose.x_mm <= 2 * shelf.width_mm - rim_mm
+    and rim_mm <= 2 * step.pose.y_mm <= 2 * shelf.depth_mm - rim_mm
     and step.pose.bottom_mm + height_mm + shelf.gap_mm <= shelf.headroom_mm
     and every other in 0..at { leave_room(steps[other], step, shelf) }
 }

@@ -4,7 +4,7 @@ import ./placement { Placement, Seat, Spot }
 import ./plan { Plan }
 import ./planter { Joint, Planter }
 import ./shelf { Shelf, ShelfNumber }
-import ./units { Distance }
+import ./units { Distance, Offset }
 
 pub const large = Planter {
   rim_mm: 400,
@@ -49,6 +49,10 @@ pub fn at(shelf: ShelfNumber, x_mm: Distance, y_mm: Distance) -> Placement {
 }
 
 pub fn on(piece: Str, joint: Joint) -> Placement { :piece(Seat { piece, joint }) }
+
+pub fn inside(piece: Str, dx_mm: Offset, dy_mm: Offset) -> Placement {
+  :piece(Seat { piece, joint: :nested, dx_mm, dy_mm })
+}
 
 // A plan with shelves 1 and 2, and with these pieces, whether or not they'd stand.
 pub fn plan_of(pieces: [(Str, Planter, Placement)]) -> Plan {

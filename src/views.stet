@@ -5,19 +5,29 @@ import format { Flat }
 import json { Json }
 import ./layout { Step, has_step, is_layout, lay_out }
 import ./piece { Details }
-import ./placement { Placement, Spot }
+import ./placement { Placement, Seat, Spot }
 import ./plan { Plan, has_same_rows }
 import ./read_back { reads_back_the_same }
 import ./safe_plan { SafePlan }
 import ./shelf { Shelf, ShelfNumber }
 import ./weights { carried_by_shelf, carried_by_steps, weight_above, weight_on_shelf }
 
-// What follows from a placement. Heights are above the shelf.
-data Position { spot: Flat<Spot>, bottom_mm: Int, top_mm: Int, upside_down: Bool, carried_g: Int }
+// What follows from a placement. The centre is the piece's own, and heights are above the shelf.
+data Position {
+  shelf: ShelfNumber,
+  x_mm: Int,
+  y_mm: Int,
+  bottom_mm: Int,
+  top_mm: Int,
+  upside_down: Bool,
+  carried_g: Int,
+}
 
 fn position(step: Step, carried_g: Int) -> Position {
   Position {
-    spot: Flat(step.spot),
+    shelf: step.spot.shelf,
+    x_mm: step.pose.x_mm,
+    y_mm: step.pose.y_mm,
     bottom_mm: step.pose.bottom_mm,
     top_mm: step.pose.top_mm(),
     upside_down: step.pose.is_upside_down,
@@ -137,10 +147,25 @@ fn instruction(plan: Plan, steps: [Step], step: Step) -> Text {
   some(:piece(seat)) = piece.placement() else panic("a step with a support is placed on it")
   support = "{plan.pieces[steps[below].id].details.label} (step {below + 1})"
   match seat.joint {
-    :nested => "Nest {label} in {support}."
+    :nested => "Nest {label} in {support}{off_centre(seat)}."
     :rim_to_rim => "Turn {label} upside down, and set it rim to rim on {support}."
     :base_to_base => "Stand {label} base to base on {support}."
   }
+}
+
+// Returns "" for a piece that's centred.
+fn off_centre(seat: Seat) -> Text {
+  (dx_mm, dy_mm) = seat.offsets()
+  var parts = List<Text>()
+  if dx_mm != 0 {
+    parts.push("{dx_mm.abs()} mm to the {if dx_mm < 0 { "left" } else { "right" }}")
+  }
+
+  if dy_mm != 0 {
+    parts.push("{dy_mm.abs()} mm to the {if dy_mm < 0 { "back" } else { "front" }}")
+  }
+
+  if parts.is_empty() { "" } else { ", off centre by {parts.join(" and ")}" }
 }
 
 // The reply to an edit. It has the piece that the edit was about, if there still is one, and the

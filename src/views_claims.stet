@@ -20,12 +20,15 @@ spec fn shows_record(view: PieceView, plan: Plan, id: Str) -> Bool {
     }
 }
 
-// Whether it's the piece at `at` in the order, with its spot, its heights and all that it carries.
+// Whether it's the piece at `at` in the order, with its centre, its heights and all that it
+// carries.
 spec fn shows_step(view: PieceView, plan: Plan, steps: [Step], at: Int) -> Bool {
   Step { id, spot, pose, .. } = steps.get(at) else return false
   shown = view.position else return false
   shows_record(view, plan, id)
-    and shown.spot.value == spot
+    and shown.shelf == spot.shelf
+    and shown.x_mm == pose.x_mm
+    and shown.y_mm == pose.y_mm
     and shown.bottom_mm == pose.bottom_mm
     and shown.top_mm == pose.bottom_mm + pose.planter.height_mm
     and shown.upside_down == pose.is_upside_down
