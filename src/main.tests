@@ -734,6 +734,69 @@ test "a piece that reaches past its planter's rim stays over the shelf, and away
   })
 }
 
+// ## Tipping
+
+const a_foot = sized("Foot", 400, 200, 300, 10)
+const a_tray = sized("Tray", 400, 400, 100, 10)
+
+data Pedestal { ann: TestClient, foot: Text, cap: Text, tray: Text }
+
+// A foot has a cap rim to rim on it, and a tray base to base on that.
+fn with_pedestal(scene: fn(Pedestal)) {
+  with_deep_shelf((_, ann) => {
+    foot = stand(ann, a_foot, at(1, 1_500, 500))
+    cap = stand(ann, a_tray, on(foot, :rim_to_rim))
+    scene(Pedestal { ann, foot, cap, tray: stand(ann, a_tray, on(cap, :base_to_base)) })
+  })
+}
+
+fn expect_would_tip(reply: Reply, piece: Str, carrier: Str) {
+  expect refusal(reply) == "would_tip"
+  expect reply.json_at("pieces") == "[\"{piece}\",\"{carrier}\"]"
+}
+
+test "a piece can't be placed, moved or remeasured to beyond the base of a planter that carries it" {
+  with_pedestal(Pedestal { ann, foot, cap, tray } => {
+    pot = stand(ann, a_pot, inside(tray, 60, 80))
+    before = ann.get("/plan").body
+    expect_would_tip(place(ann, pot, 2, inside(tray, 101, 0)), pot, foot)
+    expect_would_tip(remeasure(ann, foot, 2, "base_mm", 199), pot, foot)
+    expect ann.get("/plan").body == before
+
+    expect move(ann, tray, at(1, 1_500, 1_000)) == "ok"
+    expect move(ann, pot, inside(tray, 101, 0)) == "ok"
+    expect move(ann, tray, on(cap, :base_to_base)) == "would_tip"
+  })
+}
+
+test "the reply names the first piece that would tip, and the lowest planter that it's beyond" {
+  with_pedestal(Pedestal { ann, foot, cap, tray } => {
+    // The cap is upside down, and still counts by its base.
+    expect remeasure(ann, tray, 2, "base_mm", 180).status() == 200
+    expect remeasure(ann, cap, 2, "base_mm", 170).status() == 200
+    expect remeasure(ann, tray, 3, "height_mm", 11).status() == 200
+    pot = stand(ann, a_pot, inside(tray, 0, -85))
+    _ = stand(ann, a_pot, on(pot, :rim_to_rim))
+    expect_would_tip(place(ann, pot, 2, inside(tray, 0, -86)), pot, cap)
+    expect_would_tip(place(ann, pot, 2, inside(tray, 0, -101)), pot, foot)
+  })
+}
+
+test "an edit that would tip a stack, and breaks another rule too, gets that rule's reason" {
+  with_pedestal(Pedestal { ann, tray, .. } => {
+    _ = stand(ann, a_tray, on(tray, :rim_to_rim))
+    for (planter, reason) in [
+      (a_pot.planter, "would_tip"),
+      (Planter { ..a_pot.planter, weight_g: 60_000 }, "overloaded"),
+      (Planter { ..a_pot.planter, height_mm: 176 }, "too_close"),
+      (Planter { ..a_pot.planter, height_mm: 181 }, "collision"),
+      (Planter { ..a_pot.planter, base_mm: 150, rim_mm: 300 }, "does_not_fit"),
+    ] {
+      expect move(ann, add_planter(ann, planter), inside(tray, 101, 0)) == reason
+    }
+  })
+}
+
 // ## Several callers, faults and outsiders
 
 // `simulate(only: [])` has no faults, and just tries other orders of the server's tasks.

@@ -16,6 +16,7 @@ pub type Refusal =
   | too_tall(piece: Text, top_mm: Int, room_mm: Int)
   | collision(first: Text, second: Text)
   | too_close(piece: Text, cover: Text)
+  | would_tip(piece: Text, carrier: Text)
   | overloaded(piece: Text, carried_g: Int, limit_g: Int)
   | shelf_overloaded(shelf: Int, carried_g: Int, limit_g: Int)
   | is_loaded(piece: Text)
@@ -68,6 +69,11 @@ pub fn Refusal.explanation(self) -> Explanation {
       "too_close",
       "A cover needs {cover_air_mm} mm of air over all that it shuts in.",
       [piece, cover],
+    )
+    :would_tip(piece, carrier) => explained(
+      "would_tip",
+      "A piece's centre has to be over the base of every planter that carries it.",
+      [piece, carrier],
     )
     :overloaded(piece, carried_g, limit_g) => explained(
       "overloaded",

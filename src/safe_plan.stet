@@ -12,6 +12,7 @@ import ./plan { Plan }
 import ./planter { Planter }
 import ./refusal { Refusal }
 import ./shelf { Shelf }
+import ./tipping { check_tipping, is_steady }
 import ./weights { carried_by_shelf, carried_by_steps, weight_above, weight_on_shelf }
 
 // A plan with its loading order.
@@ -29,6 +30,8 @@ pub type SafePlan { pub readonly plan: Plan, pub readonly steps: List<Step> }
   claim every at in 0..@steps.size { has_room(@plan, @steps, at) }
   // No cover bears on its contents.
   claim has_air_under_covers(@steps)
+  // Nothing can tip.
+  claim is_steady(@steps)
   // A loaded piece rests only on loaded ones, so nothing under it can move.
   claim every step in @steps {
     if is_loaded(@plan, step) { is_on_loaded(@plan, @steps, step) }
@@ -76,7 +79,7 @@ pub spec fn is_kept(was: Piece, now: Piece, potter: Str) -> Bool {
 }
 
 // Moves the pieces that nothing holds up to the unplaced list, in the name of `potter`. Fails with
-// a Refusal if the rest don't fit, are too heavy or couldn't be loaded.
+// a Refusal if the rest don't fit, are too heavy, couldn't be loaded or would tip.
 pub fn settle(proposed: Plan, potter: Str) -> SafePlan {
   claim if succeeds { identical(result.plan.shelves, proposed.shelves) }
   claim if succeeds {
@@ -102,7 +105,10 @@ pub fn settle(proposed: Plan, potter: Str) -> SafePlan {
   check_clearance(proposed, steps)
   check_weights(proposed, steps)
   check_covers(proposed, steps)
-  check_air(steps)  // This is last, so that any other reason is given ahead of it.
+
+  // These are last, so that any other reason is given ahead of them.
+  check_air(steps)
+  check_tipping(steps)
   SafePlan { plan: without_floating(proposed, standing, potter), steps }
 }
 
