@@ -76,6 +76,65 @@ pub proof fn every_planter_has_clay(pose: Pose) {
   prove is_in_clay(Point { parts_per_mm: 2, x, y, level }, pose)
 }
 
+// ## Why it's enough to look at two rims from above
+
+// Whether the centres are at least both rims' radiuses and the gap apart. This is in half
+// millimetres, in which a radius is a whole number.
+pub spec fn are_apart(a: Pose, b: Pose, gap_mm: Int) -> Bool {
+  reach = a.planter.rim_mm + 2 * gap_mm + b.planter.rim_mm
+  not is_inside_circle(2 * b.x_mm - 2 * a.x_mm, 2 * b.y_mm - 2 * a.y_mm, reach)
+}
+
+pub proof fn apart_rims_are_enough(a: Pose, b: Pose, gap_mm: Int) {
+  require gap_mm >= 0
+  claim if are_apart(a, b, gap_mm) { share_no_clay(a, b) }
+
+  prove every point: Point {
+    if is_in_clay(point, a) and is_in_clay(point, b) { not are_apart(a, b, gap_mm) }
+  } by {
+    shared_clay_is_not_apart(a, b, gap_mm, point)
+  }
+}
+
+proof fn shared_clay_is_not_apart(a: Pose, b: Pose, gap_mm: Int, point: Point) {
+  require gap_mm >= 0 and is_in_clay(point, a) and is_in_clay(point, b)
+  claim not are_apart(a, b, gap_mm)
+
+  Point { parts_per_mm, x, y, .. } = point
+  clay_is_within_the_rim(a, point)
+  clay_is_within_the_rim(b, point)
+  distances_add(
+    2 * (x - a.x_mm * parts_per_mm),
+    2 * (y - a.y_mm * parts_per_mm),
+    a.planter.rim_mm * parts_per_mm,
+    2 * (b.x_mm * parts_per_mm - x),
+    2 * (b.y_mm * parts_per_mm - y),
+    b.planter.rim_mm * parts_per_mm,
+  )
+  (dx, dy, rims) =
+    (2 * b.x_mm - 2 * a.x_mm, 2 * b.y_mm - 2 * a.y_mm, a.planter.rim_mm + b.planter.rim_mm)
+  circles_scale(dx, dy, rims, parts_per_mm)
+  circles_widen(dx, dy, rims, rims + 2 * gap_mm)
+}
+
+proof fn clay_is_within_the_rim(pose: Pose, point: Point) {
+  require is_in_clay(point, pose)
+
+  spec x = 2 * (point.x - pose.x_mm * point.parts_per_mm)
+  spec y = 2 * (point.y - pose.y_mm * point.parts_per_mm)
+  spec rim = pose.planter.rim_mm * point.parts_per_mm
+  claim is_inside_circle(x, y, rim)
+
+  height_mm = pose.planter.height_mm
+  circles_widen(
+    x * height_mm,
+    y * height_mm,
+    outside(pose, point.level, point.parts_per_mm),
+    rim * height_mm,
+  )
+  circles_scale(x, y, rim, height_mm)
+}
+
 // ## Why it's enough to look at two levels
 
 // How much wider `outer`'s hollow is than `inner`, times both heights.

@@ -1,8 +1,9 @@
 // Whether there's room for each piece. A shelf's `gap_mm` is the air to leave beside and over its
 // stacks.
-import ./clay { could_sink, share_no_clay }
+import ./clay { are_apart, could_sink, share_no_clay }
 import ./covers { is_shut_in }
 import ./layout { Step }
+import ./neighbours { is_apart_from_those_beside, is_beside }
 import ./planter { cover_air_mm }
 import ./shelf { Shelf }
 
@@ -17,35 +18,72 @@ pub fn is_too_tall(step: Step, shelf: Shelf) -> Bool {
   step.pose.top_mm() + shelf.gap_mm > shelf.headroom_mm
 }
 
-// Whether two pieces on a shelf leave each other room. In one stack, they have no clay in the same
-// place. Otherwise their centres are at least both radiuses and the gap apart.
+// Whether two pieces leave each other room. On one shelf, they have no clay in the same place, and
+// if they're of different stacks, their rims are at least the gap apart.
 pub spec fn leave_room(a: Step, b: Step, shelf: Shelf) -> Bool {
   opaque
 
-  if a.spot == b.spot { return share_no_clay(a.pose, b.pose) }
-  a.spot.shelf != b.spot.shelf or are_apart(a, b, shelf.gap_mm)
-}
-
-// This is in half millimetres, in which a radius is a whole number.
-spec fn are_apart(a: Step, b: Step, gap_mm: Int) -> Bool {
-  (x, y) = (2 * b.pose.x_mm - 2 * a.pose.x_mm, 2 * b.pose.y_mm - 2 * a.pose.y_mm)
-  reach = a.pose.planter.rim_mm + 2 * gap_mm + b.pose.planter.rim_mm
-  reach * reach <= x * x + y * y
+  a.spot.shelf != b.spot.shelf
+    or (share_no_clay(a.pose, b.pose)
+      and (a.spot == b.spot or are_apart(a.pose, b.pose, shelf.gap_mm)))
 }
 
 // Whether two pieces are in each other's way. Pieces of different stacks have to be apart as seen
-// from above, whatever their heights, so that either can be lowered in after the other.
-pub fn collide(a: Step, b: Step, shelf: Shelf) -> Bool {
+// from above, whatever their heights, so that either can be lowered in after the other. So do those
+// that are side by side in a planter, but with no gap.
+pub fn collide(a: Step, b: Step, shelf: Shelf, are_side_by_side: Bool = false) -> Bool {
   claim result or leave_room(a, b, shelf)
-  claim if a.spot != b.spot and leave_room(a, b, shelf) { not result }
+  claim if are_side_by_side and not are_apart(a.pose, b.pose, 0) { result }
+  claim if a.spot != b.spot and not are_side_by_side and leave_room(a, b, shelf) { not result }
 
+  if are_side_by_side and not a.pose.is_apart_from(b.pose, 0) { return true }
   if a.spot.shelf != b.spot.shelf { return false }
-  if a.spot == b.spot { return a.pose.runs_into(b.pose) }
+  if a.spot != b.spot { return not a.pose.is_apart_from(b.pose, shelf.gap_mm) }
+  not are_side_by_side and a.pose.runs_into(b.pose)
+}
 
-  // Both sides are doubled and squared, so that nothing is rounded.
-  (across, back) = (a.pose.x_mm - b.pose.x_mm, a.pose.y_mm - b.pose.y_mm)
-  needed = a.pose.planter.rim_mm + b.pose.planter.rim_mm + 2 * shelf.gap_mm
-  4 * (across * across + back * back) < needed * needed
+// Returns the first step that's ahead of the one at `at`, and collides with it.
+pub fn first_in_the_way(steps: [Step], at: Size, shelf: Shelf) -> Size? {
+  require at < steps.size
+  proved require every later in 0..steps.size {
+    if steps[later].support is some(below) { below < later }
+  }
+
+  claim if result is some(other) { other < at }
+  claim if result is none {
+    is_apart_from_those_beside(steps, at)
+      and every other in 0..at { leave_room(steps[other], steps[at], shelf) }
+  }
+
+  // Going back through the order, `reached` follows the step's supports down to the shelf.
+  var reached = at, first: Size? = none
+  for other in reverse 0..at {
+    invariant other <= reached <= at
+    invariant if steps[reached].support is some(below) { below < other }
+    invariant every earlier in 0..other {
+      is_beside(steps, earlier, at) == is_beside(steps, earlier, reached)
+    }
+
+    invariant if first is none {
+      every done in other..at {
+        leave_room(steps[done], steps[at], shelf)
+          and (not is_beside(steps, done, at) or are_apart(steps[done].pose, steps[at].pose, 0))
+      }
+    }
+
+    var is_side_by_side = false
+    if steps[reached].support is some(below) {
+      if below == other {
+        reached = other
+      } else {
+        is_side_by_side = not steps[reached].pose.is_upside_down
+      }
+    }
+
+    if collide(steps[other], steps[at], shelf, is_side_by_side) { first = other }
+  }
+
+  first
 }
 
 // If the step at `at` is a cover, returns the first piece that it shuts in with too little air. In

@@ -26,7 +26,7 @@ test "the gap is left between stacks on one shelf" {
   expect not collide(corner, large_at(at(2, 200, 200)), airy_shelf)
 }
 
-test "a planter has room for one piece directly in it, and one on its rim" {
+test "a planter has room for one piece in its middle, and one on its rim" {
   steps = lay_out(plan_of([
     ("bottom", large, at(1, 500, 500)),
     ("inner", medium, on("bottom", :nested)),

@@ -86,6 +86,7 @@ pub spec fn is_layout(plan: Plan, steps: [Step]) -> Bool {
 // is gone, is left out or doesn't fit it.
 pub fn lay_out(plan: Plan) -> List<Step> {
   claim is_layout(plan, result)
+  claim every at in 0..result.size { has_waited_its_turn(result[at], result, at) }
 
   riders = riders_by_support(plan)
   var steps = List<Step>(), pending = stack_bottoms(plan), done = Set<Text>()
@@ -180,7 +181,8 @@ fn riders_by_support(plan: Plan) -> Map<Text, List<Rider>> {
 }
 
 // The riders that fit `support`, which is at position `at`. The one to load first is last, so
-// each cover comes ahead of what it shuts in.
+// each cover comes ahead of what it shuts in. Those go from back to front, and then from left to
+// right.
 fn seated_on(support: Step, at: Size, riders: [Rider]) -> List<Step> {
   claim every step in result {
     step.support == at and any rider in riders {
@@ -206,6 +208,6 @@ fn seated_on(support: Step, at: Size, riders: [Rider]) -> List<Step> {
     }
   }
 
-  seated.sort_by(step => -step.pose.cover_width_mm())
+  seated.sort_by(step => (-step.pose.cover_width_mm(), -step.pose.y_mm, -step.pose.x_mm))
   seated
 }

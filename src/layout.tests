@@ -1,4 +1,4 @@
-import ./samples { at, large, medium, narrow_cover, on, plan_of, small, wide_cover }
+import ./samples { at, inside, large, medium, narrow_cover, on, plan_of, small, wide_cover }
 
 fn order(plan: Plan) -> Text { lay_out(plan).map(step => step.id).join(" ") }
 
@@ -39,6 +39,21 @@ test "of two covers on one planter, the inner one goes first, with what's on it"
   ])
 
   expect order(plan) == "bottom narrow between wide"
+}
+
+test "the pieces in a planter go from the back and from the left, each with what it holds up" {
+  tiny = Planter { ..small, rim_mm: 40, base_mm: 40 }
+  plan = plan_of([
+    ("cover", large, on("bottom", :rim_to_rim)),
+    ("front", tiny, inside("bottom", -100, 1)),
+    ("in_left", tiny, inside("left", 20, 10)),
+    ("right", tiny, inside("bottom", 100, 0)),
+    ("on_left", small, on("left", :rim_to_rim)),
+    ("left", small, on("bottom", :nested)),
+    ("bottom", large, at(1, 500, 500)),
+  ])
+
+  expect order(plan) == "bottom left in_left on_left right front cover"
 }
 
 test "shelves are loaded by number, from the back, and then from the left" {

@@ -734,6 +734,86 @@ test "a piece that reaches past its planter's rim stays over the shelf, and away
   })
 }
 
+// ## Side by side
+
+test "several pots stand in one tub, and are loaded from the back and from the left" {
+  with_tub((master, ann, tub) => {
+    pots = [(150, 0), (0, 0), (0, 150), (-150, -150)].map(
+      ((dx, dy)) => stand(ann, a_pot, inside(tub, dx, dy))
+    )
+    fifth = add(ann, json.encode(a_pot))
+    refused = place(ann, fifth, 1, inside(tub, 149, 149))
+    expect refusal(refused) == "collision"
+    expect refused.json_at("pieces") == "[\"{pots[0]}\",\"{fifth}\"]"
+    expect move(ann, fifth, inside(tub, 150, 150)) == "ok"
+    expect ann.get("/pieces/{tub}").int_at("position.carried_g") == 3_500
+    expect position(ann, pots[0]) == [650, 500, 20, 160]
+    expect ann.get("/pieces/{pots[0]}").int_at("position.carried_g") == 0
+
+    order = master.get("/loading-order")
+    expect List.filled_by(6, i => order.text_at("steps.{i}.piece.id"))
+      == [tub, pots[3], pots[1], pots[0], pots[2], fifth]
+    expect List.filled_by(3, i => order.text_at("steps.{i + 1}.instruction")) == [
+      "Nest Pot in Tub (step 1), off centre by 150 mm to the left and 150 mm to the back.",
+      "Nest Pot in Tub (step 1).",
+      "Nest Pot in Tub (step 1), off centre by 150 mm to the right.",
+    ]
+  })
+}
+
+test "what a pot holds up has to clear its neighbours from above, and the tub's wall" {
+  with_tub((_, ann, tub) => {
+    _ = stand(ann, a_pot, inside(tub, 0, 0))
+    second = stand(ann, a_pot, inside(tub, 209, 0))
+    flute = add(ann, json.encode(sized("Flute", 270, 60, 400, 5)))
+    expect move(ann, flute, on(second, :nested)) == "collision"
+    expect move(ann, second, inside(tub, 210, 0)) == "ok"
+    expect move(ann, flute, on(second, :nested)) == "ok"
+    expect move(ann, second, inside(tub, 280, 0)) == "ok"
+    expect move(ann, second, inside(tub, 281, 0)) == "collision"
+  })
+}
+
+test "a lid needs air over each pot where it stands, and shuts them all in" {
+  with_tub((master, ann, tub) => {
+    tall = stand(ann, sized("Tall", 150, 100, 580, 8), inside(tub, 250, 0))
+    lid = stand(ann, sized("Lid", 900, 500, 200, 20), on(tub, :rim_to_rim))
+    expect_too_close(remeasure(ann, tall, 2, "height_mm", 581), tall, lid)
+    expect_too_close(place(ann, tall, 2, inside(tub, 251, 0)), tall, lid)
+    expect refusal(remeasure(ann, tall, 2, "height_mm", 586)) == "collision"
+
+    expect mark(master, tub).status() == 200 and mark(master, tall).status() == 200
+    pot = stand(ann, a_pot, inside(tub, -200, 0))
+    expect refusal(mark(master, lid)) == "shut_in"
+    expect mark(master, pot).status() == 200 and mark(master, lid).status() == 200
+    expect move(ann, add(ann, json.encode(a_pot)), inside(tub, 0, 0)) == "shut_in"
+  })
+}
+
+test "a cover on a pot doesn't shut in its neighbours, or need air over them" {
+  dx_mm = each(-150, 150)
+  with_tub((master, ann, tub) => {
+    pot = stand(ann, a_pot, on(tub, :nested))
+    cover = stand(ann, a_pot, on(pot, :rim_to_rim))
+    for id in [tub, pot, cover] { expect mark(master, id).status() == 200 }
+    expect mark(master, stand(ann, a_pot, inside(tub, dx_mm, 0))).status() == 200
+  })
+}
+
+test "a tub carries all its pots, and only the one that no longer fits loses its support" {
+  with_tub((_, ann, tub) => {
+    expect remeasure(ann, tub, 2, "limit_g", 1_400).status() == 200
+    (middle, edge) = (stand(ann, a_pot, inside(tub, 0, 0)), stand(ann, a_pot, inside(tub, 284, 0)))
+    expect move(ann, add(ann, json.encode(a_pot)), inside(tub, -284, 0)) == "overloaded"
+
+    expect remeasure(ann, tub, 3, "base_mm", 690).json_at("lost_support") == "[\"{edge}\"]"
+    fallen = ann.get("/pieces/{edge}")
+    expect fallen.text_at("status") == "lost_support"
+    expect fallen.json_at("last_placement") == json.encode(inside(tub, 284, 0))
+    expect ann.get("/pieces/{middle}").json_at("placement") == json.encode(on(tub, :nested))
+  })
+}
+
 // ## Tipping
 
 const a_foot = sized("Foot", 400, 200, 300, 10)
@@ -820,6 +900,21 @@ test "placements from two workshops merge, unless together they're too heavy" {
     expect replies.count(reply => reply.status() == 200) == accepted
     expect replies.all(reply => reply.status() == 200 or refusal(reply) == "overloaded")
     expect ann.get("/pieces/{bottom}").int_at("position.carried_g") == 11_500 + accepted * weight_g
+  })
+}
+
+test "pots that two workshops put in one tub merge, unless they overlap" {
+  (dx_mm, accepted) = each((150, 2), (149, 1))
+  with_tub((master, ann, tub) => {
+    potters = [ann, admit(master, "bo")]
+    ids = potters.map(potter => add_planter(potter, a_pot.planter))
+    replies = simulate(only: [], () => {
+      tasks.map_index(2, i => place(potters[i], ids[i], 1, inside(tub, i * dx_mm, 0)))
+    })
+
+    expect replies.count(reply => reply.status() == 200) == accepted
+    expect replies.all(reply => reply.status() == 200 or refusal(reply) == "collision")
+    expect ann.get("/pieces/{tub}").int_at("position.carried_g") == accepted * 700
   })
 }
 

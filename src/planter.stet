@@ -4,11 +4,11 @@
 // another is centred on it, unless it's nested.
 import json { Json }
 import ./clay {
-  could_sink, is_in_hollow, is_in_hollow_at, share_no_clay, sinking_all_the_way_is_enough,
-  two_levels_are_enough,
+  apart_rims_are_enough, are_apart, could_sink, is_in_hollow, is_in_hollow_at, share_no_clay,
+  sinking_all_the_way_is_enough, two_levels_are_enough,
 }
 import ./circles { is_within }
-import ./units { Length, Offset, Weight, WeightLimit }
+import ./units { Distance, Length, Offset, Weight, WeightLimit }
 
 // The rim and the base are outside diameters. The floor is as thick as the wall. The limit is the
 // most that the planter may carry, apart from its own weight.
@@ -108,6 +108,19 @@ pub fn Pose.runs_into(self, other: Pose) -> Bool {
   proof two_levels_are_enough(self, other)
   shares_heights = @bottom_mm < other.top_mm() and other.bottom_mm < @top_mm()
   shares_heights and not @surrounds(other) and not other.surrounds(self)
+}
+
+// Whether there's at least `gap_mm` between two planters' rims, as seen from above.
+pub fn Pose.is_apart_from(self, other: Pose, gap_mm: Distance) -> Bool {
+  claim result == are_apart(self, other, gap_mm)
+  claim if result { share_no_clay(self, other) }
+
+  proof apart_rims_are_enough(self, other, gap_mm)
+
+  // Both sides are doubled and squared, so that nothing is rounded.
+  (across, back) = (@x_mm - other.x_mm, @y_mm - other.y_mm)
+  needed = @planter.rim_mm + other.planter.rim_mm + 2 * gap_mm
+  4 * (across * across + back * back) >= needed * needed
 }
 
 // Whether this cover could sink by `cover_air_mm` without running into a piece that it shuts in.

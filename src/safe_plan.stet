@@ -1,11 +1,14 @@
 // Rechecks support, clearance and weight. Every edit ends here, and only a SafePlan is saved.
 import ./clay { could_sink }
-import ./clearance { collide, is_too_tall, leave_room, overhangs, too_close_under }
-import ./covers { fills_before_covering, is_shut_in }
+import ./clearance { first_in_the_way, is_too_tall, leave_room, overhangs, too_close_under }
+import ./covers { fills_before_covering, has_waited_its_turn, is_shut_in }
 import ./layout { Step, has_step, is_supported, lay_out, would_stand }
 import ./loading {
   check_covers, check_supports, is_loaded, is_on_loaded, is_under_a_loaded_cover,
   loaded_covers_over,
+}
+import ./neighbours {
+  is_apart_from_those_beside, keeps_neighbours_apart, those_beside_are_all_the_neighbours,
 }
 import ./piece { Piece }
 import ./plan { Plan }
@@ -28,6 +31,7 @@ pub type SafePlan { pub readonly plan: Plan, pub readonly steps: List<Step> }
   claim every number, shelf in @plan.shelves { weight_on_shelf(@steps, number) <= shelf.limit_g }
   // Everything fits.
   claim every at in 0..@steps.size { has_room(@plan, @steps, at) }
+  claim keeps_neighbours_apart(@steps)
   // No cover bears on its contents.
   claim has_air_under_covers(@steps)
   // Nothing can tip.
@@ -175,12 +179,20 @@ fn without_floating(proposed: Plan, standing: Set<Text>, potter: Str) -> Plan {
 }
 
 fn check_clearance(plan: Plan, steps: [Step]) {
+  proved require every at in 0..steps.size { has_waited_its_turn(steps[at], steps, at) }
+  proved require every at in 0..steps.size {
+    if steps[at].support is some(below) { below < at }
+  }
+
   claim if succeeds {
     every at in 0..steps.size { has_room(plan, steps, at) }
   }
 
+  claim if succeeds { keeps_neighbours_apart(steps) }
+
   for at, step in steps {
     invariant every earlier in 0..at { has_room(plan, steps, earlier) }
+    invariant every earlier in 0..at { is_apart_from_those_beside(steps, earlier) }
 
     shelf = plan.shelves.get(step.spot.shelf) else panic("a stack stands on a shelf")
     if overhangs(step, shelf) { fail Refusal.overhangs(step.id, step.spot.shelf) }
@@ -188,10 +200,12 @@ fn check_clearance(plan: Plan, steps: [Step]) {
       fail Refusal.too_tall(step.id, step.pose.top_mm(), shelf.room_mm())
     }
 
-    for other in 0..at {
-      if collide(steps[other], step, shelf) { fail Refusal.collision(steps[other].id, step.id) }
+    if first_in_the_way(steps, at, shelf) is some(other) {
+      fail Refusal.collision(steps[other].id, step.id)
     }
   }
+
+  proof those_beside_are_all_the_neighbours(steps)
 }
 
 fn check_air(steps: [Step]) {
