@@ -1,8 +1,9 @@
 // Makes long runs of random edits, on the real plan and on the model.
 import random
-import ./model { Model, Pot, has_clay_over }
+import ./layout { Step }
+import ./model { Model, Pot, between_centres_mm, has_clay_over }
 import ./planter { Joint, Planter, Pose }
-import ./samples { at, large, medium, on, small, wide_shelf }
+import ./samples { at, inside, large, medium, on, small, wide_shelf }
 import ./weights { carried_by_steps }
 
 const weak_shelf = Shelf { ..wide_shelf, limit_g: 30_000 }
@@ -35,7 +36,8 @@ fn random_edit(edit rng: random.Rng, plan: Plan) -> Edit {
   :change_piece(id, piece.version, change)
 }
 
-// Returns none if the edit should be refused, whatever air it leaves under covers.
+// Returns none if the edit should be refused, whatever air it leaves under covers, and whatever
+// would tip.
 fn expected_after(before: Model, wanted: Edit) -> Model? {
   var model = copy before
   match wanted {
@@ -57,7 +59,7 @@ fn expected_after(before: Model, wanted: Edit) -> Model? {
 
   model.unplace_what_floats()
   if wanted is :change_piece(id, _, :place(_)) and model.pots[id].placement is none { return none }
-  if model.is_allowed_but_for_air() { model } else { none }
+  if model.is_allowed_but_for_air_and_tipping() { model } else { none }
 }
 
 fn expect_same(safe: SafePlan, model: Model) {
@@ -76,6 +78,11 @@ fn expect_same(safe: SafePlan, model: Model) {
       and step.pose == model.pose(step.id)
       and step.spot == model.spot(step.id)
     expect model.goes_after(step.id).all(earlier => order[..index].has(earlier))
+    for earlier in order[..index] {
+      (first, second) = model.neighbours_under(earlier, step.id) else continue
+      (a, b) = (model.pose(first), model.pose(second))
+      expect (a.y_mm, a.x_mm) < (b.y_mm, b.x_mm)
+    }
   }
 }
 
@@ -110,15 +117,20 @@ fn Both.new() -> Both {
 fn Both.make(edit self, wanted: Edit) -> Bool {
   expected = expected_after(@model, wanted)
   lacks_air = expected is some(model) and model.placed().any(id => model.lacks_air(id))
+  tips = expected is some(model) and model.placed().any(id => model.tips(id) is not none)
   after = apply(@safe.plan, wanted, "ann") catch refusal {
-    // A lack of air is only the reason if there's no other.
-    code = refusal.explanation().error
-    expect if code == "too_close" { lacks_air } else { expected is none }
-    @refusals.add(code)
+    // A lack of air is only the reason if there's no other but tipping, which comes last.
+    expect match refusal {
+      :too_close(..) => lacks_air
+      :would_tip(piece, carrier) => not lacks_air and expected?.tips(piece) == carrier
+      else => expected is none
+    }
+
+    @refusals.add(refusal.explanation().error)
     return false
   }
 
-  expect not lacks_air
+  expect not lacks_air and not tips
   for was in @safe.steps {
     if @model.pots[was.id].is_loaded {
       expect after.steps.any(
@@ -274,6 +286,117 @@ test "the plan agrees with the model in a crowded kiln, whose shelves change" {
   // A change to the generator mustn't quietly leave these out.
   expect seen == Set.of(Rarity.all)
   for code in "overhangs too_tall collision overloaded shelf_overloaded does_not_fit shut_in too_close".words() {
+    expect refusals.has(code)
+  }
+}
+
+// ## Packed planters
+// These too are only millimetres across. Sizes come in three classes, so that several of one fit in
+// the next.
+
+fn packed_details(edit rng: random.Rng) -> Details {
+  rim_mm = [4, 4, 5, 6, 12, 12, 13, 14, 30, 30, 31][rng.below(11)]
+  planter = Planter {
+    rim_mm,
+    base_mm: [rim_mm, rim_mm, 4, between(edit rng, 3, rim_mm)][rng.below(4)],
+    height_mm: [2, 2, 3, 5, 8, 12][rng.below(6)],
+    wall_mm: 1,
+    weight_g: 1,
+    limit_g: between(edit rng, 3, 20),
+  }
+
+  Details { label: "Pot", planter }
+}
+
+// A placement on `support` that has a fair chance.
+fn packed_placement(edit rng: random.Rng, planter: Planter, support: Step) -> Placement {
+  rim_mm = support.pose.planter.rim_mm
+  if support.pose.is_upside_down { return on(support.id, :base_to_base) }
+  if rim_mm <= planter.rim_mm + 1 and rng.below(3) > 0 { return on(support.id, :rim_to_rim) }
+  spare_mm = (rim_mm - planter.base_mm).abs() / 2
+  inside(support.id, between(edit rng, -spare_mm, spare_mm), between(edit rng, -spare_mm, spare_mm))
+}
+
+fn packed_edit(edit rng: random.Rng, safe: SafePlan) -> Edit {
+  id = "{rng.below(14)}"
+  piece = safe.plan.pieces.get(id) else return :add_piece(id, packed_details(edit rng))
+  planter = piece.details.planter
+  supports = safe.steps.filter(step => step.pose.planter.rim_mm >= planter.rim_mm - 1)
+  change: Change = match if piece.placement() is none { rng.below(70) } else { rng.below(100) } {
+    0..=64 if supports.is_empty() or (planter.rim_mm >= 30 and rng.below(8) == 0) =>
+      :place(at(1, between(edit rng, 15, 50), between(edit rng, 15, 19)))
+    0..=64 => :place(packed_placement(edit rng, planter, supports[rng.below(supports.size)]))
+    65..=69 => :describe(packed_details(edit rng))
+    70..=79 => :mark_loaded
+    80..=98 => :unmark
+    else => :unplace
+  }
+
+  :change_piece(id, piece.version, change)
+}
+
+type PackedRarity =
+  | neighbours_touch
+  | held_beside_another
+  | covered_neighbours
+  | loaded_out_of_turn
+  | on_the_edge_of_a_base
+  | past_a_rim
+
+fn Both.packed_rarities(self) -> List<PackedRarity> {
+  var found = List<PackedRarity>()
+  for index, step in @safe.steps {
+    for other in @safe.steps[..index] {
+      if @model.neighbours_under(other.id, step.id) is some((first, second)) {
+        if @model.between_rims_mm(other.id, step.id) == 0.0 { found.push(:neighbours_touch) }
+        if first != other.id and second != step.id { found.push(:held_beside_another) }
+        if @model.pots[step.id].is_loaded and not @model.pots[other.id].is_loaded {
+          found.push(:loaded_out_of_turn)
+        }
+
+        if @safe.steps[index + 1..].any(
+          cover => cover.pose.is_upside_down
+            and cover.support == other.support
+            and cover.support == step.support
+        ) {
+          found.push(:covered_neighbours)
+        }
+      } else if @model.is_over(step.id, other.id) {
+        shift_mm = 2.0 * between_centres_mm(step.pose, other.pose)
+        if shift_mm == F64(other.pose.planter.base_mm) { found.push(:on_the_edge_of_a_base) }
+        if shift_mm > 0.0
+            and shift_mm + F64(step.pose.planter.rim_mm) > F64(other.pose.planter.rim_mm) {
+          found.push(:past_a_rim)
+        }
+      }
+    }
+  }
+
+  found
+}
+
+test "the plan agrees with the model when planters are packed with others" {
+  set_time_limit(120s)
+  var rng = random.new(1), refusals = Set<Text>(), seen = Set<PackedRarity>()
+  for _ in 0..60 {
+    var both = Both()
+    expect both.make(:set_shelf(1, Shelf {
+      width_mm: 66,
+      depth_mm: 34,
+      headroom_mm: 40,
+      limit_g: 99,
+      gap_mm: 1,
+    }))
+
+    for _ in 0..2_000 {
+      if both.make(packed_edit(edit rng, both.safe)) { seen.extend(both.packed_rarities()) }
+    }
+
+    refusals.add_all(both.refusals)
+  }
+
+  expect seen == Set.of(PackedRarity.all)
+  for code in "overhangs collision overloaded does_not_fit shut_in too_close would_tip".words() {
     expect refusals.has(code)
   }
 }

@@ -26,7 +26,7 @@ fn Model.stands(self, id: Str, depth: Int = 0) -> Bool {
       (upper, lower) = (pot.planter, @pots[seat.piece].planter)
       walls = [upper.wall_mm, lower.wall_mm]
       match seat.joint {
-        :nested => not shares_clay(@pose(id), @pose(seat.piece))
+        :nested => is_inside(@pose(id), @pose(seat.piece))
         :rim_to_rim => walls.all(wall => lower.rim_mm - wall <= upper.rim_mm <= lower.rim_mm + wall)
         :base_to_base => walls.all(wall => upper.base_mm <= lower.base_mm + wall)
       }
@@ -63,7 +63,7 @@ pub fn Model.shut_in_by(self, id: Str) -> List<Text> {
   })
 }
 
-fn Model.is_over(self, upper: Str, lower: Str) -> Bool {
+pub fn Model.is_over(self, upper: Str, lower: Str) -> Bool {
   @support(upper) is some(below) and (below == lower or @is_over(below, lower))
 }
 
@@ -72,7 +72,7 @@ pub fn Model.carried_g(self, id: Str) -> Int {
 }
 
 pub fn Model.pose(self, id: Str) -> Pose {
-  Spot { x_mm, y_mm, .. } = @spot(id)
+  (x_mm, y_mm) = @centre(id)
   Pose {
     planter: @pots[id].planter,
     x_mm,
@@ -88,6 +88,45 @@ fn Model.bottom_mm(self, id: Str) -> Int {
   @bottom_mm(seat.piece) + if seat.joint is :nested { lower.wall_mm } else { lower.height_mm }
 }
 
+fn Model.centre(self, id: Str) -> (Int, Int) {
+  match @pots[id].placement else panic("only a placed piece has a centre") {
+    :shelf(spot) => (spot.x_mm, spot.y_mm)
+    :piece(seat) => {
+      (x_mm, y_mm) = @centre(seat.piece)
+      (x_mm + (seat.dx_mm else 0), y_mm + (seat.dy_mm else 0))
+    }
+  }
+}
+
+// The piece and all that carries it, from the shelf upwards.
+fn Model.path_to(self, id: Str) -> List<Text> {
+  var path = if @support(id) is some(below) { @path_to(below) } else { [] }
+  path.push(id)
+  path
+}
+
+// If two pieces are, or are held up by, two that stand in one planter, returns those.
+pub fn Model.neighbours_under(self, a: Str, b: Str) -> (Text, Text)? {
+  (to_a, to_b) = (@path_to(a), @path_to(b))
+  for level in 0..min(to_a.size, to_b.size) {
+    if to_a[level] == to_b[level] { continue }
+    are_nested = [to_a[level], to_b[level]].all(
+      id => @pots[id].placement is some(:piece(seat)) and seat.joint is :nested
+    )
+    return if are_nested { (to_a[level], to_b[level]) } else { none }
+  }
+
+  none
+}
+
+// The lowest planter that carries the piece, but whose base isn't under its centre.
+pub fn Model.tips(self, id: Str) -> Text? {
+  @path_to(id).first_where(lower => {
+    between_centres_mm(@pose(id), @pose(lower)) > F64(@pots[lower].planter.base_mm) / 2.0
+  })
+}
+
+// Where its stack stands.
 pub fn Model.spot(self, id: Str) -> Spot {
   match @pots[id].placement else panic("only a placed piece has a spot") {
     :shelf(spot) => spot
@@ -106,7 +145,7 @@ pub fn Model.lacks_air(self, id: Str) -> Bool {
   })
 }
 
-pub fn Model.is_allowed_but_for_air(self) -> Bool {
+pub fn Model.is_allowed_but_for_air_and_tipping(self) -> Bool {
   if @pots.any((_, pot) => pot.is_loaded and pot.placement is none) { return false }
   placed = @placed()
   for index, id in placed {
@@ -125,24 +164,28 @@ pub fn Model.is_allowed_but_for_air(self) -> Bool {
 fn Model.radius_mm(self, id: Str) -> F64 { F64(@pots[id].planter.rim_mm) / 2.0 }
 
 fn Model.is_within_shelf(self, id: Str) -> Bool {
-  Spot { shelf: number, x_mm, y_mm } = @spot(id)
-  shelf = @shelves[number]
-  to_edges = [Int(x_mm), y_mm, shelf.width_mm - x_mm, shelf.depth_mm - y_mm]
+  (x_mm, y_mm) = @centre(id)
+  shelf = @shelves[@spot(id).shelf]
+  to_edges = [x_mm, y_mm, shelf.width_mm - x_mm, shelf.depth_mm - y_mm]
   to_edges.all(mm => F64(mm) >= @radius_mm(id))
     and shelf.headroom_mm - top_of(@pose(id)) >= shelf.gap_mm
 }
 
 fn Model.are_in_the_way(self, a: Str, b: Str) -> Bool {
   (here, there) = (@spot(a), @spot(b))
+  if @neighbours_under(a, b) is not none and @between_rims_mm(a, b) < 0.0 { return true }
   if here == there { return shares_clay(@pose(a), @pose(b)) }
   here.shelf == there.shelf and @spare_mm(a, b) < 0.0
 }
 
-// How much more air than the shelf's gap there is between two rims, as seen from above.
+// As seen from above.
+pub fn Model.between_rims_mm(self, a: Str, b: Str) -> F64 {
+  between_centres_mm(@pose(a), @pose(b)) - @radius_mm(a) - @radius_mm(b)
+}
+
+// How much more air than the shelf's gap there is between two rims.
 pub fn Model.spare_mm(self, a: Str, b: Str) -> F64 {
-  (here, there) = (@spot(a), @spot(b))
-  centres = (F64(here.x_mm - there.x_mm).powi(2) + F64(here.y_mm - there.y_mm).powi(2)).sqrt()
-  centres - @radius_mm(a) - @radius_mm(b) - F64(@shelves[here.shelf].gap_mm)
+  @between_rims_mm(a, b) - F64(@shelves[@spot(a).shelf].gap_mm)
 }
 
 // ## Shapes
@@ -172,6 +215,14 @@ fn is_inside_at(inner: Pose, outer: Pose, slice_mm: Int) -> Bool {
   [0, 1].all(
     face => ring(inner, slice_mm, face).1 + shift_mm <= ring(outer, slice_mm, face).0 + hair_mm
   )
+}
+
+fn is_inside(inner: Pose, outer: Pose) -> Bool {
+  for mm in inner.bottom_mm..min(top_of(inner), top_of(outer)) {
+    if not is_inside_at(inner, outer, mm) { return false }
+  }
+
+  true
 }
 
 fn are_side_by_side_at(a: Pose, b: Pose, slice_mm: Int) -> Bool {
