@@ -2,11 +2,12 @@
 """Sends each route the costliest plans that the limits allow, and prints how long it takes.
 
 Each has 1,000 shelves, and 5,000 planters in one stack, so that every pair has to be compared in
-full. One is a plain nest. In the other, each planter of the nest has four covers, which need air
-over all that's inside them. They take a few minutes each to build.
-Usage: PROGRAM=tmp/main PORT=8099 slow/largest.py
+full. One is a plain nest. In another, each planter of the nest has four covers, which need air
+over all that's inside them. Each is tried centred, and with every nested planter off centre. The
+last is one tub with 4,999 pots side by side. They take a few minutes each to build.
+Usage: PROGRAM=tmp/main PORT=8099 slow/largest.py [PLAN...]
 """
-import contextlib, http.client, json, os, subprocess, tempfile, time
+import contextlib, http.client, json, os, subprocess, sys, tempfile, time
 
 SHELVES, PIECES, PER_STACK = 1000, 5000, 100
 SHELF = dict(width_mm=100_000, depth_mm=100_000, headroom_mm=100_000, limit_g=10**9)
@@ -43,8 +44,8 @@ def on_shelf(number):
     return dict(on="shelf", shelf=number, x_mm=50_000, y_mm=50_000)
 
 
-def on(piece, joint):
-    return dict(on="piece", piece=piece, joint=joint)
+def on(piece, joint, **offsets):
+    return dict(on="piece", piece=piece, joint=joint, **offsets)
 
 
 def details(width, height, wall):
@@ -54,13 +55,13 @@ def details(width, height, wall):
 
 # A stack is a list of levels, from the outside in. Each is a nested planter, and then its covers.
 def plain_nest():
-    return [[details(20_000 - 3 * i, 20_000, 1)] for i in range(PIECES)]
+    return [[details(40_000 - 6 * i, 20_000, 1)] for i in range(PIECES)]
 
 
 def covered_nest():
     levels = []
     for i in range(PIECES // 5):
-        width, height = 40_000 - 30 * i, 70_000 - 65 * i
+        width, height = 40_000 - 33 * i, 70_000 - 65 * i
         covers = [(-9, 9), (-3, 3), (-1, 1), (1, 1)]  # how much wider each is, and its wall
         levels.append(
             [details(width, 20_000, 9)]
@@ -69,9 +70,8 @@ def covered_nest():
     return levels
 
 
-def build_plan(levels):
-    """Returns the ids in loading order."""
-    headers["authorization"] = "Bearer " + call("POST", "/login", LOGIN)["token"]
+# Each of these returns the ids in loading order.
+def build_nest(levels, **offsets):
     ids = [[call("POST", "/pieces", each, 201)["piece"]["id"] for each in level] for level in levels]
     nest = [level[0] for level in ids]
 
@@ -82,14 +82,25 @@ def build_plan(levels):
             call("PUT", f"/shelves/{1 + i // per_stack}", SHELF)
             edit("PUT", piece, "/placement", on_shelf(1 + i // per_stack))
         else:
-            edit("PUT", piece, "/placement", on(nest[i - 1], "nested"))
+            edit("PUT", piece, "/placement", on(nest[i - 1], "nested", **offsets))
         for cover in covers:
             edit("PUT", cover, "/placement", on(piece, "rim_to_rim"))
     for number in range(1, SHELVES + 1):
         call("PUT", f"/shelves/{number}", SHELF)
     for i in range(per_stack, len(nest), per_stack):
-        edit("PUT", nest[i], "/placement", on(nest[i - 1], "nested"))
+        edit("PUT", nest[i], "/placement", on(nest[i - 1], "nested", **offsets))
     return nest + [cover for level in reversed(ids) for cover in level[1:]]
+
+
+def build_tub():
+    widths = [40_000] + [100] * (PIECES - 1)
+    tub, *pots = [call("POST", "/pieces", details(each, 100, 1), 201)["piece"]["id"] for each in widths]
+    for number in range(1, SHELVES + 1):
+        call("PUT", f"/shelves/{number}", SHELF)
+    edit("PUT", tub, "/placement", on_shelf(1))
+    for i, pot in enumerate(pots):
+        edit("PUT", pot, "/placement", on(tub, "nested", dx_mm=i % 70 * 100, dy_mm=i // 70 * 100))
+    return [tub] + pots
 
 
 def try_each_route(ids):
@@ -131,10 +142,19 @@ def server(folder):
         process.wait()
 
 
-for stack in [plain_nest, covered_nest]:
-    print(stack.__name__)
+PLANS = {
+    "plain nest": lambda: build_nest(plain_nest()),
+    "covered nest": lambda: build_nest(covered_nest()),
+    "plain nest, off centre": lambda: build_nest(plain_nest(), dx_mm=1, dy_mm=-1),
+    "covered nest, off centre": lambda: build_nest(covered_nest(), dx_mm=1, dy_mm=-1),
+    "full tub": build_tub,
+}
+
+for name in sys.argv[1:] or PLANS:
+    print(name)
     with tempfile.TemporaryDirectory() as folder:
         with server(folder):
-            ids = build_plan(stack())
+            headers["authorization"] = "Bearer " + call("POST", "/login", LOGIN)["token"]
+            ids = PLANS[name]()
         with server(folder):
             try_each_route(ids)

@@ -55,35 +55,34 @@ pub fn first_in_the_way(steps: [Step], at: Size, shelf: Shelf) -> Size? {
       and every other in 0..at { leave_room(steps[other], steps[at], shelf) }
   }
 
-  // Going back through the order, `reached` follows the step's supports down to the shelf.
+  // This goes back through the order, from each of the step's supports to the next.
+  step = steps[at]
   var reached = at, first: Size? = none
-  for other in reverse 0..at {
-    invariant other <= reached <= at
-    invariant if steps[reached].support is some(below) { below < other }
-    invariant every earlier in 0..other {
+  while steps[reached].support is some(below) {
+    invariant reached <= at
+    invariant every earlier in 0..reached {
       is_beside(steps, earlier, at) == is_beside(steps, earlier, reached)
     }
 
     invariant if first is none {
-      every done in other..at {
-        leave_room(steps[done], steps[at], shelf)
-          and (not is_beside(steps, done, at) or are_apart(steps[done].pose, steps[at].pose, 0))
+      every done in reached..at {
+        leave_room(steps[done], step, shelf)
+          and (not is_beside(steps, done, at) or are_apart(steps[done].pose, step.pose, 0))
       }
     }
 
-    var is_side_by_side = false
-    if steps[reached].support is some(below) {
-      if below == other {
-        reached = other
-      } else {
-        is_side_by_side = not steps[reached].pose.is_upside_down
+    is_upright = not steps[reached].pose.is_upside_down
+    for other in below..reached {
+      if collide(steps[other], step, shelf, is_upright and other > below) {
+        first = other
+        break
       }
     }
 
-    if collide(steps[other], steps[at], shelf, is_side_by_side) { first = other }
+    reached = below
   }
 
-  first
+  steps[..reached].find_where(other => collide(other, step, shelf)) else first
 }
 
 // If the step at `at` is a cover, returns the first piece that it shuts in with too little air. In

@@ -137,24 +137,35 @@ pub fn Pose.has_air_over(self, inner: Pose) -> Bool {
 }
 
 // Whether `inner` is in this one's hollow, at the heights that they share. Sides are straight, so
-// it's enough to look at the lowest and the highest of those.
+// there's least room at the lowest of those or at the highest.
 fn Pose.surrounds(self, inner: Pose) -> Bool {
-  claim result == is_in_hollow(self, inner)
+  claim result
+    == (max(@bottom_mm, inner.bottom_mm) <= min(@top_mm(), inner.top_mm())
+      and is_in_hollow(self, inner))
 
   (low, high) = (max(@bottom_mm, inner.bottom_mm), min(@top_mm(), inner.top_mm()))
-  @has_room_at(low, inner) and @has_room_at(high, inner)
-}
+  if high < low { return false }
+  is_in_floor = @distance_from_base(if @is_upside_down { high } else { low }) < @planter.wall_mm
+  if is_in_floor { return false }
 
-fn Pose.has_room_at(self, level_mm: Int, inner: Pose) -> Bool {
-  claim result == is_in_hollow_at(self, inner, level_mm)
-
-  if @distance_from_base(level_mm) < @planter.wall_mm { return false }  // That's in the floor.
-  hollow = @scaled_width_at(level_mm) - 2 * @planter.wall_mm * @planter.height_mm
-  spare = hollow * inner.planter.height_mm - inner.scaled_width_at(level_mm) * @planter.height_mm
+  (outer_mm, inner_mm) = (@planter.height_mm, inner.planter.height_mm)
+  level_mm = if @widening_mm() * inner_mm >= inner.widening_mm() * outer_mm { low } else { high }
+  hollow = @scaled_width_at(level_mm) - 2 * @planter.wall_mm * outer_mm
+  spare = hollow * inner_mm - inner.scaled_width_at(level_mm) * outer_mm
 
   // It can be off centre by half of what's left of the diameter.
-  scale = 2 * @planter.height_mm * inner.planter.height_mm
-  is_within((inner.x_mm - @x_mm) * scale, (inner.y_mm - @y_mm) * scale, spare)
+  (dx_mm, dy_mm, scale) = (inner.x_mm - @x_mm, inner.y_mm - @y_mm, 2 * outer_mm * inner_mm)
+  if dx_mm == 0 and dy_mm == 0 {
+    spare >= 0
+  } else {
+    is_within(dx_mm * scale, dy_mm * scale, spare)
+  }
+}
+
+// How much wider its top is than its bottom.
+fn Pose.widening_mm(self) -> Int {
+  flare = @planter.rim_mm - @planter.base_mm
+  if @is_upside_down { -flare } else { flare }
 }
 
 fn Pose.distance_from_base(self, level_mm: Int) -> Int {

@@ -34,44 +34,50 @@ pub fn carried_by_steps(steps: [Step]) -> List<Int> {
   claim result.size == steps.size
   claim every at in 0..steps.size { result[at] == weight_above(steps, at) }
 
+  // Going from the last step, all that's above one has reached it by the time that its turn comes.
   var carried = List.filled(steps.size, 0)
-  for done in 0..steps.size {
-    invariant every at in 0..steps.size {
-      carried[at] == range_list(0, done).sum(upper => weight_if_above(steps, upper, at))
-    }
+  for done, step in reverse steps {
+    invariant every at in 0..steps.size { carried[at] == weight_through(steps, at, done) }
 
-    press_down(steps, done, edit carried)
+    proof passes_its_load_down(steps, done)
+    if step.support is some(below) { carried[below] += carried[done] + step.pose.planter.weight_g }
   }
 
   carried
 }
 
-// Adds one step's weight to everything under it.
-fn press_down(steps: [Step], upper: Size, edit carried: List<Int>) {
-  proved require upper < steps.size and carried.size == steps.size
-  proved require every at in 0..steps.size {
-    if steps[at].support is some(below) { below < at }
+// The step that rests directly on `lower`, and that `upper` is or is above.
+spec fn rider_under(steps: [Step], upper: Int, lower: Int) -> Int {
+  claim if is_above(steps, upper, lower) { lower < result <= upper }
+  decreases upper
+
+  if steps.get(upper)?.support is some(below) and lower < below < upper {
+    rider_under(steps, below, lower)
+  } else {
+    upper
   }
+}
 
-  claim carried.size == steps.size
-  claim every at in 0..steps.size {
-    carried[at] == (old carried)[at] + weight_if_above(steps, upper, at)
-  }
+spec fn weight_if_through(steps: [Step], upper: Int, lower: Int, first: Int) -> Int {
+  if rider_under(steps, upper, lower) >= first { weight_if_above(steps, upper, lower) } else { 0 }
+}
 
-  weight_g = steps[upper].pose.planter.weight_g
-  var reached = upper
-  while steps[reached].support is some(below) {
-    invariant every at in 0..reached {
-      carried[at] == (old carried)[at]
-        and is_above(steps, upper, at) == is_above(steps, reached, at)
-    }
+// The weight that reaches `lower` through those of its riders that are at `first` or later.
+spec fn weight_through(steps: [Step], lower: Int, first: Int) -> Int {
+  range_list(0, steps.size).sum(upper => weight_if_through(steps, upper, lower, first))
+}
 
-    invariant every at in reached..steps.size {
-      carried[at] == (old carried)[at] + weight_if_above(steps, upper, at)
-    }
-
-    carried[below] += weight_g
-    reached = below
+proof fn passes_its_load_down(steps: [Step], rider: Int) {
+  require 0 <= rider < steps.size
+  require if steps[rider].support is some(below) { below < rider }
+  claim every lower in 0..steps.size {
+    weight_through(steps, lower, rider)
+      == weight_through(steps, lower, rider + 1)
+        + if steps[rider].support == lower {
+          weight_through(steps, rider, rider + 1) + steps[rider].pose.planter.weight_g
+        } else {
+          0
+        }
   }
 }
 
