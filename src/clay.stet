@@ -261,6 +261,29 @@ proof fn has_room_between(outer: Pose, inner: Pose, level: Int, parts_per_mm: In
   )
 }
 
+// If `outer` widens upwards at least as fast as `inner`, there's least room at the bottom.
+// Otherwise that's at the top.
+pub proof fn the_tighter_level_is_enough(outer: Pose, inner: Pose, level_mm: Int) {
+  spec low = lowest_shared(outer, inner)
+  spec high = highest_shared(outer, inner)
+
+  require low <= high and level_mm == if spare(outer, inner, 1, 0) >= 0 { low } else { high }
+  require min(from_base(outer, low, 1), from_base(outer, high, 1)) >= outer.planter.wall_mm
+
+  claim is_in_hollow(outer, inner) == is_in_hollow_at(outer, inner, level_mm)
+
+  spare_is_linear(outer, inner, low, 1)
+  spare_is_linear(outer, inner, high, 1)
+  scale = 2 * outer.planter.height_mm * inner.planter.height_mm
+  (x, y) = ((inner.x_mm - outer.x_mm) * scale, (inner.y_mm - outer.y_mm) * scale)
+  circles_widen(
+    x,
+    y,
+    spare(outer, inner, level_mm, 1),
+    spare(outer, inner, low + high - level_mm, 1),
+  )
+}
+
 proof fn spare_is_linear(outer: Pose, inner: Pose, level: Int, parts_per_mm: Int) {
   claim spare(outer, inner, level, parts_per_mm)
     == spare(outer, inner, 0, 1) * parts_per_mm + spare(outer, inner, 1, 0) * level

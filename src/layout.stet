@@ -6,7 +6,7 @@ import ./covers {
 import ./piece { Piece }
 import ./placement { Placement, Seat, Spot }
 import ./plan { Plan }
-import ./planter { Planter, Pose }
+import ./planter { Planter, Pose, would_hold }
 
 // One piece in the loading order. `spot` is where its stack stands, and its pose has its own
 // centre. `support` is the position in that order of the piece under it, or none if it's on the
@@ -41,7 +41,7 @@ spec fn rests_on(step: Step, support: Step, seat: Seat) -> Bool {
     and step.pose.y_mm == support.pose.y_mm + (seat.dy_mm else 0)
     and step.pose.bottom_mm == support.pose.bottom_mm + rise
     and step.pose.is_upside_down == (seat.joint is :rim_to_rim)
-    and support.pose.can_seat(step.pose.planter, seat.joint, seat.offsets())
+    and would_hold(support.pose, step.pose.planter, seat.joint, seat.offsets())
 }
 
 pub spec fn has_step(steps: [Step], id: Str) -> Bool {
@@ -61,7 +61,7 @@ pub spec fn is_on_a_shelf(piece: Piece, plan: Plan) -> Bool {
 pub spec fn is_held_by(piece: Piece, support: Step) -> Bool {
   piece.placement() is some(:piece(seat))
     and seat.piece == support.id
-    and support.pose.can_seat(piece.details.planter, seat.joint, seat.offsets())
+    and would_hold(support.pose, piece.details.planter, seat.joint, seat.offsets())
 }
 
 pub spec fn would_stand(piece: Piece, plan: Plan, steps: [Step]) -> Bool {
@@ -193,7 +193,7 @@ fn seated_on(support: Step, at: Size, riders: [Rider]) -> List<Step> {
   }
 
   claim every rider in riders {
-    if support.pose.can_seat(rider.planter, rider.seat.joint, rider.seat.offsets()) {
+    if would_hold(support.pose, rider.planter, rider.seat.joint, rider.seat.offsets()) {
       has_step(result, rider.id)
     }
   }

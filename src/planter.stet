@@ -5,7 +5,7 @@
 import json { Json }
 import ./clay {
   apart_rims_are_enough, are_apart, could_sink, is_in_hollow, is_in_hollow_at, share_no_clay,
-  sinking_all_the_way_is_enough, two_levels_are_enough,
+  sinking_all_the_way_is_enough, the_tighter_level_is_enough, two_levels_are_enough,
 }
 import ./circles { is_within }
 import ./units { Distance, Length, Offset, Weight, WeightLimit }
@@ -59,42 +59,48 @@ spec fn is_within_both_walls(excess_mm: Int, a: Planter, b: Planter) -> Bool {
   excess_mm <= a.wall_mm and excess_mm <= b.wall_mm
 }
 
-// Whether this one would hold `planter` up, whatever the weights are.
+// Whether `support` would hold `planter` up, whatever the weights are, and wherever it stands.
+pub spec fn would_hold(
+  support: Pose,
+  planter: Planter,
+  joint: Joint,
+  offsets: (Offset, Offset),
+) -> Bool {
+  opaque
+
+  lower = support.planter
+  support.is_upside_down == (joint is :base_to_base) and match joint {
+    :rim_to_rim => is_within_both_walls(planter.rim_mm - lower.rim_mm, planter, lower)
+      and is_within_both_walls(lower.rim_mm - planter.rim_mm, planter, lower)
+    :base_to_base => is_within_both_walls(planter.base_mm - lower.base_mm, planter, lower)
+    :nested => is_in_hollow(
+      Pose { planter: lower, x_mm: 0, y_mm: 0, bottom_mm: 0, is_upside_down: false },
+      Pose {
+        planter,
+        x_mm: offsets.0,
+        y_mm: offsets.1,
+        bottom_mm: lower.wall_mm,
+        is_upside_down: false,
+      },
+    )
+  }
+}
+
 pub fn Pose.can_seat(
   self,
   planter: Planter,
   joint: Joint,
   offsets: (Offset, Offset) = (0, 0),
 ) -> Bool {
-  // The code and the claims on a layout both call this, so only these would notice a mistake in it.
-  claim if joint is :rim_to_rim {
-    result
-      == (not @is_upside_down
-        and is_within_both_walls(planter.rim_mm - @planter.rim_mm, planter, @planter)
-        and is_within_both_walls(@planter.rim_mm - planter.rim_mm, planter, @planter))
-  }
-
-  claim if joint is :base_to_base {
-    result
-      == (@is_upside_down
-        and is_within_both_walls(planter.base_mm - @planter.base_mm, planter, @planter))
-  }
-
-  claim if joint is :nested {
-    result
-      == (not @is_upside_down and is_in_hollow(self, Pose {
-        planter,
-        x_mm: @x_mm + offsets.0,
-        y_mm: @y_mm + offsets.1,
-        bottom_mm: @bottom_mm + @planter.wall_mm,
-        is_upside_down: false,
-      }))
-  }
+  claim result == would_hold(self, planter, joint, offsets)
 
   // With this much between two diameters, half of the thinner wall still bears.
   slack = min(@planter.wall_mm, planter.wall_mm)
   match joint {
-    :nested => not @is_upside_down and @surrounds(@seat(planter, joint, offsets))
+    :nested => {
+      alone = Pose.on_shelf(@planter, 0, 0)
+      not @is_upside_down and alone.surrounds(alone.seat(planter, joint, offsets))
+    }
     :rim_to_rim => not @is_upside_down and (planter.rim_mm - @planter.rim_mm).abs() <= slack
     :base_to_base => @is_upside_down and planter.base_mm <= @planter.base_mm + slack
   }
@@ -148,18 +154,25 @@ fn Pose.surrounds(self, inner: Pose) -> Bool {
   is_in_floor = @distance_from_base(if @is_upside_down { high } else { low }) < @planter.wall_mm
   if is_in_floor { return false }
 
-  (outer_mm, inner_mm) = (@planter.height_mm, inner.planter.height_mm)
-  level_mm = if @widening_mm() * inner_mm >= inner.widening_mm() * outer_mm { low } else { high }
-  hollow = @scaled_width_at(level_mm) - 2 * @planter.wall_mm * outer_mm
-  spare = hollow * inner_mm - inner.scaled_width_at(level_mm) * outer_mm
+  widens_faster =
+    @widening_mm() * inner.planter.height_mm >= inner.widening_mm() * @planter.height_mm
+  tightest_mm = if widens_faster { low } else { high }
+  proof the_tighter_level_is_enough(self, inner, tightest_mm)
+  @has_room_at(tightest_mm, inner)
+}
+
+fn Pose.has_room_at(self, level_mm: Int, inner: Pose) -> Bool {
+  claim if @distance_from_base(level_mm) >= @planter.wall_mm {
+    result == is_in_hollow_at(self, inner, level_mm)
+  }
+
+  hollow = @scaled_width_at(level_mm) - 2 * @planter.wall_mm * @planter.height_mm
+  spare = hollow * inner.planter.height_mm - inner.scaled_width_at(level_mm) * @planter.height_mm
+  if inner.x_mm == @x_mm and inner.y_mm == @y_mm { return spare >= 0 }
 
   // It can be off centre by half of what's left of the diameter.
-  (dx_mm, dy_mm, scale) = (inner.x_mm - @x_mm, inner.y_mm - @y_mm, 2 * outer_mm * inner_mm)
-  if dx_mm == 0 and dy_mm == 0 {
-    spare >= 0
-  } else {
-    is_within(dx_mm * scale, dy_mm * scale, spare)
-  }
+  scale = 2 * @planter.height_mm * inner.planter.height_mm
+  is_within((inner.x_mm - @x_mm) * scale, (inner.y_mm - @y_mm) * scale, spare)
 }
 
 // How much wider its top is than its bottom.

@@ -39,23 +39,35 @@ pub fn carried_by_steps(steps: [Step]) -> List<Int> {
   for done, step in reverse steps {
     invariant every at in 0..steps.size { carried[at] == weight_through(steps, at, done) }
 
-    proof passes_its_load_down(steps, done)
+    prove every at in 0..steps.size { adds_its_load(steps, done, at) } by {
+      each_rider_adds_its_load(steps, done, at)
+    }
+
     if step.support is some(below) { carried[below] += carried[done] + step.pose.planter.weight_g }
   }
 
   carried
 }
 
+pub spec fn weight_on_shelf(steps: [Step], number: Int) -> Int {
+  steps.sum(step => if step.spot.shelf == number { step.pose.planter.weight_g } else { 0 })
+}
+
+pub fn carried_by_shelf(steps: [Step], number: ShelfNumber) -> Int {
+  claim result == weight_on_shelf(steps, number)
+
+  steps.sum(step => if step.spot.shelf == number { step.pose.planter.weight_g } else { 0 })
+}
+
+// ## Why one pass is enough
+
 // The step that rests directly on `lower`, and that `upper` is or is above.
 spec fn rider_under(steps: [Step], upper: Int, lower: Int) -> Int {
   claim if is_above(steps, upper, lower) { lower < result <= upper }
   decreases upper
 
-  if steps.get(upper)?.support is some(below) and lower < below < upper {
-    rider_under(steps, below, lower)
-  } else {
-    upper
-  }
+  below = steps.get(upper)?.support else return upper
+  if lower < below < upper { rider_under(steps, below, lower) } else { upper }
 }
 
 spec fn weight_if_through(steps: [Step], upper: Int, lower: Int, first: Int) -> Int {
@@ -67,26 +79,46 @@ spec fn weight_through(steps: [Step], lower: Int, first: Int) -> Int {
   range_list(0, steps.size).sum(upper => weight_if_through(steps, upper, lower, first))
 }
 
-proof fn passes_its_load_down(steps: [Step], rider: Int) {
-  require 0 <= rider < steps.size
+// Whether counting `rider` too adds its weight and its load to its support, and to nothing else.
+spec fn adds_its_load(steps: [Step], rider: Int, lower: Int) -> Bool {
+  step = steps.get(rider) else return false
+  load = step.pose.planter.weight_g + weight_through(steps, rider, rider + 1)
+  weight_through(steps, lower, rider)
+    == weight_through(steps, lower, rider + 1) + if step.support == lower { load } else { 0 }
+}
+
+proof fn each_rider_adds_its_load(steps: [Step], rider: Int, lower: Int) {
+  require 0 <= rider < steps.size and 0 <= lower < steps.size
   require if steps[rider].support is some(below) { below < rider }
-  claim every lower in 0..steps.size {
-    weight_through(steps, lower, rider)
-      == weight_through(steps, lower, rider + 1)
-        + if steps[rider].support == lower {
-          weight_through(steps, rider, rider + 1) + steps[rider].pose.planter.weight_g
-        } else {
-          0
-        }
+  claim adds_its_load(steps, rider, lower)
+
+  prove every upper in 0..steps.size { is_rider_just_if_under(steps, rider, lower, upper) } by {
+    finds_the_rider(steps, rider, lower, upper)
+  }
+
+  if steps[rider].support == lower {
+    sum_differs_at(
+      range_list(0, steps.size),
+      rider,
+      upper => weight_if_through(steps, upper, lower, rider),
+      upper => weight_if_through(steps, upper, lower, rider + 1)
+        + weight_if_through(steps, upper, rider, rider + 1),
+    )
   }
 }
 
-pub spec fn weight_on_shelf(steps: [Step], number: Int) -> Int {
-  steps.sum(step => if step.spot.shelf == number { step.pose.planter.weight_g } else { 0 })
+spec fn is_rider_just_if_under(steps: [Step], rider: Int, lower: Int, upper: Int) -> Bool {
+  (is_above(steps, upper, lower) and rider_under(steps, upper, lower) == rider)
+    == (steps.get(rider)?.support == lower and (upper == rider or is_above(steps, upper, rider)))
 }
 
-pub fn carried_by_shelf(steps: [Step], number: ShelfNumber) -> Int {
-  claim result == weight_on_shelf(steps, number)
+proof fn finds_the_rider(steps: [Step], rider: Int, lower: Int, upper: Int) {
+  require 0 <= rider < steps.size
+  require if steps[rider].support is some(below) { below < rider }
+  claim is_rider_just_if_under(steps, rider, lower, upper)
+  decreases upper
 
-  steps.sum(step => if step.spot.shelf == number { step.pose.planter.weight_g } else { 0 })
+  if steps.get(upper)?.support is some(below) and below < upper {
+    finds_the_rider(steps, rider, lower, below)
+  }
 }
