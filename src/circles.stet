@@ -25,6 +25,8 @@ pub proof fn distances_add(x: Int, y: Int, radius: Int, dx: Int, dy: Int, more: 
   claim if is_inside_circle(x, y, radius) { is_inside_circle(x + dx, y + dy, radius + more) }
 
   (dot, cross) = (x * dx + y * dy, x * dy - y * dx)
+
+  // So `dot` is at most the product of the two lengths.
   prove dot * dot + cross * cross == (x * x + y * y) * (dx * dx + dy * dy)
   product_grows(x * x + y * y, dx * dx + dy * dy, radius * radius, more * more)
   squares_keep_order(dot, radius * more)
@@ -39,8 +41,6 @@ pub proof fn circles_scale(x: Int, y: Int, radius: Int, factor: Int) {
   require factor > 0
   claim is_in_circle(x, y, radius) == is_in_circle(x * factor, y * factor, radius * factor)
   claim is_inside_circle(x, y, radius) == is_inside_circle(x * factor, y * factor, radius * factor)
-
-  scaling_keeps_order(x * x + y * y, radius * radius, factor * factor)
 }
 
 pub proof fn circles_widen(x: Int, y: Int, radius: Int, wider: Int) {

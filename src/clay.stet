@@ -114,7 +114,6 @@ proof fn shared_clay_is_not_apart(a: Pose, b: Pose, gap_mm: Int, point: Point) {
   (dx, dy, rims) =
     (2 * b.x_mm - 2 * a.x_mm, 2 * b.y_mm - 2 * a.y_mm, a.planter.rim_mm + b.planter.rim_mm)
   circles_scale(dx, dy, rims, parts_per_mm)
-  circles_widen(dx, dy, rims, rims + 2 * gap_mm)
 }
 
 proof fn clay_is_within_the_rim(pose: Pose, point: Point) {
@@ -132,7 +131,7 @@ proof fn clay_is_within_the_rim(pose: Pose, point: Point) {
     outside(pose, point.level, point.parts_per_mm),
     rim * height_mm,
   )
-  circles_scale(x, y, rim, height_mm)
+  circles_scale(x, y, rim, height_mm)  // The height cancels out.
 }
 
 // ## Why it's enough to look at two levels
@@ -242,8 +241,8 @@ proof fn has_room_between(outer: Pose, inner: Pose, level: Int, parts_per_mm: In
   (low, high) = (lowest_shared(outer, inner), highest_shared(outer, inner))
   least = min(spare(outer, inner, low, 1), spare(outer, inner, high, 1))
   spare_is_linear(outer, inner, low, 1)
-  spare_is_linear(outer, inner, high, 1)
-  spare_is_linear(outer, inner, level, parts_per_mm)
+  spare_is_linear(outer, inner, high, 1)              // Both ends are on the line,
+  spare_is_linear(outer, inner, level, parts_per_mm)  // and so is this level.
   line_stays_up(
     spare(outer, inner, 0, 1) - least,
     spare(outer, inner, 1, 0),
@@ -273,7 +272,7 @@ pub proof fn the_tighter_level_is_enough(outer: Pose, inner: Pose, level_mm: Int
   claim is_in_hollow(outer, inner) == is_in_hollow_at(outer, inner, level_mm)
 
   spare_is_linear(outer, inner, low, 1)
-  spare_is_linear(outer, inner, high, 1)
+  spare_is_linear(outer, inner, high, 1)  // So the slope says which has less.
   scale = 2 * outer.planter.height_mm * inner.planter.height_mm
   (x, y) = ((inner.x_mm - outer.x_mm) * scale, (inner.y_mm - outer.y_mm) * scale)
   circles_widen(

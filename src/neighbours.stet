@@ -85,8 +85,6 @@ pub proof fn those_beside_are_all_the_neighbours(steps: [Step]) {
       every b in 0..steps.size {
         if is_or_is_above(steps, b, second) { is_beside(steps, a, b) }
       }
-    } by {
-      is_beside_all_above(steps, a, second, b)
     }
   }
 }
@@ -101,15 +99,5 @@ proof fn goes_in_whole(steps: [Step], first: Int, second: Int, upper: Int) {
 
   if upper != first and steps[upper].support is some(below) {
     goes_in_whole(steps, first, second, below)
-  }
-}
-
-proof fn is_beside_all_above(steps: [Step], earlier: Int, lower: Int, upper: Int) {
-  require is_beside(steps, earlier, lower) and is_or_is_above(steps, upper, lower)
-  claim is_beside(steps, earlier, upper)
-  decreases upper
-
-  if upper != lower and steps[upper].support is some(below) {
-    is_beside_all_above(steps, earlier, lower, below)
   }
 }

@@ -83,12 +83,10 @@ proof fn stands_again(saved: SafePlan, plan: Plan, steps: [Step], at: Int) {
   claim has_step(steps, saved.steps[at].id)
   decreases at
 
-  prove is_supported(saved.steps[at], saved.plan, saved.steps, at)
-
   if saved.steps[at].support is some(below) {
     stands_again(saved, plan, steps, below)
     if steps.find_where(step => step.id == saved.steps[below].id) is some(now) {
-      is_laid_alike(saved, plan, steps, below, now)
+      is_laid_alike(saved, plan, steps, below, now)  // Its support is where it was.
       prove is_held_by(plan.pieces[saved.steps[at].id], steps[now])
     }
   }

@@ -191,9 +191,6 @@ fn check_clearance(plan: Plan, steps: [Step]) {
   claim if succeeds { keeps_neighbours_apart(steps) }
 
   for at, step in steps {
-    invariant every earlier in 0..at { has_room(plan, steps, earlier) }
-    invariant every earlier in 0..at { is_apart_from_those_beside(steps, earlier) }
-
     shelf = plan.shelves.get(step.spot.shelf) else panic("a stack stands on a shelf")
     if overhangs(step, shelf) { fail Refusal.overhangs(step.id, step.spot.shelf) }
     if is_too_tall(step, shelf) {

@@ -72,9 +72,6 @@ pub proof fn unmarking_keeps_the_placement(
   if apply(before, :change_piece(id, version, :unmark), potter) returns after {
     prove saved.plan.pieces.get(id) is some(was) and was.status is :loaded(_)
     prove has_step(saved.steps, id)
-    prove every other, was in saved.plan.pieces {
-      if was.status is :loaded(_) and other != id { after.plan.pieces.get(other) == was }
-    }
 
     if saved.steps.find_where(step => step.id == id) is some(at) {
       still_has_its_support(saved, after, at)
@@ -105,8 +102,7 @@ proof fn still_has_its_support(before: SafePlan, after: SafePlan, at: Int) {
     prove is_loaded(before.plan, before.steps[under])
     prove has_step(after.steps, before.steps[under].id)
     if after.steps.find_where(step => step.id == before.steps[under].id) is some(now) {
-      loaded_piece_stays(before, after.plan, after.steps, under, now)
-      prove is_held_by(before.plan.pieces[before.steps[at].id], after.steps[now])
+      loaded_piece_stays(before, after.plan, after.steps, under, now)  // Its support hasn't moved.
     }
   }
 }

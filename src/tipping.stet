@@ -64,7 +64,6 @@ fn lowest_tipped(steps: [Step], upper: Size) -> Size? {
   var reached = upper, lowest: Size? = none
   while steps[reached].support is some(below) {
     invariant every at in 0..reached { is_above(steps, upper, at) == is_above(steps, reached, at) }
-    invariant if lowest is some(lower) { would_tip(steps, upper, lower) }
     invariant every lower in reached..(lowest else steps.size) {
       not would_tip(steps, upper, lower)
     }

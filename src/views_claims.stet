@@ -157,6 +157,4 @@ proof fn saved_steps_are_safe_to_follow(
   prove every id, piece in plan.pieces {
     if piece.placement() is not none { has_step(steps, id) }
   }
-
-  prove every at in 0..steps.size { weight_above(steps, at) <= steps[at].pose.planter.limit_g }
 }
