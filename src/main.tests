@@ -859,6 +859,11 @@ test "the reply names the first piece that would tip, and the lowest planter tha
     _ = stand(ann, a_pot, on(pot, :rim_to_rim))
     expect_would_tip(place(ann, pot, 2, inside(tray, 0, -86)), pot, cap)
     expect_would_tip(place(ann, pot, 2, inside(tray, 0, -101)), pot, foot)
+
+    // A piece further back goes in first, though it was added later.
+    expect move(ann, pot, inside(tray, 0, 80)) == "ok"
+    back = stand(ann, a_pot, inside(tray, 0, -80))
+    expect_would_tip(remeasure(ann, foot, 2, "base_mm", 159), back, foot)
   })
 }
 
