@@ -1,6 +1,6 @@
 # Shared kiln loading plan
 
-An HTTP service on which potters plan one kiln load together. They stand planters on shelves, stack them and nest them, and each edit is rechecked for support, weight and clearance. Pieces that lose their support go to an unplaced list. The kiln master gets a loading order, and marks pieces as loaded, which fixes them.
+An HTTP service on which potters plan one kiln load together. They stand planters on shelves, stack them and nest them side by side, and each edit is rechecked for support, weight, clearance and tipping. Pieces that lose their support go to an unplaced list. The kiln master gets a loading order, and marks pieces as loaded, which fixes them.
 
 ## Running it
 
@@ -43,7 +43,7 @@ Lengths are whole millimetres, up to 100,000, and weights are whole grams, up to
 | `POST /join`, `POST /login` | anyone | Take `name` and `password`, and return a bearer `token`. A new account sees nothing until it's admitted |
 | `POST /logout` | signed in | Ends the session |
 | `GET /healthz` | anyone | Says whether the server is ready |
-| `GET /plan` | potter | `shelves`, `placed` and `unplaced`. A placed piece's `position` has its heights and `carried_g` |
+| `GET /plan` | potter | `shelves`, `placed` and `unplaced`. A placed piece's `position` has its own centre on the shelf, its heights and `carried_g` |
 | `POST /pieces` | potter | Adds a piece to the unplaced list |
 | `GET /pieces/:id` | potter | One piece. Its `status` is `unplaced`, `lost_support`, `planned` or `loaded` |
 | `PATCH /pieces/:id?version=` | potter | Changes its `label`, or any fields of its `planter` |
@@ -60,9 +60,15 @@ A `label` has 1 to 100 characters. It gets 400 if it's all white space, or has a
 
 A planter's `rim_mm` and `base_mm` are outside diameters, and `limit_g` is the most that it may carry. A shelf's `gap_mm`, which is 0 if it's left out, is the air to leave between its stacks and over them. It has to be less than `headroom_mm`, or the shelf gets 400. `x_mm` and `y_mm` locate a stack's centre from the shelf's left and back edges. A piece on another has one of three joints:
 
-- `nested`: upright, on the floor of an upright planter. It may stick out.
+- `nested`: upright, on the floor of an upright planter. It may stick out, and may stand off centre.
 - `rim_to_rim`: upside down, on the rim of an upright planter. This is a cover, and it needs 5 mm of air over all that it shuts in, or the edit gets 409 `too_close`.
 - `base_to_base`: upright, on a planter that's upside down.
+
+A `nested` placement may give `dx_mm` and `dy_mm`, which say how far the piece's centre is to the right of its planter's, and to the front of it. Each is a whole number from -100,000 to 100,000, and 0 if it's left out. Any other value gets 400, even null, and so does giving either with another joint or a shelf. Replies show both, unless both are 0.
+
+    {"on":"piece","piece":"…","joint":"nested","dx_mm":-120,"dy_mm":40}
+
+So several pieces can stand in one planter. Each, with all that it holds up, has to be apart from the others as seen from above, or the edit gets 409 `collision`. Every piece's centre has to be over the base of every planter that carries it, or the edit gets 409 `would_tip`. Once a piece has been saved with offsets, an older version may refuse to open the plan.
 
 **Edits merge** as long as they're of different pieces and the plan stays safe. `version` is the version of the piece that you last saw, and if it has changed since, you get 409 `out_of_date`. Send an `idempotency-key` header to make a retry safe.
 
@@ -75,12 +81,14 @@ src/refusal.stet lists the reasons, and NOTES.md has the finer rules.
 ## What's proved
 **The stored plan.** These hold of a new server, and every route keeps them, as will any that's added later (src/state.stet and src/safe_plan.stet).
 
-- No planter carries more than its limit, counting everything above it, and nor does a shelf.
-- Every placed piece is in the loading order exactly once, on a shelf that exists or after a piece that fits it. Its height follows from that piece's.
+- No planter carries more than its limit, counting everything in it and above it, and nor does a shelf.
+- Every placed piece is in the loading order exactly once, on a shelf that exists or after a piece that fits it. Its height and its centre follow from that piece's, and from its own offsets.
 - A cover comes after all that it shuts in, and is only marked as loaded if all of that is. It shuts in what's nested in the planter that it covers, any narrower cover on that planter, and whatever those hold up (src/covers.stet).
-- A cover could sink by up to 5 mm without running into anything that it shuts in.
-- No piece hangs over its shelf's edge or is too tall for it. No two planters of a stack have clay in the same place (src/clay.stet), and the rims of different stacks are at least the shelf's gap apart.
-- A loaded piece rests only on loaded pieces. No change alters its details, its spot, its height or which way up it is, not even the one that takes its mark back.
+- A cover could sink by up to 5 mm without running into anything that it shuts in, wherever that stands.
+- Every piece's centre is over the base of every planter that carries it (src/tipping.stet).
+- No piece hangs over its shelf's edge or is too tall for it. No two planters on a shelf have clay in the same place (src/clay.stet), and the rims of different stacks are at least the shelf's gap apart.
+- Two pieces in one planter, each with all that it holds up, are apart as seen from above (src/neighbours.stet).
+- A loaded piece rests only on loaded pieces. No change alters its details, its centre, its height or which way up it is, not even the one that takes its mark back.
 - Only the kiln master changes shelves or marks, and no request changes a piece unless it's from a potter or the master, even if the saved plan is unsafe. A piece whose record changes gets a higher version.
 - A piece is only given a label that has passed the check on labels. Which characters that refuses is only tested.
 - A shelf is only added or changed with a gap that's less than its headroom.
@@ -98,7 +106,7 @@ The server checks the saved plan as it starts. If an older version left it unsaf
 **The replies** (src/views_claims.stet).
 
 - `GET /loading-order` and `GET /plan` list every placed piece once, after its support and ahead of any cover that shuts it in. The order's steps are numbered from 1.
-- Each piece is shown with its own record, and with the spot, heights and carried weight that were found safe (src/read_back.stet). So no planter or shelf is shown over its limit.
+- Each piece is shown with its own record, and with the centre, heights and carried weight that were found safe (src/read_back.stet). So no planter or shelf is shown over its limit.
 - `GET /plan` also has every shelf and every unplaced piece, once each.
 - `GET /pieces/:id` and an edit's reply show their piece in the same way, and `lost_support` has just the pieces that the edit left without support.
 
@@ -113,12 +121,12 @@ The server checks the saved plan as it starts. If an older version left it unsaf
 Before any change is saved, src/state.stet also rechecks the rows themselves: that the plan is safe, that no loaded piece's details or placement have changed, that changed pieces have new versions, that new labels and shelves pass their checks, and that the caller has the role for it.
 
 ## What's only tested
-- That safe edits are accepted, and that a refusal gives the right reason. Random edits are compared with a plain model, both for tall stacks and for a crowded kiln with near neighbours, gaps, second covers and shelves that shrink. The reasons are tested by examples.
+- That safe edits are accepted, and that a refusal gives the right reason. Random edits are compared with a plain model, for tall stacks, for a crowded kiln with near neighbours, gaps, second covers and shelves that shrink, and for planters that are packed with others. The reasons are tested by examples.
 - That planters which would just fit in one stack, or leave just enough air, aren't refused or unplaced, against models that slice them.
 - That the rules on covers are enough, so that each piece can be lowered straight into its place in turn, and a cover that sank 5 mm would hit only the pieces that hold it up.
-- That the order goes by shelf, from back to front and from left to right.
-- That each route makes the edit that its request asks for, and the replies' JSON and the instructions' words.
+- That the order goes by shelf, from back to front and from left to right, and in the same way within a planter.
+- That each route makes the edit that its request asks for, with the offsets that it gives, and the replies' JSON and the instructions' words.
 - Who may call each route, and that someone who hasn't been admitted can't tell what's in the plan.
 - Edits at the same moment, a dismissal during an edit, and crashes and disk faults during an edit.
 - That the server doesn't skip the check at its start, and that mending only unplaces what a loaded cover shuts in, covers that lack air, and what stands on those.
-- Size. test/run.stet plans and loads 600 planters. slow/largest.py builds the costliest plans allowed, which are one nest of 5,000, and one in which 4,000 of those are covers. An edit took about 0.5 s in the first and up to 1 s in the second, and a read 0.1 s. The store gives an edit about 1 s of CPU, so on a slower machine the second may be too much. An edit's time grows with the square of the number of placed pieces, and is about 10 ms at 1,000.
+- Size. test/run.stet plans and loads 600 planters. slow/largest.py builds the costliest plans allowed, which are one nest of 5,000, and one in which 4,000 of those are covers, each both centred and off centre. An edit took 0.3 to 0.75 s, and a read 0.05 s. With 4,999 pots side by side in one tub, an edit took 0.15 s. The store gives an edit about 1 s of CPU, so on a slower machine the nests may be too much. An edit's time grows with the square of the number of placed pieces, and is about 10 ms at 1,000.

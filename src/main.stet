@@ -3,7 +3,8 @@
 //
 // A request goes from routes.stet to edits.stet, which proposes a new plan. safe_plan.stet settles
 // or refuses that, state.stet saves it, and views.stet makes the reply. clay.stet, covers.stet,
-// read_back.stet, same_places.stet and views_claims.stet have only claims and proofs.
+// neighbours.stet, read_back.stet, same_places.stet and views_claims.stet have only claims and
+// proofs.
 
 import cores
 import settings
