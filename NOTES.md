@@ -1,9 +1,11 @@
 # Notes
 
 ## Open questions
-This is the guess that the owner should look at first.
+These are the guesses that the owner should look at first.
 
-- **Which reason does an edit get if it would both tip a stack and leave a cover too little air?** `too_close`. Each of the two was asked for "unless there's another reason", so the newer rule gives way. The other choice is `would_tip`.
+- **What if something that stood in or on a swapped piece doesn't fit the spare?** The swap is refused with `does_not_fit`, since the ticket has all of it standing on the spare afterwards. The potter can move or unplace that piece, and swap again. The other choice is to swap anyway and send it to the unplaced list, as a corrected measurement does.
+- **Can a loaded piece be swapped?** No, not even by the master, because of rule 5. It gets `is_loaded`, so the master first takes its mark back.
+- **Do the pieces directly in or on a swapped piece get a new version?** Yes, in the name of whoever swapped it, since their `placement` now names another piece. So someone who saw them before the swap has to look again.
 
 ## Rules that must always hold
 1. No planter carries more than its limit, counting everything in it and above it. Nor does a shelf.
@@ -19,6 +21,8 @@ This is the guess that the owner should look at first.
 11. No request changes a piece unless it comes from a potter or the master, whatever state the saved plan is in. Only the mending at the server's start needs neither.
 12. No piece is lost from a saved plan as the server starts, and no loaded piece moves.
 13. Nothing can tip: every piece's centre is over the base of every planter that carries it.
+14. Nobody ever sees half a swap, even after a crash.
+15. After a swap, the spare has just the placement that the other piece had.
 
 ## Other rules
 - A server holds one load. The next starts with a new data folder.
@@ -34,11 +38,14 @@ This is the guess that the owner should look at first.
 - A cover shuts in all the pieces in the planter that it covers. A cover on one of those doesn't shut in its neighbours.
 - Tipping goes by each carrying planter's base, whichever way up that is. Exactly on its outer edge is enough, and weights don't come into it.
 - An edit that would tip a stack gets 409 `would_tip`, unless there's another reason to refuse it. The reply names the first such piece in the loading order, and then the lowest planter whose base it's beyond.
+- An edit that would both tip a stack and leave a cover too little air gets `too_close`.
 - Stacks have to be apart as seen from above, even where one rim could pass over another. Pieces within a stack may touch, whatever the shelf's gap, so long as covers have their air.
 - A cover's 5 mm are fixed, whatever the shelf's gap, and exactly 5 mm is enough. They apply under its floor, its rim and its sloping wall, at any depth in a stack, and to a narrower cover and whatever stands on that. Upright walls may touch side by side.
 - An edit that would leave less air gets 409 `too_close`, unless there's another reason to refuse it. The reply names the inner piece and then its cover. If several lack air, it names the first such cover in the loading order, and the first such piece under it.
 - A piece loses its support when its shelf is removed, when the piece under it is deleted, unplaced or turned over, or when either is remeasured so that they no longer fit. All that's on it or in it is unplaced too, piece by piece, and nothing returns by itself.
 - Losing its support gives a piece a new version, in the name of whoever caused it. Being carried along with a moved stack doesn't.
+- A swap that passes its own five checks gets `is_loaded` if the piece is loaded, and then `does_not_fit` if the spare doesn't fit its support or something doesn't fit the spare. That reply names the first such piece in the loading order as it was, and then its support. After that, a swap is refused for the same reasons as any edit.
+- A swap gives no new version to the pieces that are further up the stack, and doesn't change the `last_placement` of any other piece in the unplaced list.
 - The loading order goes by shelf number, then from back to front, then from left to right, a whole stack at a time. The pieces in one planter go in the same way, by their centres, each with all that it holds up, and then come its covers.
 - The master may load shelves, stacks and the neighbours in a planter in any order. Within a stack, a support goes first, and a cover goes after all that it shuts in. A piece can be planned beside a loaded one, but not for the inside of a pair whose cover is loaded.
 - Shelves are within reach at any time, so a piece can be planned for shelf 1 after shelf 2 is loaded.
