@@ -17,7 +17,7 @@ pub type Master = http.Staff<Text>
 pub fn role_for(wanted: Edit) -> Int {
   match wanted {
     :set_shelf(..) | :remove_shelf(_) | :change_piece(_, _, :mark_loaded | :unmark) => master_role
-    :add_piece(..) | :remove_piece(..) | :change_piece(_, _, :describe(_) | :place(_) | :unplace) =>
-      potter_role
+    :add_piece(..) | :remove_piece(..) | :swap_piece(..) => potter_role
+    :change_piece(_, _, :describe(_) | :place(_) | :unplace) => potter_role
   }
 }

@@ -4,7 +4,7 @@
 // different pieces merge, and only an edit of a piece that has since changed is out of date.
 import ./layout { would_stand }
 import ./piece { Details, Piece }
-import ./placement { Placement }
+import ./placement { Placement, Seat }
 import ./plan { Plan, max_pieces }
 import ./refusal { Refusal }
 import ./safe_plan { SafePlan, is_kept, settle }
@@ -16,13 +16,15 @@ pub type Edit =
   | add_piece(id: Text, details: Details)
   | change_piece(id: Text, version: Int, change: Change)
   | remove_piece(id: Text, version: Int)
+  | swap_piece(id: Text, version: Int, spare: Text, spare_version: Int)
 
 pub type Change = describe(Details) | place(Placement) | unplace | mark_loaded | unmark
 
-// The piece that the edit is about.
+// The piece that the edit is about. For a swap, that's the spare.
 pub fn Edit.piece_id(self) -> Text? {
   match self {
     :add_piece(id, _) | :change_piece(id, _, _) | :remove_piece(id, _) => id
+    :swap_piece(_, _, spare, _) => spare
     :set_shelf(_, _) | :remove_shelf(_) => none
   }
 }
@@ -180,9 +182,42 @@ fn propose(before: Plan, wanted: Edit, potter: Str) -> Plan {
       if piece_to_edit(before, id, version).status is :loaded(_) { fail Refusal.is_loaded(id) }
       _ = plan.pieces.swap_remove(id)
     }
+    :swap_piece(id, version, spare, spare_version) => {
+      placement = placement_to_swap(before, id, version, spare, spare_version)
+      for other, edit piece in plan.pieces {
+        piece.status = match piece.status {
+          _ if other == id => :unplaced
+          _ if other == spare => :planned(placement)
+          :planned(:piece(seat)) if seat.piece == id =>
+            :planned(:piece(Seat { ..seat, piece: spare }))
+          else => continue
+        }
+
+        piece.note_change(potter)
+      }
+    }
   }
 
   plan
+}
+
+// Returns the placement that the spare takes over, or fails with the first Refusal that applies.
+fn placement_to_swap(
+  plan: Plan,
+  id: Str,
+  version: Int,
+  spare: Str,
+  spare_version: Int,
+) -> Placement {
+  piece = piece_to_edit(plan, id, version)
+  placement = piece.placement() else fail Refusal.not_placed(id)
+  if not plan.pieces.has(spare) { fail Refusal.no_such_spare }
+  if piece_to_edit(plan, spare, spare_version).placement() is not none {
+    fail Refusal.spare_placed(spare)
+  }
+
+  if piece.status is :loaded(_) { fail Refusal.is_loaded(id) }
+  placement
 }
 
 fn make_change(edit piece: Piece, id: Str, change: Change) {

@@ -45,6 +45,7 @@ fn expected_after(before: Model, wanted: Edit) -> Model? {
     :remove_shelf(number) => if model.shelves.swap_remove(number) is none { return none }
     :add_piece(id, details) => model.pots[id] = Pot { planter: details.planter }
     :remove_piece(id, _) => if model.pots.swap_remove(id)?.is_loaded == true { return none }
+    :swap_piece(id, _, spare, _) => if not model.swap(id, spare) { return none }
     :change_piece(id, _, change) => {
       edit pot = model.pots[id]
       if pot.is_loaded != (change is :unmark) { return none }

@@ -9,7 +9,7 @@ import ./piece { Details }
 import ./placement { Placement }
 import ./planter { Planter }
 import ./samples { at, inside, large, medium, narrow_cover, on, small, wide_cover }
-import ./units { Length }
+import ./units { Length, Weight }
 
 with scenarios
 
@@ -882,6 +882,190 @@ test "an edit that would tip a stack, and breaks another rule too, gets that rul
   })
 }
 
+// ## Swapping
+
+fn weighing(details: Details, weight_g: Weight) -> Details {
+  Details { ..details, planter: Planter { ..details.planter, weight_g } }
+}
+
+const a_vat = weighing(sized("Vat", 900, 700, 520, 25), 32_000)
+const a_lid = sized("Lid", 900, 500, 200, 20)
+
+data Yard { master: TestClient, ann: TestClient, tub: Text, vat: Text }
+
+// A tub stands on the shelf, and a vat is in the unplaced list.
+fn with_spare(scene: fn(Yard)) {
+  with_tub((master, ann, tub) => scene(Yard {
+    master,
+    ann,
+    tub,
+    vat: add(ann, json.encode(a_vat)),
+  }))
+}
+
+fn version_of(potter: TestClient, id: Str) -> Int { potter.get("/pieces/{id}").int_at("version") }
+
+fn send_swap(potter: TestClient, id: Str, version: Int, spare: Str, spare_version: Int) -> Reply {
+  body = json.object().put("spare", spare).put("spare_version", spare_version).finish()
+  potter.post("/pieces/{id}/swap?version={version}", body)
+}
+
+// Swaps two pieces at whatever versions they have.
+fn swap_for(potter: TestClient, id: Str, spare: Str) -> Reply {
+  before = potter.get("/plan").body
+  reply = send_swap(potter, id, version_of(potter, id), spare, version_of(potter, spare))
+  expect reply.status() == 200 or potter.get("/plan").body == before
+  reply
+}
+
+fn expect_refused(reply: Reply, reason: Str, pieces: List<Text>) {
+  expect refusal(reply) == reason and reply.json_at("pieces") == json.encode(pieces)
+}
+
+// Its status, its version, who added it and who changed it last.
+fn record(potter: TestClient, id: Str) -> Text {
+  piece = potter.get("/pieces/{id}")
+  "{piece.text_at("status")} {piece.int_at("version")} {piece.text_at("added_by")} {piece.text_at("changed_by")}"
+}
+
+test "a spare takes over a tub's spot, its pots and its lid" {
+  with_spare(Yard { master, ann, tub, vat } => {
+    pot = stand(ann, a_pot, inside(tub, 150, 0))
+    _ = stand(ann, a_pot, inside(tub, -150, -150))
+    lid = stand(ann, a_lid, on(tub, :rim_to_rim))
+    reply = send_swap(admit(master, "bob"), tub, 2, vat, 1)
+    expect reply.status() == 200 and reply.json_at("lost_support") == "[]"
+    expect reply.json_at("piece") == ann.get("/pieces/{vat}").body
+    expect record(ann, vat) == "planned 2 ann bob" and position(ann, vat) == [500, 500, 0, 520]
+    expect reply.int_at("piece.position.carried_g") == 2_100
+
+    expect position(ann, pot) == [650, 500, 25, 165] and position(ann, lid) == [500, 500, 520, 720]
+    expect ann.get("/pieces/{pot}").json_at("placement") == json.encode(inside(vat, 150, 0))
+    expect ann.get("/plan").int_at("shelves.0.carried_g") == 34_100
+    expect master.get("/loading-order").text_at("steps.2.instruction")
+      == "Nest Pot in Vat (step 1), off centre by 150 mm to the right."
+
+    out = ann.get("/pieces/{tub}")
+    expect record(ann, tub) == "unplaced 3 ann bob" and not out.contains("placement")
+    expect out.text_at("label") == "Tub" and out.json_at("planter") == json.encode(a_tub.planter)
+    expect ann.delete("/pieces/{tub}?version=3").json_at("lost_support") == "[]"
+  })
+}
+
+test "a spare takes over a nested piece's offsets" {
+  with_spare(Yard { ann, tub, .. } => {
+    dish = stand(ann, a_dish, inside(tub, 100, 0))
+    pot = stand(ann, a_pot, inside(dish, 50, -20))
+    bowl = add(ann, json.encode(weighing(sized("Bowl", 400, 380, 80, 15), 1_200)))
+    expect swap_for(ann, dish, bowl).json_at("piece.placement") == json.encode(inside(tub, 100, 0))
+    expect position(ann, pot) == [650, 480, 35, 175]
+    expect ann.get("/pieces/{tub}").int_at("position.carried_g") == 1_900
+    expect version_of(ann, tub) == 2
+  })
+}
+
+test "a spare takes over from a cover, upside down" {
+  with_spare(Yard { master, ann, .. } => {
+    foot = stand(ann, a_foot, at(1, 1_500, 500))
+    cap = stand(ann, sized("Cap", 400, 400, 100, 10), on(foot, :rim_to_rim))
+    tray = stand(ann, a_tray, on(cap, :base_to_base))
+    hood = add(ann, json.encode(sized("Hood", 400, 400, 150, 10)))
+    expect swap_for(ann, cap, hood).json_at("piece.position.upside_down") == "true"
+    expect position(ann, hood)[2..] == [300, 450] and position(ann, tray)[2..] == [450, 550]
+    order = master.get("/loading-order")
+    expect order.int_at("steps.size") == 4
+    expect order.text_at("steps.3.instruction") == "Stand Tray base to base on Hood (step 3)."
+  })
+}
+
+test "a piece that lost its support can be a spare, and a swap can be undone by another" {
+  with_spare(Yard { ann, tub, .. } => {
+    dish = stand(ann, a_dish, at(1, 1_500, 500))
+    pot = stand(ann, a_pot, on(dish, :nested))
+    jar = stand(ann, Details { ..a_pot, label: "Jar" }, inside(tub, 150, 0))
+    expect ann.delete("/pieces/{dish}?version=2").json_at("lost_support") == json.encode([pot])
+    for (going, spare) in [(jar, pot), (pot, jar)] {
+      reply = swap_for(ann, going, spare)
+      expect reply.json_at("piece.placement") == json.encode(inside(tub, 150, 0))
+      expect reply.text_at("piece.status") == "planned"
+      expect not ann.get("/plan").contains("last_placement")
+    }
+
+    expect record(ann, jar) == "planned 4 ann ann" and record(ann, pot) == "unplaced 5 ann ann"
+  })
+}
+
+test "a swap that can't be made gets the first reason that applies, and changes nothing" {
+  with_spare(Yard { ann, tub, vat, .. } => {
+    pot = stand(ann, a_pot, on(tub, :nested))
+    before = ann.get("/plan").body
+    expect_refused(send_swap(ann, tub, 1, vat, 1), "out_of_date", [tub])
+    expect_refused(send_swap(ann, tub, 2, vat, 2), "out_of_date", [vat])
+    expect_refused(send_swap(ann, vat, 1, tub, 2), "not_placed", [vat])
+    expect_refused(send_swap(ann, tub, 2, pot, 2), "spare_placed", [pot])
+    expect_refused(send_swap(ann, tub, 2, tub, 2), "spare_placed", [tub])
+    expect_refused(send_swap(ann, tub, 2, "gone", 1), "no_such_spare", [])
+    expect send_swap(enter("/join", "vic"), tub, 2, vat, 1).status() == 403
+
+    // Each of these has the next reason too.
+    no_version = json.object().put("spare", vat).finish()
+    for id in [tub, "gone"] {
+      expect ann.post("/pieces/{id}/swap?version=2", no_version).status() == 400
+    }
+
+    expect send_swap(ann, "gone", 1, "gone", 1).status() == 404
+    expect_refused(send_swap(ann, vat, 2, "gone", 1), "out_of_date", [vat])
+    expect_refused(send_swap(ann, vat, 1, "gone", 1), "not_placed", [vat])
+    expect_refused(send_swap(ann, tub, 2, pot, 1), "out_of_date", [pot])
+    expect ann.get("/plan").body == before
+  })
+}
+
+test "a swap that's sent again with its key is made once, and outlasts a crash" {
+  with_spare(Yard { ann, tub, vat, .. } => {
+    pot = stand(ann, a_pot, on(tub, :nested))
+    keyed = ann.with_header("idempotency-key", "cracked-tub")
+    (first, again) = (send_swap(keyed, tub, 2, vat, 1), send_swap(keyed, tub, 2, vat, 1))
+    expect first.status() == 200 and again.status() == 200 and again.body == first.body
+    expect version_of(ann, vat) == 2
+    expect_refused(send_swap(ann, tub, 2, vat, 1), "out_of_date", [tub])
+
+    kill()
+    start([])
+    expect ann.get("/pieces/{pot}").json_at("placement") == json.encode(on(vat, :nested))
+  })
+}
+
+test "a swap gives a new version to just the pieces whose placement changes" {
+  with_spare(Yard { master, ann, tub, vat } => {
+    dish = stand(ann, a_dish, on(tub, :nested))
+    pot = stand(ann, a_pot, on(dish, :nested))
+    fallen = stand(ann, a_pot, inside(tub, 284, 0))
+    expect remeasure(ann, tub, 2, "base_mm", 690).json_at("lost_support") == json.encode([fallen])
+    was = ann.get("/pieces/{fallen}").body
+    expect swap_for(master, tub, vat).json_at("lost_support") == "[]"
+    expect record(ann, dish) == "planned 3 ann mira" and record(ann, pot) == "planned 2 ann ann"
+    expect ann.get("/pieces/{fallen}").body == was
+  })
+}
+
+test "a loaded piece isn't swapped until its mark is taken back, but a planned one in it is" {
+  with_spare(Yard { master, ann, tub, vat } => {
+    pot = stand(ann, a_pot, on(tub, :nested))
+    expect mark(master, tub).status() == 200
+    for client in [ann, master] {
+      expect_refused(swap_for(client, tub, vat), "is_loaded", [tub])
+    }
+
+    expect_refused(swap_for(ann, tub, pot), "spare_placed", [pot])
+    expect_refused(swap_for(ann, pot, tub), "spare_placed", [tub])
+    expect swap_for(ann, pot, add(ann, json.encode(a_pot))).status() == 200
+
+    expect master.delete("/pieces/{tub}/loaded?version=3").status() == 200
+    expect swap_for(ann, tub, vat).status() == 200
+  })
+}
+
 // ## Several callers, faults and outsiders
 
 // `simulate(only: [])` has no faults, and just tries other orders of the server's tasks.
@@ -1020,6 +1204,8 @@ fn set_up_workshop(name: Str) -> Customer {
   _ = potter.delete("/pieces/{cover}/placement?version=2")
   _ = potter.delete("/pieces/{top}?version=3")
 
+  _ = swap_for(potter, spare, add_planter(potter, small))
+
   // for the search to place
   for planter in [large, medium, small] { _ = add_planter(potter, planter) }
   _ = mark(master, bottom)
@@ -1031,7 +1217,8 @@ fn set_up_workshop(name: Str) -> Customer {
       (visitor, "/* except /join /login /logout /healthz"),
       (
         potter,
-        "/* except /join /login /logout /healthz /plan /pieces /pieces/:id /pieces/:id/placement",
+        "/* except /join /login /logout /healthz /plan /pieces /pieces/:id /pieces/:id/placement"
+          + " /pieces/:id/swap",
       ),
     ],
   }

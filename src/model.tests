@@ -40,6 +40,20 @@ pub fn Model.unplace_what_floats(edit self) {
   }
 }
 
+// Returns false unless a planned pot goes out, and an unplaced one comes in.
+pub fn Model.swap(edit self, id: Str, spare: Str) -> Bool {
+  going = copy @pots[id]
+  if going.placement is none or going.is_loaded { return false }
+  if not @pots.has(spare) or @pots[spare].placement is not none { return false }
+  for _, edit pot in @pots {
+    if edit pot.placement is some(:piece(seat)) and seat.piece == id { seat.piece = spare }
+  }
+
+  @pots[spare].placement = going.placement
+  @pots[id].placement = none
+  true
+}
+
 pub fn Model.placed(self) -> List<Text> {
   @pots.keys().filter(id => @pots[id].placement is not none)
 }

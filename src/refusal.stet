@@ -22,6 +22,8 @@ pub type Refusal =
   | is_loaded(piece: Text)
   | not_loaded(piece: Text)
   | not_placed(piece: Text)
+  | no_such_spare
+  | spare_placed(spare: Text)
   | out_of_order(piece: Text, support: Text)
   | shut_in(piece: Text, cover: Text)
 
@@ -88,6 +90,9 @@ pub fn Refusal.explanation(self) -> Explanation {
       explained("is_loaded", "This piece is in the kiln, so it's fixed.", [piece])
     :not_loaded(piece) => explained("not_loaded", "This piece isn't marked as loaded.", [piece])
     :not_placed(piece) => explained("not_placed", "This piece has no place in the plan.", [piece])
+    :no_such_spare => explained("no_such_spare", "The plan has no such piece to swap in.")
+    :spare_placed(spare) =>
+      explained("spare_placed", "A spare has to come from the unplaced list.", [spare])
     :out_of_order(piece, support) => explained(
       "out_of_order",
       "A piece goes into the kiln after its support, and comes out before it.",

@@ -22,6 +22,7 @@ pub fn add_routes(edit router: http.Router<Text>) {
   router.read("GET /pieces/:id", show_piece)
   router.write("DELETE /pieces/:id", remove_piece)
   router.write("DELETE /pieces/:id/placement", unplace_piece)
+  router.write("POST /pieces/:id/swap", swap_piece)
   router.write("DELETE /shelves/:number", remove_shelf)
   router.read("GET /loading-order", show_loading_order)
   router.write("PUT /pieces/:id/loaded", mark_loaded)
@@ -126,6 +127,14 @@ fn unplace_piece(potter: Potter, request: Request, id: Str, seen: Seen) -> Respo
 fn remove_piece(potter: Potter, request: Request, id: Str, seen: Seen) -> Response {
   database.write(request, potter.caller, (state, tx) => {
     make_edit(edit state, tx, :remove_piece(id, seen.version))
+  })
+}
+
+data Swap is Json { spare: Text, spare_version: Int }
+
+fn swap_piece(potter: Potter, request: Request, id: Str, seen: Seen, given: Swap) -> Response {
+  database.write(request, potter.caller, (state, tx) => {
+    make_edit(edit state, tx, :swap_piece(id, seen.version, given.spare, given.spare_version))
   })
 }
 
