@@ -2,7 +2,7 @@
 //
 // An edit is applied to the plan as it is now, and not as its potter last saw it. So edits of
 // different pieces merge, and only an edit of a piece that has since changed is out of date.
-import ./layout { would_stand }
+import ./layout { lay_out, would_stand }
 import ./piece { Details, Piece }
 import ./placement { Placement, Seat }
 import ./plan { Plan, max_pieces }
@@ -152,7 +152,9 @@ pub fn apply(before: Plan, wanted: Edit, potter: Str) -> SafePlan {
     }
   }
 
-  after = settle(propose(before, wanted, potter), potter)
+  proposed = propose(before, wanted, potter)
+  if wanted is :swap_piece(id, _, spare, _) { check_spare_fits(before, proposed, id, spare) }
+  after = settle(proposed, potter)
   if wanted is :change_piece(id, _, :place(placement))
       and after.plan.pieces[id].placement() is none {
     fail why_unsupported(before, after.plan, id, placement)
@@ -218,6 +220,22 @@ fn placement_to_swap(
 
   if piece.status is :loaded(_) { fail Refusal.is_loaded(id) }
   placement
+}
+
+// Settling would unplace whatever no longer fits, which would leave a swap half made. So this fails
+// with a Refusal unless every placed piece still stands.
+fn check_spare_fits(before: Plan, swapped: Plan, id: Str, spare: Str) {
+  standing = Set.of(lay_out(swapped).map(step => step.id))
+  if swapped.pieces.all((other, piece) => piece.placement() is none or standing.has(other)) {
+    return
+  }
+
+  // Supports come first in the order, so the first piece that fell is one that doesn't fit.
+  order = lay_out(before).map(step => if step.id == id { Text(spare) } else { step.id })
+  misfit = order.first_where(other => not standing.has(other))
+    else panic("nothing floated before the swap")
+  some(:piece(seat)) = swapped.pieces[misfit].placement() else panic("a shelf holds any piece")
+  fail Refusal.does_not_fit(misfit, seat.piece, seat.joint)
 }
 
 fn make_change(edit piece: Piece, id: Str, change: Change) {

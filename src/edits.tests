@@ -60,6 +60,7 @@ fn expected_after(before: Model, wanted: Edit) -> Model? {
 
   model.unplace_what_floats()
   if wanted is :change_piece(id, _, :place(_)) and model.pots[id].placement is none { return none }
+  if wanted is :swap_piece(..) and model.placed().size < before.placed().size { return none }
   if model.is_allowed_but_for_air_and_tipping() { model } else { none }
 }
 

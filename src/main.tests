@@ -1066,6 +1066,66 @@ test "a loaded piece isn't swapped until its mark is taken back, but a planned o
   })
 }
 
+test "a spare has to fit its support" {
+  with_pedestal(Pedestal { ann, foot, cap, tray } => {
+    pot = stand(ann, a_pot, inside(tray, 100, 0))
+    for (going, support, fitting, too_large) in [
+      (pot, tray, sized("Cup", 180, 180, 50, 5), sized("Cup", 181, 181, 50, 5)),
+      (tray, cap, sized("Tray", 410, 410, 100, 10), sized("Tray", 411, 411, 100, 10)),
+      (cap, foot, sized("Cap", 410, 400, 100, 10), sized("Cap", 411, 400, 100, 10)),
+    ] {
+      spare = add(ann, json.encode(too_large))
+      expect_refused(swap_for(ann, going, spare), "does_not_fit", [spare, support])
+      expect swap_for(ann, going, add(ann, json.encode(fitting))).json_at("lost_support") == "[]"
+    }
+  })
+}
+
+test "all that stood in or on a piece has to fit its spare, and the reply names the first that doesn't" {
+  with_spare(Yard { ann, tub, .. } => {
+    lid = stand(ann, a_lid, on(tub, :rim_to_rim))
+    (front, back) =
+      (stand(ann, a_pot, inside(tub, 0, 284)), stand(ann, a_pot, inside(tub, 0, -284)))
+    _ = stand(ann, a_pot, on(back, :rim_to_rim))
+    narrow = add(ann, json.encode(sized("Narrow", 879, 690, 500, 20)))
+    for misfit in [back, front, lid] {
+      expect_refused(swap_for(ann, tub, narrow), "does_not_fit", [misfit, narrow])
+      expect ann.delete("/pieces/{misfit}/placement?version=2").status() == 200
+    }
+
+    expect swap_for(ann, tub, narrow).status() == 200
+  })
+}
+
+test "a swap is refused if it would break any other rule" {
+  with_spare(Yard { ann, tub, .. } => {
+    _ = stand(ann, a_dish, at(1, 1_165, 500))
+    _ = stand(ann, sized("Tall", 150, 100, 580, 8), inside(tub, 250, 0))
+    _ = stand(ann, a_lid, on(tub, :rim_to_rim))
+    like = a_tub.planter
+    for (planter, reason) in [
+      (Planter { ..like, rim_mm: 901 }, "collision"),
+      (Planter { ..like, height_mm: 986 }, "too_tall"),
+      (Planter { ..like, limit_g: 1_399 }, "overloaded"),
+      (Planter { ..like, weight_g: 497_901 }, "shelf_overloaded"),
+      (Planter { ..like, height_mm: 499 }, "too_close"),
+    ] {
+      expect refusal(swap_for(ann, tub, add_planter(ann, planter))) == reason
+    }
+  })
+}
+
+test "a swap that would tip a stack is refused, and for a misfit if there's one too" {
+  with_pedestal(Pedestal { ann, foot, tray, .. } => {
+    pot = stand(ann, a_pot, inside(tray, 100, 0))
+    slim = add_planter(ann, Planter { ..a_foot.planter, base_mm: 199 })
+    expect_would_tip(swap_for(ann, foot, slim), pot, slim)
+
+    cup = stand(ann, sized("Cup", 186, 186, 50, 5), on(foot, :nested))
+    expect_refused(swap_for(ann, foot, slim), "does_not_fit", [cup, slim])
+  })
+}
+
 // ## Several callers, faults and outsiders
 
 // `simulate(only: [])` has no faults, and just tries other orders of the server's tasks.
