@@ -296,6 +296,8 @@ test "the plan agrees with the model in a crowded kiln, whose shelves change" {
 // These too are only millimetres across. Sizes come in three classes, so that several of one fit in
 // the next.
 
+const packed_shelf = Shelf { width_mm: 66, depth_mm: 34, headroom_mm: 40, limit_g: 99, gap_mm: 1 }
+
 fn packed_details(edit rng: random.Rng) -> Details {
   rim_mm = [4, 4, 5, 6, 12, 12, 13, 14, 30, 30, 31][rng.below(11)]
   planter = Planter {
@@ -382,14 +384,7 @@ test "the plan agrees with the model when planters are packed with others" {
   var rng = random.new(1), refusals = Set<Text>(), seen = Set<PackedRarity>()
   for _ in 0..60 {
     var both = Both()
-    expect both.make(:set_shelf(1, Shelf {
-      width_mm: 66,
-      depth_mm: 34,
-      headroom_mm: 40,
-      limit_g: 99,
-      gap_mm: 1,
-    }))
-
+    expect both.make(:set_shelf(1, packed_shelf))
     for _ in 0..2_000 {
       if both.make(packed_edit(edit rng, both.safe)) { seen.extend(both.packed_rarities()) }
     }
@@ -401,6 +396,50 @@ test "the plan agrees with the model when planters are packed with others" {
   for code in "overhangs collision overloaded does_not_fit shut_in too_close would_tip".words() {
     expect refusals.has(code)
   }
+}
+
+// ## Swaps
+
+// Most of these name a placed piece and an unplaced one.
+fn random_swap(edit rng: random.Rng, plan: Plan) -> Edit? {
+  ids = plan.pieces.keys()
+  going = ids.filter(id => plan.pieces[id].placement() is not none or rng.below(10) == 0)
+  spares = ids.filter(id => plan.pieces[id].placement() is none or rng.below(10) == 0)
+  (id, spare) = (try rng.choice(going), try rng.choice(spares))
+  :swap_piece(id, plan.pieces[id].version, spare, plan.pieces[spare].version)
+}
+
+test "the plan agrees with the model when pieces are swapped among other edits" {
+  set_time_limit(120s)
+  var rng = random.new(1), refusals = Set<Text>(), joints_handed_over = Set<Joint>()
+  for run in 0..60 {
+    var both = Both()
+    if run % 3 == 0 { expect both.make(:set_shelf(1, packed_shelf)) }
+    for _ in 0..1_000 {
+      _ = both.make(match run % 3 {
+        0 => packed_edit(edit rng, both.safe)
+        1 => crowded_edit(edit rng, both.safe.plan)
+        else => random_edit(edit rng, both.safe.plan)
+      })
+
+      wanted = random_swap(edit rng, both.safe.plan) else continue
+      both.refusals.clear()
+      if both.make(wanted) {
+        for _, pot in both.model.pots {
+          if pot.placement is some(:piece(seat)) and wanted.piece_id() == seat.piece {
+            joints_handed_over.add(seat.joint)
+          }
+        }
+      }
+
+      refusals.add_all(both.refusals)
+    }
+  }
+
+  expect joints_handed_over == Set.of(Joint.all)
+  codes = "not_placed spare_placed is_loaded does_not_fit overhangs too_tall collision overloaded"
+    + " too_close would_tip"
+  for code in codes.words() { expect refusals.has(code) }
 }
 
 test "a full plan takes no more pieces" {

@@ -1231,6 +1231,59 @@ test "whatever fails, a support and its stack leave together, and a retry does i
   })
 }
 
+test "of two swaps that want the same piece or the same spare, one is told to look again" {
+  shares_spare = each(true, false)
+  with_spare(Yard { master, ann, tub, vat } => {
+    potters = [ann, admit(master, "bo")]
+    going = [tub, if shares_spare { stand(ann, a_tub, at(1, 1_500, 500)) } else { tub }]
+    spares = [vat, if shares_spare { vat } else { add(ann, json.encode(a_vat)) }]
+    replies = simulate(only: [], () => {
+      tasks.map_index(2, i => send_swap(potters[i], going[i], 2, spares[i], 1))
+    })
+
+    (won, lost) = if replies[0].status() == 200 { (0, 1) } else { (1, 0) }
+    expect replies[won].json_at("piece") == ann.get("/pieces/{spares[won]}").body
+    expect_refused(replies[lost], "out_of_date", [if shares_spare { vat } else { tub }])
+  })
+}
+
+test "a pot that's placed in a tub as it's swapped ends up in the spare, or is refused" {
+  with_spare(Yard { master, ann, tub, vat } => {
+    (bo, pot) = (admit(master, "bo"), add(ann, json.encode(a_pot)))
+    replies = simulate(only: [], () => tasks.map_index(2, i => {
+      if i == 0 { place(ann, pot, 1, on(tub, :nested)) } else { send_swap(bo, tub, 2, vat, 1) }
+    }))
+
+    expect replies[1].json_at("lost_support") == "[]"
+    if replies[0].status() == 200 {
+      expect ann.get("/pieces/{pot}").json_at("placement") == json.encode(on(vat, :nested))
+    } else {
+      expect refusal(replies[0]) == "support_unplaced" and record(ann, pot) == "unplaced 1 ann ann"
+    }
+  })
+}
+
+test "whatever fails, nobody sees half a swap, and a retry makes it once" {
+  with_spare(Yard { master, ann, tub, vat } => {
+    pot = stand(ann, a_pot, inside(tub, 150, 0))
+    _ = stand(ann, a_lid, on(tub, :rim_to_rim))
+    (before, keyed) = (ann.get("/plan").body, ann.with_header("idempotency-key", "cracked-tub"))
+    replies = simulate(() => tasks.map_index(2, i => {
+      if i == 0 { send_swap(keyed, tub, 2, vat, 1) } else { master.get("/plan") }
+    }))
+
+    recovered = ann.get("/plan").body
+    expect send_swap(keyed, tub, 2, vat, 1).int_at("piece.version") == 2
+    expect ann.get("/pieces/{pot}").json_at("placement") == json.encode(inside(vat, 150, 0))
+
+    after = ann.get("/plan").body
+    expect recovered == after or (recovered == before and replies[0].end is not :status(200))
+    if replies[1].end is :status(200) {
+      expect replies[1].body == before or replies[1].body == after
+    }
+  })
+}
+
 test "someone who hasn't been admitted can't tell what's in the plan" {
   two_worlds.run(with_server, worlds => {
     master = log_in_master()
