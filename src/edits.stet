@@ -2,8 +2,8 @@
 //
 // An edit is applied to the plan as it is now, and not as its potter last saw it. So edits of
 // different pieces merge, and only an edit of a piece that has since changed is out of date.
-import ./layout { lay_out, would_stand }
-import ./piece { Details, Piece }
+import ./layout { has_step, lay_out, would_stand }
+import ./piece { Details, Piece, Status }
 import ./placement { Placement, Seat }
 import ./plan { Plan, max_pieces }
 import ./refusal { Refusal }
@@ -58,6 +58,25 @@ spec fn is_changed_as_asked(was: Piece, now: Piece, change: Change) -> Bool {
   }
 }
 
+// Whether `now` is `was` with this status, one version on, in the potter's name.
+spec fn has_become(was: Piece, now: Piece, status: Status, potter: Str) -> Bool {
+  now.status == status
+    and now.details == was.details
+    and now.added_by == was.added_by
+    and now.version == was.version + 1
+    and now.changed_by == potter
+}
+
+// Whether a piece that stood in or on piece `id` is on the spare in the same way, and any other is
+// unchanged.
+spec fn is_handed_over(was: Piece, now: Piece, id: Text, spare: Text, potter: Str) -> Bool {
+  if was.status is :planned(:piece(seat)) and seat.piece == id {
+    has_become(was, now, :planned(:piece(Seat { ..seat, piece: spare })), potter)
+  } else {
+    now == was
+  }
+}
+
 // Returns the plan as it would be after the edit, or fails with a Refusal.
 pub fn apply(before: Plan, wanted: Edit, potter: Str) -> SafePlan {
   // A shelf is set or removed as asked, and no other shelf changes.
@@ -92,8 +111,42 @@ pub fn apply(before: Plan, wanted: Edit, potter: Str) -> SafePlan {
 
   claim if succeeds and wanted is :remove_piece(id, _) { not result.plan.pieces.has(id) }
 
-  // The other pieces are all still there, and at most have gone to the unplaced list.
-  claim if succeeds {
+  // A spare comes from the unplaced list, and gets just the placement of the piece that goes there.
+  claim if succeeds and wanted is :swap_piece(id, version, spare, spare_version) {
+    before.pieces.get(id) is some(going)
+      and going.version == version
+      and going.status is :planned(placement)
+      and result.plan.pieces.get(id) is some(gone)
+      and has_become(going, gone, :unplaced, potter)
+      and before.pieces.get(spare) is some(coming)
+      and coming.version == spare_version
+      and coming.status is :unplaced | :lost_support(_)
+      and result.plan.pieces.get(spare) is some(come)
+      and has_become(coming, come, :planned(placement), potter)
+  }
+
+  // The spare takes over all that stood in or on that piece, and no other piece changes.
+  claim if succeeds and wanted is :swap_piece(id, _, spare, _) {
+    every other, was in before.pieces {
+      other == id
+        or other == spare
+        or (result.plan.pieces.get(other) is some(now)
+          and is_handed_over(was, now, id, spare, potter))
+    }
+  }
+
+  // So a swap leaves nobody a piece to place again.
+  claim if succeeds and wanted is :swap_piece(id, _, _, _) {
+    every other, was in before.pieces {
+      if other != id and was.placement() is not none {
+        result.plan.pieces.get(other)?.placement() is not none
+      }
+    }
+  }
+
+  // After any other edit, the other pieces are all still there, and at most have gone to the
+  // unplaced list.
+  claim if succeeds and wanted is not :swap_piece(..) {
     every id, was in before.pieces {
       wanted.piece_id() == id
         or (result.plan.pieces.get(id) is some(now) and is_kept(was, now, potter))
@@ -186,21 +239,46 @@ fn propose(before: Plan, wanted: Edit, potter: Str) -> Plan {
     }
     :swap_piece(id, version, spare, spare_version) => {
       placement = placement_to_swap(before, id, version, spare, spare_version)
-      for other, edit piece in plan.pieces {
-        piece.status = match piece.status {
-          _ if other == id => :unplaced
-          _ if other == spare => :planned(placement)
-          :planned(:piece(seat)) if seat.piece == id =>
-            :planned(:piece(Seat { ..seat, piece: spare }))
-          else => continue
-        }
-
-        piece.note_change(potter)
-      }
+      swap_in(edit plan.pieces, id, spare, placement, potter)
     }
   }
 
   plan
+}
+
+// Unplaces piece `id`, and gives the spare its placement and all that stood in or on it.
+fn swap_in(
+  edit pieces: Map<Text, Piece>,
+  id: Text,
+  spare: Text,
+  placement: Placement,
+  potter: Str,
+) {
+  claim every other, _ in pieces { (old pieces).has(other) }
+  claim every other, was in old pieces {
+    pieces.get(other) is some(now)
+      and if other == id {
+        has_become(was, now, :unplaced, potter)
+      } else if other == spare {
+        has_become(was, now, :planned(placement), potter)
+      } else {
+        is_handed_over(was, now, id, spare, potter)
+      }
+  }
+
+  for other, edit piece in pieces {
+    if other == id {
+      piece.status = :unplaced
+    } else if other == spare {
+      piece.status = :planned(placement)
+    } else if piece.status is :planned(:piece(seat)) and seat.piece == id {
+      piece.status = :planned(:piece(Seat { ..seat, piece: spare }))
+    } else {
+      continue
+    }
+
+    piece.note_change(potter)
+  }
 }
 
 // Returns the placement that the spare takes over, or fails with the first Refusal that applies.
@@ -225,6 +303,12 @@ fn placement_to_swap(
 // Settling would unplace whatever no longer fits, which would leave a swap half made. So this fails
 // with a Refusal unless every placed piece still stands.
 fn check_spare_fits(before: Plan, swapped: Plan, id: Str, spare: Str) {
+  claim if succeeds {
+    every other, piece in swapped.pieces {
+      piece.placement() is none or has_step(lay_out(swapped), other)
+    }
+  }
+
   standing = Set.of(lay_out(swapped).map(step => step.id))
   if swapped.pieces.all((other, piece) => piece.placement() is none or standing.has(other)) {
     return

@@ -103,6 +103,13 @@ pub fn settle(proposed: Plan, potter: Str) -> SafePlan {
     }
   }
 
+  // So a caller can tell beforehand which pieces will stay.
+  claim if succeeds {
+    every id, was in proposed.pieces {
+      if has_step(lay_out(proposed), id) { result.plan.pieces.get(id) == was }
+    }
+  }
+
   steps = lay_out(proposed)
   standing = Set.of(steps.map(step => step.id))
   check_supports(proposed, steps, standing)
