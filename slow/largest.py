@@ -111,7 +111,11 @@ def try_each_route(ids):
     assert bottom["position"]["carried_g"] == (PIECES - 1) * 200_000
     call("POST", "/pieces", details(100, 100, 1), 409, title="add one too many")
     edit("DELETE", ids[-1], title="remove the top piece")
-    call("POST", "/pieces", details(100, 100, 1), 201, title="add a piece")
+    like_bottom = dict(label=bottom["label"], planter=bottom["planter"])
+    spare = call("POST", "/pieces", like_bottom, 201, title="add a piece")["piece"]["id"]
+    swapped = edit("POST", ids[0], "/swap", dict(spare=spare, spare_version=1), title="swap the bottom piece")
+    assert swapped["piece"]["position"]["carried_g"] == (PIECES - 2) * 200_000
+    ids = [spare] + ids[1:]
     edit("PATCH", ids[0], body=dict(label="Bottom"), title="change a piece")
     edit("PUT", ids[0], "/placement", on_shelf(2), title="move the stack")
     edit("PUT", ids[0], "/loaded", title="mark a piece")
