@@ -1308,7 +1308,8 @@ fn set_up_workshop(name: Str) -> Customer {
   inner = add_placed(potter, medium, on(bottom, :nested))
   cover = add_placed(potter, large, on(bottom, :rim_to_rim))
   top = add_placed(potter, small, on(cover, :base_to_base))
-  spare = add_placed(potter, small, inside(inner, 10, -10))
+  (cracked, spare) = (add_placed(potter, small, inside(inner, 10, -10)), add_planter(potter, small))
+  _ = send_swap(potter, cracked, 2, spare, 1)
   _ = place(potter, spare, 2, at(number, 1_500, 500))
   _ = potter.patch(
     "/pieces/{inner}?version=2",
@@ -1316,8 +1317,6 @@ fn set_up_workshop(name: Str) -> Customer {
   )
   _ = potter.delete("/pieces/{cover}/placement?version=2")
   _ = potter.delete("/pieces/{top}?version=3")
-
-  _ = swap_for(potter, spare, add_planter(potter, small))
 
   // for the search to place
   for planter in [large, medium, small] { _ = add_planter(potter, planter) }
