@@ -49,6 +49,7 @@ Lengths are whole millimetres, up to 100,000, and weights are whole grams, up to
 | `PATCH /pieces/:id?version=` | potter | Changes its `label`, or any fields of its `planter` |
 | `PUT /pieces/:id/placement?version=` | potter | Places or moves it, along with what's on it and in it |
 | `DELETE /pieces/:id/placement?version=` | potter | Sends it to the unplaced list |
+| `POST /pieces/:id/swap?version=` | potter | Sends it to the unplaced list, and puts a spare in its place |
 | `DELETE /pieces/:id?version=` | potter | Deletes that one piece, as when it breaks |
 | `GET /loading-order` | master | Numbered `steps`, each with an `instruction` and its `piece` |
 | `PUT`, `DELETE /pieces/:id/loaded?version=` | master | Marks it as loaded, or takes the mark back |
@@ -69,6 +70,21 @@ A `nested` placement may give `dx_mm` and `dy_mm`, which say how far the piece's
     {"on":"piece","piece":"…","joint":"nested","dx_mm":-120,"dy_mm":40}
 
 So several pieces can stand in one planter. Each, with all that it holds up, has to be apart from the others as seen from above, or the edit gets 409 `collision`. Every piece's centre has to be over the base of every planter that carries it, or the edit gets 409 `would_tip`. Once a piece has been saved with offsets, an older version may refuse to open the plan.
+
+**A swap** names a spare from the unplaced list, and the version of it that you last saw:
+
+    {"spare":"…","spare_version":1}
+
+The spare takes over the piece's placement, and all that stood in or on the piece, with the same joints and offsets. The piece becomes `unplaced`, and the reply's `piece` is the spare. Both get a new version, and so does each piece that's now directly in or on the spare. A swap gets 409 with the first of these that applies:
+
+1. `out_of_date`, if `version` isn't the piece's.
+2. `not_placed`, if the piece has no place in the plan.
+3. `no_such_spare`, if the spare is unknown.
+4. `out_of_date`, if `spare_version` isn't the spare's.
+5. `spare_placed`, if the spare isn't in the unplaced list.
+6. `is_loaded`, if the piece is marked as loaded.
+7. `does_not_fit`, if the spare doesn't fit its support, or something that it would take over doesn't fit the spare.
+8. Any edit's other reasons, such as `collision` or `overloaded`.
 
 **Edits merge** as long as they're of different pieces and the plan stays safe. `version` is the version of the piece that you last saw, and if it has changed since, you get 409 `out_of_date`. Send an `idempotency-key` header to make a retry safe.
 
@@ -98,9 +114,10 @@ The server checks the saved plan as it starts. If an older version left it unsaf
 **An accepted edit** (src/edits.stet).
 
 - It's applied to the stored plan, and its result is what's stored.
-- It does what was asked, whether that's to add, correct, place, unplace, mark, unmark or delete a piece, or to set or remove a shelf. It adds no other piece, and changes no other shelf.
-- It names the current version of the piece that it changes or deletes.
-- No other piece leaves the records. The others are unchanged, or go to the unplaced list with their details.
+- It does what was asked, whether that's to add, correct, place, unplace, mark, unmark, swap or delete a piece, or to set or remove a shelf. It adds no other piece, and changes no other shelf.
+- It names the current version of the piece that it changes or deletes, and of a swap's spare.
+- No other piece leaves the records. Except in a swap, the others are unchanged, or go to the unplaced list with their details.
+- In a swap, the spare comes from the unplaced list and gets just the placement that the piece had, and the piece is left `unplaced`. What stood in or on it is on the spare, with the same joints and offsets. Each of these keeps its details and `added_by`, and goes up one version in the swapper's name. No other piece's record changes, so none loses its support.
 - A piece only loses its support if nothing in the new plan would hold it where it was.
 
 **The replies** (src/views_claims.stet).
@@ -121,12 +138,12 @@ The server checks the saved plan as it starts. If an older version left it unsaf
 Before any change is saved, src/state.stet also rechecks the rows themselves: that the plan is safe, that no loaded piece's details or placement have changed, that changed pieces have new versions, that new labels and shelves pass their checks, and that the caller has the role for it.
 
 ## What's only tested
-- That safe edits are accepted, and that a refusal gives the right reason. Random edits are compared with a plain model, for tall stacks, for a crowded kiln with near neighbours, gaps, second covers and shelves that shrink, and for planters that are packed with others. The reasons are tested by examples.
+- That safe edits are accepted, and that a refusal gives the right reason. Random edits are compared with a plain model, for tall stacks, for a crowded kiln with near neighbours, gaps, second covers and shelves that shrink, and for planters that are packed with others, each with and without swaps. The reasons are tested by examples.
 - That planters which would just fit in one stack, or leave just enough air, aren't refused or unplaced, against models that slice them.
 - That the rules on covers are enough, so that each piece can be lowered straight into its place in turn, and a cover that sank 5 mm would hit only the pieces that hold it up.
 - That the order goes by shelf, from back to front and from left to right, and in the same way within a planter.
 - That each route makes the edit that its request asks for, with the offsets that it gives, and the replies' JSON and the instructions' words.
 - Who may call each route, and that someone who hasn't been admitted can't tell what's in the plan.
-- Edits at the same moment, a dismissal during an edit, and crashes and disk faults during an edit.
+- Edits at the same moment, a dismissal during an edit, and crashes and disk faults during an edit. So it's only tested that nobody sees half a swap, which is saved as one change.
 - That the server doesn't skip the check at its start, and that mending only unplaces what a loaded cover shuts in, covers that lack air, and what stands on those.
 - Size. test/run.stet plans and loads 600 planters. slow/largest.py builds the costliest plans allowed, which are one nest of 5,000, and one in which 4,000 of those are covers, each both centred and off centre. An edit took 0.3 to 0.75 s, and a read 0.05 s. With 4,999 pots side by side in one tub, an edit took 0.15 s. The store gives an edit about 1 s of CPU, so on a slower machine the nests may be too much. An edit's time grows with the square of the number of placed pieces, and is about 10 ms at 1,000.
