@@ -146,4 +146,4 @@ Before any change is saved, src/state.stet also rechecks the rows themselves: th
 - Who may call each route, and that someone who hasn't been admitted can't tell what's in the plan.
 - Edits at the same moment, a dismissal during an edit, and crashes and disk faults during an edit. So it's only tested that nobody sees half a swap, which is saved as one change.
 - That the server doesn't skip the check at its start, and that mending only unplaces what a loaded cover shuts in, covers that lack air, and what stands on those.
-- Size. test/run.stet plans and loads 600 planters. slow/largest.py builds the costliest plans allowed, which are one nest of 5,000, and one in which 4,000 of those are covers, each both centred and off centre. An edit took 0.3 to 0.75 s, and a read 0.05 s. With 4,999 pots side by side in one tub, an edit took 0.15 s. The store gives an edit about 1 s of CPU, so on a slower machine the nests may be too much. An edit's time grows with the square of the number of placed pieces, and is about 10 ms at 1,000.
+- Size. test/run.stet plans and loads 600 planters. slow/largest.py builds the costliest plans allowed, which are one nest of 5,000, and one in which 4,000 of those are covers, each both centred and off centre. An edit took 0.3 to 0.75 s, and a read 0.05 s. With 4,999 pots side by side in one tub, an edit took 0.15 s. Swapping the bottom piece of each plan took 0.2 to 0.35 s. The store gives an edit about 1 s of CPU, so on a slower machine the nests may be too much. An edit's time grows with the square of the number of placed pieces, and is about 10 ms at 1,000.
