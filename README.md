@@ -98,52 +98,57 @@ src/refusal.stet lists the reasons, and NOTES.md has the finer rules.
 **The stored plan.** These hold of a new server, and every route keeps them, as will any that's added later (src/state.stet and src/safe_plan.stet).
 
 - No planter carries more than its limit, counting everything in it and above it, and nor does a shelf.
-- Every placed piece is in the loading order exactly once, on a shelf that exists or after a piece that fits it. Its height and its centre follow from that piece's, and from its own offsets.
+- Every placed piece is in the loading order exactly once, and stands on a shelf that exists, or on an earlier piece that fits it. Its height and its centre follow from its support's, and from its own offsets.
 - A cover comes after all that it shuts in, and is only marked as loaded if all of that is. It shuts in what's nested in the planter that it covers, any narrower cover on that planter, and whatever those hold up (src/covers.stet).
 - A cover could sink by up to 5 mm without running into anything that it shuts in, wherever that stands.
 - Every piece's centre is over the base of every planter that carries it (src/tipping.stet).
 - No piece hangs over its shelf's edge or is too tall for it. No two planters on a shelf have clay in the same place (src/clay.stet), and the rims of different stacks are at least the shelf's gap apart.
 - Two pieces in one planter, each with all that it holds up, are apart as seen from above (src/neighbours.stet).
-- A loaded piece rests only on loaded pieces. No change alters its details, its centre, its height or which way up it is, not even the one that takes its mark back.
+- A loaded piece rests only on loaded pieces. No change alters its label, its measurements, its centre, its height or which way up it is, not even the one that takes its mark back.
 - Only the kiln master changes shelves or marks, and no request changes a piece unless it's from a potter or the master, even if the saved plan is unsafe. A piece whose record changes gets a higher version.
 - A piece is only given a label that has passed the check on labels. Which characters that refuses is only tested.
 - A shelf is only added or changed with a gap that's less than its headroom.
 
-The server checks the saved plan as it starts. If an older version left it unsafe, the server mends it or doesn't start. A plan that passes or is mended meets these rules too. Mending loses no piece, and changes no shelf or loaded piece. It's the one change that needs no potter, and no route can pass for it.
+The server checks the saved plan as it starts. If an older version left it unsafe, the server mends it or doesn't start. A plan that passes or is mended meets these rules too, though its labels and its shelves' gaps stay as they were saved. Mending loses no piece, and changes no shelf or loaded piece. It's the one change that needs no potter, and no route can pass for it.
 
 **An accepted edit** (src/edits.stet).
 
 - It's applied to the stored plan, and its result is what's stored.
 - It does what was asked, whether that's to add, correct, place, unplace, mark, unmark, swap or delete a piece, or to set or remove a shelf. It adds no other piece, and changes no other shelf.
-- It names the current version of the piece that it changes or deletes, and of a swap's spare.
-- No other piece leaves the records. Except in a swap, the others are unchanged, or go to the unplaced list with their details.
-- In a swap, the spare comes from the unplaced list and gets just the placement that the piece had, and the piece is left `unplaced`. What stood in or on it is on the spare, with the same joints and offsets. Each of these keeps its details and `added_by`, and goes up one version in the swapper's name. No other piece's record changes, so none loses its support.
+- It only goes through if it names the current version of the piece that it changes or deletes, and of a swap's spare.
+- No other piece leaves the records. Except in a swap, the others are unchanged, or go to the unplaced list with their labels and measurements.
+- In a swap, the spare comes from the unplaced list and gets just the placement that the piece had, and the piece is left `unplaced`. What stood in or on it is on the spare, with the same joints and offsets.
+- A swap changes the records of just the piece, the spare and what stood directly in or on the piece. Each keeps its label, measurements and `added_by`, and goes up one version. Nothing loses its support.
 - A piece only loses its support if nothing in the new plan would hold it where it was.
 
 **The replies** (src/views_claims.stet).
 
 - `GET /loading-order` and `GET /plan` list every placed piece once, after its support and ahead of any cover that shuts it in. The order's steps are numbered from 1.
-- Each piece is shown with its own record, and with the centre, heights and carried weight that were found safe (src/read_back.stet). So no planter or shelf is shown over its limit.
+- Each piece is shown as it's stored, and its `position` has the centre, heights and carried weight that were found safe (src/read_back.stet). So no planter or shelf is shown over its limit.
 - `GET /plan` also has every shelf and every unplaced piece, once each.
 - `GET /pieces/:id` and an edit's reply show their piece in the same way, and `lost_support` has just the pieces that the edit left without support.
 
 **Where the proofs stop.**
 
-- They don't say that an edit is ever accepted, and they leave out calls that panic or run out of time.
-- They begin at the edit that a handler makes from its request, and end at the record that's written as JSON.
+- The proofs don't say that an edit is ever accepted, and they leave out calls that panic or run out of time.
+- Reading a request is only tested. That includes taking the right piece, version and offsets from it, and keeping the fields that a `PATCH` leaves out.
+- It's only tested that the name in `added_by` and `changed_by` is the caller's, for a swap or any other edit.
+- The loading order's `instruction` sentences are only tested, including the shelves, distances and step numbers in them. So is writing a reply as JSON, and that a swap's reply shows the spare.
+- Who counts as a potter is only tested: that a new account isn't one, and that only the master admits and dismisses them.
 - A piece's weight is counted on the piece that it's placed on, and on all that holds that up. It isn't counted on one that it only touches from the side.
-- They take the libraries' word for storage, routing and who is signed in.
+- The proofs take the libraries' word for storage, routing and who is signed in.
 
 ## What's checked as it runs
 Before any change is saved, src/state.stet also rechecks the rows themselves: that the plan is safe, that no loaded piece's details or placement have changed, that changed pieces have new versions, that new labels and shelves pass their checks, and that the caller has the role for it.
 
 ## What's only tested
+Besides what's listed under "Where the proofs stop":
+
 - That safe edits are accepted, and that a refusal gives the right reason. Random edits are compared with a plain model, for tall stacks, for a crowded kiln with near neighbours, gaps, second covers and shelves that shrink, and for planters that are packed with others, each with and without swaps. The reasons are tested by examples.
 - That planters which would just fit in one stack, or leave just enough air, aren't refused or unplaced, against models that slice them.
 - That the rules on covers are enough, so that each piece can be lowered straight into its place in turn, and a cover that sank 5 mm would hit only the pieces that hold it up.
 - That the order goes by shelf, from back to front and from left to right, and in the same way within a planter.
-- That each route makes the edit that its request asks for, with the offsets that it gives, and the replies' JSON and the instructions' words.
 - Who may call each route, and that someone who hasn't been admitted can't tell what's in the plan.
-- Edits at the same moment, a dismissal during an edit, and crashes and disk faults during an edit. So it's only tested that nobody sees half a swap, which is saved as one change.
+- Edits at the same moment, retries with an `idempotency-key`, a dismissal during an edit, and crashes and disk faults during an edit. So it's only tested that nobody sees half a swap, which is saved as one change.
 - That the server doesn't skip the check at its start, and that mending only unplaces what a loaded cover shuts in, covers that lack air, and what stands on those.
 - Size. test/run.stet plans and loads 600 planters. slow/largest.py builds the costliest plans allowed, which are one nest of 5,000, and one in which 4,000 of those are covers, each both centred and off centre. An edit took 0.3 to 0.75 s, and a read 0.05 s. With 4,999 pots side by side in one tub, an edit took 0.15 s. Swapping the bottom piece of each plan took 0.2 to 0.35 s. The store gives an edit about 1 s of CPU, so on a slower machine the nests may be too much. An edit's time grows with the square of the number of placed pieces, and is about 10 ms at 1,000.
