@@ -1,5 +1,25 @@
 # Reviews
 
+## 2027-01-07, at c6aa647 (a second look)
+**No bug found.**
+
+### For the owner to decide
+The four questions of the review below are still open too.
+
+1. **Should there be a way to change the master's password, or to remove a master?** Today, whoever learns that password stays the master until the next load. After a restart with a new `MASTER_PASSWORD`, the old password and its sessions still work, and the new one gets 401, with no warning in the log. A new `MASTER_NAME` adds a second master, who gets 403 `outranked` on dismissing the first. No route changes a password.
+2. **Is a shelf really within reach at any time,** as NOTES.md says? Shelf 1 had 515 mm of headroom and a loaded Tub 500 mm tall, and shelf 2 was loaded too. A Pot 140 mm tall was still accepted for the Tub, and the order said "Nest Pot in Tub (step 1)." If shelf 2 is over it, the Pot has 15 mm to get in by, so the master would have to unload to follow that step.
+
+### What was tried
+All of it was against the built server, and in places that the review below left out.
+
+- **Air and tipping.** About 124,000 edits, marks and swaps with sizes near the limits were compared with a new model that intersects the clay in exact fractions. About 14,600 got `too_close` and 1,200 got `would_tip`, and all of those named the right pieces. Acceptance, positions and the order agreed too. Where two pieces with the same centre collide, no rule says which is named first, so the model was given the server's choice.
+- **Many callers.** Six potters and two of the master's connections sent 95,000 mixed edits and marks, while shelves were removed and potters dismissed. No two edits won the same version, and no read showed a lost, floating or overloaded piece.
+- **Accounts.** The master admitting herself, a `role` in a join, a name that differs only in case or accents' encoding, a logout before a kill, 436 members in pages, and a stranger guessing at the master's password. A stranger who takes the master's name before her account is made gets no rights, but she then needs another name. The log had none of the tokens or passwords that I looked for.
+- **Retries.** Eight twins of one request at once add one piece, and a refused edit can be sent again with its key. A caller's 100,001st key in a day gets 429, which is the library's limit.
+- **Storage.** Writes that ran out of room got 507, changed nothing, and worked once there was room. 69,000 swaps through 20 kills and SIGTERMs were each made once. A journal that's missing, empty or has a flipped bit stops the start. Deleting or replacing the folder while it's in use makes edits get 503.
+- **Input.** Every character that a label may have came back unchanged after a kill. Odd `PATCH` bodies, content types, paths and a repeated `version` did no harm. README.md's example runs as written.
+- **A slow machine.** Slowed about tenfold by valgrind, the server still started on the covered, off-centre nest of 5,000, and edits took about 4 s. I never saw an edit run out of CPU time, so that case is untried.
+
 ## 2027-01-07, at 9bb7b53 (after swaps)
 **No bug found.**
 
