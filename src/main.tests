@@ -3,7 +3,7 @@ import json
 import tasks
 import server/access_test { Customer }
 import server/request_search
-import server/scenarios { Reply, TestClient, anonymous, as_user, kill, start }
+import server/scenarios { Reply, TestClient, anonymous, as_user, checkpoint, kill, start }
 import server/two_worlds
 import ./piece { Details }
 import ./placement { Placement }
@@ -1123,6 +1123,68 @@ test "a swap that would tip a stack is refused, and for a misfit if there's one 
 
     cup = stand(ann, sized("Cup", 186, 186, 50, 5), on(foot, :nested))
     expect_refused(swap_for(ann, foot, slim), "does_not_fit", [cup, slim])
+  })
+}
+
+// ## A new master
+
+fn restart_as(name: Str, password: Str) {
+  start(["MASTER_NAME={name}", "MASTER_PASSWORD={password}"])
+}
+
+fn try_login(name: Str, password: Str) -> Reply {
+  anonymous().post("/login", json.object().put("name", name).put("password", password).finish())
+}
+
+// What the client is let do.
+type Rights = visitor | potter | master
+
+fn rights(client: TestClient) -> Rights {
+  match (client.get("/plan").status(), client.get("/loading-order").status()) {
+    (403, 403) => :visitor
+    (200, 403) => :potter
+    (200, 200) => :master
+    else => panic("no role gets those replies")
+  }
+}
+
+fn says_password_is_unused(line: Str) -> Bool { line.contains("MASTER_PASSWORD wasn't used") }
+
+test "a new master takes over the plan, and the earlier one is dismissed" {
+  with_tub((mira, ann, tub) => {
+    expect mark(mira, tub).status() == 200
+    restart_as("nadia", "nadia password")
+    nadia = enter("/login", "nadia")
+    order = nadia.get("/loading-order")
+    expect order.text_at("steps.0.piece.status") == "loaded"
+    expect order.int_at("steps.0.piece.version") == 3
+    expect rights(mira) == :visitor and rights(log_in_master()) == :visitor
+    expect rights(ann) == :potter
+
+    expect nadia.put("/potters/{nadia.get("/members").text_at("members.0.id")}", "").status() == 204
+    expect rights(mira) == :potter
+  })
+}
+
+test "a start that names an existing account as the master changes nothing, and says so" {
+  with_deep_shelf((mira, ann) => {
+    for name in ["mira", "ann"] {
+      since = checkpoint()
+      restart_as(name, "another password")
+      expect try_login(name, "another password").status() == 401
+      expect try_login(name, "{name} password").status() == 200
+      expect rights(mira) == :master and rights(ann) == :potter
+      expect since.log_lines().any(says_password_is_unused)
+      expect not since.was_logged("another password") and not since.was_logged("{name} password")
+    }
+  })
+}
+
+test "a former master's name and password don't make her the master again" {
+  with_deep_shelf((mira, _) => {
+    restart_as("nadia", "nadia password")
+    restart_as("mira", "mira password")
+    expect rights(enter("/login", "nadia")) == :master and rights(mira) == :visitor
   })
 }
 
