@@ -1188,6 +1188,85 @@ test "a former master's name and password don't make her the master again" {
   })
 }
 
+// The last is an address that nobody has confirmed, which server/members treats differently.
+const names: List<Text> = ["mira", "nadia", "ann", "bo@example.com"]
+
+type Who = Int where 0 <= it < 4
+type AccountStep = start_as(Who) | join(Who) | admit(Who) | dismiss(Who)
+type AccountSteps = List<AccountStep> where it.size <= 10
+
+data Account { id: Text, password: Text, session: TestClient, rights: Rights }
+
+fn account_of(name: Str, password: Str, rights: Rights) -> Account {
+  login = try_login(name, password)
+  Account { id: login.text_at("id"), password, session: as_user(name).with_login(login), rights }
+}
+
+test "the only master is the last whom a start made, and no start changes anyone else" (
+  steps: AccountSteps,
+) {
+  with_server(() => {
+    var master: Text = "mira"
+    var known = Map.of_pairs([(master, account_of(master, "mira password", :master))])
+    for at, step in steps {
+      password = "password number {at}"
+      match step {
+        :start_as(who) => {
+          (name, since) = (names[who], checkpoint())
+          restart_as(name, password)
+          expect since.log_lines().any(says_password_is_unused) == known.has(name)
+          expect not since.was_logged(password)
+          if not known.has(name) {
+            known[master].rights = :visitor
+            known[name] = account_of(name, password, :master)
+            master = name
+          }
+        }
+        :join(who) => if not known.has(names[who]) {
+          body = json.object().put("name", names[who]).put("password", password).finish()
+          expect anonymous().post("/join", body).status() == 200
+          known[names[who]] = account_of(names[who], password, :visitor)
+        }
+        :admit(who) | :dismiss(who) => if known.has(names[who]) and names[who] != master {
+          (method, given) = if step is :admit(_) {
+            ("PUT", Rights.potter)
+          } else {
+            ("DELETE", Rights.visitor)
+          }
+
+          expect known[master].session.call(method, "/potters/{known[names[who]].id}", "").status()
+            == 204
+          known[names[who]].rights = given
+        }
+      }
+
+      for _, account in known { expect rights(account.session) == account.rights }
+    }
+
+    for name, account in known {
+      expect rights(account_of(name, account.password, account.rights).session) == account.rights
+    }
+  })
+}
+
+test "whatever fails as a new master is made, there's just one master afterwards" {
+  with_deep_shelf((mira, ann) => {
+    simulate(() => restart_as("nadia", "nadia password"))
+
+    // The next start mustn't be needed to finish the job, so it names someone else.
+    kill()
+    restart_as("ann", "another password")
+    login = try_login("nadia", "nadia password")
+    if login.status() == 200 {
+      expect rights(as_user("nadia").with_login(login)) == :master and rights(mira) == :visitor
+    } else {
+      expect login.status() == 401 and rights(mira) == :master
+    }
+
+    expect rights(ann) == :potter
+  })
+}
+
 // ## Several callers, faults and outsiders
 
 // `simulate(only: [])` has no faults, and just tries other orders of the server's tasks.

@@ -258,6 +258,50 @@ test "a saved shelf with no room stays, and blocks no other edit" {
   })
 }
 
+// ## Accounts
+
+// An older version's start, which made a master and left the earlier ones as they were.
+fn add_older_master() -> u8 {
+  with saved_state.Store = older_database.open() {
+    members.add_admin_from_env("MASTER_NAME", "MASTER_PASSWORD", older_database, role: 2)
+  }
+
+  0
+}
+
+// The server isn't running yet when the scene begins. All have the same password.
+fn with_older_masters(names: [Str], scene: fn()) {
+  scenarios.run(
+    main.main,
+    autostart: false,
+    settings: ["MASTER_PASSWORD=one password", "DATA=data"],
+    other_programs: _ => add_older_master(),
+    () => {
+      for name in names {
+        settings = "MASTER_NAME='{name}' MASTER_PASSWORD='one password'"
+        expect run_command(settings, program: "older").exit_code == 0
+      }
+
+      scene()
+    },
+  )
+}
+
+fn role_of(name: Str) -> Int {
+  login = json.object().put("name", name).put("password", "one password").finish()
+  anonymous().post("/login", login).int_at("role")
+}
+
+test "several saved masters stay until a start makes a new one, which dismisses them all" {
+  earlier = ["mira", "nadia", "bo@example.com"]
+  with_older_masters(earlier, () => {
+    start(["MASTER_NAME=nadia"])
+    expect earlier.all(name => role_of(name) == 2)
+    start(["MASTER_NAME=olga"])
+    expect earlier.all(name => role_of(name) == 0) and role_of("olga") == 2
+  })
+}
+
 // ## Who may mend
 
 // The real store and its rules, behind a server that skips the mending, and lets requests ask for
