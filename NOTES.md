@@ -23,6 +23,7 @@ These are the guesses that the owner should look at first.
 13. Nothing can tip: every piece's centre is over the base of every planter that carries it.
 14. Nobody ever sees half a swap, even after a crash.
 15. After a swap, the spare has just the placement that the other piece had.
+16. Once a start has made a master's account, no earlier master still has a master's rights, even after a crash.
 
 ## Other rules
 - A server holds one load. The next starts with a new data folder.
@@ -58,3 +59,4 @@ These are the guesses that the owner should look at first.
 - A label that's already saved stays, and blocks no other edit, but gets 400 if it's sent again and breaks rule 9.
 - A shelf that's already saved with a gap as large as its headroom, or larger, stays, and blocks no other edit. A piece that's placed on it gets `too_tall`, with room for 0 mm.
 - A dismissed potter's pieces stay in the plan. Accounts aren't deleted.
+- If a new master's account can't be made, as when the password is too short, nobody is dismissed. The log says why, and the server starts unless it has no accounts at all.

@@ -9,6 +9,13 @@ An HTTP service on which potters plan one kiln load together. They stand planter
 
 Those two settings make the kiln master's account on the first start. It listens on `HOST` and `PORT` (127.0.0.1:8080), and keeps its data in the folder `DATA` (data/).
 
+**If the master's password is leaked or forgotten,** restart with a new `MASTER_PASSWORD` and a `MASTER_NAME` that has no account yet, and log in with those. A start that makes a master's account dismisses every earlier master, just as a potter is dismissed. The plan, and everyone else's role and sessions, stay as they were.
+
+- A new password alone does nothing. If `MASTER_NAME` already has an account, the start changes no role or password, and logs that `MASTER_PASSWORD` wasn't used.
+- The new master may admit an earlier one again, as a potter. That account keeps its password and its sessions, so don't admit one whose password has leaked.
+- After a leak, look through `GET /members`, and dismiss any potter whom a stranger may have admitted.
+- If an older version left several masters, they all stay until a start makes a new one.
+
 On a plan that an older version saved, each cover with less than 5 mm of air over its contents goes to the unplaced list as the server starts, with all that stands on it. **If such a cover is already marked as loaded, the server names it and doesn't start.** Run the older version to take the mark back, and then start this one again.
 
 In another shell, the master sets up a shelf and admits Ann. She plans a pair rim to rim, and the master starts to load it.
@@ -150,5 +157,6 @@ Besides what's listed under "Where the proofs stop":
 - That the order goes by shelf, from back to front and from left to right, and in the same way within a planter.
 - Who may call each route, and that someone who hasn't been admitted can't tell what's in the plan.
 - Edits at the same moment, retries with an `idempotency-key`, a dismissal during an edit, and crashes and disk faults during an edit. So it's only tested that nobody sees half a swap, which is saved as one change.
+- That a start which makes a master dismisses all the earlier ones and changes nobody else, against a model and through crashes and disk faults.
 - That the server doesn't skip the check at its start, and that mending only unplaces what a loaded cover shuts in, covers that lack air, and what stands on those.
 - Size. test/run.stet plans and loads 600 planters. slow/largest.py builds the costliest plans allowed, which are one nest of 5,000, and one in which 4,000 of those are covers, each both centred and off centre. An edit took 0.3 to 0.75 s, and a read 0.05 s. With 4,999 pots side by side in one tub, an edit took 0.15 s. Swapping the bottom piece of each plan took 0.2 to 0.35 s. The store gives an edit about 1 s of CPU, so on a slower machine the nests may be too much. An edit's time grows with the square of the number of placed pieces, and is about 10 ms at 1,000.

@@ -1,9 +1,11 @@
-// Signing up, logging in, and the kiln master's choice of who may work on the plan.
+// Signing up, logging in, who the kiln master is, and their choice of who may work on the plan.
 import json { Json }
+import settings
 import server/http { Anyone, NoLimit, Request, Response, SignedIn }
 import server/members
+import server/saved_state { Draft }
 import server/verbs { Verbs }
-import ./access { Master, potter_role, visitor_role }
+import ./access { Master, master_role, potter_role, visitor_role }
 import ./state { database }
 
 pub fn add_routes(edit router: http.Router<Text>) {
@@ -53,4 +55,30 @@ fn set_role(master: Master, request: Request, id: Str, role: Int) -> Response {
     members.set_role(edit tx, id, role, members.as_staff(master), database)
     http.empty(204)
   })
+}
+
+// Makes the account that MASTER_NAME names, unless there is one. The earlier masters are dismissed
+// in the same change, so a crash can't leave them beside the new one.
+pub fn appoint_master() {
+  earlier = master_ids()
+  members.add_admin_from_env_with(
+    "MASTER_NAME",
+    "MASTER_PASSWORD",
+    database,
+    role: master_role,
+    (Draft { tx, .. }, _) => {
+      for id in earlier {
+        members.set_role(edit tx, id, visitor_role, members.allowed_by_app(), database)
+      }
+    },
+  )
+
+  if settings.has("MASTER_NAME") and master_ids() == earlier {
+    Log.line("MASTER_PASSWORD wasn't used: it only sets the password of a new MASTER_NAME")
+  }
+}
+
+fn master_ids() -> List<Text> {
+  everyone = database.members().list().items
+  everyone.filter(member => member.role >= master_role).map(member => member.id)
 }

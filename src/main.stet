@@ -25,6 +25,9 @@ fn add_routes(edit router: http.Router<Text>) {
   // So no request passes for the mending at the start.
   claim never uses saved_state.Tx.act_for
 
+  // So no request changes the role of someone whom its caller doesn't outrank.
+  claim never uses members.allowed_by_app
+
   accounts.add_routes(edit router)
 
   // Every edit compares each pair of pieces, which for the largest plan is over the usual limit.
@@ -59,7 +62,7 @@ fn main() {
       fail refusal
     }
 
-    members.add_admin_from_env("MASTER_NAME", "MASTER_PASSWORD", database, role: master_role)
+    accounts.appoint_master()
     cores.each(config.core_count(port), _ => {
       http.serve(
         host,

@@ -1188,6 +1188,14 @@ test "a former master's name and password don't make her the master again" {
   })
 }
 
+test "a start that can't make the new master's account dismisses nobody" {
+  with_deep_shelf((mira, _) => {
+    since = checkpoint()
+    restart_as("nadia", "short")
+    expect rights(mira) == :master and since.log_lines().any(says_password_is_unused)
+  })
+}
+
 // The last is an address that nobody has confirmed, which server/members treats differently.
 const names: List<Text> = ["mira", "nadia", "ann", "bo@example.com"]
 
