@@ -1126,6 +1126,33 @@ test "a swap that would tip a stack is refused, and for a misfit if there's one 
   })
 }
 
+// ## Labels in instructions
+
+fn instructions(master: TestClient) -> List<Text> {
+  order = master.get("/loading-order")
+  List.filled_by(order.int_at("steps.size"), i => order.text_at("steps.{i}.instruction"))
+}
+
+fn relabel(potter: TestClient, id: Str, label: Str) {
+  body = json.object().put("label", label).finish()
+  expect potter.patch("/pieces/{id}?version={version_of(potter, id)}", body).status() == 200
+  expect potter.get("/pieces/{id}").text_at("label") == label
+}
+
+test "a mark that turns the text's direction stays in a label, and is left out of instructions" {
+  with_tub((master, ann, tub) => {
+    pot = stand(ann, a_pot, inside(tub, 150, 0))
+    lid = stand(ann, a_lid, on(tub, :rim_to_rim))
+    _ = stand(ann, sized("Tray", 500, 500, 100, 10), on(lid, :base_to_base))
+    unmarked = instructions(master)
+
+    relabel(ann, tub, "\u{202E}Tub")
+    relabel(ann, pot, "\u{2067}Pot\u{2069}")
+    expect instructions(master) == unmarked
+    expect master.get("/loading-order").text_at("steps.0.piece.label") == "\u{202E}Tub"
+  })
+}
+
 // ## A new master
 
 fn restart_as(name: Str, password: Str) {
