@@ -55,7 +55,7 @@ These are the guesses that the owner should look at first.
 - If a plan that an older version saved has a cover marked ahead of something that it shuts in, that piece goes to the unplaced list as the server starts. It shows as `lost_support`, changed by "an upgrade".
 - After that, each saved cover that lacks its air goes to the unplaced list in the same way, with all that stands on it. Covers are judged together as they were saved, so an outer one goes even if it only lacks air over an inner one that goes too.
 - The server says why and doesn't start if a loaded cover lacks air over a loaded piece, or if the saved plan breaks any other rule.
-- White space is what Unicode calls White_Space. So a label that's only a zero-width space (U+200B) is accepted, and so is one with a mark that turns the text's direction.
+- White space is what Unicode calls White_Space. So a label that's only a zero-width space (U+200B) is accepted, and so is one with a mark that turns the text's direction, though instructions leave that mark out.
 - A label that's already saved stays, and blocks no other edit, but gets 400 if it's sent again and breaks rule 9.
 - A shelf that's already saved with a gap as large as its headroom, or larger, stays, and blocks no other edit. A piece that's placed on it gets `too_tall`, with room for 0 mm.
 - A dismissed potter's pieces stay in the plan. Accounts aren't deleted.
