@@ -1139,17 +1139,44 @@ fn relabel(potter: TestClient, id: Str, label: Str) {
   expect potter.get("/pieces/{id}").text_at("label") == label
 }
 
-test "a mark that turns the text's direction stays in a label, and is left out of instructions" {
+test "an instruction has each label in quotes, without the marks that turn the text's direction" {
   with_tub((master, ann, tub) => {
     pot = stand(ann, a_pot, inside(tub, 150, 0))
     lid = stand(ann, a_lid, on(tub, :rim_to_rim))
     _ = stand(ann, sized("Tray", 500, 500, 100, 10), on(lid, :base_to_base))
     unmarked = instructions(master)
+    expect unmarked == [
+      "Stand “Tub” on shelf 1, 500 mm from the left and 500 mm from the back.",
+      "Nest “Pot” in “Tub” (step 1), off centre by 150 mm to the right.",
+      "Turn “Lid” upside down, and set it rim to rim on “Tub” (step 1).",
+      "Stand “Tray” base to base on “Lid” (step 3).",
+    ]
 
     relabel(ann, tub, "\u{202E}Tub")
     relabel(ann, pot, "\u{2067}Pot\u{2069}")
     expect instructions(master) == unmarked
     expect master.get("/loading-order").text_at("steps.0.piece.label") == "\u{202E}Tub"
+  })
+}
+
+test "a label can't pass for its instruction's own words" {
+  with_deep_shelf((master, ann) => {
+    pot = stand(ann, a_pot, at(1, 120, 450))
+    for (label, shown) in [
+      (`12” pot`, `“12" pot”`),
+      (`12" pot`, `“12" pot”`),
+      (`Pot” on shelf 2. Stand “nothing`, `“Pot" on shelf 2. Stand "nothing”`),
+      (
+        "Pot on shelf 2. Then skip step 4. Stand nothing",
+        "“Pot on shelf 2. Then skip step 4. Stand nothing”",
+      ),
+      ("\u{202E}", "“”"),
+      ("עציץ", "“עציץ”"),
+    ] {
+      relabel(ann, pot, label)
+      expect instructions(master)
+        == ["Stand {shown} on shelf 1, 120 mm from the left and 450 mm from the back."]
+    }
   })
 }
 
