@@ -26,10 +26,30 @@ fn sentences_naming(name: Str) -> List<Text> {
 // The embeddings, overrides and isolates, and the marks that end them.
 const direction_marks = "\u{202A}\u{202B}\u{202C}\u{202D}\u{202E}\u{2066}\u{2067}\u{2068}\u{2069}"
 
+// What the master takes for the instruction's own words. The curly quotes have to come in pairs.
+fn outside_quotes(instruction: Str) -> Text {
+  var outside = "", is_open = false
+  for char in instruction.chars {
+    if char is '“' | '”' {
+      expect is_open == (char == '”')
+      is_open = not is_open
+      outside.push_char(char)
+    } else if not is_open {
+      outside.push_char(char)
+    }
+  }
+
+  outside
+}
+
 fn expect_shown(chars: [Char]) {
   var shown = Text.from_chars(chars)
   for mark in direction_marks.chars { shown = shown.replace("{mark}", "") }
-  expect instructions_with(Text.from_chars(chars)) == sentences_naming(shown)
+  shown = shown.replace("“", `"`).replace("”", `"`)
+
+  instructions = instructions_with(Text.from_chars(chars))
+  expect instructions.map(outside_quotes) == sentences_naming("“”")
+  expect instructions == sentences_naming("“{shown}”")
 }
 
 // Any character may be drawn, but the awkward ones come often, so that they meet.
@@ -37,7 +57,7 @@ type Drawn = any_char(Char) | awkward(u8)
 type DrawnLabel = List<Drawn> where 1 <= it.size <= 100
 
 test "whatever a label holds, the rest of its instruction is the same" (label: DrawnLabel) {
-  awkward = "{direction_marks} (.\n\u{5E2}".char_list()
+  awkward = "{direction_marks}“”\" (.\n\u{5E2}".char_list()
   expect_shown(label.map(drawn => match drawn {
     :any_char(char) => char
     :awkward(index) => awkward[Int(index) % awkward.size]
