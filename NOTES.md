@@ -24,6 +24,7 @@ These are the guesses that the owner should look at first.
 14. Nobody ever sees half a swap, even after a crash.
 15. After a swap, the spare has just the placement that the other piece had.
 16. Once a start has made a master's account, no earlier master still has a master's rights, even after a crash.
+17. Whatever a label holds, its instruction has one pair of curly quotes for each piece that it names, and the words outside them are the same.
 
 ## Other rules
 - A server holds one load. The next starts with a new data folder.

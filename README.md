@@ -66,6 +66,8 @@ Lengths are whole millimetres, up to 100,000, and weights are whole grams, up to
 
 A `label` has 1 to 100 characters. It gets 400 if it's all white space, or has a control character (U+0000 to U+001F, or U+007F to U+009F), U+2028 or U+2029. Any other is kept exactly as sent, and two pieces may share one.
 
+An `instruction` gives each label between “ and ”, as in `Nest “Pot” in “Tub” (step 1).` Either of those within the label is given there as a straight quote, and the marks that turn the text's direction (U+202A to U+202E, and U+2066 to U+2069) are left out.
+
 A planter's `rim_mm` and `base_mm` are outside diameters, and `limit_g` is the most that it may carry. A shelf's `gap_mm`, which is 0 if it's left out, is the air to leave between its stacks and over them. It has to be less than `headroom_mm`, or the shelf gets 400. `x_mm` and `y_mm` locate a stack's centre from the shelf's left and back edges. A piece on another has one of three joints:
 
 - `nested`: upright, on the floor of an upright planter. It may stick out, and may stand off centre.
@@ -140,7 +142,7 @@ The server checks the saved plan as it starts. If an older version left it unsaf
 - The proofs don't say that an edit is ever accepted, and they leave out calls that panic or run out of time.
 - Reading a request is only tested. That includes taking the right piece, version and offsets from it, and keeping the fields that a `PATCH` leaves out.
 - It's only tested that the name in `added_by` and `changed_by` is the caller's, for a swap or any other edit.
-- The loading order's `instruction` sentences are only tested, including the shelves, distances and step numbers in them. So is writing a reply as JSON, and that a swap's reply shows the spare.
+- The loading order's `instruction` sentences are only tested, including the shelves, distances and step numbers in them, and that no label can change the words outside its quotes. So is writing a reply as JSON, and that a swap's reply shows the spare.
 - Who counts as a potter is only tested: that a new account isn't one, and that only the master admits and dismisses them.
 - A piece's weight is counted on the piece that it's placed on, and on all that holds that up. It isn't counted on one that it only touches from the side.
 - The proofs take the libraries' word for storage, routing and who is signed in.

@@ -486,10 +486,10 @@ test "the master loads the kiln by following the order" {
     expect ann.get("/loading-order").status() == 403 and mark(ann, bottom).status() == 403
     order = master.get("/loading-order")
     expect List.filled_by(4, i => order.text_at("steps.{i}.instruction")) == [
-      "Stand Pot on shelf 1, 500 mm from the left and 500 mm from the back.",
-      "Nest Pot in Pot (step 1).",
-      "Turn Pot upside down, and set it rim to rim on Pot (step 1).",
-      "Stand Pot base to base on Pot (step 3).",
+      "Stand “Pot” on shelf 1, 500 mm from the left and 500 mm from the back.",
+      "Nest “Pot” in “Pot” (step 1).",
+      "Turn “Pot” upside down, and set it rim to rim on “Pot” (step 1).",
+      "Stand “Pot” base to base on “Pot” (step 3).",
     ]
 
     for i, id in [bottom, inner, cover, top] {
@@ -522,10 +522,10 @@ test "a step's words and JSON name the right pieces and numbers" {
 
     (order, plan) = (master.get("/loading-order"), ann.get("/plan"))
     expect List.filled_by(4, i => order.text_at("steps.{i}.instruction")) == [
-      "Stand Urn on shelf 7, 600 mm from the left and 400 mm from the back.",
-      "Turn Lid upside down, and set it rim to rim on Urn (step 1).",
-      "Stand Tub base to base on Lid (step 2).",
-      "Nest Cup in Tub (step 3).",
+      "Stand “Urn” on shelf 7, 600 mm from the left and 400 mm from the back.",
+      "Turn “Lid” upside down, and set it rim to rim on “Urn” (step 1).",
+      "Stand “Tub” base to base on “Lid” (step 2).",
+      "Nest “Cup” in “Tub” (step 3).",
     ]
 
     for i in 0..4 {
@@ -706,7 +706,7 @@ test "a placement and its instruction show the offsets, and outlast a crash" {
     start([])
     order = master.get("/loading-order")
     expect order.json_at("steps.1.piece") == placed.json_at("piece")
-    expect order.text_at("steps.1.instruction") == "Nest Pot in Tub (step 1){words}."
+    expect order.text_at("steps.1.instruction") == "Nest “Pot” in “Tub” (step 1){words}."
   })
 }
 
@@ -754,9 +754,9 @@ test "several pots stand in one tub, and are loaded from the back and from the l
     expect List.filled_by(6, i => order.text_at("steps.{i}.piece.id"))
       == [tub, pots[3], pots[1], pots[0], pots[2], fifth]
     expect List.filled_by(3, i => order.text_at("steps.{i + 1}.instruction")) == [
-      "Nest Pot in Tub (step 1), off centre by 150 mm to the left and 150 mm to the back.",
-      "Nest Pot in Tub (step 1).",
-      "Nest Pot in Tub (step 1), off centre by 150 mm to the right.",
+      "Nest “Pot” in “Tub” (step 1), off centre by 150 mm to the left and 150 mm to the back.",
+      "Nest “Pot” in “Tub” (step 1).",
+      "Nest “Pot” in “Tub” (step 1), off centre by 150 mm to the right.",
     ]
   })
 }
@@ -943,7 +943,7 @@ test "a spare takes over a tub's spot, its pots and its lid" {
     expect ann.get("/pieces/{pot}").json_at("placement") == json.encode(inside(vat, 150, 0))
     expect ann.get("/plan").int_at("shelves.0.carried_g") == 34_100
     expect master.get("/loading-order").text_at("steps.2.instruction")
-      == "Nest Pot in Vat (step 1), off centre by 150 mm to the right."
+      == "Nest “Pot” in “Vat” (step 1), off centre by 150 mm to the right."
 
     out = ann.get("/pieces/{tub}")
     expect record(ann, tub) == "unplaced 3 ann bob" and not out.contains("placement")
@@ -974,7 +974,7 @@ test "a spare takes over from a cover, upside down" {
     expect position(ann, hood)[2..] == [300, 450] and position(ann, tray)[2..] == [450, 550]
     order = master.get("/loading-order")
     expect order.int_at("steps.size") == 4
-    expect order.text_at("steps.3.instruction") == "Stand Tray base to base on Hood (step 3)."
+    expect order.text_at("steps.3.instruction") == "Stand “Tray” base to base on “Hood” (step 3)."
   })
 }
 

@@ -139,13 +139,13 @@ pub fn of_loading_order(plan: Plan) -> OrderView {
 
 fn instruction(plan: Plan, steps: [Step], step: Step) -> Text {
   piece = plan.pieces[step.id]
-  label = in_instruction(piece.details.label)
+  label = quoted(piece.details.label)
   Spot { shelf, x_mm, y_mm } = step.spot
   below = step.support
     else return "Stand {label} on shelf {shelf}, {x_mm} mm from the left and {y_mm} mm from the back."
 
   some(:piece(seat)) = piece.placement() else panic("a step with a support is placed on it")
-  support = "{in_instruction(plan.pieces[steps[below].id].details.label)} (step {below + 1})"
+  support = "{quoted(plan.pieces[steps[below].id].details.label)} (step {below + 1})"
   match seat.joint {
     :nested => "Nest {label} in {support}{off_centre(seat)}."
     :rim_to_rim => "Turn {label} upside down, and set it rim to rim on {support}."
@@ -153,11 +153,19 @@ fn instruction(plan: Plan, steps: [Step], step: Step) -> Text {
   }
 }
 
-// Leaves out the marks that could turn the direction of the rest of the sentence.
-fn in_instruction(label: Str) -> Text {
-  Text.from_chars(
-    label.char_list().filter(char => Int(char) is not (0x202A..=0x202E | 0x2066..=0x2069))
-  )
+// A label as an instruction gives it. Nothing in it can end its quotes, or turn the direction of
+// the rest of the sentence.
+fn quoted(label: Str) -> Text {
+  var shown = "“"
+  for char in label.chars {
+    match char {
+      '\u{202A}'..='\u{202E}' | '\u{2066}'..='\u{2069}' => {}
+      '“' | '”' => shown.push('"')
+      else => shown.push_char(char)
+    }
+  }
+
+  shown + "”"
 }
 
 // Returns "" for a piece that's centred.
