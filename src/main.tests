@@ -1329,6 +1329,22 @@ test "whatever fails as a new master is made, there's just one master afterwards
   })
 }
 
+// ## Names
+
+fn try_join(name: Str) -> Reply {
+  anonymous()
+    .post("/join", json.object().put("name", name).put("password", "a long password").finish())
+}
+
+test "nobody joins as \"an upgrade\", though a name that's only like another is free" {
+  with_server(() => {
+    for name in ["an upgrade", "An UPGRADE"] { expect refusal(try_join(name)) == "taken" }
+    expect log_in_master().get("/members").int_at("members.size") == 1
+
+    for name in ["an upgrader", "Мира", "m\u{456}ra"] { expect try_join(name).status() == 200 }
+  })
+}
+
 // ## Several callers, faults and outsiders
 
 // `simulate(only: [])` has no faults, and just tries other orders of the server's tasks.
