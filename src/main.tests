@@ -1345,6 +1345,21 @@ test "nobody joins as \"an upgrade\", though a name that's only like another is 
   })
 }
 
+test "the name that the server signs with is taken, just as a member's is, in any mix of cases" (
+  capitals: [Bool; 32],
+) {
+  with_server(() => {
+    var name = ""
+    for at, byte in upgrader.bytes {
+      name.push_char(Char(if capitals[at] { byte.upper_ascii() } else { byte.lower_ascii() }))
+    }
+
+    refused = try_join(name)
+    expect refusal(refused) == "taken" and refused.body == try_join("mira").body
+    expect try_login(name, "a long password").status() == 401
+  })
+}
+
 // ## Several callers, faults and outsiders
 
 // `simulate(only: [])` has no faults, and just tries other orders of the server's tasks.

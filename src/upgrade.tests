@@ -6,7 +6,7 @@ import server/http { Anyone, NoLimit, Request, Response, SignedIn }
 import server/members
 import server/rules
 import server/saved_state
-import server/scenarios { TestClient, anonymous, as_user, kill, run_command, start }
+import server/scenarios { Reply, TestClient, anonymous, as_user, kill, run_command, start }
 import server/store
 import server/verbs { Verbs }
 import ./accounts
@@ -287,10 +287,12 @@ fn with_older_masters(names: [Str], scene: fn()) {
   )
 }
 
-fn role_of(name: Str) -> Int {
-  login = json.object().put("name", name).put("password", "one password").finish()
-  anonymous().post("/login", login).int_at("role")
+fn log_in(name: Str) -> Reply {
+  anonymous()
+    .post("/login", json.object().put("name", name).put("password", "one password").finish())
 }
+
+fn role_of(name: Str) -> Int { log_in(name).int_at("role") }
 
 test "several saved masters stay until a start makes a new one, which dismisses them all" {
   earlier = ["mira", "nadia", "bo@example.com"]
@@ -299,6 +301,16 @@ test "several saved masters stay until a start makes a new one, which dismisses 
     expect earlier.all(name => role_of(name) == 2)
     start(["MASTER_NAME=olga"])
     expect earlier.all(name => role_of(name) == 0) and role_of("olga") == 2
+  })
+}
+
+test "a saved account that's named \"an upgrade\" stays, and can be admitted" {
+  with_older_masters(["an upgrade"], () => {
+    start(["MASTER_NAME=mira"])
+    master = as_user("mira").with_login(log_in("mira"))
+    expect master.put("/potters/{master.get("/members").text_at("members.0.id")}", "").status()
+      == 204
+    expect role_of("an upgrade") == 1
   })
 }
 
