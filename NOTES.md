@@ -3,6 +3,7 @@
 ## Open questions
 These are the guesses that the owner should look at first.
 
+- **May `MASTER_NAME` be "an upgrade"?** Yes, as before, since only joining under that name is refused, and whoever sets it runs the server. That master's edits would look like the mending's.
 - **What if something that stood in or on a swapped piece doesn't fit the spare?** The swap is refused with `does_not_fit`, since the ticket has all of it standing on the spare afterwards. The potter can move or unplace that piece, and swap again. The other choice is to swap anyway and send it to the unplaced list, as a corrected measurement does.
 - **Can a loaded piece be swapped?** No, not even by the master, because of rule 5. It gets `is_loaded`, so the master first takes its mark back.
 - **Do the pieces directly in or on a swapped piece get a new version?** Yes, in the name of whoever swapped it, since their `placement` now names another piece. So someone who saw them before the swap has to look again.

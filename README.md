@@ -64,6 +64,8 @@ Lengths are whole millimetres, up to 100,000, and weights are whole grams, up to
 | `GET /members?from=` | master | The accounts, 200 at a time. Pass a page's `next` as `from` |
 | `PUT`, `DELETE /potters/:id` | master | Admits or dismisses a member |
 
+Joining gets 409 `taken` if the name has an account or is "an upgrade", in any mix of capitals and small letters. That's the name in `changed_by` when the server mends a plan at its start, though an account that already has it stays. **Names that only look alike are different accounts,** such as "mira" and the same with a Cyrillic і. So the master should admit people by the `id` that they give her, which is in the reply when they join or log in, and not by a name in `GET /members`.
+
 A `label` has 1 to 100 characters. It gets 400 if it's all white space, or has a control character (U+0000 to U+001F, or U+007F to U+009F), U+2028 or U+2029. Any other is kept exactly as sent, and two pieces may share one.
 
 An `instruction` gives each label between “ and ”, as in `Nest “Pot” in “Tub” (step 1).` Either of those within the label is given there as a straight quote, and the marks that turn the text's direction (U+202A to U+202E, and U+2066 to U+2069) are left out.
@@ -143,7 +145,7 @@ The server checks the saved plan as it starts. If an older version left it unsaf
 - Reading a request is only tested. That includes taking the right piece, version and offsets from it, and keeping the fields that a `PATCH` leaves out.
 - It's only tested that the name in `added_by` and `changed_by` is the caller's, for a swap or any other edit.
 - The loading order's `instruction` sentences are only tested, including the shelves, distances and step numbers in them, and that no label can change the words outside its quotes. So is writing a reply as JSON, and that a swap's reply shows the spare.
-- Who counts as a potter is only tested: that a new account isn't one, and that only the master admits and dismisses them.
+- Who counts as a potter is only tested: that a new account isn't one, and that only the master admits and dismisses them. So is that nobody can join as "an upgrade".
 - A piece's weight is counted on the piece that it's placed on, and on all that holds that up. It isn't counted on one that it only touches from the side.
 - The proofs take the libraries' word for storage, routing and who is signed in.
 

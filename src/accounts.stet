@@ -1,4 +1,5 @@
 // Signing up, logging in, who the kiln master is, and their choice of who may work on the plan.
+import error
 import json { Json }
 import settings
 import server/http { Anyone, NoLimit, Request, Response, SignedIn }
@@ -6,7 +7,7 @@ import server/members
 import server/saved_state { Draft }
 import server/verbs { Verbs }
 import ./access { Master, master_role, potter_role, visitor_role }
-import ./state { database }
+import ./state { database, upgrader }
 
 pub fn add_routes(edit router: http.Router<Text>) {
   router.write("POST /logout", log_out)
@@ -23,7 +24,14 @@ pub fn add_routes(edit router: http.Router<Text>) {
 
 // server/members limits the rate of these two itself.
 fn join(_: Anyone<NoLimit>, request: Request) -> Response {
-  members.sign_up_by_name(request, database)
+  members.sign_up_and_log_in(request, members.login_in(request, "name"), database, (_, member) => {
+    // A piece shows who changed it by name, so this member would pass for the server.
+    if member.name.equals_no_case_ascii(upgrader) {
+      fail error.conflict("that's already taken", code: "taken")
+    }
+
+    member.to_member().to_response()
+  })
 }
 
 fn log_in(_: Anyone<NoLimit>, request: Request) -> Response {
