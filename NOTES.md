@@ -51,7 +51,7 @@ These are the guesses that the owner should look at first.
 - A swap gives no new version to the pieces that are further up the stack, and doesn't change the `last_placement` of any other piece in the unplaced list.
 - The loading order goes by shelf number, then from back to front, then from left to right, a whole stack at a time. The pieces in one planter go in the same way, by their centres, each with all that it holds up, and then come its covers.
 - The master may load shelves, stacks and the neighbours in a planter in any order. Within a stack, a support goes first, and a cover goes after all that it shuts in. A piece can be planned beside a loaded one, but not for the inside of a pair whose cover is loaded.
-- Shelves are within reach at any time, so a piece can be planned for shelf 1 after shelf 2 is loaded.
+- A piece can be planned for shelf 1 after shelf 2 is loaded, whether or not a hand could still get it in.
 - The kiln master can take a loaded mark back, from the top down. Nobody else can.
 - A loaded piece's label and measurements are fixed along with its position. Its shelf can't be removed, and can be changed only so that everything still fits.
 - If a plan that an older version saved has a cover marked ahead of something that it shuts in, that piece goes to the unplaced list as the server starts. It shows as `lost_support`, changed by "an upgrade".

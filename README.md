@@ -68,8 +68,6 @@ Joining gets 409 `taken` if the name has an account or is "an upgrade", in any m
 
 A `label` has 1 to 100 characters. It gets 400 if it's all white space, or has a control character (U+0000 to U+001F, or U+007F to U+009F), U+2028 or U+2029. Any other is kept exactly as sent, and two pieces may share one.
 
-An `instruction` gives each label between “ and ”, as in `Nest “Pot” in “Tub” (step 1).` Either of those within the label is given there as a straight quote, and the marks that turn the text's direction (U+202A to U+202E, and U+2066 to U+2069) are left out.
-
 A planter's `rim_mm` and `base_mm` are outside diameters, and `limit_g` is the most that it may carry. A shelf's `gap_mm`, which is 0 if it's left out, is the air to leave between its stacks and over them. It has to be less than `headroom_mm`, or the shelf gets 400. `x_mm` and `y_mm` locate a stack's centre from the shelf's left and back edges. A piece on another has one of three joints:
 
 - `nested`: upright, on the floor of an upright planter. It may stick out, and may stand off centre.
@@ -96,6 +94,10 @@ The spare takes over the piece's placement, and all that stood in or on the piec
 6. `is_loaded`, if the piece is marked as loaded.
 7. `does_not_fit`, if the spare doesn't fit its support, or something that it would take over doesn't fit the spare.
 8. Any edit's other reasons, such as `collision` or `overloaded`.
+
+**Loading** has a limit: nothing checks that there's room to get a piece in under another shelf, since the plan doesn't say which shelf is over which. So a pot can be planned for a loaded tub that has only 15 mm over its rim. The master can then unplace that piece, or unload what's in the way.
+
+An `instruction` gives each label between “ and ”, as in `Nest “Pot” in “Tub” (step 1).` Either of those within the label is given there as a straight quote, and the marks that turn the text's direction (U+202A to U+202E, and U+2066 to U+2069) are left out.
 
 **Edits merge** as long as they're of different pieces and the plan stays safe. `version` is the version of the piece that you last saw, and if it has changed since, you get 409 `out_of_date`. Send an `idempotency-key` header to make a retry safe.
 

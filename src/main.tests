@@ -623,12 +623,14 @@ const a_tub = sized("Tub", 900, 700, 500, 20)
 const a_pot = sized("Pot", 150, 100, 140, 8)
 const a_dish = sized("Dish", 400, 380, 60, 10)
 
+const deep_shelf =
+  `{"width_mm":2000,"depth_mm":1200,"headroom_mm":1200,"limit_g":500000,"gap_mm":15}`
+
 // The scene gets the master and a potter.
 fn with_deep_shelf(scene: fn(TestClient, TestClient)) {
   with_server(() => {
     master = log_in_master()
-    deep = `{"width_mm":2000,"depth_mm":1200,"headroom_mm":1200,"limit_g":500000,"gap_mm":15}`
-    expect master.put("/shelves/1", deep).status() == 200
+    expect master.put("/shelves/1", deep_shelf).status() == 200
     scene(master, admit(master, "ann"))
   })
 }
@@ -731,6 +733,23 @@ test "a piece that reaches past its planter's rim stays over the shelf, and away
     expect move(ann, vase, inside(dish, 50, 0)) == "ok"
     expect move(ann, vase, inside(dish, -51, 0)) == "overhangs"
     expect move(ann, vase, inside(dish, 51, 0)) == "collision"
+  })
+}
+
+test "a pot may be planned for a loaded tub, however little room there is to get it in" {
+  with_deep_shelf((master, ann) => {
+    tubs = [(1, 515), (2, 1_200)].map(((number, headroom_mm)) => {
+      body = deep_shelf.replace(`"headroom_mm":1200`, "\"headroom_mm\":{headroom_mm}")
+      expect master.put("/shelves/{number}", body).status() == 200
+      stand(ann, a_tub, at(number, 500, 500))
+    })
+
+    for tub in tubs { expect mark(master, tub).status() == 200 }
+    pot = stand(ann, a_pot, on(tubs[0], :nested))
+
+    // These are the master's two ways out.
+    expect master.delete("/pieces/{pot}/placement?version=2").status() == 200
+    expect master.delete("/pieces/{tubs[1]}/loaded?version=3").status() == 200
   })
 }
 
