@@ -4,9 +4,6 @@
 These are the guesses that the owner should look at first.
 
 - **May `MASTER_NAME` be "an upgrade"?** Yes, as before, since only joining under that name is refused, and whoever sets it runs the server. That master's edits would look like the mending's.
-- **What if something that stood in or on a swapped piece doesn't fit the spare?** The swap is refused with `does_not_fit`, since the ticket has all of it standing on the spare afterwards. The potter can move or unplace that piece, and swap again. The other choice is to swap anyway and send it to the unplaced list, as a corrected measurement does.
-- **Can a loaded piece be swapped?** No, not even by the master, because of rule 5. It gets `is_loaded`, so the master first takes its mark back.
-- **Do the pieces directly in or on a swapped piece get a new version?** Yes, in the name of whoever swapped it, since their `placement` now names another piece. So someone who saw them before the swap has to look again.
 
 ## Rules that must always hold
 1. No planter carries more than its limit, counting everything in it and above it. Nor does a shelf.
@@ -47,6 +44,9 @@ These are the guesses that the owner should look at first.
 - An edit that would leave less air gets 409 `too_close`, unless there's another reason to refuse it. The reply names the inner piece and then its cover. If several lack air, it names the first such cover in the loading order, and the first such piece under it.
 - A piece loses its support when its shelf is removed, when the piece under it is deleted, unplaced or turned over, or when either is remeasured so that they no longer fit. All that's on it or in it is unplaced too, piece by piece, and nothing returns by itself.
 - Losing its support gives a piece a new version, in the name of whoever caused it. Being carried along with a moved stack doesn't.
+- If something that stood in or on a swapped piece doesn't fit the spare, the swap is refused, and nothing goes to the unplaced list. The potter can move or unplace that piece, and swap again.
+- A loaded piece can't be swapped, even by the master, who first takes its mark back.
+- The pieces directly in or on a swapped piece get a new version, in the name of whoever swapped it. So someone who saw them before the swap has to look again.
 - A swap that passes its own five checks gets `is_loaded` if the piece is loaded, and then `does_not_fit` if the spare doesn't fit its support or something doesn't fit the spare. That reply names the first such piece in the loading order as it was, and then its support. After that, a swap is refused for the same reasons as any edit.
 - A swap gives no new version to the pieces that are further up the stack, and doesn't change the `last_placement` of any other piece in the unplaced list.
 - The loading order goes by shelf number, then from back to front, then from left to right, a whole stack at a time. The pieces in one planter go in the same way, by their centres, each with all that it holds up, and then come its covers.
