@@ -1,10 +1,5 @@
 # Notes
 
-## Open questions
-These are the guesses that the owner should look at first.
-
-- **May `MASTER_NAME` be "an upgrade"?** Yes, as before, since only joining under that name is refused, and whoever sets it runs the server. That master's edits would look like the mending's.
-
 ## Rules that must always hold
 1. No planter carries more than its limit, counting everything in it and above it. Nor does a shelf.
 2. Nothing floats. Every placed piece stands on a shelf, or on a placed piece that fits it.
@@ -62,3 +57,4 @@ These are the guesses that the owner should look at first.
 - A shelf that's already saved with a gap as large as its headroom, or larger, stays, and blocks no other edit. A piece that's placed on it gets `too_tall`, with room for 0 mm.
 - A dismissed potter's pieces stay in the plan. Accounts aren't deleted.
 - If a new master's account can't be made, as when the password is too short, nobody is dismissed. The log says why, and the server starts unless it has no accounts at all.
+- `MASTER_NAME` may be "an upgrade", though that master's edits then look like the mending's.
