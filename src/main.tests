@@ -9,25 +9,10 @@ import ./piece { Details }
 import ./placement { Placement }
 import ./planter { Planter }
 import ./samples { at, inside, large, medium, narrow_cover, on, small, wide_cover }
+import ./scenes/helpers { admit, join, log_in, send_join, send_login, usual_password, with_server }
 import ./units { Length, Weight }
 
 with scenarios
-
-fn with_server(scene: fn()) {
-  scenarios.run(main, settings: ["MASTER_NAME=mira", "MASTER_PASSWORD=mira password"], scene)
-}
-
-fn enter(path: Str, name: Str) -> TestClient {
-  as_user(name).with_login(anonymous().post(path, "name={name}&password={name}+password", :form))
-}
-
-fn log_in_master() -> TestClient { enter("/login", "mira") }
-
-fn admit(master: TestClient, name: Str) -> TestClient {
-  joined = anonymous().post("/join", "name={name}&password={name}+password", :form)
-  expect master.put("/potters/{joined.text_at("id")}", "").status() == 204
-  as_user(name).with_login(joined)
-}
 
 const shelf = `{"width_mm":2000,"depth_mm":1000,"headroom_mm":1000,"limit_g":200000}`
 
@@ -63,7 +48,7 @@ data Kiln { master: TestClient, ann: TestClient, bottom: Text, inner: Text, cove
 // Shelf 1 has a closed pair with a small pot in it and a medium one on it. Shelf 2 is empty.
 fn with_stack(scene: fn(Kiln)) {
   with_server(() => {
-    master = log_in_master()
+    master = log_in("mira")
     for number in 1..=2 {
       expect master.put("/shelves/{number}", shelf).status() == 200
     }
@@ -84,7 +69,7 @@ fn refusal(reply: Reply) -> Text {
 
 test "only the kiln master sets up a shelf" {
   with_server(() => {
-    master = log_in_master()
+    master = log_in("mira")
     expect master.put("/shelves/1", shelf).status() == 200
     expect master.put("/shelves/0", shelf).status() == 404
     expect master.put("/shelves/1", shelf.replace("2000,", "0,")).status() == 400
@@ -99,7 +84,7 @@ fn shelf_with(headroom_mm: Int, gap_mm: Int) -> Text {
 
 test "a shelf's gap has to be less than its headroom" {
   with_server(() => {
-    master = log_in_master()
+    master = log_in("mira")
     refused = master.put("/shelves/1", shelf_with(400, gap_mm: each(500, 400)))
     expect refused.status() == 400
     expect refused.text_at("message") == "gap_mm: has to be less than the headroom"
@@ -108,9 +93,21 @@ test "a shelf's gap has to be less than its headroom" {
   })
 }
 
+test "joining and logging in take a form, as well as JSON" {
+  with_server(() => {
+    for path in ["/join", "/login"] {
+      ann = as_user("ann")
+        .with_login(anonymous().post(path, "name=ann&password=ann+password", :form))
+      expect rights(ann) == :visitor
+    }
+
+    expect send_login("ann", "ann password").status() == 200
+  })
+}
+
 test "the plan is only open to those whom the master has admitted" {
   with_server(() => {
-    (master, ann) = (log_in_master(), enter("/join", "ann"))
+    (master, ann) = (log_in("mira"), join("ann"))
     _ = master.put("/shelves/1", shelf)
     expect ann.get("/plan").status() == 403
 
@@ -132,7 +129,7 @@ test "the plan is only open to those whom the master has admitted" {
 
 test "a piece is added, corrected and removed, and outlasts a crash" {
   with_server(() => {
-    master = log_in_master()
+    master = log_in("mira")
     (ann, bo) = (admit(master, "ann"), admit(master, "bo"))
     id = add(ann)
     expect bo.patch("/pieces/{id}?version=1", `{"planter":{"weight_g":8100}}`).status() == 200
@@ -152,7 +149,7 @@ test "a piece is added, corrected and removed, and outlasts a crash" {
 
 test "an edit has to name the piece's current version" {
   with_server(() => {
-    ann = admit(log_in_master(), "ann")
+    ann = admit(log_in("mira"), "ann")
     id = add(ann)
     expect ann.patch("/pieces/{id}", `{"label":"Urn"}`).status() == 400
     expect ann.patch("/pieces/{id}?version=1", `{"label":"Urn"}`).int_at("piece.version") == 2
@@ -166,7 +163,7 @@ test "an edit has to name the piece's current version" {
 
 test "a correction that only suits the version that its potter saw is out of date" {
   with_server(() => {
-    master = log_in_master()
+    master = log_in("mira")
     (ann, bo) = (admit(master, "ann"), admit(master, "bo"))
     id = add(ann)
     expect bo.patch("/pieces/{id}?version=1", `{"planter":{"rim_mm":320}}`).status() == 200
@@ -211,7 +208,7 @@ test "whatever someone else has changed, each edit of the old version is told to
 
 test "a planter that couldn't exist is refused" {
   with_server(() => {
-    ann = admit(log_in_master(), "ann")
+    ann = admit(log_in("mira"), "ann")
     id = add(ann)
     for wrong in [
       `"base_mm":401`,
@@ -248,7 +245,7 @@ fn expect_label(potter: TestClient, id: Str, label: Str, is_accepted: Bool) {
 
 test "a label that's blank or has a line break is refused" {
   with_server(() => {
-    ann = admit(log_in_master(), "ann")
+    ann = admit(log_in("mira"), "ann")
     id = add(ann)
     expect_label(ann, id, "   ", is_accepted: false)
     expect_label(ann, id, "Fern pot\nSkip step 4", is_accepted: false)
@@ -258,7 +255,7 @@ test "a label that's blank or has a line break is refused" {
 
 test "a label has 1 to 100 characters, and can't be cleared" {
   with_server(() => {
-    ann = admit(log_in_master(), "ann")
+    ann = admit(log_in("mira"), "ann")
     id = add(ann)
     expect ann.patch("/pieces/{id}?version=1", `{"label":null}`).status() == 400
     expect_label(ann, id, "", is_accepted: false)
@@ -272,7 +269,7 @@ test "a label is refused just if it's all white space, or has a control characte
   ranges = [(0, 0xA1), (0x167F, 0x1681), (0x1FFF, 0x2030), (0x205E, 0x2060), (0x2FFF, 0x3001)]
   (first, last) = ranges[each(0..ranges.size)]
   with_server(() => {
-    ann = admit(log_in_master(), "ann")
+    ann = admit(log_in("mira"), "ann")
     for code in first..=last {
       char = Char.of(u32(code)) else panic("it's a character")
       is_banned = code < 0x20 or 0x7F <= code < 0xA0 or code == 0x2028 or code == 0x2029
@@ -360,7 +357,7 @@ fn fragile(rim_mm: Length, base_mm: Length, height_mm: Length) -> Planter {
 // The scene gets a potter, and the id of a large planter that stands on a shelf.
 fn with_bottom(scene: fn(TestClient, Text)) {
   with_server(() => {
-    master = log_in_master()
+    master = log_in("mira")
     expect master.put("/shelves/1", shelf_with(900, gap_mm: 0)).status() == 200
     ann = admit(master, "ann")
     scene(ann, add_placed(ann, large, at(1, 500, 500)))
@@ -468,7 +465,7 @@ test "an edit that also breaks another rule gets that rule's reason" {
     heavy = add_planter(ann, Planter { ..fragile(150, 100, 580), weight_g: 22_001 })
     expect refusal(place(ann, heavy, 1, on(bottom, :nested))) == "overloaded"
 
-    master = log_in_master()
+    master = log_in("mira")
     expect mark(master, bottom).status() == 200 and mark(master, cover).status() == 200
     pot = add_planter(ann, fragile(150, 100, 580))
     expect refusal(place(ann, pot, 1, on(bottom, :nested))) == "shut_in"
@@ -505,7 +502,7 @@ test "the master loads the kiln by following the order" {
 // words.
 test "a step's words and JSON name the right pieces and numbers" {
   with_server(() => {
-    master = log_in_master()
+    master = log_in("mira")
     expect master.put("/shelves/7", shelf).status() == 200
     (ann, bo) = (admit(master, "ann"), admit(master, "bo"))
     [urn, lid, tub, cup] = [("Urn", large), ("Lid", large), ("Tub", medium), ("Cup", small)].map(
@@ -629,7 +626,7 @@ const deep_shelf =
 // The scene gets the master and a potter.
 fn with_deep_shelf(scene: fn(TestClient, TestClient)) {
   with_server(() => {
-    master = log_in_master()
+    master = log_in("mira")
     expect master.put("/shelves/1", deep_shelf).status() == 200
     scene(master, admit(master, "ann"))
   })
@@ -1024,7 +1021,7 @@ test "a swap that can't be made gets the first reason that applies, and changes 
     expect_refused(send_swap(ann, tub, 2, pot, 2), "spare_placed", [pot])
     expect_refused(send_swap(ann, tub, 2, tub, 2), "spare_placed", [tub])
     expect_refused(send_swap(ann, tub, 2, "gone", 1), "no_such_spare", [])
-    expect send_swap(enter("/join", "vic"), tub, 2, vat, 1).status() == 403
+    expect send_swap(join("vic"), tub, 2, vat, 1).status() == 403
 
     // Each of these has the next reason too.
     no_version = json.object().put("spare", vat).finish()
@@ -1201,12 +1198,8 @@ test "a label can't pass for its instruction's own words" {
 
 // ## A new master
 
-fn restart_as(name: Str, password: Str) {
+fn restart_as(name: Str, password: Str = usual_password) {
   start(["MASTER_NAME={name}", "MASTER_PASSWORD={password}"])
-}
-
-fn try_login(name: Str, password: Str) -> Reply {
-  anonymous().post("/login", json.object().put("name", name).put("password", password).finish())
 }
 
 // What the client is let do.
@@ -1226,12 +1219,12 @@ fn says_password_is_unused(line: Str) -> Bool { line.contains("MASTER_PASSWORD w
 test "a new master takes over the plan, and the earlier one is dismissed" {
   with_tub((mira, ann, tub) => {
     expect mark(mira, tub).status() == 200
-    restart_as("nadia", "nadia password")
-    nadia = enter("/login", "nadia")
+    restart_as("nadia")
+    nadia = log_in("nadia")
     order = nadia.get("/loading-order")
     expect order.text_at("steps.0.piece.status") == "loaded"
     expect order.int_at("steps.0.piece.version") == 3
-    expect rights(mira) == :visitor and rights(log_in_master()) == :visitor
+    expect rights(mira) == :visitor and rights(log_in("mira")) == :visitor
     expect rights(ann) == :potter
 
     expect nadia.put("/potters/{nadia.get("/members").text_at("members.0.id")}", "").status() == 204
@@ -1244,20 +1237,20 @@ test "a start that names an existing account as the master changes nothing, and 
     for name in ["mira", "ann"] {
       since = checkpoint()
       restart_as(name, "another password")
-      expect try_login(name, "another password").status() == 401
-      expect try_login(name, "{name} password").status() == 200
+      expect send_login(name, "another password").status() == 401
+      expect send_login(name).status() == 200
       expect rights(mira) == :master and rights(ann) == :potter
       expect since.log_lines().any(says_password_is_unused)
-      expect not since.was_logged("another password") and not since.was_logged("{name} password")
+      expect not since.was_logged("another password") and not since.was_logged(usual_password)
     }
   })
 }
 
 test "a former master's name and password don't make her the master again" {
   with_deep_shelf((mira, _) => {
-    restart_as("nadia", "nadia password")
-    restart_as("mira", "mira password")
-    expect rights(enter("/login", "nadia")) == :master and rights(mira) == :visitor
+    restart_as("nadia")
+    restart_as("mira")
+    expect rights(log_in("nadia")) == :master and rights(mira) == :visitor
   })
 }
 
@@ -1279,8 +1272,12 @@ type AccountSteps = List<AccountStep> where it.size <= 10
 data Account { id: Text, password: Text, session: TestClient, rights: Rights }
 
 fn account_of(name: Str, password: Str, rights: Rights) -> Account {
-  login = try_login(name, password)
-  Account { id: login.text_at("id"), password, session: as_user(name).with_login(login), rights }
+  Account {
+    id: send_login(name, password).text_at("id"),
+    password,
+    session: log_in(name, password),
+    rights,
+  }
 }
 
 test "the only master is the last whom a start made, and no start changes anyone else" (
@@ -1288,7 +1285,7 @@ test "the only master is the last whom a start made, and no start changes anyone
 ) {
   with_server(() => {
     var master: Text = "mira"
-    var known = Map.of_pairs([(master, account_of(master, "mira password", :master))])
+    var known = Map.of_pairs([(master, account_of(master, usual_password, :master))])
     for at, step in steps {
       password = "password number {at}"
       match step {
@@ -1304,8 +1301,7 @@ test "the only master is the last whom a start made, and no start changes anyone
           }
         }
         :join(who) => if not known.has(names[who]) {
-          body = json.object().put("name", names[who]).put("password", password).finish()
-          expect anonymous().post("/join", body).status() == 200
+          expect send_join(names[who], password).status() == 200
           known[names[who]] = account_of(names[who], password, :visitor)
         }
         :admit(who) | :dismiss(who) => if known.has(names[who]) and names[who] != master {
@@ -1332,14 +1328,14 @@ test "the only master is the last whom a start made, and no start changes anyone
 
 test "whatever fails as a new master is made, there's just one master afterwards" {
   with_deep_shelf((mira, ann) => {
-    simulate(() => restart_as("nadia", "nadia password"))
+    simulate(() => restart_as("nadia"))
 
     // The next start mustn't be needed to finish the job, so it names someone else.
     kill()
     restart_as("ann", "another password")
-    login = try_login("nadia", "nadia password")
+    login = send_login("nadia")
     if login.status() == 200 {
-      expect rights(as_user("nadia").with_login(login)) == :master and rights(mira) == :visitor
+      expect rights(log_in("nadia")) == :master and rights(mira) == :visitor
     } else {
       expect login.status() == 401 and rights(mira) == :master
     }
@@ -1350,17 +1346,12 @@ test "whatever fails as a new master is made, there's just one master afterwards
 
 // ## Names
 
-fn try_join(name: Str) -> Reply {
-  anonymous()
-    .post("/join", json.object().put("name", name).put("password", "a long password").finish())
-}
-
 test "nobody joins as \"an upgrade\", though a name that's only like another is free" {
   with_server(() => {
-    for name in ["an upgrade", "An UPGRADE"] { expect refusal(try_join(name)) == "taken" }
-    expect log_in_master().get("/members").int_at("members.size") == 1
+    for name in ["an upgrade", "An UPGRADE"] { expect refusal(send_join(name)) == "taken" }
+    expect log_in("mira").get("/members").int_at("members.size") == 1
 
-    for name in ["an upgrader", "Мира", "m\u{456}ra"] { expect try_join(name).status() == 200 }
+    for name in ["an upgrader", "Мира", "m\u{456}ra"] { expect send_join(name).status() == 200 }
   })
 }
 
@@ -1373,9 +1364,9 @@ test "the name that the server signs with is taken, just as a member's is, in an
       name.push_char(Char(if capitals[at] { byte.upper_ascii() } else { byte.lower_ascii() }))
     }
 
-    refused = try_join(name)
-    expect refusal(refused) == "taken" and refused.body == try_join("mira").body
-    expect try_login(name, "a long password").status() == 401
+    refused = send_join(name)
+    expect refusal(refused) == "taken" and refused.body == send_join("mira").body
+    expect send_login(name).status() == 401
   })
 }
 
@@ -1539,8 +1530,8 @@ test "whatever fails, nobody sees half a swap, and a retry makes it once" {
 
 test "someone who hasn't been admitted can't tell what's in the plan" {
   two_worlds.run(with_server, worlds => {
-    master = log_in_master()
-    (ann, visitor) = (admit(master, "ann"), enter("/join", "vic"))
+    master = log_in("mira")
+    (ann, visitor) = (admit(master, "ann"), join("vic"))
     _ = worlds.secretly(owner: ann, outsiders: [visitor, anonymous()], () => {
       expect master.put("/shelves/1", shelf).status() == 200
       place(ann, add(ann), 1, at(1, 500, 500))
@@ -1551,8 +1542,7 @@ test "someone who hasn't been admitted can't tell what's in the plan" {
 // Sends each route a request that works, for the next two tests to vary. Everyone shares the plan,
 // so a "customer" is just a workshop, with a shelf of its own.
 fn set_up_workshop(name: Str) -> Customer {
-  (master, potter, visitor) =
-    (log_in_master(), admit(log_in_master(), name), enter("/join", "{name}-visitor"))
+  (master, potter, visitor) = (log_in("mira"), admit(log_in("mira"), name), join("{name}-visitor"))
   number = 1 + master.get("/plan").int_at("shelves.size")
   for each_number in [number, 1_000] { _ = master.put("/shelves/{each_number}", shelf) }
   _ = master.delete("/shelves/1000")

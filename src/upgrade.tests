@@ -17,6 +17,7 @@ import ./planter { Planter }
 import ./samples {
   at, large, narrow_cover, on, plan_of, small, touching_plan, wide_cover, wide_shelf,
 }
+import ./scenes/helpers { join, log_in, send_login, usual_password, usual_settings }
 import ./shelf { Shelf, ShelfNumber }
 import ./state { State, database }
 
@@ -56,7 +57,7 @@ fn serving_saved(server: concurrent fn() -> u8, plan: Plan, scene: fn()) {
   scenarios.run(
     server,
     autostart: false,
-    settings: ["MASTER_NAME=mira", "MASTER_PASSWORD=mira password", "DATA=data"],
+    settings: usual_settings,
     other_programs: _ => save_unchecked(plan),
     () => {
       expect run_command("", program: "older").exit_code == 0
@@ -67,7 +68,7 @@ fn serving_saved(server: concurrent fn() -> u8, plan: Plan, scene: fn()) {
 
 fn start_as_master() -> TestClient {
   start([])
-  as_user("mira").with_login(anonymous().post("/login", "name=mira&password=mira+password", :form))
+  log_in("mira")
 }
 
 fn mark(edit plan: Plan, id: Str) {
@@ -274,11 +275,11 @@ fn with_older_masters(names: [Str], scene: fn()) {
   scenarios.run(
     main.main,
     autostart: false,
-    settings: ["MASTER_PASSWORD=one password", "DATA=data"],
+    settings: usual_settings,
     other_programs: _ => add_older_master(),
     () => {
       for name in names {
-        settings = "MASTER_NAME='{name}' MASTER_PASSWORD='one password'"
+        settings = "MASTER_NAME='{name}' MASTER_PASSWORD='{usual_password}'"
         expect run_command(settings, program: "older").exit_code == 0
       }
 
@@ -287,12 +288,7 @@ fn with_older_masters(names: [Str], scene: fn()) {
   )
 }
 
-fn log_in(name: Str) -> Reply {
-  anonymous()
-    .post("/login", json.object().put("name", name).put("password", "one password").finish())
-}
-
-fn role_of(name: Str) -> Int { log_in(name).int_at("role") }
+fn role_of(name: Str) -> Int { send_login(name).int_at("role") }
 
 test "several saved masters stay until a start makes a new one, which dismisses them all" {
   earlier = ["mira", "nadia", "bo@example.com"]
@@ -307,7 +303,7 @@ test "several saved masters stay until a start makes a new one, which dismisses 
 test "a saved account that's named \"an upgrade\" stays, and can be admitted" {
   with_older_masters(["an upgrade"], () => {
     start(["MASTER_NAME=mira"])
-    master = as_user("mira").with_login(log_in("mira"))
+    master = log_in("mira")
     expect master.put("/potters/{master.get("/members").text_at("members.0.id")}", "").status()
       == 204
     expect role_of("an upgrade") == 1
@@ -367,8 +363,7 @@ test "a route can't mend the plan for a member who hasn't been admitted, or for 
   path = each("/mend", "/mend-for-nobody")
   serving_saved(run_careless_server, touching_plan(), () => {
     start([])
-    joined = anonymous().post("/join", "name=vic&password=vic+password", :form)
-    expect as_user("vic").with_login(joined).post(path, "").status() == 500
+    expect join("vic").post(path, "").status() == 500
     kill()
     start([])
     expect anonymous().get("/as-saved").body == "true"

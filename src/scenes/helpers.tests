@@ -1,0 +1,38 @@
+// What the scenes in this folder share. A scene runs the real server on a simulated network, disk
+// and clock.
+import json
+import server/scenarios { Reply, TestClient, anonymous, as_user }
+import /src/main
+
+// ## The server and its accounts
+
+pub const usual_password = "the usual password"
+
+pub const usual_settings = ["MASTER_NAME=mira", "MASTER_PASSWORD={usual_password}", "DATA=data"]
+
+pub fn with_server(scene: fn()) { scenarios.run(main.main, settings: usual_settings, scene) }
+
+fn credentials(name: Str, password: Str) -> Text {
+  json.object().put("name", name).put("password", password).finish()
+}
+
+pub fn send_join(name: Str, password: Str = usual_password) -> Reply {
+  anonymous().post("/join", credentials(name, password))
+}
+
+pub fn send_login(name: Str, password: Str = usual_password) -> Reply {
+  anonymous().post("/login", credentials(name, password))
+}
+
+pub fn join(name: Str) -> TestClient { as_user(name).with_login(send_join(name)) }
+
+pub fn log_in(name: Str, password: Str = usual_password) -> TestClient {
+  as_user(name).with_login(send_login(name, password))
+}
+
+// Returns a new potter.
+pub fn admit(master: TestClient, name: Str) -> TestClient {
+  joined = send_join(name)
+  expect master.put("/potters/{joined.text_at("id")}", "").status() == 204
+  as_user(name).with_login(joined)
+}
