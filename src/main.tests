@@ -5,43 +5,19 @@ import server/access_test { Customer }
 import server/request_search
 import server/scenarios { Reply, TestClient, anonymous, as_user, checkpoint, kill, start }
 import server/two_worlds
-import ./piece { Details }
 import ./placement { Placement }
 import ./planter { Planter }
-import ./samples { at, inside, large, medium, narrow_cover, on, small, wide_cover }
-import ./scenes/helpers { admit, join, log_in, send_join, send_login, usual_password, with_server }
-import ./units { Length, Weight }
+import ./samples {
+  a_dish, a_foot, a_lid, a_pot, a_tray, a_tub, a_vat, sized, at, inside, large, medium,
+  narrow_cover, on, small, wide_cover,
+}
+import ./scenes/helpers {
+  add, place, stand, admit, join, log_in, send_join, send_login, usual_password, with_server,
+}
 
 with scenarios
 
 const shelf = `{"width_mm":2000,"depth_mm":1000,"headroom_mm":1000,"limit_g":200000}`
-
-const large_pot = """
-  \{"label":"Large pot","planter":\{"rim_mm":400,"base_mm":300,"height_mm":300,"wall_mm":10,
-  "weight_g":8000,"limit_g":20000}}
-  """
-
-// Returns the new piece's id.
-fn add(potter: TestClient, details: Str = large_pot) -> Text {
-  reply = potter.post("/pieces", details)
-  expect reply.status() == 201
-  reply.text_at("piece.id")
-}
-
-fn place(potter: TestClient, id: Str, version: Int, placement: Placement) -> Reply {
-  potter.put("/pieces/{id}/placement?version={version}", json.encode(placement))
-}
-
-fn add_planter(potter: TestClient, planter: Planter) -> Text {
-  add(potter, json.encode(Details { label: "Pot", planter }))
-}
-
-// The new piece is then at version 2.
-fn add_placed(potter: TestClient, planter: Planter, placement: Placement) -> Text {
-  id = add_planter(potter, planter)
-  expect place(potter, id, 1, placement).status() == 200
-  id
-}
 
 data Kiln { master: TestClient, ann: TestClient, bottom: Text, inner: Text, cover: Text, top: Text }
 
@@ -54,10 +30,10 @@ fn with_stack(scene: fn(Kiln)) {
     }
 
     ann = admit(master, "ann")
-    bottom = add_placed(ann, large, at(1, 500, 500))
-    cover = add_placed(ann, large, on(bottom, :rim_to_rim))
-    top = add_placed(ann, medium, on(cover, :base_to_base))
-    inner = add_placed(ann, small, on(bottom, :nested))
+    bottom = stand(ann, large, at(1, 500, 500))
+    cover = stand(ann, large, on(bottom, :rim_to_rim))
+    top = stand(ann, medium, on(cover, :base_to_base))
+    inner = stand(ann, small, on(bottom, :nested))
     scene(Kiln { master, ann, bottom, inner, cover, top })
   })
 }
@@ -131,7 +107,7 @@ test "a piece is added, corrected and removed, and outlasts a crash" {
   with_server(() => {
     master = log_in("mira")
     (ann, bo) = (admit(master, "ann"), admit(master, "bo"))
-    id = add(ann)
+    id = add(ann, large)
     expect bo.patch("/pieces/{id}?version=1", `{"planter":{"weight_g":8100}}`).status() == 200
 
     kill()
@@ -150,7 +126,7 @@ test "a piece is added, corrected and removed, and outlasts a crash" {
 test "an edit has to name the piece's current version" {
   with_server(() => {
     ann = admit(log_in("mira"), "ann")
-    id = add(ann)
+    id = add(ann, large)
     expect ann.patch("/pieces/{id}", `{"label":"Urn"}`).status() == 400
     expect ann.patch("/pieces/{id}?version=1", `{"label":"Urn"}`).int_at("piece.version") == 2
 
@@ -165,7 +141,7 @@ test "a correction that only suits the version that its potter saw is out of dat
   with_server(() => {
     master = log_in("mira")
     (ann, bo) = (admit(master, "ann"), admit(master, "bo"))
-    id = add(ann)
+    id = add(ann, large)
     expect bo.patch("/pieces/{id}?version=1", `{"planter":{"rim_mm":320}}`).status() == 200
     expect refusal(ann.patch("/pieces/{id}?version=1", `{"planter":{"base_mm":350}}`))
       == "out_of_date"
@@ -209,7 +185,7 @@ test "whatever someone else has changed, each edit of the old version is told to
 test "a planter that couldn't exist is refused" {
   with_server(() => {
     ann = admit(log_in("mira"), "ann")
-    id = add(ann)
+    id = add(ann, large)
     for wrong in [
       `"base_mm":401`,
       `"wall_mm":150`,
@@ -220,7 +196,9 @@ test "a planter that couldn't exist is refused" {
       expect ann.patch("/pieces/{id}?version=1", "\{\"planter\":\{{wrong}}}").status() == 400
     }
 
-    expect ann.post("/pieces", large_pot.replace("400", "299")).status() == 400
+    wider_at_its_base = `{"label":"Pot","planter":{"rim_mm":299,"base_mm":300,"height_mm":300,`
+      + `"wall_mm":10,"weight_g":8000,"limit_g":20000}}`
+    expect ann.post("/pieces", wider_at_its_base).status() == 400
   })
 }
 
@@ -246,7 +224,7 @@ fn expect_label(potter: TestClient, id: Str, label: Str, is_accepted: Bool) {
 test "a label that's blank or has a line break is refused" {
   with_server(() => {
     ann = admit(log_in("mira"), "ann")
-    id = add(ann)
+    id = add(ann, large)
     expect_label(ann, id, "   ", is_accepted: false)
     expect_label(ann, id, "Fern pot\nSkip step 4", is_accepted: false)
     expect_label(ann, id, " Töpfchen №7 ", is_accepted: true)
@@ -256,7 +234,7 @@ test "a label that's blank or has a line break is refused" {
 test "a label has 1 to 100 characters, and can't be cleared" {
   with_server(() => {
     ann = admit(log_in("mira"), "ann")
-    id = add(ann)
+    id = add(ann, large)
     expect ann.patch("/pieces/{id}?version=1", `{"label":null}`).status() == 400
     expect_label(ann, id, "", is_accepted: false)
     expect_label(ann, id, "ö".repeat(101), is_accepted: false)
@@ -274,8 +252,13 @@ test "a label is refused just if it's all white space, or has a control characte
       char = Char.of(u32(code)) else panic("it's a character")
       is_banned = code < 0x20 or 0x7F <= code < 0xA0 or code == 0x2028 or code == 0x2029
       is_white = code is 0x20 | 0xA0 | 0x1680 | 0x2000..=0x200A | 0x202F | 0x205F | 0x3000
-      expect_label(ann, add(ann), ["{char}Pot", "P{char}ot", "Pot{char}"][code % 3], not is_banned)
-      expect_label(ann, add(ann), "{char} {char}", not is_banned and not is_white)
+      expect_label(
+        ann,
+        add(ann, large),
+        ["{char}Pot", "P{char}ot", "Pot{char}"][code % 3],
+        not is_banned,
+      )
+      expect_label(ann, add(ann, large), "{char} {char}", not is_banned and not is_white)
     }
   })
 }
@@ -325,7 +308,7 @@ test "however a support goes, what was on it ends up in the unplaced list" {
 
 test "an edit that can't be made says why, and changes nothing" {
   with_stack(Kiln { master, ann, bottom, inner, cover, top } => {
-    (pot, spare) = (add_planter(ann, medium), add_planter(ann, large))
+    (pot, spare) = (add(ann, medium), add(ann, large))
     before = ann.get("/plan").body
     expect refusal(place(ann, pot, 1, at(3, 500, 500))) == "no_such_shelf"
     expect refusal(place(ann, pot, 1, on("gone", :nested))) == "no_such_support"
@@ -350,17 +333,13 @@ test "an edit that can't be made says why, and changes nothing" {
 
 // ## Air under a cover
 
-fn fragile(rim_mm: Length, base_mm: Length, height_mm: Length) -> Planter {
-  Planter { rim_mm, base_mm, height_mm, wall_mm: 10, weight_g: 1_000, limit_g: 0 }
-}
-
 // The scene gets a potter, and the id of a large planter that stands on a shelf.
 fn with_bottom(scene: fn(TestClient, Text)) {
   with_server(() => {
     master = log_in("mira")
     expect master.put("/shelves/1", shelf_with(900, gap_mm: 0)).status() == 200
     ann = admit(master, "ann")
-    scene(ann, add_placed(ann, large, at(1, 500, 500)))
+    scene(ann, stand(ann, large, at(1, 500, 500)))
   })
 }
 
@@ -372,8 +351,12 @@ fn expect_too_close(reply: Reply, inner: Str, cover: Str) {
 test "a cover's floor needs air over a nested pot" {
   height_mm = each(580, 576, 575, 581)  // The pot stands 10 mm up, and the floor is at 590 mm.
   with_bottom((ann, bottom) => {
-    pot = add_placed(ann, fragile(150, 100, height_mm), on(bottom, :nested))
-    cover = add_planter(ann, large)
+    pot = stand(
+      ann,
+      sized(150, 100, height_mm, 10, weight_g: 1_000, limit_g: 0),
+      on(bottom, :nested),
+    )
+    cover = add(ann, large)
     before = ann.get("/plan").body
     reply = place(ann, cover, 1, on(bottom, :rim_to_rim))
     if height_mm == 575 {
@@ -396,8 +379,8 @@ test "a cover's floor needs air over a nested pot" {
 test "a cover's rim needs air over a rim that's partly under it" {
   height_mm = each(290, 286, 285)
   with_bottom((ann, bottom) => {
-    pot = add_placed(ann, fragile(370, 270, height_mm), on(bottom, :nested))
-    cover = add_planter(ann, Planter { ..large, wall_mm: 20 })
+    pot = stand(ann, sized(370, 270, height_mm, 10, limit_g: 0), on(bottom, :nested))
+    cover = add(ann, Planter { ..large, wall_mm: 20 })
     reply = place(ann, cover, 1, on(bottom, :rim_to_rim))
     if height_mm == 285 {
       expect reply.status() == 200
@@ -409,13 +392,13 @@ test "a cover's rim needs air over a rim that's partly under it" {
 
 test "a piece can't be placed, moved or remeasured to within 5 mm of a cover's sloping wall" {
   with_bottom((ann, bottom) => {
-    cover = add_placed(ann, large, on(bottom, :rim_to_rim))
-    tall = add_planter(ann, fragile(340, 200, 406))
+    cover = stand(ann, large, on(bottom, :rim_to_rim))
+    tall = add(ann, sized(340, 200, 406, 10, limit_g: 0))
     expect_too_close(place(ann, tall, 1, on(bottom, :nested)), tall, cover)
     expect place(ann, tall, 1, at(1, 1_500, 500)).status() == 200
     expect_too_close(place(ann, tall, 2, on(bottom, :nested)), tall, cover)
 
-    pot = add_placed(ann, fragile(340, 200, 405), on(bottom, :nested))
+    pot = stand(ann, sized(340, 200, 405, 10, limit_g: 0), on(bottom, :nested))
     before = ann.get("/plan").body
     expect_too_close(remeasure(ann, pot, 2, "height_mm", 406), pot, cover)
     expect_too_close(remeasure(ann, cover, 2, "height_mm", 299), pot, cover)
@@ -426,8 +409,8 @@ test "a piece can't be placed, moved or remeasured to within 5 mm of a cover's s
 
 test "a cover's upright wall may touch a pot from the side" {
   with_bottom((ann, bottom) => {
-    _ = add_placed(ann, fragile(380, 200, 400), on(bottom, :nested))
-    cover = add_planter(ann, Planter { ..large, base_mm: 400 })
+    _ = stand(ann, sized(380, 200, 400, 10, limit_g: 0), on(bottom, :nested))
+    cover = add(ann, Planter { ..large, base_mm: 400 })
     expect place(ann, cover, 1, on(bottom, :rim_to_rim)).status() == 200
   })
 }
@@ -435,9 +418,9 @@ test "a cover's upright wall may touch a pot from the side" {
 test "a cover needs air over a pot that's nested in another" {
   height_mm = each(566, 565)
   with_bottom((ann, bottom) => {
-    pot = add_placed(ann, Planter { ..fragile(200, 150, 100), limit_g: 5_000 }, on(bottom, :nested))
-    second = add_placed(ann, fragile(100, 80, height_mm), on(pot, :nested))
-    cover = add_planter(ann, large)
+    pot = stand(ann, sized(200, 150, 100, 10, limit_g: 5_000), on(bottom, :nested))
+    second = stand(ann, sized(100, 80, height_mm, 10, limit_g: 0), on(pot, :nested))
+    cover = add(ann, large)
     reply = place(ann, cover, 1, on(bottom, :rim_to_rim))
     if height_mm == 565 {
       expect reply.status() == 200
@@ -449,25 +432,25 @@ test "a cover needs air over a pot that's nested in another" {
 
 test "a cover needs air over a narrower cover, and over what stands on that" {
   with_bottom((ann, bottom) => {
-    narrow = add_placed(ann, narrow_cover, on(bottom, :rim_to_rim))
-    wide = add_placed(ann, wide_cover, on(bottom, :rim_to_rim))
+    narrow = stand(ann, narrow_cover, on(bottom, :rim_to_rim))
+    wide = stand(ann, wide_cover, on(bottom, :rim_to_rim))
 
     // Their rims touch side by side, so the outer wall can't lean in at all.
     expect_too_close(remeasure(ann, wide, 2, "base_mm", 409), narrow, wide)
-    between = add_placed(ann, fragile(150, 100, 185), on(narrow, :base_to_base))
+    between = stand(ann, sized(150, 100, 185, 10, limit_g: 0), on(narrow, :base_to_base))
     expect_too_close(remeasure(ann, between, 2, "height_mm", 186), between, wide)
   })
 }
 
 test "an edit that also breaks another rule gets that rule's reason" {
   with_bottom((ann, bottom) => {
-    cover = add_placed(ann, large, on(bottom, :rim_to_rim))
-    heavy = add_planter(ann, Planter { ..fragile(150, 100, 580), weight_g: 22_001 })
+    cover = stand(ann, large, on(bottom, :rim_to_rim))
+    heavy = add(ann, sized(150, 100, 580, 10, weight_g: 22_001, limit_g: 0))
     expect refusal(place(ann, heavy, 1, on(bottom, :nested))) == "overloaded"
 
     master = log_in("mira")
     expect mark(master, bottom).status() == 200 and mark(master, cover).status() == 200
-    pot = add_planter(ann, fragile(150, 100, 580))
+    pot = add(ann, sized(150, 100, 580, 10, limit_g: 0))
     expect refusal(place(ann, pot, 1, on(bottom, :nested))) == "shut_in"
   })
 }
@@ -506,7 +489,7 @@ test "a step's words and JSON name the right pieces and numbers" {
     expect master.put("/shelves/7", shelf).status() == 200
     (ann, bo) = (admit(master, "ann"), admit(master, "bo"))
     [urn, lid, tub, cup] = [("Urn", large), ("Lid", large), ("Tub", medium), ("Cup", small)].map(
-      ((label, planter)) => add(ann, json.encode(Details { label, planter }))
+      ((label, planter)) => add(ann, planter, label)
     ) else panic("there are four")
     for (id, placement) in [
       (urn, at(7, 600, 400)),
@@ -544,7 +527,7 @@ test "a step's words and JSON name the right pieces and numbers" {
 
 test "a piece can't be marked before its support, after its cover, or from an old order" {
   with_stack(Kiln { master, ann, bottom, inner, cover, .. } => {
-    expect refusal(mark(master, add_planter(ann, small), 1)) == "not_placed"
+    expect refusal(mark(master, add(ann, small), 1)) == "not_placed"
     expect refusal(mark(master, inner)) == "out_of_order"
     expect place(ann, bottom, 2, at(2, 500, 500)).status() == 200
     expect refusal(mark(master, bottom)) == "out_of_date"
@@ -553,17 +536,17 @@ test "a piece can't be marked before its support, after its cover, or from an ol
 
     // Nor can anything be planned for the inside of a pair that's been closed.
     expect mark(master, inner).status() == 200 and mark(master, cover).status() == 200
-    tiny = add_planter(ann, Planter { ..small, rim_mm: 60, base_mm: 40 })
+    tiny = add(ann, Planter { ..small, rim_mm: 60, base_mm: 40 })
     expect refusal(place(ann, tiny, 1, on(inner, :nested))) == "shut_in"
   })
 }
 
 test "a cover that goes over another is marked after it, and after what stands on it" {
   with_stack(Kiln { master, ann, .. } => {
-    bottom = add_placed(ann, large, at(2, 500, 500))
-    narrow = add_placed(ann, narrow_cover, on(bottom, :rim_to_rim))
-    wide = add_placed(ann, wide_cover, on(bottom, :rim_to_rim))
-    between = add_placed(ann, small, on(narrow, :base_to_base))
+    bottom = stand(ann, large, at(2, 500, 500))
+    narrow = stand(ann, narrow_cover, on(bottom, :rim_to_rim))
+    wide = stand(ann, wide_cover, on(bottom, :rim_to_rim))
+    between = stand(ann, small, on(narrow, :base_to_base))
     for id in [bottom, narrow, between] {
       expect refusal(mark(master, wide)) == if id == bottom { "out_of_order" } else { "shut_in" }
       expect mark(master, id).status() == 200
@@ -602,24 +585,6 @@ test "a loaded piece is fixed until the master takes the mark back" {
 
 // ## Off centre
 
-fn sized(
-  label: Str,
-  rim_mm: Length,
-  base_mm: Length,
-  height_mm: Length,
-  wall_mm: Length,
-) -> Details {
-  weight_g = if label == "Tub" { 30_000 } else { 700 }
-  Details {
-    label,
-    planter: Planter { rim_mm, base_mm, height_mm, wall_mm, weight_g, limit_g: 60_000 },
-  }
-}
-
-const a_tub = sized("Tub", 900, 700, 500, 20)
-const a_pot = sized("Pot", 150, 100, 140, 8)
-const a_dish = sized("Dish", 400, 380, 60, 10)
-
 const deep_shelf =
   `{"width_mm":2000,"depth_mm":1200,"headroom_mm":1200,"limit_g":500000,"gap_mm":15}`
 
@@ -634,14 +599,9 @@ fn with_deep_shelf(scene: fn(TestClient, TestClient)) {
 
 // The scene also gets the id of a tub that stands there.
 fn with_tub(scene: fn(TestClient, TestClient, Text)) {
-  with_deep_shelf((master, ann) => scene(master, ann, stand(ann, a_tub, at(1, 500, 500))))
-}
-
-// The new piece is then at version 2.
-fn stand(potter: TestClient, details: Details, placement: Placement) -> Text {
-  id = add(potter, json.encode(details))
-  expect place(potter, id, 1, placement).status() == 200
-  id
+  with_deep_shelf(
+    (master, ann) => scene(master, ann, stand(ann, a_tub, at(1, 500, 500), label: "Tub"))
+  )
 }
 
 // Places a piece at whatever version it has. Returns "ok", or the reason for a refusal.
@@ -672,7 +632,7 @@ test "a nested pot may stand off centre, as far as its planter's wall" {
 test "an offset is a whole number within its range, and only goes with nesting" {
   field = each("dx_mm", "dy_mm")
   with_tub((_, ann, tub) => {
-    pot = add(ann, json.encode(a_pot))
+    pot = add(ann, a_pot)
     wrong = ["1.5", "100001", "-100001", "null", `"5"`].map(value => (on(tub, :nested), value))
     others = [on(tub, :rim_to_rim), on(tub, :base_to_base), at(1, 1_500, 500)]
     for (placement, value) in wrong + others.flat_map(other => [(other, "0"), (other, "5")]) {
@@ -696,7 +656,7 @@ test "a placement and its instruction show the offsets, and outlast a crash" {
     ),
   )
   with_tub((master, ann, tub) => {
-    pot = add(ann, json.encode(a_pot))
+    pot = add(ann, a_pot)
     centred = json.encode(on(tub, :nested))
     placed = ann.put("/pieces/{pot}/placement?version=1", centred.replace("}", "{given}}"))
     expect placed.json_at("piece.placement") == centred.replace("}", "{shown}}")
@@ -726,7 +686,7 @@ test "a piece that reaches past its planter's rim stays over the shelf, and away
   with_deep_shelf((_, ann) => {
     dish = stand(ann, a_dish, at(1, 200, 500))
     _ = stand(ann, a_dish, at(1, 615, 500))
-    vase = stand(ann, sized("Vase", 300, 100, 400, 5), inside(dish, -50, 0))
+    vase = stand(ann, sized(300, 100, 400, 5), inside(dish, -50, 0))
     expect move(ann, vase, inside(dish, 50, 0)) == "ok"
     expect move(ann, vase, inside(dish, -51, 0)) == "overhangs"
     expect move(ann, vase, inside(dish, 51, 0)) == "collision"
@@ -757,7 +717,7 @@ test "several pots stand in one tub, and are loaded from the back and from the l
     pots = [(150, 0), (0, 0), (0, 150), (-150, -150)].map(
       ((dx, dy)) => stand(ann, a_pot, inside(tub, dx, dy))
     )
-    fifth = add(ann, json.encode(a_pot))
+    fifth = add(ann, a_pot)
     refused = place(ann, fifth, 1, inside(tub, 149, 149))
     expect refusal(refused) == "collision"
     expect refused.json_at("pieces") == "[\"{pots[0]}\",\"{fifth}\"]"
@@ -781,7 +741,7 @@ test "what a pot holds up has to clear its neighbours from above, and the tub's 
   with_tub((_, ann, tub) => {
     _ = stand(ann, a_pot, inside(tub, 0, 0))
     second = stand(ann, a_pot, inside(tub, 209, 0))
-    flute = add(ann, json.encode(sized("Flute", 270, 60, 400, 5)))
+    flute = add(ann, sized(270, 60, 400, 5))
     expect move(ann, flute, on(second, :nested)) == "collision"
     expect move(ann, second, inside(tub, 210, 0)) == "ok"
     expect move(ann, flute, on(second, :nested)) == "ok"
@@ -792,8 +752,8 @@ test "what a pot holds up has to clear its neighbours from above, and the tub's 
 
 test "a lid needs air over each pot where it stands, and shuts them all in" {
   with_tub((master, ann, tub) => {
-    tall = stand(ann, sized("Tall", 150, 100, 580, 8), inside(tub, 250, 0))
-    lid = stand(ann, sized("Lid", 900, 500, 200, 20), on(tub, :rim_to_rim))
+    tall = stand(ann, sized(150, 100, 580, 8), inside(tub, 250, 0))
+    lid = stand(ann, a_lid, on(tub, :rim_to_rim))
     expect_too_close(remeasure(ann, tall, 2, "height_mm", 581), tall, lid)
     expect_too_close(place(ann, tall, 2, inside(tub, 251, 0)), tall, lid)
     expect refusal(remeasure(ann, tall, 2, "height_mm", 586)) == "collision"
@@ -802,7 +762,7 @@ test "a lid needs air over each pot where it stands, and shuts them all in" {
     pot = stand(ann, a_pot, inside(tub, -200, 0))
     expect refusal(mark(master, lid)) == "shut_in"
     expect mark(master, pot).status() == 200 and mark(master, lid).status() == 200
-    expect move(ann, add(ann, json.encode(a_pot)), inside(tub, 0, 0)) == "shut_in"
+    expect move(ann, add(ann, a_pot), inside(tub, 0, 0)) == "shut_in"
   })
 }
 
@@ -820,7 +780,7 @@ test "a tub carries all its pots, and only the one that no longer fits loses its
   with_tub((_, ann, tub) => {
     expect remeasure(ann, tub, 2, "limit_g", 1_400).status() == 200
     (middle, edge) = (stand(ann, a_pot, inside(tub, 0, 0)), stand(ann, a_pot, inside(tub, 284, 0)))
-    expect move(ann, add(ann, json.encode(a_pot)), inside(tub, -284, 0)) == "overloaded"
+    expect move(ann, add(ann, a_pot), inside(tub, -284, 0)) == "overloaded"
 
     expect remeasure(ann, tub, 3, "base_mm", 690).json_at("lost_support") == "[\"{edge}\"]"
     fallen = ann.get("/pieces/{edge}")
@@ -831,9 +791,6 @@ test "a tub carries all its pots, and only the one that no longer fits loses its
 }
 
 // ## Tipping
-
-const a_foot = sized("Foot", 400, 200, 300, 10)
-const a_tray = sized("Tray", 400, 400, 100, 10)
 
 data Pedestal { ann: TestClient, foot: Text, cap: Text, tray: Text }
 
@@ -887,25 +844,18 @@ test "an edit that would tip a stack, and breaks another rule too, gets that rul
   with_pedestal(Pedestal { ann, tray, .. } => {
     _ = stand(ann, a_tray, on(tray, :rim_to_rim))
     for (planter, reason) in [
-      (a_pot.planter, "would_tip"),
-      (Planter { ..a_pot.planter, weight_g: 60_000 }, "overloaded"),
-      (Planter { ..a_pot.planter, height_mm: 176 }, "too_close"),
-      (Planter { ..a_pot.planter, height_mm: 181 }, "collision"),
-      (Planter { ..a_pot.planter, base_mm: 150, rim_mm: 300 }, "does_not_fit"),
+      (a_pot, "would_tip"),
+      (Planter { ..a_pot, weight_g: 60_000 }, "overloaded"),
+      (Planter { ..a_pot, height_mm: 176 }, "too_close"),
+      (Planter { ..a_pot, height_mm: 181 }, "collision"),
+      (Planter { ..a_pot, base_mm: 150, rim_mm: 300 }, "does_not_fit"),
     ] {
-      expect move(ann, add_planter(ann, planter), inside(tray, 101, 0)) == reason
+      expect move(ann, add(ann, planter), inside(tray, 101, 0)) == reason
     }
   })
 }
 
 // ## Swapping
-
-fn weighing(details: Details, weight_g: Weight) -> Details {
-  Details { ..details, planter: Planter { ..details.planter, weight_g } }
-}
-
-const a_vat = weighing(sized("Vat", 900, 700, 520, 25), 32_000)
-const a_lid = sized("Lid", 900, 500, 200, 20)
 
 data Yard { master: TestClient, ann: TestClient, tub: Text, vat: Text }
 
@@ -915,7 +865,7 @@ fn with_spare(scene: fn(Yard)) {
     master,
     ann,
     tub,
-    vat: add(ann, json.encode(a_vat)),
+    vat: add(ann, a_vat, label: "Vat"),
   }))
 }
 
@@ -963,7 +913,7 @@ test "a spare takes over a tub's spot, its pots and its lid" {
 
     out = ann.get("/pieces/{tub}")
     expect record(ann, tub) == "unplaced 3 ann bob" and not out.contains("placement")
-    expect out.text_at("label") == "Tub" and out.json_at("planter") == json.encode(a_tub.planter)
+    expect out.text_at("label") == "Tub" and out.json_at("planter") == json.encode(a_tub)
     expect ann.delete("/pieces/{tub}?version=3").json_at("lost_support") == "[]"
   })
 }
@@ -972,7 +922,7 @@ test "a spare takes over a nested piece's offsets" {
   with_spare(Yard { ann, tub, .. } => {
     dish = stand(ann, a_dish, inside(tub, 100, 0))
     pot = stand(ann, a_pot, inside(dish, 50, -20))
-    bowl = add(ann, json.encode(weighing(sized("Bowl", 400, 380, 80, 15), 1_200)))
+    bowl = add(ann, sized(400, 380, 80, 15, weight_g: 1_200))
     expect swap_for(ann, dish, bowl).json_at("piece.placement") == json.encode(inside(tub, 100, 0))
     expect position(ann, pot) == [650, 480, 35, 175]
     expect ann.get("/pieces/{tub}").int_at("position.carried_g") == 1_900
@@ -983,9 +933,9 @@ test "a spare takes over a nested piece's offsets" {
 test "a spare takes over from a cover, upside down" {
   with_spare(Yard { master, ann, .. } => {
     foot = stand(ann, a_foot, at(1, 1_500, 500))
-    cap = stand(ann, sized("Cap", 400, 400, 100, 10), on(foot, :rim_to_rim))
-    tray = stand(ann, a_tray, on(cap, :base_to_base))
-    hood = add(ann, json.encode(sized("Hood", 400, 400, 150, 10)))
+    cap = stand(ann, a_tray, on(foot, :rim_to_rim))
+    tray = stand(ann, a_tray, on(cap, :base_to_base), label: "Tray")
+    hood = add(ann, sized(400, 400, 150, 10), label: "Hood")
     expect swap_for(ann, cap, hood).json_at("piece.position.upside_down") == "true"
     expect position(ann, hood)[2..] == [300, 450] and position(ann, tray)[2..] == [450, 550]
     order = master.get("/loading-order")
@@ -998,7 +948,7 @@ test "a piece that lost its support can be a spare, and a swap can be undone by 
   with_spare(Yard { ann, tub, .. } => {
     dish = stand(ann, a_dish, at(1, 1_500, 500))
     pot = stand(ann, a_pot, on(dish, :nested))
-    jar = stand(ann, Details { ..a_pot, label: "Jar" }, inside(tub, 150, 0))
+    jar = stand(ann, a_pot, inside(tub, 150, 0), label: "Jar")
     expect ann.delete("/pieces/{dish}?version=2").json_at("lost_support") == json.encode([pot])
     for (going, spare) in [(jar, pot), (pot, jar)] {
       reply = swap_for(ann, going, spare)
@@ -1075,7 +1025,7 @@ test "a loaded piece isn't swapped until its mark is taken back, but a planned o
 
     expect_refused(swap_for(ann, tub, pot), "spare_placed", [pot])
     expect_refused(swap_for(ann, pot, tub), "spare_placed", [tub])
-    expect swap_for(ann, pot, add(ann, json.encode(a_pot))).status() == 200
+    expect swap_for(ann, pot, add(ann, a_pot)).status() == 200
 
     expect master.delete("/pieces/{tub}/loaded?version=3").status() == 200
     expect swap_for(ann, tub, vat).status() == 200
@@ -1086,13 +1036,13 @@ test "a spare has to fit its support" {
   with_pedestal(Pedestal { ann, foot, cap, tray } => {
     pot = stand(ann, a_pot, inside(tray, 100, 0))
     for (going, support, fitting, too_large) in [
-      (pot, tray, sized("Cup", 180, 180, 50, 5), sized("Cup", 181, 181, 50, 5)),
-      (tray, cap, sized("Tray", 410, 410, 100, 10), sized("Tray", 411, 411, 100, 10)),
-      (cap, foot, sized("Cap", 410, 400, 100, 10), sized("Cap", 411, 400, 100, 10)),
+      (pot, tray, sized(180, 180, 50, 5), sized(181, 181, 50, 5)),
+      (tray, cap, sized(410, 410, 100, 10), sized(411, 411, 100, 10)),
+      (cap, foot, sized(410, 400, 100, 10), sized(411, 400, 100, 10)),
     ] {
-      spare = add(ann, json.encode(too_large))
+      spare = add(ann, too_large)
       expect_refused(swap_for(ann, going, spare), "does_not_fit", [spare, support])
-      expect swap_for(ann, going, add(ann, json.encode(fitting))).json_at("lost_support") == "[]"
+      expect swap_for(ann, going, add(ann, fitting)).json_at("lost_support") == "[]"
     }
   })
 }
@@ -1103,7 +1053,7 @@ test "all that stood in or on a piece has to fit its spare, and the reply names 
     (front, back) =
       (stand(ann, a_pot, inside(tub, 0, 284)), stand(ann, a_pot, inside(tub, 0, -284)))
     _ = stand(ann, a_pot, on(back, :rim_to_rim))
-    narrow = add(ann, json.encode(sized("Narrow", 879, 690, 500, 20)))
+    narrow = add(ann, sized(879, 690, 500, 20))
     for misfit in [back, front, lid] {
       expect_refused(swap_for(ann, tub, narrow), "does_not_fit", [misfit, narrow])
       expect ann.delete("/pieces/{misfit}/placement?version=2").status() == 200
@@ -1116,17 +1066,16 @@ test "all that stood in or on a piece has to fit its spare, and the reply names 
 test "a swap is refused if it would break any other rule" {
   with_spare(Yard { ann, tub, .. } => {
     _ = stand(ann, a_dish, at(1, 1_165, 500))
-    _ = stand(ann, sized("Tall", 150, 100, 580, 8), inside(tub, 250, 0))
+    _ = stand(ann, sized(150, 100, 580, 8), inside(tub, 250, 0))
     _ = stand(ann, a_lid, on(tub, :rim_to_rim))
-    like = a_tub.planter
     for (planter, reason) in [
-      (Planter { ..like, rim_mm: 901 }, "collision"),
-      (Planter { ..like, height_mm: 986 }, "too_tall"),
-      (Planter { ..like, limit_g: 1_399 }, "overloaded"),
-      (Planter { ..like, weight_g: 497_901 }, "shelf_overloaded"),
-      (Planter { ..like, height_mm: 499 }, "too_close"),
+      (Planter { ..a_tub, rim_mm: 901 }, "collision"),
+      (Planter { ..a_tub, height_mm: 986 }, "too_tall"),
+      (Planter { ..a_tub, limit_g: 1_399 }, "overloaded"),
+      (Planter { ..a_tub, weight_g: 497_901 }, "shelf_overloaded"),
+      (Planter { ..a_tub, height_mm: 499 }, "too_close"),
     ] {
-      expect refusal(swap_for(ann, tub, add_planter(ann, planter))) == reason
+      expect refusal(swap_for(ann, tub, add(ann, planter))) == reason
     }
   })
 }
@@ -1134,10 +1083,10 @@ test "a swap is refused if it would break any other rule" {
 test "a swap that would tip a stack is refused, and for a misfit if there's one too" {
   with_pedestal(Pedestal { ann, foot, tray, .. } => {
     pot = stand(ann, a_pot, inside(tray, 100, 0))
-    slim = add_planter(ann, Planter { ..a_foot.planter, base_mm: 199 })
+    slim = add(ann, Planter { ..a_foot, base_mm: 199 })
     expect_would_tip(swap_for(ann, foot, slim), pot, slim)
 
-    cup = stand(ann, sized("Cup", 186, 186, 50, 5), on(foot, :nested))
+    cup = stand(ann, sized(186, 186, 50, 5), on(foot, :nested))
     expect_refused(swap_for(ann, foot, slim), "does_not_fit", [cup, slim])
   })
 }
@@ -1158,8 +1107,8 @@ fn relabel(potter: TestClient, id: Str, label: Str) {
 test "an instruction has each label in quotes, without the marks that turn the text's direction" {
   with_tub((master, ann, tub) => {
     pot = stand(ann, a_pot, inside(tub, 150, 0))
-    lid = stand(ann, a_lid, on(tub, :rim_to_rim))
-    _ = stand(ann, sized("Tray", 500, 500, 100, 10), on(lid, :base_to_base))
+    lid = stand(ann, a_lid, on(tub, :rim_to_rim), label: "Lid")
+    _ = stand(ann, sized(500, 500, 100, 10), on(lid, :base_to_base), label: "Tray")
     unmarked = instructions(master)
     expect unmarked == [
       "Stand “Tub” on shelf 1, 500 mm from the left and 500 mm from the back.",
@@ -1379,12 +1328,7 @@ test "placements from two workshops merge, unless together they're too heavy" {
     expect ann.patch("/pieces/{top}?version=2", `{"planter":{"limit_g":20000}}`).status() == 200
     expect ann.patch("/pieces/{inner}?version=2", `{"planter":{"limit_g":20000}}`).status() == 200
     (potters, supports) = ([ann, admit(master, "bo")], [inner, top])
-    ids = potters.map(potter => add_planter(potter, Planter {
-      ..small,
-      rim_mm: 60,
-      base_mm: 40,
-      weight_g,
-    }))
+    ids = potters.map(potter => add(potter, Planter { ..small, rim_mm: 60, base_mm: 40, weight_g }))
 
     replies = simulate(only: [], () => {
       tasks.map_index(2, i => place(potters[i], ids[i], 1, on(supports[i], :nested)))
@@ -1400,7 +1344,7 @@ test "pots that two workshops put in one tub merge, unless they overlap" {
   (dx_mm, accepted) = each((150, 2), (149, 1))
   with_tub((master, ann, tub) => {
     potters = [ann, admit(master, "bo")]
-    ids = potters.map(potter => add_planter(potter, a_pot.planter))
+    ids = potters.map(potter => add(potter, a_pot))
     replies = simulate(only: [], () => {
       tasks.map_index(2, i => place(potters[i], ids[i], 1, inside(tub, i * dx_mm, 0)))
     })
@@ -1427,7 +1371,7 @@ test "when a piece is moved and marked at once, one of the two is told to look a
 
 test "a piece that's placed as its support is removed ends up unplaced" {
   with_stack(Kiln { master, ann, top, .. } => {
-    (bo, id) = (admit(master, "bo"), add_planter(ann, small))
+    (bo, id) = (admit(master, "bo"), add(ann, small))
     replies = simulate(only: [], () => tasks.map_index(2, i => {
       if i == 0 {
         place(ann, id, 1, on(top, :nested))
@@ -1480,7 +1424,7 @@ test "of two swaps that want the same piece or the same spare, one is told to lo
   with_spare(Yard { master, ann, tub, vat } => {
     potters = [ann, admit(master, "bo")]
     going = [tub, if shares_spare { stand(ann, a_tub, at(1, 1_500, 500)) } else { tub }]
-    spares = [vat, if shares_spare { vat } else { add(ann, json.encode(a_vat)) }]
+    spares = [vat, if shares_spare { vat } else { add(ann, a_vat) }]
     replies = simulate(only: [], () => {
       tasks.map_index(2, i => send_swap(potters[i], going[i], 2, spares[i], 1))
     })
@@ -1493,7 +1437,7 @@ test "of two swaps that want the same piece or the same spare, one is told to lo
 
 test "a pot that's placed in a tub as it's swapped ends up in the spare, or is refused" {
   with_spare(Yard { master, ann, tub, vat } => {
-    (bo, pot) = (admit(master, "bo"), add(ann, json.encode(a_pot)))
+    (bo, pot) = (admit(master, "bo"), add(ann, a_pot))
     replies = simulate(only: [], () => tasks.map_index(2, i => {
       if i == 0 { place(ann, pot, 1, on(tub, :nested)) } else { send_swap(bo, tub, 2, vat, 1) }
     }))
@@ -1534,7 +1478,7 @@ test "someone who hasn't been admitted can't tell what's in the plan" {
     (ann, visitor) = (admit(master, "ann"), join("vic"))
     _ = worlds.secretly(owner: ann, outsiders: [visitor, anonymous()], () => {
       expect master.put("/shelves/1", shelf).status() == 200
-      place(ann, add(ann), 1, at(1, 500, 500))
+      place(ann, add(ann, large), 1, at(1, 500, 500))
     })
   })
 }
@@ -1547,11 +1491,11 @@ fn set_up_workshop(name: Str) -> Customer {
   for each_number in [number, 1_000] { _ = master.put("/shelves/{each_number}", shelf) }
   _ = master.delete("/shelves/1000")
 
-  bottom = add_placed(potter, large, at(number, 500, 500))
-  inner = add_placed(potter, medium, on(bottom, :nested))
-  cover = add_placed(potter, large, on(bottom, :rim_to_rim))
-  top = add_placed(potter, small, on(cover, :base_to_base))
-  (cracked, spare) = (add_placed(potter, small, inside(inner, 10, -10)), add_planter(potter, small))
+  bottom = stand(potter, large, at(number, 500, 500))
+  inner = stand(potter, medium, on(bottom, :nested))
+  cover = stand(potter, large, on(bottom, :rim_to_rim))
+  top = stand(potter, small, on(cover, :base_to_base))
+  (cracked, spare) = (stand(potter, small, inside(inner, 10, -10)), add(potter, small))
   _ = send_swap(potter, cracked, 2, spare, 1)
   _ = place(potter, spare, 2, at(number, 1_500, 500))
   _ = potter.patch(
@@ -1562,7 +1506,7 @@ fn set_up_workshop(name: Str) -> Customer {
   _ = potter.delete("/pieces/{top}?version=3")
 
   // for the search to place
-  for planter in [large, medium, small] { _ = add_planter(potter, planter) }
+  for planter in [large, medium, small] { _ = add(potter, planter) }
   _ = mark(master, bottom)
   _ = mark(master, inner, 3)
   _ = master.delete("/pieces/{inner}/loaded?version=4")

@@ -4,34 +4,33 @@ import ./placement { Placement, Seat, Spot }
 import ./plan { Plan }
 import ./planter { Joint, Planter }
 import ./shelf { Shelf, ShelfNumber }
-import ./units { Distance, Offset }
+import ./units { Distance, Length, Offset, Weight, WeightLimit }
 
-pub const large = Planter {
-  rim_mm: 400,
-  base_mm: 300,
-  height_mm: 300,
-  wall_mm: 10,
-  weight_g: 8_000,
-  limit_g: 30_000,
+pub fn sized(
+  rim_mm: Length,
+  base_mm: Length,
+  height_mm: Length,
+  wall_mm: Length,
+  weight_g: Weight = 700,
+  limit_g: WeightLimit = 60_000,
+) -> Planter {
+  Planter { rim_mm, base_mm, height_mm, wall_mm, weight_g, limit_g }
 }
 
-pub const medium = Planter {
-  rim_mm: 280,
-  base_mm: 200,
-  height_mm: 200,
-  wall_mm: 8,
-  weight_g: 3_000,
-  limit_g: 10_000,
-}
+pub const large = sized(400, 300, 300, 10, weight_g: 8_000, limit_g: 30_000)
+pub const medium = sized(280, 200, 200, 8, weight_g: 3_000, limit_g: 10_000)
+pub const small = sized(150, 100, 100, 5, weight_g: 500, limit_g: 2_000)
 
-pub const small = Planter {
-  rim_mm: 150,
-  base_mm: 100,
-  height_mm: 100,
-  wall_mm: 5,
-  weight_g: 500,
-  limit_g: 2_000,
-}
+// Several pots and dishes fit side by side in a tub or a vat, and the lid fits both.
+pub const a_tub = sized(900, 700, 500, 20, weight_g: 30_000)
+pub const a_vat = sized(900, 700, 520, 25, weight_g: 32_000)
+pub const a_lid = sized(900, 500, 200, 20)
+pub const a_pot = sized(150, 100, 140, 8)
+pub const a_dish = sized(400, 380, 60, 10)
+
+// A tray is as wide as a foot's rim, and twice as wide as its base.
+pub const a_foot = sized(400, 200, 300, 10)
+pub const a_tray = sized(400, 400, 100, 10)
 
 // Both can cover a large planter at once, with the narrow one under the wide one.
 pub const narrow_cover = Planter { ..large, rim_mm: 390, base_mm: 200, height_mm: 100 }

@@ -3,6 +3,9 @@
 import json
 import server/scenarios { Reply, TestClient, anonymous, as_user }
 import /src/main
+import /src/piece { Details }
+import /src/placement { Placement }
+import /src/planter { Planter }
 
 // ## The server and its accounts
 
@@ -35,4 +38,29 @@ pub fn admit(master: TestClient, name: Str) -> TestClient {
   joined = send_join(name)
   expect master.put("/potters/{joined.text_at("id")}", "").status() == 204
   as_user(name).with_login(joined)
+}
+
+// ## Edits
+
+// Returns the new piece's id.
+pub fn add(potter: TestClient, planter: Planter, label: Str = "Pot") -> Text {
+  reply = potter.post("/pieces", json.encode(Details { label, planter }))
+  expect reply.status() == 201
+  reply.text_at("piece.id")
+}
+
+pub fn place(potter: TestClient, id: Str, version: Int, placement: Placement) -> Reply {
+  potter.put("/pieces/{id}/placement?version={version}", json.encode(placement))
+}
+
+// Adds a piece and places it, which leaves it at version 2. Returns its id.
+pub fn stand(
+  potter: TestClient,
+  planter: Planter,
+  placement: Placement,
+  label: Str = "Pot",
+) -> Text {
+  id = add(potter, planter, label)
+  expect place(potter, id, 1, placement).status() == 200
+  id
 }
