@@ -8,28 +8,23 @@ import server/two_worlds
 import ./placement { Placement }
 import ./planter { Planter }
 import ./samples {
-  a_dish, a_foot, a_lid, a_pot, a_tray, a_tub, a_vat, sized, at, inside, large, medium,
-  narrow_cover, on, small, wide_cover,
+  deep_shelf, wide_shelf, a_dish, a_foot, a_lid, a_pot, a_tray, a_tub, a_vat, sized, at, inside,
+  large, medium, narrow_cover, on, small, wide_cover,
 }
 import ./scenes/helpers {
-  add, place, stand, admit, join, log_in, send_join, send_login, usual_password, with_server,
+  correct, mark, refusal, expect_refused, set_shelf, add, place, stand, admit, join, log_in,
+  send_join, send_login, usual_password, with_server,
 }
+import ./shelf { Shelf }
 
 with scenarios
-
-const shelf = `{"width_mm":2000,"depth_mm":1000,"headroom_mm":1000,"limit_g":200000}`
 
 data Kiln { master: TestClient, ann: TestClient, bottom: Text, inner: Text, cover: Text, top: Text }
 
 // Shelf 1 has a closed pair with a small pot in it and a medium one on it. Shelf 2 is empty.
 fn with_stack(scene: fn(Kiln)) {
-  with_server(() => {
-    master = log_in("mira")
-    for number in 1..=2 {
-      expect master.put("/shelves/{number}", shelf).status() == 200
-    }
-
-    ann = admit(master, "ann")
+  with_shelf(wide_shelf, (master, ann) => {
+    expect set_shelf(master, 2, wide_shelf).status() == 200
     bottom = stand(ann, large, at(1, 500, 500))
     cover = stand(ann, large, on(bottom, :rim_to_rim))
     top = stand(ann, medium, on(cover, :base_to_base))
@@ -38,34 +33,27 @@ fn with_stack(scene: fn(Kiln)) {
   })
 }
 
-fn refusal(reply: Reply) -> Text {
-  expect reply.status() == 409
-  reply.text_at("error")
-}
-
 test "only the kiln master sets up a shelf" {
   with_server(() => {
     master = log_in("mira")
-    expect master.put("/shelves/1", shelf).status() == 200
-    expect master.put("/shelves/0", shelf).status() == 404
-    expect master.put("/shelves/1", shelf.replace("2000,", "0,")).status() == 400
-    expect admit(master, "ann").put("/shelves/1", shelf).status() == 403
-    expect anonymous().put("/shelves/1", shelf).status() == 401
+    expect set_shelf(master, 1, wide_shelf).status() == 200
+    expect set_shelf(master, 0, wide_shelf).status() == 404
+    no_width = `{"width_mm":0,"depth_mm":1000,"headroom_mm":1000,"limit_g":200000}`
+    expect master.put("/shelves/1", no_width).status() == 400
+    expect set_shelf(admit(master, "ann"), 1, wide_shelf).status() == 403
+    expect set_shelf(anonymous(), 1, wide_shelf).status() == 401
   })
-}
-
-fn shelf_with(headroom_mm: Int, gap_mm: Int) -> Text {
-  shelf.replace(`"headroom_mm":1000`, "\"headroom_mm\":{headroom_mm},\"gap_mm\":{gap_mm}")
 }
 
 test "a shelf's gap has to be less than its headroom" {
   with_server(() => {
     master = log_in("mira")
-    refused = master.put("/shelves/1", shelf_with(400, gap_mm: each(500, 400)))
+    refused = set_shelf(master, 1, Shelf { ..wide_shelf, headroom_mm: 400, gap_mm: each(500, 400) })
     expect refused.status() == 400
     expect refused.text_at("message") == "gap_mm: has to be less than the headroom"
     expect master.get("/plan").int_at("shelves.size") == 0
-    expect master.put("/shelves/1", shelf_with(400, gap_mm: 399)).status() == 200
+    expect set_shelf(master, 1, Shelf { ..wide_shelf, headroom_mm: 400, gap_mm: 399 }).status()
+      == 200
   })
 }
 
@@ -84,7 +72,7 @@ test "joining and logging in take a form, as well as JSON" {
 test "the plan is only open to those whom the master has admitted" {
   with_server(() => {
     (master, ann) = (log_in("mira"), join("ann"))
-    _ = master.put("/shelves/1", shelf)
+    _ = set_shelf(master, 1, wide_shelf)
     expect ann.get("/plan").status() == 403
 
     members = master.get("/members")
@@ -108,7 +96,7 @@ test "a piece is added, corrected and removed, and outlasts a crash" {
     master = log_in("mira")
     (ann, bo) = (admit(master, "ann"), admit(master, "bo"))
     id = add(ann, large)
-    expect bo.patch("/pieces/{id}?version=1", `{"planter":{"weight_g":8100}}`).status() == 200
+    expect correct(bo, id, 1, "weight_g", 8_100).status() == 200
 
     kill()
     start([])
@@ -142,16 +130,9 @@ test "a correction that only suits the version that its potter saw is out of dat
     master = log_in("mira")
     (ann, bo) = (admit(master, "ann"), admit(master, "bo"))
     id = add(ann, large)
-    expect bo.patch("/pieces/{id}?version=1", `{"planter":{"rim_mm":320}}`).status() == 200
-    expect refusal(ann.patch("/pieces/{id}?version=1", `{"planter":{"base_mm":350}}`))
-      == "out_of_date"
+    expect correct(bo, id, 1, "rim_mm", 320).status() == 200
+    expect refusal(correct(ann, id, 1, "base_mm", 350)) == "out_of_date"
   })
-}
-
-// Sets one of the piece's lengths, and keeps the others.
-fn remeasure(potter: TestClient, id: Str, version: Int, field: Str, mm: Int) -> Reply {
-  patch = json.object().object("planter", json.object().put(field, mm)).finish()
-  potter.patch("/pieces/{id}?version={version}", patch)
 }
 
 test "whatever someone else has changed, each edit of the old version is told to look again" {
@@ -167,9 +148,9 @@ test "whatever someone else has changed, each edit of the old version is told to
   ]
   (their_field, their_mm) = lengths[each(0..lengths.size)]
   with_stack(Kiln { master, ann, bottom, .. } => {
-    expect remeasure(master, bottom, 2, their_field, their_mm).status() == 200
+    expect correct(master, bottom, 2, their_field, their_mm).status() == 200
     before = ann.get("/plan").body
-    replies = lengths.map(((field, mm)) => remeasure(ann, bottom, 2, field, mm)) + [
+    replies = lengths.map(((field, mm)) => correct(ann, bottom, 2, field, mm)) + [
       place(ann, bottom, 2, at(2, 500, 500)),
       ann.delete("/pieces/{bottom}/placement?version=2"),
       ann.delete("/pieces/{bottom}?version=2"),
@@ -186,15 +167,14 @@ test "a planter that couldn't exist is refused" {
   with_server(() => {
     ann = admit(log_in("mira"), "ann")
     id = add(ann, large)
-    for wrong in [
-      `"base_mm":401`,
-      `"wall_mm":150`,
-      `"height_mm":10`,
-      `"weight_g":0`,
-      `"limit_g":-1`,
-    ] {
-      expect ann.patch("/pieces/{id}?version=1", "\{\"planter\":\{{wrong}}}").status() == 400
-    }
+    wrong = [
+      ("base_mm", 401),
+      ("wall_mm", 150),
+      ("height_mm", 10),
+      ("weight_g", 0),
+      ("limit_g", -1),
+    ]
+    for (field, value) in wrong { expect correct(ann, id, 1, field, value).status() == 400 }
 
     wider_at_its_base = `{"label":"Pot","planter":{"rim_mm":299,"base_mm":300,"height_mm":300,`
       + `"wall_mm":10,"weight_g":8000,"limit_g":20000}}`
@@ -319,12 +299,12 @@ test "an edit that can't be made says why, and changes nothing" {
     expect refusal(place(ann, pot, 1, at(1, 100, 500))) == "overhangs"
     expect refusal(place(ann, pot, 1, at(1, 839, 500))) == "collision"
     expect refusal(place(ann, spare, 1, on(bottom, :rim_to_rim))) == "collision"
-    expect refusal(ann.patch("/pieces/{cover}?version=2", `{"planter":{"height_mm":501}}`))
-      == "too_tall"
-    expect refusal(master.put("/shelves/1", shelf.replace("200000", "19499"))) == "shelf_overloaded"
+    expect refusal(correct(ann, cover, 2, "height_mm", 501)) == "too_tall"
+    expect refusal(set_shelf(master, 1, Shelf { ..wide_shelf, limit_g: 19_499 }))
+      == "shelf_overloaded"
     expect master.delete("/shelves/3").status() == 404
 
-    heavy = ann.patch("/pieces/{top}?version=2", `{"planter":{"weight_g":21501}}`)
+    heavy = correct(ann, top, 2, "weight_g", 21_501)
     expect refusal(heavy) == "overloaded" and heavy.text_at("pieces.0") == bottom
     expect heavy.text_at("message") == "This piece would carry 30001 g, and its limit is 30000 g."
     expect ann.get("/plan").body == before
@@ -335,17 +315,9 @@ test "an edit that can't be made says why, and changes nothing" {
 
 // The scene gets a potter, and the id of a large planter that stands on a shelf.
 fn with_bottom(scene: fn(TestClient, Text)) {
-  with_server(() => {
-    master = log_in("mira")
-    expect master.put("/shelves/1", shelf_with(900, gap_mm: 0)).status() == 200
-    ann = admit(master, "ann")
+  with_shelf(Shelf { ..wide_shelf, headroom_mm: 900 }, (_, ann) => {
     scene(ann, stand(ann, large, at(1, 500, 500)))
   })
-}
-
-fn expect_too_close(reply: Reply, inner: Str, cover: Str) {
-  expect refusal(reply) == "too_close" and reply.text_at("message").contains(" 5 mm ")
-  expect reply.json_at("pieces") == "[\"{inner}\",\"{cover}\"]"
 }
 
 test "a cover's floor needs air over a nested pot" {
@@ -369,7 +341,8 @@ test "a cover's floor needs air over a nested pot" {
     if height_mm == 581 {
       expect refusal(reply) == "collision"
     } else {
-      expect_too_close(reply, pot, cover)
+      expect_refused(reply, "too_close", [pot, cover])
+      expect reply.text_at("message").contains(" 5 mm ")
     }
 
     expect ann.get("/plan").body == before
@@ -385,7 +358,7 @@ test "a cover's rim needs air over a rim that's partly under it" {
     if height_mm == 285 {
       expect reply.status() == 200
     } else {
-      expect_too_close(reply, pot, cover)
+      expect_refused(reply, "too_close", [pot, cover])
     }
   })
 }
@@ -394,15 +367,15 @@ test "a piece can't be placed, moved or remeasured to within 5 mm of a cover's s
   with_bottom((ann, bottom) => {
     cover = stand(ann, large, on(bottom, :rim_to_rim))
     tall = add(ann, sized(340, 200, 406, 10, limit_g: 0))
-    expect_too_close(place(ann, tall, 1, on(bottom, :nested)), tall, cover)
+    expect_refused(place(ann, tall, 1, on(bottom, :nested)), "too_close", [tall, cover])
     expect place(ann, tall, 1, at(1, 1_500, 500)).status() == 200
-    expect_too_close(place(ann, tall, 2, on(bottom, :nested)), tall, cover)
+    expect_refused(place(ann, tall, 2, on(bottom, :nested)), "too_close", [tall, cover])
 
     pot = stand(ann, sized(340, 200, 405, 10, limit_g: 0), on(bottom, :nested))
     before = ann.get("/plan").body
-    expect_too_close(remeasure(ann, pot, 2, "height_mm", 406), pot, cover)
-    expect_too_close(remeasure(ann, cover, 2, "height_mm", 299), pot, cover)
-    expect_too_close(remeasure(ann, bottom, 2, "height_mm", 299), pot, cover)
+    expect_refused(correct(ann, pot, 2, "height_mm", 406), "too_close", [pot, cover])
+    expect_refused(correct(ann, cover, 2, "height_mm", 299), "too_close", [pot, cover])
+    expect_refused(correct(ann, bottom, 2, "height_mm", 299), "too_close", [pot, cover])
     expect ann.get("/plan").body == before
   })
 }
@@ -425,7 +398,7 @@ test "a cover needs air over a pot that's nested in another" {
     if height_mm == 565 {
       expect reply.status() == 200
     } else {
-      expect_too_close(reply, second, cover)
+      expect_refused(reply, "too_close", [second, cover])
     }
   })
 }
@@ -436,9 +409,9 @@ test "a cover needs air over a narrower cover, and over what stands on that" {
     wide = stand(ann, wide_cover, on(bottom, :rim_to_rim))
 
     // Their rims touch side by side, so the outer wall can't lean in at all.
-    expect_too_close(remeasure(ann, wide, 2, "base_mm", 409), narrow, wide)
+    expect_refused(correct(ann, wide, 2, "base_mm", 409), "too_close", [narrow, wide])
     between = stand(ann, sized(150, 100, 185, 10, limit_g: 0), on(narrow, :base_to_base))
-    expect_too_close(remeasure(ann, between, 2, "height_mm", 186), between, wide)
+    expect_refused(correct(ann, between, 2, "height_mm", 186), "too_close", [between, wide])
   })
 }
 
@@ -456,10 +429,6 @@ test "an edit that also breaks another rule gets that rule's reason" {
 }
 
 // ## Loading
-
-fn mark(client: TestClient, id: Str, version: Int = 2) -> Reply {
-  client.put("/pieces/{id}/loaded?version={version}", "")
-}
 
 test "the master loads the kiln by following the order" {
   with_stack(Kiln { master, ann, bottom, inner, cover, top } => {
@@ -486,7 +455,7 @@ test "the master loads the kiln by following the order" {
 test "a step's words and JSON name the right pieces and numbers" {
   with_server(() => {
     master = log_in("mira")
-    expect master.put("/shelves/7", shelf).status() == 200
+    expect set_shelf(master, 7, wide_shelf).status() == 200
     (ann, bo) = (admit(master, "ann"), admit(master, "bo"))
     [urn, lid, tub, cup] = [("Urn", large), ("Lid", large), ("Tub", medium), ("Cup", small)].map(
       ((label, planter)) => add(ann, planter, label)
@@ -565,8 +534,7 @@ test "a loaded piece is fixed until the master takes the mark back" {
       expect refusal(place(client, bottom, 3, at(2, 500, 500))) == "is_loaded"
       expect refusal(client.delete("/pieces/{bottom}/placement?version=3")) == "is_loaded"
       expect refusal(client.delete("/pieces/{inner}?version=3")) == "is_loaded"
-      expect refusal(client.patch("/pieces/{bottom}?version=3", `{"planter":{"wall_mm":11}}`))
-        == "is_loaded"
+      expect refusal(correct(client, bottom, 3, "wall_mm", 11)) == "is_loaded"
     }
 
     expect refusal(master.delete("/shelves/1")) == "is_loaded"
@@ -585,22 +553,20 @@ test "a loaded piece is fixed until the master takes the mark back" {
 
 // ## Off centre
 
-const deep_shelf =
-  `{"width_mm":2000,"depth_mm":1200,"headroom_mm":1200,"limit_g":500000,"gap_mm":15}`
-
-// The scene gets the master and a potter.
-fn with_deep_shelf(scene: fn(TestClient, TestClient)) {
+// Sets that up as shelf 1. The scene gets the master and a potter.
+fn with_shelf(shelf: Shelf, scene: fn(TestClient, TestClient)) {
   with_server(() => {
     master = log_in("mira")
-    expect master.put("/shelves/1", deep_shelf).status() == 200
+    expect set_shelf(master, 1, shelf).status() == 200
     scene(master, admit(master, "ann"))
   })
 }
 
 // The scene also gets the id of a tub that stands there.
 fn with_tub(scene: fn(TestClient, TestClient, Text)) {
-  with_deep_shelf(
-    (master, ann) => scene(master, ann, stand(ann, a_tub, at(1, 500, 500), label: "Tub"))
+  with_shelf(
+    deep_shelf,
+    (master, ann) => scene(master, ann, stand(ann, a_tub, at(1, 500, 500), label: "Tub")),
   )
 }
 
@@ -683,7 +649,7 @@ test "offsets add up, and a piece takes along what's in it" {
 }
 
 test "a piece that reaches past its planter's rim stays over the shelf, and away from other stacks" {
-  with_deep_shelf((_, ann) => {
+  with_shelf(deep_shelf, (_, ann) => {
     dish = stand(ann, a_dish, at(1, 200, 500))
     _ = stand(ann, a_dish, at(1, 615, 500))
     vase = stand(ann, sized(300, 100, 400, 5), inside(dish, -50, 0))
@@ -694,10 +660,9 @@ test "a piece that reaches past its planter's rim stays over the shelf, and away
 }
 
 test "a pot may be planned for a loaded tub, however little room there is to get it in" {
-  with_deep_shelf((master, ann) => {
+  with_shelf(deep_shelf, (master, ann) => {
     tubs = [(1, 515), (2, 1_200)].map(((number, headroom_mm)) => {
-      body = deep_shelf.replace(`"headroom_mm":1200`, "\"headroom_mm\":{headroom_mm}")
-      expect master.put("/shelves/{number}", body).status() == 200
+      expect set_shelf(master, number, Shelf { ..deep_shelf, headroom_mm }).status() == 200
       stand(ann, a_tub, at(number, 500, 500))
     })
 
@@ -754,9 +719,9 @@ test "a lid needs air over each pot where it stands, and shuts them all in" {
   with_tub((master, ann, tub) => {
     tall = stand(ann, sized(150, 100, 580, 8), inside(tub, 250, 0))
     lid = stand(ann, a_lid, on(tub, :rim_to_rim))
-    expect_too_close(remeasure(ann, tall, 2, "height_mm", 581), tall, lid)
-    expect_too_close(place(ann, tall, 2, inside(tub, 251, 0)), tall, lid)
-    expect refusal(remeasure(ann, tall, 2, "height_mm", 586)) == "collision"
+    expect_refused(correct(ann, tall, 2, "height_mm", 581), "too_close", [tall, lid])
+    expect_refused(place(ann, tall, 2, inside(tub, 251, 0)), "too_close", [tall, lid])
+    expect refusal(correct(ann, tall, 2, "height_mm", 586)) == "collision"
 
     expect mark(master, tub).status() == 200 and mark(master, tall).status() == 200
     pot = stand(ann, a_pot, inside(tub, -200, 0))
@@ -778,11 +743,11 @@ test "a cover on a pot doesn't shut in its neighbours, or need air over them" {
 
 test "a tub carries all its pots, and only the one that no longer fits loses its support" {
   with_tub((_, ann, tub) => {
-    expect remeasure(ann, tub, 2, "limit_g", 1_400).status() == 200
+    expect correct(ann, tub, 2, "limit_g", 1_400).status() == 200
     (middle, edge) = (stand(ann, a_pot, inside(tub, 0, 0)), stand(ann, a_pot, inside(tub, 284, 0)))
     expect move(ann, add(ann, a_pot), inside(tub, -284, 0)) == "overloaded"
 
-    expect remeasure(ann, tub, 3, "base_mm", 690).json_at("lost_support") == "[\"{edge}\"]"
+    expect correct(ann, tub, 3, "base_mm", 690).json_at("lost_support") == "[\"{edge}\"]"
     fallen = ann.get("/pieces/{edge}")
     expect fallen.text_at("status") == "lost_support"
     expect fallen.json_at("last_placement") == json.encode(inside(tub, 284, 0))
@@ -796,24 +761,19 @@ data Pedestal { ann: TestClient, foot: Text, cap: Text, tray: Text }
 
 // A foot has a cap rim to rim on it, and a tray base to base on that.
 fn with_pedestal(scene: fn(Pedestal)) {
-  with_deep_shelf((_, ann) => {
+  with_shelf(deep_shelf, (_, ann) => {
     foot = stand(ann, a_foot, at(1, 1_500, 500))
     cap = stand(ann, a_tray, on(foot, :rim_to_rim))
     scene(Pedestal { ann, foot, cap, tray: stand(ann, a_tray, on(cap, :base_to_base)) })
   })
 }
 
-fn expect_would_tip(reply: Reply, piece: Str, carrier: Str) {
-  expect refusal(reply) == "would_tip"
-  expect reply.json_at("pieces") == "[\"{piece}\",\"{carrier}\"]"
-}
-
 test "a piece can't be placed, moved or remeasured to beyond the base of a planter that carries it" {
   with_pedestal(Pedestal { ann, foot, cap, tray } => {
     pot = stand(ann, a_pot, inside(tray, 60, 80))
     before = ann.get("/plan").body
-    expect_would_tip(place(ann, pot, 2, inside(tray, 101, 0)), pot, foot)
-    expect_would_tip(remeasure(ann, foot, 2, "base_mm", 199), pot, foot)
+    expect_refused(place(ann, pot, 2, inside(tray, 101, 0)), "would_tip", [pot, foot])
+    expect_refused(correct(ann, foot, 2, "base_mm", 199), "would_tip", [pot, foot])
     expect ann.get("/plan").body == before
 
     expect move(ann, tray, at(1, 1_500, 1_000)) == "ok"
@@ -825,18 +785,18 @@ test "a piece can't be placed, moved or remeasured to beyond the base of a plant
 test "the reply names the first piece that would tip, and the lowest planter that it's beyond" {
   with_pedestal(Pedestal { ann, foot, cap, tray } => {
     // The cap is upside down, and still counts by its base.
-    expect remeasure(ann, tray, 2, "base_mm", 180).status() == 200
-    expect remeasure(ann, cap, 2, "base_mm", 170).status() == 200
-    expect remeasure(ann, tray, 3, "height_mm", 11).status() == 200
+    expect correct(ann, tray, 2, "base_mm", 180).status() == 200
+    expect correct(ann, cap, 2, "base_mm", 170).status() == 200
+    expect correct(ann, tray, 3, "height_mm", 11).status() == 200
     pot = stand(ann, a_pot, inside(tray, 0, -85))
     _ = stand(ann, a_pot, on(pot, :rim_to_rim))
-    expect_would_tip(place(ann, pot, 2, inside(tray, 0, -86)), pot, cap)
-    expect_would_tip(place(ann, pot, 2, inside(tray, 0, -101)), pot, foot)
+    expect_refused(place(ann, pot, 2, inside(tray, 0, -86)), "would_tip", [pot, cap])
+    expect_refused(place(ann, pot, 2, inside(tray, 0, -101)), "would_tip", [pot, foot])
 
     // A piece further back goes in first, though it was added later.
     expect move(ann, pot, inside(tray, 0, 80)) == "ok"
     back = stand(ann, a_pot, inside(tray, 0, -80))
-    expect_would_tip(remeasure(ann, foot, 2, "base_mm", 159), back, foot)
+    expect_refused(correct(ann, foot, 2, "base_mm", 159), "would_tip", [back, foot])
   })
 }
 
@@ -882,10 +842,6 @@ fn swap_for(potter: TestClient, id: Str, spare: Str) -> Reply {
   reply = send_swap(potter, id, version_of(potter, id), spare, version_of(potter, spare))
   expect reply.status() == 200 or potter.get("/plan").body == before
   reply
-}
-
-fn expect_refused(reply: Reply, reason: Str, pieces: List<Text>) {
-  expect refusal(reply) == reason and reply.json_at("pieces") == json.encode(pieces)
 }
 
 // Its status, its version, who added it and who changed it last.
@@ -1007,7 +963,7 @@ test "a swap gives a new version to just the pieces whose placement changes" {
     dish = stand(ann, a_dish, on(tub, :nested))
     pot = stand(ann, a_pot, on(dish, :nested))
     fallen = stand(ann, a_pot, inside(tub, 284, 0))
-    expect remeasure(ann, tub, 2, "base_mm", 690).json_at("lost_support") == json.encode([fallen])
+    expect correct(ann, tub, 2, "base_mm", 690).json_at("lost_support") == json.encode([fallen])
     was = ann.get("/pieces/{fallen}").body
     expect swap_for(master, tub, vat).json_at("lost_support") == "[]"
     expect record(ann, dish) == "planned 3 ann mira" and record(ann, pot) == "planned 2 ann ann"
@@ -1084,7 +1040,7 @@ test "a swap that would tip a stack is refused, and for a misfit if there's one 
   with_pedestal(Pedestal { ann, foot, tray, .. } => {
     pot = stand(ann, a_pot, inside(tray, 100, 0))
     slim = add(ann, Planter { ..a_foot, base_mm: 199 })
-    expect_would_tip(swap_for(ann, foot, slim), pot, slim)
+    expect_refused(swap_for(ann, foot, slim), "would_tip", [pot, slim])
 
     cup = stand(ann, sized(186, 186, 50, 5), on(foot, :nested))
     expect_refused(swap_for(ann, foot, slim), "does_not_fit", [cup, slim])
@@ -1125,7 +1081,7 @@ test "an instruction has each label in quotes, without the marks that turn the t
 }
 
 test "a label can't pass for its instruction's own words" {
-  with_deep_shelf((master, ann) => {
+  with_shelf(deep_shelf, (master, ann) => {
     pot = stand(ann, a_pot, at(1, 120, 450))
     for (label, shown) in [
       (`12” pot`, `“12" pot”`),
@@ -1182,7 +1138,7 @@ test "a new master takes over the plan, and the earlier one is dismissed" {
 }
 
 test "a start that names an existing account as the master changes nothing, and says so" {
-  with_deep_shelf((mira, ann) => {
+  with_shelf(deep_shelf, (mira, ann) => {
     for name in ["mira", "ann"] {
       since = checkpoint()
       restart_as(name, "another password")
@@ -1196,7 +1152,7 @@ test "a start that names an existing account as the master changes nothing, and 
 }
 
 test "a former master's name and password don't make her the master again" {
-  with_deep_shelf((mira, _) => {
+  with_shelf(deep_shelf, (mira, _) => {
     restart_as("nadia")
     restart_as("mira")
     expect rights(log_in("nadia")) == :master and rights(mira) == :visitor
@@ -1204,7 +1160,7 @@ test "a former master's name and password don't make her the master again" {
 }
 
 test "a start that can't make the new master's account dismisses nobody" {
-  with_deep_shelf((mira, _) => {
+  with_shelf(deep_shelf, (mira, _) => {
     since = checkpoint()
     restart_as("nadia", "short")
     expect rights(mira) == :master and since.log_lines().any(says_password_is_unused)
@@ -1276,7 +1232,7 @@ test "the only master is the last whom a start made, and no start changes anyone
 }
 
 test "whatever fails as a new master is made, there's just one master afterwards" {
-  with_deep_shelf((mira, ann) => {
+  with_shelf(deep_shelf, (mira, ann) => {
     simulate(() => restart_as("nadia"))
 
     // The next start mustn't be needed to finish the job, so it names someone else.
@@ -1325,8 +1281,8 @@ test "the name that the server signs with is taken, just as a member's is, in an
 test "placements from two workshops merge, unless together they're too heavy" {
   (weight_g, accepted) = each((9_250, 2), (9_251, 1))
   with_stack(Kiln { master, ann, bottom, inner, top, .. } => {
-    expect ann.patch("/pieces/{top}?version=2", `{"planter":{"limit_g":20000}}`).status() == 200
-    expect ann.patch("/pieces/{inner}?version=2", `{"planter":{"limit_g":20000}}`).status() == 200
+    expect correct(ann, top, 2, "limit_g", 20_000).status() == 200
+    expect correct(ann, inner, 2, "limit_g", 20_000).status() == 200
     (potters, supports) = ([ann, admit(master, "bo")], [inner, top])
     ids = potters.map(potter => add(potter, Planter { ..small, rim_mm: 60, base_mm: 40, weight_g }))
 
@@ -1477,7 +1433,7 @@ test "someone who hasn't been admitted can't tell what's in the plan" {
     master = log_in("mira")
     (ann, visitor) = (admit(master, "ann"), join("vic"))
     _ = worlds.secretly(owner: ann, outsiders: [visitor, anonymous()], () => {
-      expect master.put("/shelves/1", shelf).status() == 200
+      expect set_shelf(master, 1, wide_shelf).status() == 200
       place(ann, add(ann, large), 1, at(1, 500, 500))
     })
   })
@@ -1488,7 +1444,7 @@ test "someone who hasn't been admitted can't tell what's in the plan" {
 fn set_up_workshop(name: Str) -> Customer {
   (master, potter, visitor) = (log_in("mira"), admit(log_in("mira"), name), join("{name}-visitor"))
   number = 1 + master.get("/plan").int_at("shelves.size")
-  for each_number in [number, 1_000] { _ = master.put("/shelves/{each_number}", shelf) }
+  for each_number in [number, 1_000] { _ = set_shelf(master, each_number, wide_shelf) }
   _ = master.delete("/shelves/1000")
 
   bottom = stand(potter, large, at(number, 500, 500))

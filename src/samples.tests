@@ -43,6 +43,15 @@ pub const wide_shelf = Shelf {
   limit_g: 200_000,
 }
 
+// Two tubs fit on this one.
+pub const deep_shelf = Shelf {
+  width_mm: 2_000,
+  depth_mm: 1_200,
+  headroom_mm: 1_200,
+  limit_g: 500_000,
+  gap_mm: 15,
+}
+
 pub fn at(shelf: ShelfNumber, x_mm: Distance, y_mm: Distance) -> Placement {
   :shelf(Spot { shelf, x_mm, y_mm })
 }

@@ -17,7 +17,9 @@ import ./planter { Planter }
 import ./samples {
   at, large, narrow_cover, on, plan_of, small, touching_plan, wide_cover, wide_shelf,
 }
-import ./scenes/helpers { join, log_in, send_login, usual_password, usual_settings }
+import ./scenes/helpers {
+  correct, mark, place, set_shelf, join, log_in, send_login, usual_password, usual_settings,
+}
 import ./shelf { Shelf, ShelfNumber }
 import ./state { State, database }
 
@@ -71,7 +73,7 @@ fn start_as_master() -> TestClient {
   log_in("mira")
 }
 
-fn mark(edit plan: Plan, id: Str) {
+fn set_loaded(edit plan: Plan, id: Str) {
   plan.pieces[id].status = :loaded(plan.pieces[id].placement() else panic("it's placed"))
 }
 
@@ -84,7 +86,7 @@ test "a plan can still be edited if two of its outer covers were marked too earl
     ("narrow2", narrow_cover, on("bottom2", :rim_to_rim)),
     ("wide2", wide_cover, on("bottom2", :rim_to_rim)),
   ])
-  for id in ["bottom1", "wide1", "bottom2", "wide2"] { mark(edit plan, id) }
+  for id in ["bottom1", "wide1", "bottom2", "wide2"] { set_loaded(edit plan, id) }
 
   with_saved(plan, () => {
     expect start_as_master().delete("/pieces/wide1/loaded?version=1").status() == 200
@@ -105,7 +107,7 @@ fn randomly_marked_plan(edit rng: random.Rng) -> Plan {
     ]).pieces {
       plan.pieces[id] = piece
       can_be_marked = piece.placement() is not some(:piece(seat)) or is_loaded(plan, seat.piece)
-      if can_be_marked and rng.below(3) > 0 { mark(edit plan, id) }
+      if can_be_marked and rng.below(3) > 0 { set_loaded(edit plan, id) }
     }
   }
 
@@ -139,9 +141,7 @@ test "however a saved plan was marked, no piece is lost, and the master can fini
     order = master.get("/loading-order")
     ids = List.filled_by(order.int_at("steps.size"), i => order.text_at("steps.{i}.piece.id"))
     for id in ids {
-      if not is_loaded(plan, id) {
-        expect master.put("/pieces/{id}/loaded?version=1", "").status() == 200
-      }
+      if not is_loaded(plan, id) { expect mark(master, id, 1).status() == 200 }
     }
 
     for id in reverse ids {
@@ -181,7 +181,7 @@ fn expect_mended(master: TestClient, saved: Plan, fallen: List<Text>) {
 
 test "a saved cover that lacks air is unplaced, with what stands on it" {
   var plan = touching_plan()
-  for id in ["bottom", "pot"].first_items(each(0..=2)) { mark(edit plan, id) }
+  for id in ["bottom", "pot"].first_items(each(0..=2)) { set_loaded(edit plan, id) }
   with_saved(plan, () => {
     expect_mended(start_as_master(), plan, ["cover", "top"])
     kill()
@@ -206,7 +206,7 @@ test "of two saved covers, each is unplaced just if it lacks air" {
 
 test "the server doesn't start if a cover that lacks air is in the kiln" {
   var plan = touching_plan()
-  for id in ["bottom", "pot", "cover"] { mark(edit plan, id) }
+  for id in ["bottom", "pot", "cover"] { set_loaded(edit plan, id) }
   with_saved(plan, () => {
     ended = run_command("")
     expect ended.exit_code == 1 and ended.stderr.contains(`too_close("pot", "cover")`)
@@ -215,7 +215,7 @@ test "the server doesn't start if a cover that lacks air is in the kiln" {
 
 test "a loaded cover needs no air over a piece that it has shut out of the kiln" {
   var plan = touching_plan()
-  for id in ["bottom", "cover"] { mark(edit plan, id) }
+  for id in ["bottom", "cover"] { set_loaded(edit plan, id) }
   with_saved(plan, () => expect_mended(start_as_master(), plan, ["pot"]))
 }
 
@@ -228,14 +228,14 @@ test "a saved label that couldn't be given now stays, and blocks no other edit" 
   with_saved(plan, () => {
     master = start_as_master()
     expect_mended(master, plan, ["cover", "top"])
-    corrected = master.patch("/pieces/pot?version=1", `{"planter":{"weight_g":1100}}`)
+    corrected = correct(master, "pot", 1, "weight_g", 1_100)
     expect corrected.int_at("piece.planter.weight_g") == 1_100
     expect corrected.text_at("piece.label") == label
 
     again = json.object().put("label", label).finish()
     expect master.patch("/pieces/pot?version=2", again).status() == 400
-    expect master.put("/pieces/bottom/loaded?version=1", "").status() == 200
-    expect master.put("/pieces/pot/loaded?version=2", "").status() == 200
+    expect mark(master, "bottom", 1).status() == 200
+    expect mark(master, "pot", 2).status() == 200
     expect master.patch("/pieces/cover?version=2", `{"label":"Lid"}`).status() == 200
   })
 }
@@ -246,16 +246,15 @@ test "a saved shelf with no room stays, and blocks no other edit" {
   plan.shelves[2].gap_mm = each(400, 500)
   with_saved(plan, () => {
     master = start_as_master()
-    expect master.put("/shelves/3", json.encode(wide_shelf)).status() == 200
-    expect master.put("/pieces/pot/placement?version=1", json.encode(at(3, 500, 500))).status()
-      == 200
+    expect set_shelf(master, 3, wide_shelf).status() == 200
+    expect place(master, "pot", 1, at(3, 500, 500)).status() == 200
     expect master.get("/plan").int_at("shelves.1.gap_mm") == plan.shelves[2].gap_mm
 
-    refused = master.put("/pieces/pot/placement?version=2", json.encode(at(2, 500, 500)))
+    refused = place(master, "pot", 2, at(2, 500, 500))
     expect refused.text_at("message")
       == "This piece would reach 100 mm, and its shelf has room for 0 mm."
-    expect master.put("/shelves/2", json.encode(plan.shelves[2])).status() == 400
-    expect master.put("/shelves/2", json.encode(wide_shelf)).status() == 200
+    expect set_shelf(master, 2, plan.shelves[2]).status() == 400
+    expect set_shelf(master, 2, wide_shelf).status() == 200
   })
 }
 

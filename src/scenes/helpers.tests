@@ -6,6 +6,7 @@ import /src/main
 import /src/piece { Details }
 import /src/placement { Placement }
 import /src/planter { Planter }
+import /src/shelf { Shelf }
 
 // ## The server and its accounts
 
@@ -42,6 +43,10 @@ pub fn admit(master: TestClient, name: Str) -> TestClient {
 
 // ## Edits
 
+pub fn set_shelf(master: TestClient, number: Int, shelf: Shelf) -> Reply {
+  master.put("/shelves/{number}", json.encode(shelf))
+}
+
 // Returns the new piece's id.
 pub fn add(potter: TestClient, planter: Planter, label: Str = "Pot") -> Text {
   reply = potter.post("/pieces", json.encode(Details { label, planter }))
@@ -63,4 +68,26 @@ pub fn stand(
   id = add(potter, planter, label)
   expect place(potter, id, 1, placement).status() == 200
   id
+}
+
+// Sets one field of the piece's planter, and keeps the others.
+pub fn correct(potter: TestClient, id: Str, version: Int, field: Str, value: Int) -> Reply {
+  patch = json.object().object("planter", json.object().put(field, value)).finish()
+  potter.patch("/pieces/{id}?version={version}", patch)
+}
+
+pub fn mark(client: TestClient, id: Str, version: Int = 2) -> Reply {
+  client.put("/pieces/{id}/loaded?version={version}", "")
+}
+
+// ## Refusals
+
+// Returns the reason for a 409.
+pub fn refusal(reply: Reply) -> Text {
+  expect reply.status() == 409
+  reply.text_at("error")
+}
+
+pub fn expect_refused(reply: Reply, reason: Str, pieces: List<Text>) {
+  expect refusal(reply) == reason and reply.json_at("pieces") == json.encode(pieces)
 }
