@@ -5,33 +5,20 @@ import server/access_test { Customer }
 import server/request_search
 import server/scenarios { Reply, TestClient, anonymous, as_user, checkpoint, kill, start }
 import server/two_worlds
-import ./placement { Placement }
 import ./planter { Planter }
 import ./samples {
   deep_shelf, wide_shelf, a_dish, a_foot, a_lid, a_pot, a_tray, a_tub, a_vat, sized, at, inside,
   large, medium, narrow_cover, on, small, wide_cover,
 }
 import ./scenes/helpers {
-  correct, mark, refusal, expect_refused, set_shelf, add, place, stand, admit, join, log_in,
-  send_join, send_login, usual_password, with_server,
+  Rights, rights, move, send_swap, version_of, record, position, instructions, loading_order,
+  with_shelf, with_tub, Kiln, with_stack, Pedestal, with_pedestal, correct, mark, refusal,
+  expect_refused, set_shelf, add, place, stand, admit, join, log_in, send_join, send_login,
+  usual_password, with_server,
 }
 import ./shelf { Shelf }
 
 with scenarios
-
-data Kiln { master: TestClient, ann: TestClient, bottom: Text, inner: Text, cover: Text, top: Text }
-
-// Shelf 1 has a closed pair with a small pot in it and a medium one on it. Shelf 2 is empty.
-fn with_stack(scene: fn(Kiln)) {
-  with_shelf(wide_shelf, (master, ann) => {
-    expect set_shelf(master, 2, wide_shelf).status() == 200
-    bottom = stand(ann, large, at(1, 500, 500))
-    cover = stand(ann, large, on(bottom, :rim_to_rim))
-    top = stand(ann, medium, on(cover, :base_to_base))
-    inner = stand(ann, small, on(bottom, :nested))
-    scene(Kiln { master, ann, bottom, inner, cover, top })
-  })
-}
 
 test "only the kiln master sets up a shelf" {
   with_server(() => {
@@ -434,7 +421,7 @@ test "the master loads the kiln by following the order" {
   with_stack(Kiln { master, ann, bottom, inner, cover, top } => {
     expect ann.get("/loading-order").status() == 403 and mark(ann, bottom).status() == 403
     order = master.get("/loading-order")
-    expect List.filled_by(4, i => order.text_at("steps.{i}.instruction")) == [
+    expect instructions(master) == [
       "Stand “Pot” on shelf 1, 500 mm from the left and 500 mm from the back.",
       "Nest “Pot” in “Pot” (step 1).",
       "Turn “Pot” upside down, and set it rim to rim on “Pot” (step 1).",
@@ -470,7 +457,7 @@ test "a step's words and JSON name the right pieces and numbers" {
     }
 
     (order, plan) = (master.get("/loading-order"), ann.get("/plan"))
-    expect List.filled_by(4, i => order.text_at("steps.{i}.instruction")) == [
+    expect instructions(master) == [
       "Stand “Urn” on shelf 7, 600 mm from the left and 400 mm from the back.",
       "Turn “Lid” upside down, and set it rim to rim on “Urn” (step 1).",
       "Stand “Tub” base to base on “Lid” (step 2).",
@@ -552,38 +539,6 @@ test "a loaded piece is fixed until the master takes the mark back" {
 }
 
 // ## Off centre
-
-// Sets that up as shelf 1. The scene gets the master and a potter.
-fn with_shelf(shelf: Shelf, scene: fn(TestClient, TestClient)) {
-  with_server(() => {
-    master = log_in("mira")
-    expect set_shelf(master, 1, shelf).status() == 200
-    scene(master, admit(master, "ann"))
-  })
-}
-
-// The scene also gets the id of a tub that stands there.
-fn with_tub(scene: fn(TestClient, TestClient, Text)) {
-  with_shelf(
-    deep_shelf,
-    (master, ann) => scene(master, ann, stand(ann, a_tub, at(1, 500, 500), label: "Tub")),
-  )
-}
-
-// Places a piece at whatever version it has. Returns "ok", or the reason for a refusal.
-fn move(potter: TestClient, id: Str, placement: Placement) -> Text {
-  before = potter.get("/plan").body
-  reply = place(potter, id, potter.get("/pieces/{id}").int_at("version"), placement)
-  if reply.status() == 200 { return "ok" }
-  expect potter.get("/plan").body == before
-  refusal(reply)
-}
-
-// Its x, y, bottom and top.
-fn position(potter: TestClient, id: Str) -> List<Int> {
-  piece = potter.get("/pieces/{id}")
-  ["x", "y", "bottom", "top"].map(name => piece.int_at("position.{name}_mm"))
-}
 
 test "a nested pot may stand off centre, as far as its planter's wall" {
   with_tub((_, ann, tub) => {
@@ -691,10 +646,8 @@ test "several pots stand in one tub, and are loaded from the back and from the l
     expect position(ann, pots[0]) == [650, 500, 20, 160]
     expect ann.get("/pieces/{pots[0]}").int_at("position.carried_g") == 0
 
-    order = master.get("/loading-order")
-    expect List.filled_by(6, i => order.text_at("steps.{i}.piece.id"))
-      == [tub, pots[3], pots[1], pots[0], pots[2], fifth]
-    expect List.filled_by(3, i => order.text_at("steps.{i + 1}.instruction")) == [
+    expect loading_order(master) == [tub, pots[3], pots[1], pots[0], pots[2], fifth]
+    expect instructions(master)[1..4] == [
       "Nest “Pot” in “Tub” (step 1), off centre by 150 mm to the left and 150 mm to the back.",
       "Nest “Pot” in “Tub” (step 1).",
       "Nest “Pot” in “Tub” (step 1), off centre by 150 mm to the right.",
@@ -757,17 +710,6 @@ test "a tub carries all its pots, and only the one that no longer fits loses its
 
 // ## Tipping
 
-data Pedestal { ann: TestClient, foot: Text, cap: Text, tray: Text }
-
-// A foot has a cap rim to rim on it, and a tray base to base on that.
-fn with_pedestal(scene: fn(Pedestal)) {
-  with_shelf(deep_shelf, (_, ann) => {
-    foot = stand(ann, a_foot, at(1, 1_500, 500))
-    cap = stand(ann, a_tray, on(foot, :rim_to_rim))
-    scene(Pedestal { ann, foot, cap, tray: stand(ann, a_tray, on(cap, :base_to_base)) })
-  })
-}
-
 test "a piece can't be placed, moved or remeasured to beyond the base of a planter that carries it" {
   with_pedestal(Pedestal { ann, foot, cap, tray } => {
     pot = stand(ann, a_pot, inside(tray, 60, 80))
@@ -829,25 +771,12 @@ fn with_spare(scene: fn(Yard)) {
   }))
 }
 
-fn version_of(potter: TestClient, id: Str) -> Int { potter.get("/pieces/{id}").int_at("version") }
-
-fn send_swap(potter: TestClient, id: Str, version: Int, spare: Str, spare_version: Int) -> Reply {
-  body = json.object().put("spare", spare).put("spare_version", spare_version).finish()
-  potter.post("/pieces/{id}/swap?version={version}", body)
-}
-
 // Swaps two pieces at whatever versions they have.
 fn swap_for(potter: TestClient, id: Str, spare: Str) -> Reply {
   before = potter.get("/plan").body
   reply = send_swap(potter, id, version_of(potter, id), spare, version_of(potter, spare))
   expect reply.status() == 200 or potter.get("/plan").body == before
   reply
-}
-
-// Its status, its version, who added it and who changed it last.
-fn record(potter: TestClient, id: Str) -> Text {
-  piece = potter.get("/pieces/{id}")
-  "{piece.text_at("status")} {piece.int_at("version")} {piece.text_at("added_by")} {piece.text_at("changed_by")}"
 }
 
 test "a spare takes over a tub's spot, its pots and its lid" {
@@ -1049,11 +978,6 @@ test "a swap that would tip a stack is refused, and for a misfit if there's one 
 
 // ## Labels in instructions
 
-fn instructions(master: TestClient) -> List<Text> {
-  order = master.get("/loading-order")
-  List.filled_by(order.int_at("steps.size"), i => order.text_at("steps.{i}.instruction"))
-}
-
 fn relabel(potter: TestClient, id: Str, label: Str) {
   body = json.object().put("label", label).finish()
   expect potter.patch("/pieces/{id}?version={version_of(potter, id)}", body).status() == 200
@@ -1105,18 +1029,6 @@ test "a label can't pass for its instruction's own words" {
 
 fn restart_as(name: Str, password: Str = usual_password) {
   start(["MASTER_NAME={name}", "MASTER_PASSWORD={password}"])
-}
-
-// What the client is let do.
-type Rights = visitor | potter | master
-
-fn rights(client: TestClient) -> Rights {
-  match (client.get("/plan").status(), client.get("/loading-order").status()) {
-    (403, 403) => :visitor
-    (200, 403) => :potter
-    (200, 200) => :master
-    else => panic("no role gets those replies")
-  }
 }
 
 fn says_password_is_unused(line: Str) -> Bool { line.contains("MASTER_PASSWORD wasn't used") }

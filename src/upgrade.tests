@@ -18,7 +18,8 @@ import ./samples {
   at, large, narrow_cover, on, plan_of, small, touching_plan, wide_cover, wide_shelf,
 }
 import ./scenes/helpers {
-  correct, mark, place, set_shelf, join, log_in, send_login, usual_password, usual_settings,
+  loading_order, correct, mark, place, set_shelf, join, log_in, send_login, usual_password,
+  usual_settings,
 }
 import ./shelf { Shelf, ShelfNumber }
 import ./state { State, database }
@@ -138,8 +139,7 @@ test "however a saved plan was marked, no piece is lost, and the master can fini
       }
     }
 
-    order = master.get("/loading-order")
-    ids = List.filled_by(order.int_at("steps.size"), i => order.text_at("steps.{i}.piece.id"))
+    ids = loading_order(master)
     for id in ids {
       if not is_loaded(plan, id) { expect mark(master, id, 1).status() == 200 }
     }
