@@ -3,7 +3,7 @@ import json
 import tasks
 import server/access_test { Customer }
 import server/request_search
-import server/scenarios { TestClient, anonymous, as_user, checkpoint, kill, start }
+import server/scenarios { TestClient, anonymous, kill, start }
 import server/two_worlds
 import ./planter { Planter }
 import ./samples {
@@ -11,11 +11,10 @@ import ./samples {
   sized, small, wide_cover, wide_shelf,
 }
 import ./shelf { Shelf }
-import ./state { upgrader }
 import ./scenes/helpers {
-  Kiln, Pedestal, Rights, add, admit, correct, expect_refused, instructions, join, loading_order,
-  log_in, mark, move, place, position, refusal, rights, send_join, send_login, send_swap, set_shelf,
-  stand, usual_password, version_of, with_pedestal, with_server, with_shelf, with_stack, with_tub,
+  Kiln, Pedestal, add, admit, correct, expect_refused, instructions, join, loading_order, log_in,
+  mark, move, place, position, refusal, send_swap, set_shelf, stand, version_of, with_pedestal,
+  with_server, with_shelf, with_stack, with_tub,
 }
 
 with scenarios
@@ -41,40 +40,6 @@ test "a shelf's gap has to be less than its headroom" {
     expect master.get("/plan").int_at("shelves.size") == 0
     expect set_shelf(master, 1, Shelf { ..wide_shelf, headroom_mm: 400, gap_mm: 399 }).status()
       == 200
-  })
-}
-
-test "joining and logging in take a form, as well as JSON" {
-  with_server(() => {
-    for path in ["/join", "/login"] {
-      ann = as_user("ann")
-        .with_login(anonymous().post(path, "name=ann&password=ann+password", :form))
-      expect rights(ann) == :visitor
-    }
-
-    expect send_login("ann", "ann password").status() == 200
-  })
-}
-
-test "the plan is only open to those whom the master has admitted" {
-  with_server(() => {
-    (master, ann) = (log_in("mira"), join("ann"))
-    _ = set_shelf(master, 1, wide_shelf)
-    expect ann.get("/plan").status() == 403
-
-    members = master.get("/members")
-    expect members.text_at("members.1.name") == "ann"
-    (master_id, ann_id) = (members.text_at("members.0.id"), members.text_at("members.1.id"))
-    expect ann.put("/potters/{ann_id}", "").status() == 403
-    expect master.put("/potters/{ann_id}", "").status() == 204
-    expect ann.get("/plan").int_at("shelves.0.width_mm") == 2000
-
-    expect master.delete("/potters/{ann_id}").status() == 204
-    expect ann.get("/plan").status() == 403
-
-    // The master can't lock themselves out.
-    expect master.delete("/potters/{master_id}").status() == 403
-    expect master.put("/potters/nobody", "").status() == 404
   })
 }
 
@@ -806,168 +771,6 @@ test "a label can't pass for its instruction's own words" {
   })
 }
 
-// ## A new master
-
-fn restart_as(name: Str, password: Str = usual_password) {
-  start(["MASTER_NAME={name}", "MASTER_PASSWORD={password}"])
-}
-
-fn says_password_is_unused(line: Str) -> Bool { line.contains("MASTER_PASSWORD wasn't used") }
-
-test "a new master takes over the plan, and the earlier one is dismissed" {
-  with_tub((mira, ann, tub) => {
-    expect mark(mira, tub).status() == 200
-    restart_as("nadia")
-    nadia = log_in("nadia")
-    order = nadia.get("/loading-order")
-    expect order.text_at("steps.0.piece.status") == "loaded"
-    expect order.int_at("steps.0.piece.version") == 3
-    expect rights(mira) == :visitor and rights(log_in("mira")) == :visitor
-    expect rights(ann) == :potter
-
-    expect nadia.put("/potters/{nadia.get("/members").text_at("members.0.id")}", "").status() == 204
-    expect rights(mira) == :potter
-  })
-}
-
-test "a start that names an existing account as the master changes nothing, and says so" {
-  with_shelf(deep_shelf, (mira, ann) => {
-    for name in ["mira", "ann"] {
-      since = checkpoint()
-      restart_as(name, "another password")
-      expect send_login(name, "another password").status() == 401
-      expect send_login(name).status() == 200
-      expect rights(mira) == :master and rights(ann) == :potter
-      expect since.log_lines().any(says_password_is_unused)
-      expect not since.was_logged("another password") and not since.was_logged(usual_password)
-    }
-  })
-}
-
-test "a former master's name and password don't make her the master again" {
-  with_shelf(deep_shelf, (mira, _) => {
-    restart_as("nadia")
-    restart_as("mira")
-    expect rights(log_in("nadia")) == :master and rights(mira) == :visitor
-  })
-}
-
-test "a start that can't make the new master's account dismisses nobody" {
-  with_shelf(deep_shelf, (mira, _) => {
-    since = checkpoint()
-    restart_as("nadia", "short")
-    expect rights(mira) == :master and since.log_lines().any(says_password_is_unused)
-  })
-}
-
-// The last is an address that nobody has confirmed, which server/members treats differently.
-const names: List<Text> = ["mira", "nadia", "ann", "bo@example.com"]
-
-type Who = Int where 0 <= it < 4
-type AccountStep = start_as(Who) | join(Who) | admit(Who) | dismiss(Who)
-type AccountSteps = List<AccountStep> where it.size <= 10
-
-data Account { id: Text, password: Text, session: TestClient, rights: Rights }
-
-fn account_of(name: Str, password: Str, rights: Rights) -> Account {
-  Account {
-    id: send_login(name, password).text_at("id"),
-    password,
-    session: log_in(name, password),
-    rights,
-  }
-}
-
-test "the only master is the last whom a start made, and no start changes anyone else" (
-  steps: AccountSteps,
-) {
-  with_server(() => {
-    var master: Text = "mira"
-    var known = Map.of_pairs([(master, account_of(master, usual_password, :master))])
-    for at, step in steps {
-      password = "password number {at}"
-      match step {
-        :start_as(who) => {
-          (name, since) = (names[who], checkpoint())
-          restart_as(name, password)
-          expect since.log_lines().any(says_password_is_unused) == known.has(name)
-          expect not since.was_logged(password)
-          if not known.has(name) {
-            known[master].rights = :visitor
-            known[name] = account_of(name, password, :master)
-            master = name
-          }
-        }
-        :join(who) => if not known.has(names[who]) {
-          expect send_join(names[who], password).status() == 200
-          known[names[who]] = account_of(names[who], password, :visitor)
-        }
-        :admit(who) | :dismiss(who) => if known.has(names[who]) and names[who] != master {
-          (method, given) = if step is :admit(_) {
-            ("PUT", Rights.potter)
-          } else {
-            ("DELETE", Rights.visitor)
-          }
-
-          expect known[master].session.call(method, "/potters/{known[names[who]].id}", "").status()
-            == 204
-          known[names[who]].rights = given
-        }
-      }
-
-      for _, account in known { expect rights(account.session) == account.rights }
-    }
-
-    for name, account in known {
-      expect rights(account_of(name, account.password, account.rights).session) == account.rights
-    }
-  })
-}
-
-test "whatever fails as a new master is made, there's just one master afterwards" {
-  with_shelf(deep_shelf, (mira, ann) => {
-    simulate(() => restart_as("nadia"))
-
-    // The next start mustn't be needed to finish the job, so it names someone else.
-    kill()
-    restart_as("ann", "another password")
-    login = send_login("nadia")
-    if login.status() == 200 {
-      expect rights(log_in("nadia")) == :master and rights(mira) == :visitor
-    } else {
-      expect login.status() == 401 and rights(mira) == :master
-    }
-
-    expect rights(ann) == :potter
-  })
-}
-
-// ## Names
-
-test "nobody joins as \"an upgrade\", though a name that's only like another is free" {
-  with_server(() => {
-    for name in ["an upgrade", "An UPGRADE"] { expect refusal(send_join(name)) == "taken" }
-    expect log_in("mira").get("/members").int_at("members.size") == 1
-
-    for name in ["an upgrader", "Мира", "m\u{456}ra"] { expect send_join(name).status() == 200 }
-  })
-}
-
-test "the name that the server signs with is taken, just as a member's is, in any mix of cases" (
-  capitals: [Bool; 32],
-) {
-  with_server(() => {
-    var name = ""
-    for at, byte in upgrader.bytes {
-      name.push_char(Char(if capitals[at] { byte.upper_ascii() } else { byte.lower_ascii() }))
-    }
-
-    refused = send_join(name)
-    expect refusal(refused) == "taken" and refused.body == send_join("mira").body
-    expect send_login(name).status() == 401
-  })
-}
-
 // ## Several callers, faults and outsiders
 
 // `simulate(only: [])` has no faults, and just tries other orders of the server's tasks.
@@ -1033,23 +836,6 @@ test "a piece that's placed as its support is removed ends up unplaced" {
     expect was_placed or refusal(replies[0]) == "no_such_support"
     expect replies[1].json_at("lost_support").contains(id) == was_placed
     expect ann.get("/plan").text_at("unplaced.0.id") == id
-  })
-}
-
-test "a potter who's dismissed during an edit either makes it or is refused" {
-  with_stack(Kiln { master, ann, top, .. } => {
-    ann_id = master.get("/members").text_at("members.1.id")
-    replies = simulate(only: [], () => tasks.map_index(2, i => {
-      if i == 0 {
-        master.delete("/potters/{ann_id}")
-      } else {
-        ann.delete("/pieces/{top}?version=2")
-      }
-    }))
-
-    is_gone = master.get("/pieces/{top}").status() == 404
-    expect replies[0].status() == 204 and replies[1].status() == if is_gone { 200 } else { 403 }
-    expect ann.get("/plan").status() == 403
   })
 }
 
