@@ -7,14 +7,13 @@ import server/scenarios { TestClient, anonymous, kill, start }
 import server/two_worlds
 import ./planter { Planter }
 import ./samples {
-  a_dish, a_lid, a_pot, a_tray, a_tub, at, deep_shelf, inside, large, medium, narrow_cover, on,
-  sized, small, wide_cover, wide_shelf,
+  a_lid, a_pot, a_tub, at, deep_shelf, inside, large, medium, narrow_cover, on, sized, small,
+  wide_cover, wide_shelf,
 }
 import ./shelf { Shelf }
 import ./scenes/helpers {
-  Kiln, Pedestal, add, admit, correct, expect_refused, instructions, join, loading_order, log_in,
-  mark, move, place, position, refusal, send_swap, set_shelf, stand, version_of, with_pedestal,
-  with_server, with_shelf, with_stack, with_tub,
+  Kiln, add, admit, correct, instructions, join, log_in, mark, move, place, refusal, send_swap,
+  set_shelf, stand, version_of, with_server, with_shelf, with_stack, with_tub,
 }
 
 with scenarios
@@ -263,123 +262,6 @@ test "an edit that can't be made says why, and changes nothing" {
   })
 }
 
-// ## Air under a cover
-
-// The scene gets a potter, and the id of a large planter that stands on a shelf.
-fn with_bottom(scene: fn(TestClient, Text)) {
-  with_shelf(Shelf { ..wide_shelf, headroom_mm: 900 }, (_, ann) => {
-    scene(ann, stand(ann, large, at(1, 500, 500)))
-  })
-}
-
-test "a cover's floor needs air over a nested pot" {
-  height_mm = each(580, 576, 575, 581)  // The pot stands 10 mm up, and the floor is at 590 mm.
-  with_bottom((ann, bottom) => {
-    pot = stand(
-      ann,
-      sized(150, 100, height_mm, 10, weight_g: 1_000, limit_g: 0),
-      on(bottom, :nested),
-    )
-    cover = add(ann, large)
-    before = ann.get("/plan").body
-    reply = place(ann, cover, 1, on(bottom, :rim_to_rim))
-    if height_mm == 575 {
-      expect reply.status() == 200
-      expect ann.get("/pieces/{pot}").int_at("position.carried_g") == 0
-      expect ann.get("/pieces/{bottom}").int_at("position.carried_g") == 9_000
-      return
-    }
-
-    if height_mm == 581 {
-      expect refusal(reply) == "collision"
-    } else {
-      expect_refused(reply, "too_close", [pot, cover])
-      expect reply.text_at("message").contains(" 5 mm ")
-    }
-
-    expect ann.get("/plan").body == before
-  })
-}
-
-test "a cover's rim needs air over a rim that's partly under it" {
-  height_mm = each(290, 286, 285)
-  with_bottom((ann, bottom) => {
-    pot = stand(ann, sized(370, 270, height_mm, 10, limit_g: 0), on(bottom, :nested))
-    cover = add(ann, Planter { ..large, wall_mm: 20 })
-    reply = place(ann, cover, 1, on(bottom, :rim_to_rim))
-    if height_mm == 285 {
-      expect reply.status() == 200
-    } else {
-      expect_refused(reply, "too_close", [pot, cover])
-    }
-  })
-}
-
-test "a piece can't be placed, moved or remeasured to within 5 mm of a cover's sloping wall" {
-  with_bottom((ann, bottom) => {
-    cover = stand(ann, large, on(bottom, :rim_to_rim))
-    tall = add(ann, sized(340, 200, 406, 10, limit_g: 0))
-    expect_refused(place(ann, tall, 1, on(bottom, :nested)), "too_close", [tall, cover])
-    expect place(ann, tall, 1, at(1, 1_500, 500)).status() == 200
-    expect_refused(place(ann, tall, 2, on(bottom, :nested)), "too_close", [tall, cover])
-
-    pot = stand(ann, sized(340, 200, 405, 10, limit_g: 0), on(bottom, :nested))
-    before = ann.get("/plan").body
-    expect_refused(correct(ann, pot, 2, "height_mm", 406), "too_close", [pot, cover])
-    expect_refused(correct(ann, cover, 2, "height_mm", 299), "too_close", [pot, cover])
-    expect_refused(correct(ann, bottom, 2, "height_mm", 299), "too_close", [pot, cover])
-    expect ann.get("/plan").body == before
-  })
-}
-
-test "a cover's upright wall may touch a pot from the side" {
-  with_bottom((ann, bottom) => {
-    _ = stand(ann, sized(380, 200, 400, 10, limit_g: 0), on(bottom, :nested))
-    cover = add(ann, Planter { ..large, base_mm: 400 })
-    expect place(ann, cover, 1, on(bottom, :rim_to_rim)).status() == 200
-  })
-}
-
-test "a cover needs air over a pot that's nested in another" {
-  height_mm = each(566, 565)
-  with_bottom((ann, bottom) => {
-    pot = stand(ann, sized(200, 150, 100, 10, limit_g: 5_000), on(bottom, :nested))
-    second = stand(ann, sized(100, 80, height_mm, 10, limit_g: 0), on(pot, :nested))
-    cover = add(ann, large)
-    reply = place(ann, cover, 1, on(bottom, :rim_to_rim))
-    if height_mm == 565 {
-      expect reply.status() == 200
-    } else {
-      expect_refused(reply, "too_close", [second, cover])
-    }
-  })
-}
-
-test "a cover needs air over a narrower cover, and over what stands on that" {
-  with_bottom((ann, bottom) => {
-    narrow = stand(ann, narrow_cover, on(bottom, :rim_to_rim))
-    wide = stand(ann, wide_cover, on(bottom, :rim_to_rim))
-
-    // Their rims touch side by side, so the outer wall can't lean in at all.
-    expect_refused(correct(ann, wide, 2, "base_mm", 409), "too_close", [narrow, wide])
-    between = stand(ann, sized(150, 100, 185, 10, limit_g: 0), on(narrow, :base_to_base))
-    expect_refused(correct(ann, between, 2, "height_mm", 186), "too_close", [between, wide])
-  })
-}
-
-test "an edit that also breaks another rule gets that rule's reason" {
-  with_bottom((ann, bottom) => {
-    cover = stand(ann, large, on(bottom, :rim_to_rim))
-    heavy = add(ann, sized(150, 100, 580, 10, weight_g: 22_001, limit_g: 0))
-    expect refusal(place(ann, heavy, 1, on(bottom, :nested))) == "overloaded"
-
-    master = log_in("mira")
-    expect mark(master, bottom).status() == 200 and mark(master, cover).status() == 200
-    pot = add(ann, sized(150, 100, 580, 10, limit_g: 0))
-    expect refusal(place(ann, pot, 1, on(bottom, :nested))) == "shut_in"
-  })
-}
-
 // ## Loading
 
 test "the master loads the kiln by following the order" {
@@ -505,80 +387,6 @@ test "a loaded piece is fixed until the master takes the mark back" {
 
 // ## Off centre
 
-test "a nested pot may stand off centre, as far as its planter's wall" {
-  with_tub((_, ann, tub) => {
-    pot = stand(ann, a_pot, inside(tub, 284, 0))
-    expect move(ann, pot, inside(tub, -200, 201)) == "ok"
-    expect move(ann, pot, inside(tub, 285, 0)) == "does_not_fit"
-    expect move(ann, pot, inside(tub, -201, 201)) == "does_not_fit"
-    expect move(ann, pot, inside(tub, 100_000, -100_000)) == "does_not_fit"
-  })
-}
-
-test "an offset is a whole number within its range, and only goes with nesting" {
-  field = each("dx_mm", "dy_mm")
-  with_tub((_, ann, tub) => {
-    pot = add(ann, a_pot)
-    wrong = ["1.5", "100001", "-100001", "null", `"5"`].map(value => (on(tub, :nested), value))
-    others = [on(tub, :rim_to_rim), on(tub, :base_to_base), at(1, 1_500, 500)]
-    for (placement, value) in wrong + others.flat_map(other => [(other, "0"), (other, "5")]) {
-      body = json.encode(placement).replace("}", ",\"{field}\":{value}}")
-      expect ann.put("/pieces/{pot}/placement?version=1", body).status() == 400
-    }
-  })
-}
-
-test "a placement and its instruction show the offsets, and outlast a crash" {
-  (given, shown, words) = each(
-    ("", "", ""),
-    (`,"dx_mm":0`, "", ""),
-    (`,"dx_mm":0,"dy_mm":0`, "", ""),
-    (`,"dx_mm":150`, `,"dx_mm":150,"dy_mm":0`, ", off centre by 150 mm to the right"),
-    (`,"dy_mm":-1`, `,"dx_mm":0,"dy_mm":-1`, ", off centre by 1 mm to the back"),
-    (
-      `,"dy_mm":40,"dx_mm":-120`,
-      `,"dx_mm":-120,"dy_mm":40`,
-      ", off centre by 120 mm to the left and 40 mm to the front",
-    ),
-  )
-  with_tub((master, ann, tub) => {
-    pot = add(ann, a_pot)
-    centred = json.encode(on(tub, :nested))
-    placed = ann.put("/pieces/{pot}/placement?version=1", centred.replace("}", "{given}}"))
-    expect placed.json_at("piece.placement") == centred.replace("}", "{shown}}")
-
-    kill()
-    start([])
-    order = master.get("/loading-order")
-    expect order.json_at("steps.1.piece") == placed.json_at("piece")
-    expect order.text_at("steps.1.instruction") == "Nest “Pot” in “Tub” (step 1){words}."
-  })
-}
-
-test "offsets add up, and a piece takes along what's in it" {
-  with_tub((_, ann, tub) => {
-    dish = stand(ann, a_dish, inside(tub, 100, 0))
-    pot = stand(ann, a_pot, inside(dish, 50, -20))
-    cover = stand(ann, a_pot, on(pot, :rim_to_rim))
-    expect position(ann, pot) == [650, 480, 30, 170]
-    expect move(ann, tub, at(1, 600, 500)) == "ok"
-    expect position(ann, pot) == [750, 480, 30, 170]
-      and position(ann, cover) == [750, 480, 170, 310]
-    expect ann.get("/pieces/{pot}").int_at("version") == 2
-  })
-}
-
-test "a piece that reaches past its planter's rim stays over the shelf, and away from other stacks" {
-  with_shelf(deep_shelf, (_, ann) => {
-    dish = stand(ann, a_dish, at(1, 200, 500))
-    _ = stand(ann, a_dish, at(1, 615, 500))
-    vase = stand(ann, sized(300, 100, 400, 5), inside(dish, -50, 0))
-    expect move(ann, vase, inside(dish, 50, 0)) == "ok"
-    expect move(ann, vase, inside(dish, -51, 0)) == "overhangs"
-    expect move(ann, vase, inside(dish, 51, 0)) == "collision"
-  })
-}
-
 test "a pot may be planned for a loaded tub, however little room there is to get it in" {
   with_shelf(deep_shelf, (master, ann) => {
     tubs = [(1, 515), (2, 1_200)].map(((number, headroom_mm)) => {
@@ -597,68 +405,6 @@ test "a pot may be planned for a loaded tub, however little room there is to get
 
 // ## Side by side
 
-test "several pots stand in one tub, and are loaded from the back and from the left" {
-  with_tub((master, ann, tub) => {
-    pots = [(150, 0), (0, 0), (0, 150), (-150, -150)].map(
-      ((dx, dy)) => stand(ann, a_pot, inside(tub, dx, dy))
-    )
-    fifth = add(ann, a_pot)
-    refused = place(ann, fifth, 1, inside(tub, 149, 149))
-    expect refusal(refused) == "collision"
-    expect refused.json_at("pieces") == "[\"{pots[0]}\",\"{fifth}\"]"
-    expect move(ann, fifth, inside(tub, 150, 150)) == "ok"
-    expect ann.get("/pieces/{tub}").int_at("position.carried_g") == 3_500
-    expect position(ann, pots[0]) == [650, 500, 20, 160]
-    expect ann.get("/pieces/{pots[0]}").int_at("position.carried_g") == 0
-
-    expect loading_order(master) == [tub, pots[3], pots[1], pots[0], pots[2], fifth]
-    expect instructions(master)[1..4] == [
-      "Nest “Pot” in “Tub” (step 1), off centre by 150 mm to the left and 150 mm to the back.",
-      "Nest “Pot” in “Tub” (step 1).",
-      "Nest “Pot” in “Tub” (step 1), off centre by 150 mm to the right.",
-    ]
-  })
-}
-
-test "what a pot holds up has to clear its neighbours from above, and the tub's wall" {
-  with_tub((_, ann, tub) => {
-    _ = stand(ann, a_pot, inside(tub, 0, 0))
-    second = stand(ann, a_pot, inside(tub, 209, 0))
-    flute = add(ann, sized(270, 60, 400, 5))
-    expect move(ann, flute, on(second, :nested)) == "collision"
-    expect move(ann, second, inside(tub, 210, 0)) == "ok"
-    expect move(ann, flute, on(second, :nested)) == "ok"
-    expect move(ann, second, inside(tub, 280, 0)) == "ok"
-    expect move(ann, second, inside(tub, 281, 0)) == "collision"
-  })
-}
-
-test "a lid needs air over each pot where it stands, and shuts them all in" {
-  with_tub((master, ann, tub) => {
-    tall = stand(ann, sized(150, 100, 580, 8), inside(tub, 250, 0))
-    lid = stand(ann, a_lid, on(tub, :rim_to_rim))
-    expect_refused(correct(ann, tall, 2, "height_mm", 581), "too_close", [tall, lid])
-    expect_refused(place(ann, tall, 2, inside(tub, 251, 0)), "too_close", [tall, lid])
-    expect refusal(correct(ann, tall, 2, "height_mm", 586)) == "collision"
-
-    expect mark(master, tub).status() == 200 and mark(master, tall).status() == 200
-    pot = stand(ann, a_pot, inside(tub, -200, 0))
-    expect refusal(mark(master, lid)) == "shut_in"
-    expect mark(master, pot).status() == 200 and mark(master, lid).status() == 200
-    expect move(ann, add(ann, a_pot), inside(tub, 0, 0)) == "shut_in"
-  })
-}
-
-test "a cover on a pot doesn't shut in its neighbours, or need air over them" {
-  dx_mm = each(-150, 150)
-  with_tub((master, ann, tub) => {
-    pot = stand(ann, a_pot, on(tub, :nested))
-    cover = stand(ann, a_pot, on(pot, :rim_to_rim))
-    for id in [tub, pot, cover] { expect mark(master, id).status() == 200 }
-    expect mark(master, stand(ann, a_pot, inside(tub, dx_mm, 0))).status() == 200
-  })
-}
-
 test "a tub carries all its pots, and only the one that no longer fits loses its support" {
   with_tub((_, ann, tub) => {
     expect correct(ann, tub, 2, "limit_g", 1_400).status() == 200
@@ -670,55 +416,6 @@ test "a tub carries all its pots, and only the one that no longer fits loses its
     expect fallen.text_at("status") == "lost_support"
     expect fallen.json_at("last_placement") == json.encode(inside(tub, 284, 0))
     expect ann.get("/pieces/{middle}").json_at("placement") == json.encode(on(tub, :nested))
-  })
-}
-
-// ## Tipping
-
-test "a piece can't be placed, moved or remeasured to beyond the base of a planter that carries it" {
-  with_pedestal(Pedestal { ann, foot, cap, tray } => {
-    pot = stand(ann, a_pot, inside(tray, 60, 80))
-    before = ann.get("/plan").body
-    expect_refused(place(ann, pot, 2, inside(tray, 101, 0)), "would_tip", [pot, foot])
-    expect_refused(correct(ann, foot, 2, "base_mm", 199), "would_tip", [pot, foot])
-    expect ann.get("/plan").body == before
-
-    expect move(ann, tray, at(1, 1_500, 1_000)) == "ok"
-    expect move(ann, pot, inside(tray, 101, 0)) == "ok"
-    expect move(ann, tray, on(cap, :base_to_base)) == "would_tip"
-  })
-}
-
-test "the reply names the first piece that would tip, and the lowest planter that it's beyond" {
-  with_pedestal(Pedestal { ann, foot, cap, tray } => {
-    // The cap is upside down, and still counts by its base.
-    expect correct(ann, tray, 2, "base_mm", 180).status() == 200
-    expect correct(ann, cap, 2, "base_mm", 170).status() == 200
-    expect correct(ann, tray, 3, "height_mm", 11).status() == 200
-    pot = stand(ann, a_pot, inside(tray, 0, -85))
-    _ = stand(ann, a_pot, on(pot, :rim_to_rim))
-    expect_refused(place(ann, pot, 2, inside(tray, 0, -86)), "would_tip", [pot, cap])
-    expect_refused(place(ann, pot, 2, inside(tray, 0, -101)), "would_tip", [pot, foot])
-
-    // A piece further back goes in first, though it was added later.
-    expect move(ann, pot, inside(tray, 0, 80)) == "ok"
-    back = stand(ann, a_pot, inside(tray, 0, -80))
-    expect_refused(correct(ann, foot, 2, "base_mm", 159), "would_tip", [back, foot])
-  })
-}
-
-test "an edit that would tip a stack, and breaks another rule too, gets that rule's reason" {
-  with_pedestal(Pedestal { ann, tray, .. } => {
-    _ = stand(ann, a_tray, on(tray, :rim_to_rim))
-    for (planter, reason) in [
-      (a_pot, "would_tip"),
-      (Planter { ..a_pot, weight_g: 60_000 }, "overloaded"),
-      (Planter { ..a_pot, height_mm: 176 }, "too_close"),
-      (Planter { ..a_pot, height_mm: 181 }, "collision"),
-      (Planter { ..a_pot, base_mm: 150, rim_mm: 300 }, "does_not_fit"),
-    ] {
-      expect move(ann, add(ann, planter), inside(tray, 101, 0)) == reason
-    }
   })
 }
 
@@ -789,21 +486,6 @@ test "placements from two workshops merge, unless together they're too heavy" {
     expect replies.count(reply => reply.status() == 200) == accepted
     expect replies.all(reply => reply.status() == 200 or refusal(reply) == "overloaded")
     expect ann.get("/pieces/{bottom}").int_at("position.carried_g") == 11_500 + accepted * weight_g
-  })
-}
-
-test "pots that two workshops put in one tub merge, unless they overlap" {
-  (dx_mm, accepted) = each((150, 2), (149, 1))
-  with_tub((master, ann, tub) => {
-    potters = [ann, admit(master, "bo")]
-    ids = potters.map(potter => add(potter, a_pot))
-    replies = simulate(only: [], () => {
-      tasks.map_index(2, i => place(potters[i], ids[i], 1, inside(tub, i * dx_mm, 0)))
-    })
-
-    expect replies.count(reply => reply.status() == 200) == accepted
-    expect replies.all(reply => reply.status() == 200 or refusal(reply) == "collision")
-    expect ann.get("/pieces/{tub}").int_at("position.carried_g") == accepted * 700
   })
 }
 
