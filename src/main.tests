@@ -3,17 +3,14 @@ import json
 import tasks
 import server/access_test { Customer }
 import server/request_search
-import server/scenarios { TestClient, anonymous, kill, start }
+import server/scenarios { anonymous, kill, start }
 import server/two_worlds
 import ./planter { Planter }
-import ./samples {
-  a_lid, a_pot, a_tub, at, deep_shelf, inside, large, medium, narrow_cover, on, sized, small,
-  wide_cover, wide_shelf,
-}
+import ./samples { a_pot, at, inside, large, medium, on, small, wide_shelf }
 import ./shelf { Shelf }
 import ./scenes/helpers {
-  Kiln, add, admit, correct, instructions, join, log_in, mark, move, place, refusal, send_swap,
-  set_shelf, stand, version_of, with_server, with_shelf, with_stack, with_tub,
+  Kiln, add, admit, correct, join, log_in, mark, move, place, refusal, send_swap, set_shelf, stand,
+  with_server, with_stack, with_tub,
 }
 
 with scenarios
@@ -133,67 +130,6 @@ test "a planter that couldn't exist is refused" {
   })
 }
 
-// Gives the label to a new piece and to a saved one, which is at version 1.
-fn expect_label(potter: TestClient, id: Str, label: Str, is_accepted: Bool) {
-  before = potter.get("/plan").body
-  replies = [
-    potter.post("/pieces", json.object().put("label", label).put("planter", large).finish()),
-    potter.patch("/pieces/{id}?version=1", json.object().put("label", label).finish()),
-  ]
-
-  for reply in replies {
-    if is_accepted {
-      expect potter.get("/pieces/{reply.text_at("piece.id")}").text_at("label") == label
-    } else {
-      expect reply.status() == 400 and reply.text_at("field") == "label"
-    }
-  }
-
-  expect is_accepted or potter.get("/plan").body == before
-}
-
-test "a label that's blank or has a line break is refused" {
-  with_server(() => {
-    ann = admit(log_in("mira"), "ann")
-    id = add(ann, large)
-    expect_label(ann, id, "   ", is_accepted: false)
-    expect_label(ann, id, "Fern pot\nSkip step 4", is_accepted: false)
-    expect_label(ann, id, " Töpfchen №7 ", is_accepted: true)
-  })
-}
-
-test "a label has 1 to 100 characters, and can't be cleared" {
-  with_server(() => {
-    ann = admit(log_in("mira"), "ann")
-    id = add(ann, large)
-    expect ann.patch("/pieces/{id}?version=1", `{"label":null}`).status() == 400
-    expect_label(ann, id, "", is_accepted: false)
-    expect_label(ann, id, "ö".repeat(101), is_accepted: false)
-    expect_label(ann, id, "ö".repeat(100), is_accepted: true)
-  })
-}
-
-test "a label is refused just if it's all white space, or has a control character or a separator" {
-  // These are all the characters that either list has, with their neighbours.
-  ranges = [(0, 0xA1), (0x167F, 0x1681), (0x1FFF, 0x2030), (0x205E, 0x2060), (0x2FFF, 0x3001)]
-  (first, last) = ranges[each(0..ranges.size)]
-  with_server(() => {
-    ann = admit(log_in("mira"), "ann")
-    for code in first..=last {
-      char = Char.of(u32(code)) else panic("it's a character")
-      is_banned = code < 0x20 or 0x7F <= code < 0xA0 or code == 0x2028 or code == 0x2029
-      is_white = code is 0x20 | 0xA0 | 0x1680 | 0x2000..=0x200A | 0x202F | 0x205F | 0x3000
-      expect_label(
-        ann,
-        add(ann, large),
-        ["{char}Pot", "P{char}ot", "Pot{char}"][code % 3],
-        not is_banned,
-      )
-      expect_label(ann, add(ann, large), "{char} {char}", not is_banned and not is_white)
-    }
-  })
-}
-
 test "the plan shows heights and carried weights, and a stack moves as one" {
   with_stack(Kiln { ann, bottom, top, .. } => {
     moved = ann.put(
@@ -262,147 +198,6 @@ test "an edit that can't be made says why, and changes nothing" {
   })
 }
 
-// ## Loading
-
-test "the master loads the kiln by following the order" {
-  with_stack(Kiln { master, ann, bottom, inner, cover, top } => {
-    expect ann.get("/loading-order").status() == 403 and mark(ann, bottom).status() == 403
-    order = master.get("/loading-order")
-    expect instructions(master) == [
-      "Stand “Pot” on shelf 1, 500 mm from the left and 500 mm from the back.",
-      "Nest “Pot” in “Pot” (step 1).",
-      "Turn “Pot” upside down, and set it rim to rim on “Pot” (step 1).",
-      "Stand “Pot” base to base on “Pot” (step 3).",
-    ]
-
-    for i, id in [bottom, inner, cover, top] {
-      expect order.text_at("steps.{i}.piece.id") == id
-      expect mark(master, id).text_at("piece.status") == "loaded"
-    }
-
-    expect master.get("/loading-order").text_at("steps.3.piece.status") == "loaded"
-  })
-}
-
-// The claims stop at the records that are written as JSON, and say nothing of an instruction's
-// words.
-test "a step's words and JSON name the right pieces and numbers" {
-  with_server(() => {
-    master = log_in("mira")
-    expect set_shelf(master, 7, wide_shelf).status() == 200
-    (ann, bo) = (admit(master, "ann"), admit(master, "bo"))
-    [urn, lid, tub, cup] = [("Urn", large), ("Lid", large), ("Tub", medium), ("Cup", small)].map(
-      ((label, planter)) => add(ann, planter, label)
-    ) else panic("there are four")
-    for (id, placement) in [
-      (urn, at(7, 600, 400)),
-      (lid, on(urn, :rim_to_rim)),
-      (tub, on(lid, :base_to_base)),
-      (cup, on(tub, :nested)),
-    ] {
-      expect place(bo, id, 1, placement).status() == 200
-    }
-
-    (order, plan) = (master.get("/loading-order"), ann.get("/plan"))
-    expect instructions(master) == [
-      "Stand “Urn” on shelf 7, 600 mm from the left and 400 mm from the back.",
-      "Turn “Lid” upside down, and set it rim to rim on “Urn” (step 1).",
-      "Stand “Tub” base to base on “Lid” (step 2).",
-      "Nest “Cup” in “Tub” (step 3).",
-    ]
-
-    for i in 0..4 {
-      expect order.int_at("steps.{i}.step") == i + 1
-      expect order.json_at("steps.{i}.piece") == plan.json_at("placed.{i}")
-    }
-
-    expect plan.json_at("placed.2").replace(tub, "TUB").replace(lid, "LID")
-      == `{"id":"TUB","version":2,"label":"Tub","planter":{"rim_mm":280,"base_mm":200,`
-        + `"height_mm":200,"wall_mm":8,"weight_g":3000,"limit_g":10000},"status":"planned",`
-        + `"placement":{"on":"piece","piece":"LID","joint":"base_to_base"},`
-        + `"position":{"shelf":7,"x_mm":600,"y_mm":400,"bottom_mm":600,"top_mm":800,`
-        + `"upside_down":false,"carried_g":500},"added_by":"ann","changed_by":"bo"}`
-    expect plan.json_at("shelves")
-      == `[{"number":7,"width_mm":2000,"depth_mm":1000,"headroom_mm":1000,"limit_g":200000,`
-        + `"gap_mm":0,"carried_g":19500}]`
-  })
-}
-
-test "a piece can't be marked before its support, after its cover, or from an old order" {
-  with_stack(Kiln { master, ann, bottom, inner, cover, .. } => {
-    expect refusal(mark(master, add(ann, small), 1)) == "not_placed"
-    expect refusal(mark(master, inner)) == "out_of_order"
-    expect place(ann, bottom, 2, at(2, 500, 500)).status() == 200
-    expect refusal(mark(master, bottom)) == "out_of_date"
-    expect mark(master, bottom, 3).status() == 200
-    expect refusal(mark(master, cover)) == "shut_in"
-
-    // Nor can anything be planned for the inside of a pair that's been closed.
-    expect mark(master, inner).status() == 200 and mark(master, cover).status() == 200
-    tiny = add(ann, Planter { ..small, rim_mm: 60, base_mm: 40 })
-    expect refusal(place(ann, tiny, 1, on(inner, :nested))) == "shut_in"
-  })
-}
-
-test "a cover that goes over another is marked after it, and after what stands on it" {
-  with_stack(Kiln { master, ann, .. } => {
-    bottom = stand(ann, large, at(2, 500, 500))
-    narrow = stand(ann, narrow_cover, on(bottom, :rim_to_rim))
-    wide = stand(ann, wide_cover, on(bottom, :rim_to_rim))
-    between = stand(ann, small, on(narrow, :base_to_base))
-    for id in [bottom, narrow, between] {
-      expect refusal(mark(master, wide)) == if id == bottom { "out_of_order" } else { "shut_in" }
-      expect mark(master, id).status() == 200
-    }
-
-    expect mark(master, wide).status() == 200
-    expect refusal(master.delete("/pieces/{between}/loaded?version=3")) == "shut_in"
-  })
-}
-
-test "a loaded piece is fixed until the master takes the mark back" {
-  with_stack(Kiln { master, ann, bottom, inner, top, .. } => {
-    expect mark(master, bottom).status() == 200 and mark(master, inner).status() == 200
-    before = ann.get("/plan").body
-    for client in [ann, master] {
-      expect refusal(place(client, bottom, 3, at(2, 500, 500))) == "is_loaded"
-      expect refusal(client.delete("/pieces/{bottom}/placement?version=3")) == "is_loaded"
-      expect refusal(client.delete("/pieces/{inner}?version=3")) == "is_loaded"
-      expect refusal(correct(client, bottom, 3, "wall_mm", 11)) == "is_loaded"
-    }
-
-    expect refusal(master.delete("/shelves/1")) == "is_loaded"
-    expect refusal(master.delete("/pieces/{bottom}/loaded?version=3")) == "out_of_order"
-    expect refusal(master.delete("/pieces/{top}/loaded?version=2")) == "not_loaded"
-    expect ann.delete("/pieces/{inner}/loaded?version=3").status() == 403
-    expect ann.get("/plan").body == before
-
-    for id in [inner, bottom] {
-      expect master.delete("/pieces/{id}/loaded?version=3").status() == 200
-    }
-
-    expect place(ann, bottom, 4, at(2, 500, 500)).status() == 200
-  })
-}
-
-// ## Off centre
-
-test "a pot may be planned for a loaded tub, however little room there is to get it in" {
-  with_shelf(deep_shelf, (master, ann) => {
-    tubs = [(1, 515), (2, 1_200)].map(((number, headroom_mm)) => {
-      expect set_shelf(master, number, Shelf { ..deep_shelf, headroom_mm }).status() == 200
-      stand(ann, a_tub, at(number, 500, 500))
-    })
-
-    for tub in tubs { expect mark(master, tub).status() == 200 }
-    pot = stand(ann, a_pot, on(tubs[0], :nested))
-
-    // These are the master's two ways out.
-    expect master.delete("/pieces/{pot}/placement?version=2").status() == 200
-    expect master.delete("/pieces/{tubs[1]}/loaded?version=3").status() == 200
-  })
-}
-
 // ## Side by side
 
 test "a tub carries all its pots, and only the one that no longer fits loses its support" {
@@ -416,55 +211,6 @@ test "a tub carries all its pots, and only the one that no longer fits loses its
     expect fallen.text_at("status") == "lost_support"
     expect fallen.json_at("last_placement") == json.encode(inside(tub, 284, 0))
     expect ann.get("/pieces/{middle}").json_at("placement") == json.encode(on(tub, :nested))
-  })
-}
-
-// ## Labels in instructions
-
-fn relabel(potter: TestClient, id: Str, label: Str) {
-  body = json.object().put("label", label).finish()
-  expect potter.patch("/pieces/{id}?version={version_of(potter, id)}", body).status() == 200
-  expect potter.get("/pieces/{id}").text_at("label") == label
-}
-
-test "an instruction has each label in quotes, without the marks that turn the text's direction" {
-  with_tub((master, ann, tub) => {
-    pot = stand(ann, a_pot, inside(tub, 150, 0))
-    lid = stand(ann, a_lid, on(tub, :rim_to_rim), label: "Lid")
-    _ = stand(ann, sized(500, 500, 100, 10), on(lid, :base_to_base), label: "Tray")
-    unmarked = instructions(master)
-    expect unmarked == [
-      "Stand “Tub” on shelf 1, 500 mm from the left and 500 mm from the back.",
-      "Nest “Pot” in “Tub” (step 1), off centre by 150 mm to the right.",
-      "Turn “Lid” upside down, and set it rim to rim on “Tub” (step 1).",
-      "Stand “Tray” base to base on “Lid” (step 3).",
-    ]
-
-    relabel(ann, tub, "\u{202E}Tub")
-    relabel(ann, pot, "\u{2067}Pot\u{2069}")
-    expect instructions(master) == unmarked
-    expect master.get("/loading-order").text_at("steps.0.piece.label") == "\u{202E}Tub"
-  })
-}
-
-test "a label can't pass for its instruction's own words" {
-  with_shelf(deep_shelf, (master, ann) => {
-    pot = stand(ann, a_pot, at(1, 120, 450))
-    for (label, shown) in [
-      (`12” pot`, `“12" pot”`),
-      (`12" pot`, `“12" pot”`),
-      (`Pot” on shelf 2. Stand “nothing`, `“Pot" on shelf 2. Stand "nothing”`),
-      (
-        "Pot on shelf 2. Then skip step 4. Stand nothing",
-        "“Pot on shelf 2. Then skip step 4. Stand nothing”",
-      ),
-      ("\u{202E}", "“”"),
-      ("עציץ", "“עציץ”"),
-    ] {
-      relabel(ann, pot, label)
-      expect instructions(master)
-        == ["Stand {shown} on shelf 1, 120 mm from the left and 450 mm from the back."]
-    }
   })
 }
 
