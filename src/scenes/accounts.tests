@@ -1,11 +1,12 @@
 // Joining, logging in, and the master's choice of potters.
 import tasks
-import server/scenarios { anonymous, as_user }
+import server/scenarios { anonymous, as_user, start }
 import /src/samples { wide_shelf }
 import /src/state { upgrader }
 import ./helpers {
   Kiln, join, log_in, refusal, rights, send_join, send_login, set_shelf, with_server, with_stack,
 }
+import ./older_version { with_older_masters }
 
 with scenarios
 
@@ -44,6 +45,16 @@ test "the name that the server signs with is taken, just as a member's is, in an
     refused = send_join(name)
     expect refusal(refused) == "taken" and refused.body == send_join("mira").body
     expect send_login(name).status() == 401
+  })
+}
+
+test "a saved account that's named \"an upgrade\" stays, and can be admitted" {
+  with_older_masters(["an upgrade"], () => {
+    start(["MASTER_NAME=mira"])
+    master = log_in("mira")
+    expect master.put("/potters/{master.get("/members").text_at("members.0.id")}", "").status()
+      == 204
+    expect rights(log_in("an upgrade")) == :potter
   })
 }
 

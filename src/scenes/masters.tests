@@ -5,6 +5,7 @@ import ./helpers {
   Rights, log_in, mark, rights, send_join, send_login, usual_password, with_server, with_shelf,
   with_tub,
 }
+import ./older_version { with_older_masters }
 
 with scenarios
 
@@ -57,6 +58,17 @@ test "a start that can't make the new master's account dismisses nobody" {
     since = checkpoint()
     restart_as("nadia", "short")
     expect rights(mira) == :master and since.log_lines().any(says_password_is_unused)
+  })
+}
+
+test "several saved masters stay until a start makes a new one, which dismisses them all" {
+  earlier = ["mira", "nadia", "bo@example.com"]
+  with_older_masters(earlier, () => {
+    restart_as("nadia")
+    expect earlier.all(name => rights(log_in(name)) == :master)
+    restart_as("olga")
+    expect earlier.all(name => rights(log_in(name)) == :visitor)
+      and rights(log_in("olga")) == :master
   })
 }
 

@@ -9,65 +9,20 @@ import server/saved_state
 import server/scenarios { Reply, TestClient, anonymous, as_user, kill, run_command, start }
 import server/store
 import server/verbs { Verbs }
-import ./accounts
-import ./main
-import ./piece { Piece }
-import ./plan { Plan }
-import ./planter { Planter }
-import ./samples {
+import /src/accounts
+import /src/main
+import /src/piece { Piece }
+import /src/plan { Plan }
+import /src/planter { Planter }
+import /src/samples {
   at, large, narrow_cover, on, plan_of, small, touching_plan, wide_cover, wide_shelf,
 }
-import ./scenes/helpers {
-  loading_order, correct, mark, place, set_shelf, join, log_in, send_login, usual_password,
-  usual_settings,
-}
-import ./shelf { Shelf, ShelfNumber }
-import ./state { State, database }
+import /src/shelf { Shelf, ShelfNumber }
+import /src/state { State, database }
+import ./helpers { correct, join, loading_order, log_in, mark, place, set_shelf }
+import ./older_version { with_saved }
 
 with scenarios
-
-// The server's tables, with none of its rules.
-type OlderState {
-  shelves: store.Table<ShelfNumber, Shelf> = store.Table(),
-  pieces: store.Table<Text, Piece> = store.Table(),
-}
-
-OlderState is store.Tables
-
-OlderState is saved_state.Stored {
-  keeps_members = true
-
-  fn rules(_before: OlderState, _after: OlderState, edit _tx: saved_state.Tx) {}
-}
-
-const older_database = saved_state.Database<OlderState>.new()
-
-fn save_unchecked(plan: Plan) -> u8 {
-  with saved_state.Store = older_database.open() {
-    older_database.change(rules.no_caller(), (state, _) => {
-      for number, shelf in plan.shelves { state.shelves.put(number, shelf) }
-      for id, piece in plan.pieces { state.pieces.put(id, piece) }
-    })
-  }
-
-  0
-}
-
-// The server isn't running yet when the scene begins.
-fn with_saved(plan: Plan, scene: fn()) { serving_saved(main.main, plan, scene) }
-
-fn serving_saved(server: concurrent fn() -> u8, plan: Plan, scene: fn()) {
-  scenarios.run(
-    server,
-    autostart: false,
-    settings: usual_settings,
-    other_programs: _ => save_unchecked(plan),
-    () => {
-      expect run_command("", program: "older").exit_code == 0
-      scene()
-    },
-  )
-}
 
 fn start_as_master() -> TestClient {
   start([])
@@ -77,6 +32,16 @@ fn start_as_master() -> TestClient {
 fn set_loaded(edit plan: Plan, id: Str) {
   plan.pieces[id].status = :loaded(plan.pieces[id].placement() else panic("it's placed"))
 }
+
+test "the server doesn't start on a saved plan that it can't make safe" {
+  plan = plan_of([("a", large, at(1, 500, 500)), ("b", large, at(1, 600, 500))])
+  with_saved(main.main, plan, () => {
+    ended = run_command("")
+    expect ended.exit_code == 1 and ended.stderr.contains(`collision("a", "b")`)
+  })
+}
+
+// ## Covers that were marked too early
 
 test "a plan can still be edited if two of its outer covers were marked too early" {
   var plan = plan_of([
@@ -89,7 +54,7 @@ test "a plan can still be edited if two of its outer covers were marked too earl
   ])
   for id in ["bottom1", "wide1", "bottom2", "wide2"] { set_loaded(edit plan, id) }
 
-  with_saved(plan, () => {
+  with_saved(main.main, plan, () => {
     expect start_as_master().delete("/pieces/wide1/loaded?version=1").status() == 200
   })
 }
@@ -120,7 +85,7 @@ fn is_loaded(plan: Plan, id: Str) -> Bool { plan.pieces[id].status is :loaded(_)
 test "however a saved plan was marked, no piece is lost, and the master can finish and unload it" {
   var rng = random.new(each(0..20))
   plan = randomly_marked_plan(edit rng)
-  with_saved(plan, () => {
+  with_saved(main.main, plan, () => {
     master = start_as_master()
     for id, piece in plan.pieces {
       shown = master.get("/pieces/{id}")
@@ -151,14 +116,6 @@ test "however a saved plan was marked, no piece is lost, and the master can fini
   })
 }
 
-test "the server doesn't start on a saved plan that it can't make safe" {
-  plan = plan_of([("a", large, at(1, 500, 500)), ("b", large, at(1, 600, 500))])
-  with_saved(plan, () => {
-    ended = run_command("")
-    expect ended.exit_code == 1 and ended.stderr.contains(`collision("a", "b")`)
-  })
-}
-
 // ## Air under a cover
 
 // Just the pieces in `fallen` have changed, and only by going to the unplaced list.
@@ -182,7 +139,7 @@ fn expect_mended(master: TestClient, saved: Plan, fallen: List<Text>) {
 test "a saved cover that lacks air is unplaced, with what stands on it" {
   var plan = touching_plan()
   for id in ["bottom", "pot"].first_items(each(0..=2)) { set_loaded(edit plan, id) }
-  with_saved(plan, () => {
+  with_saved(main.main, plan, () => {
     expect_mended(start_as_master(), plan, ["cover", "top"])
     kill()
     expect_mended(start_as_master(), plan, ["cover", "top"])
@@ -201,13 +158,13 @@ test "of two saved covers, each is unplaced just if it lacks air" {
   var fallen = List<Text>()
   if pot_mm == 376 { fallen.push("narrow") }
   if wide_base_mm == 400 { fallen.push("wide") }
-  with_saved(plan, () => expect_mended(start_as_master(), plan, fallen))
+  with_saved(main.main, plan, () => expect_mended(start_as_master(), plan, fallen))
 }
 
 test "the server doesn't start if a cover that lacks air is in the kiln" {
   var plan = touching_plan()
   for id in ["bottom", "pot", "cover"] { set_loaded(edit plan, id) }
-  with_saved(plan, () => {
+  with_saved(main.main, plan, () => {
     ended = run_command("")
     expect ended.exit_code == 1 and ended.stderr.contains(`too_close("pot", "cover")`)
   })
@@ -216,16 +173,16 @@ test "the server doesn't start if a cover that lacks air is in the kiln" {
 test "a loaded cover needs no air over a piece that it has shut out of the kiln" {
   var plan = touching_plan()
   for id in ["bottom", "cover"] { set_loaded(edit plan, id) }
-  with_saved(plan, () => expect_mended(start_as_master(), plan, ["pot"]))
+  with_saved(main.main, plan, () => expect_mended(start_as_master(), plan, ["pot"]))
 }
 
-// ## Labels and shelves
+// ## What mending leaves as it was saved
 
 test "a saved label that couldn't be given now stays, and blocks no other edit" {
   label: Text = each("Fern pot\nSkip step 4", "   ")
   var plan = touching_plan()
   for id in ["pot", "cover"] { plan.pieces[id].details.label = label }
-  with_saved(plan, () => {
+  with_saved(main.main, plan, () => {
     master = start_as_master()
     expect_mended(master, plan, ["cover", "top"])
     corrected = correct(master, "pot", 1, "weight_g", 1_100)
@@ -244,7 +201,7 @@ test "a saved shelf with no room stays, and blocks no other edit" {
   var plan = plan_of([("pot", small, at(1, 500, 500))])
   plan.shelves[2].headroom_mm = 400
   plan.shelves[2].gap_mm = each(400, 500)
-  with_saved(plan, () => {
+  with_saved(main.main, plan, () => {
     master = start_as_master()
     expect set_shelf(master, 3, wide_shelf).status() == 200
     expect place(master, "pot", 1, at(3, 500, 500)).status() == 200
@@ -255,57 +212,6 @@ test "a saved shelf with no room stays, and blocks no other edit" {
       == "This piece would reach 100 mm, and its shelf has room for 0 mm."
     expect set_shelf(master, 2, plan.shelves[2]).status() == 400
     expect set_shelf(master, 2, wide_shelf).status() == 200
-  })
-}
-
-// ## Accounts
-
-// An older version's start, which made a master and left the earlier ones as they were.
-fn add_older_master() -> u8 {
-  with saved_state.Store = older_database.open() {
-    members.add_admin_from_env("MASTER_NAME", "MASTER_PASSWORD", older_database, role: 2)
-  }
-
-  0
-}
-
-// The server isn't running yet when the scene begins. All have the same password.
-fn with_older_masters(names: [Str], scene: fn()) {
-  scenarios.run(
-    main.main,
-    autostart: false,
-    settings: usual_settings,
-    other_programs: _ => add_older_master(),
-    () => {
-      for name in names {
-        settings = "MASTER_NAME='{name}' MASTER_PASSWORD='{usual_password}'"
-        expect run_command(settings, program: "older").exit_code == 0
-      }
-
-      scene()
-    },
-  )
-}
-
-fn role_of(name: Str) -> Int { send_login(name).int_at("role") }
-
-test "several saved masters stay until a start makes a new one, which dismisses them all" {
-  earlier = ["mira", "nadia", "bo@example.com"]
-  with_older_masters(earlier, () => {
-    start(["MASTER_NAME=nadia"])
-    expect earlier.all(name => role_of(name) == 2)
-    start(["MASTER_NAME=olga"])
-    expect earlier.all(name => role_of(name) == 0) and role_of("olga") == 2
-  })
-}
-
-test "a saved account that's named \"an upgrade\" stays, and can be admitted" {
-  with_older_masters(["an upgrade"], () => {
-    start(["MASTER_NAME=mira"])
-    master = log_in("mira")
-    expect master.put("/potters/{master.get("/members").text_at("members.0.id")}", "").status()
-      == 204
-    expect role_of("an upgrade") == 1
   })
 }
 
@@ -360,7 +266,7 @@ fn mend(edit state: State) -> Response {
 
 test "a route can't mend the plan for a member who hasn't been admitted, or for nobody" {
   path = each("/mend", "/mend-for-nobody")
-  serving_saved(run_careless_server, touching_plan(), () => {
+  with_saved(run_careless_server, touching_plan(), () => {
     start([])
     expect join("vic").post(path, "").status() == 500
     kill()
