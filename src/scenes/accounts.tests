@@ -1,10 +1,11 @@
 // Joining, logging in, and the master's choice of potters.
 import tasks
-import server/scenarios { anonymous, as_user, start }
+import server/scenarios { anonymous, as_user, kill, start }
 import /src/samples { wide_shelf }
 import /src/state { upgrader }
 import ./helpers {
-  Kiln, join, log_in, refusal, rights, send_join, send_login, set_shelf, with_server, with_stack,
+  Kiln, join, log_in, record, refusal, rights, send_join, send_login, set_shelf, with_server,
+  with_stack, with_tub,
 }
 import ./older_version { with_older_masters }
 
@@ -21,6 +22,18 @@ test "joining and logging in take a form, as well as JSON" {
     }
 
     expect send_login("ann", "ann password").status() == 200
+  })
+}
+
+test "logging out ends just that session, even after a crash" {
+  with_tub((_, first, _) => {
+    second = log_in("ann")
+    expect first.post("/logout", "").status() == 204
+    expect first.get("/plan").status() == 401 and second.get("/plan").status() == 200
+
+    kill()
+    start([])
+    expect first.get("/plan").status() == 401 and second.get("/plan").status() == 200
   })
 }
 
@@ -79,6 +92,18 @@ test "the plan is only open to those whom the master has admitted" {
     // The master can't lock themselves out.
     expect master.delete("/potters/{master_id}").status() == 403
     expect master.put("/potters/nobody", "").status() == 404
+  })
+}
+
+test "a dismissed potter's pieces stay, and her session works once she's admitted again" {
+  with_tub((master, ann, tub) => {
+    ann_id = send_login("ann").text_at("id")
+    expect master.delete("/potters/{ann_id}").status() == 204
+    expect record(master, tub) == "planned 2 ann ann"
+    expect ann.delete("/pieces/{tub}?version=2").status() == 403
+
+    expect master.put("/potters/{ann_id}", "").status() == 204
+    expect ann.delete("/pieces/{tub}?version=2").status() == 200
   })
 }
 

@@ -1,5 +1,6 @@
 // How a start makes the kiln master's account, and dismisses the earlier masters.
-import server/scenarios { TestClient, checkpoint, kill, start }
+import server/scenarios { TestClient, checkpoint, kill, run_command, start }
+import /src/main
 import /src/samples { deep_shelf }
 import ./helpers {
   Rights, log_in, mark, rights, send_join, send_login, usual_password, with_server, with_shelf,
@@ -58,6 +59,20 @@ test "a start that can't make the new master's account dismisses nobody" {
     since = checkpoint()
     restart_as("nadia", "short")
     expect rights(mira) == :master and since.log_lines().any(says_password_is_unused)
+  })
+}
+
+test "the first start fails if it can't make the master's account" {
+  scenarios.run(main.main, autostart: false, () => {
+    ended = run_command("MASTER_NAME=mira MASTER_PASSWORD=short")
+    expect ended.exit_code == 2 and ended.stderr.contains("MASTER_PASSWORD")
+  })
+}
+
+test "the master may be named \"an upgrade\"" {
+  with_tub((mira, _, _) => {
+    restart_as("an upgrade")
+    expect rights(log_in("an upgrade")) == :master and rights(mira) == :visitor
   })
 }
 

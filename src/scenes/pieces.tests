@@ -1,9 +1,10 @@
 // A piece's record, and the version that each edit of it has to name.
 import server/scenarios { kill, start }
-import /src/samples { at, large, medium, on, wide_shelf }
+import /src/samples { a_pot, at, large, medium, on, wide_shelf }
 import /src/shelf { Shelf }
 import ./helpers {
   Kiln, add, admit, correct, log_in, mark, place, refusal, set_shelf, with_server, with_stack,
+  with_tub,
 }
 
 with scenarios
@@ -25,6 +26,17 @@ test "a piece is added, corrected and removed, and outlasts a crash" {
     expect ann.delete("/pieces/{id}?version=2").status() == 200
     expect ann.get("/pieces/{id}").status() == 404
     expect ann.delete("/pieces/{id}?version=2").status() == 404
+  })
+}
+
+test "a piece that's sent twice is added once with a key, and twice without" {
+  with_tub((_, ann, _) => {
+    keyed = ann.with_header("idempotency-key", "new-pot")
+    (first, again) = (add(keyed, a_pot), add(keyed, a_pot))
+    expect again == first and ann.get("/plan").int_at("unplaced.size") == 1
+
+    for _ in 0..2 { _ = add(ann, a_pot) }
+    expect ann.get("/plan").int_at("unplaced.size") == 3
   })
 }
 

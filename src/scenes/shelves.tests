@@ -1,8 +1,9 @@
 // Setting up and changing shelves.
 import server/scenarios { anonymous }
-import /src/samples { wide_shelf }
+import /src/planter { Planter }
+import /src/samples { a_tub, at, deep_shelf, wide_shelf }
 import /src/shelf { Shelf }
-import ./helpers { admit, log_in, set_shelf, with_server }
+import ./helpers { admit, log_in, mark, record, refusal, set_shelf, stand, with_server, with_shelf }
 
 with scenarios
 
@@ -27,5 +28,20 @@ test "a shelf's gap has to be less than its headroom" {
     expect master.get("/plan").int_at("shelves.size") == 0
     expect set_shelf(master, 1, Shelf { ..wide_shelf, headroom_mm: 400, gap_mm: 399 }).status()
       == 200
+  })
+}
+
+test "a shelf may shrink until its loaded piece just fits, and no further" {
+  with_shelf(deep_shelf, (master, ann) => {
+    tub = stand(ann, Planter { ..a_tub, weight_g: 700 }, at(1, 500, 500))
+    expect mark(master, tub).status() == 200
+
+    tight = Shelf { width_mm: 950, depth_mm: 950, headroom_mm: 515, limit_g: 700, gap_mm: 15 }
+    expect set_shelf(master, 1, tight).status() == 200
+    expect refusal(set_shelf(master, 1, Shelf { ..tight, width_mm: 949 })) == "overhangs"
+    expect refusal(set_shelf(master, 1, Shelf { ..tight, depth_mm: 949 })) == "overhangs"
+    expect refusal(set_shelf(master, 1, Shelf { ..tight, headroom_mm: 514 })) == "too_tall"
+    expect refusal(set_shelf(master, 1, Shelf { ..tight, limit_g: 699 })) == "shelf_overloaded"
+    expect record(ann, tub) == "loaded 3 ann mira"
   })
 }

@@ -2,8 +2,12 @@
 import json
 import tasks
 import server/scenarios
-import /src/samples { a_pot, at, inside, on, small }
-import ./helpers { Kiln, add, admit, correct, place, refusal, stand, with_stack, with_tub }
+import /src/planter { Planter }
+import /src/samples { a_pot, a_tub, at, deep_shelf, inside, on, small }
+import ./helpers {
+  Kiln, add, admit, correct, move, place, record, refusal, set_shelf, stand, with_shelf, with_stack,
+  with_tub,
+}
 
 with scenarios
 
@@ -40,6 +44,38 @@ test "of a tub's pots, only the one that no longer fits loses its support" {
     expect fallen.text_at("status") == "lost_support"
     expect fallen.json_at("last_placement") == json.encode(inside(tub, 284, 0))
     expect ann.get("/pieces/{middle}").json_at("placement") == json.encode(on(tub, :nested))
+  })
+}
+
+test "a pot loses its support when its tub is turned over, and doesn't return with it" {
+  with_shelf(deep_shelf, (master, ann) => {
+    light_tub = Planter { ..a_tub, weight_g: 700 }
+    first = stand(ann, light_tub, at(1, 500, 500))
+    second = stand(ann, light_tub, at(1, 1_500, 500))
+    pot = stand(ann, a_pot, inside(second, 150, 0))
+
+    turned = place(master, second, 2, on(first, :rim_to_rim))
+    expect turned.status() == 200 and turned.json_at("lost_support") == json.encode([pot])
+    expect record(ann, pot) == "lost_support 3 ann mira"
+    expect ann.get("/pieces/{pot}").json_at("last_placement") == json.encode(inside(second, 150, 0))
+    expect ann.get("/pieces/{first}").int_at("position.carried_g") == 700
+
+    expect move(ann, second, at(1, 1_500, 500)) == "ok"
+    expect record(ann, pot) == "lost_support 3 ann mira"
+  })
+}
+
+test "a piece doesn't return with its shelf, and forgets its place once it's unplaced" {
+  with_tub((master, ann, tub) => {
+    expect master.delete("/shelves/1").status() == 200
+    expect set_shelf(master, 1, deep_shelf).status() == 200
+    expect record(ann, tub) == "lost_support 3 ann mira"
+    expect ann.get("/plan").int_at("shelves.0.carried_g") == 0
+
+    reply = ann.delete("/pieces/{tub}/placement?version=3")
+    expect reply.status() == 200 and reply.json_at("lost_support") == "[]"
+    expect record(ann, tub) == "unplaced 4 ann ann"
+    expect not ann.get("/pieces/{tub}").contains("last_placement")
   })
 }
 
