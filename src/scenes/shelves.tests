@@ -19,6 +19,14 @@ test "only the kiln master sets up a shelf" {
   })
 }
 
+test "a shelf's gap is 0 if it's left out" {
+  with_shelf(deep_shelf, (master, _) => {
+    no_gap = `{"width_mm":2000,"depth_mm":1000,"headroom_mm":1000,"limit_g":200000}`
+    expect master.put("/shelves/1", no_gap).status() == 200
+    expect master.get("/plan").int_at("shelves.0.gap_mm") == 0
+  })
+}
+
 test "a shelf's gap has to be less than its headroom" {
   with_server(() => {
     master = log_in("mira")
