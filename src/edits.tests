@@ -36,8 +36,7 @@ fn random_edit(edit rng: random.Rng, plan: Plan) -> Edit {
   :change_piece(id, piece.version, change)
 }
 
-// Returns none if the edit should be refused, whatever air it leaves under covers, and whatever
-// would tip.
+// The model after the edit, safe or not. Returns none if the edit can't be made at all.
 fn expected_after(before: Model, wanted: Edit) -> Model? {
   var model = copy before
   match wanted {
@@ -61,7 +60,7 @@ fn expected_after(before: Model, wanted: Edit) -> Model? {
   model.unplace_what_floats()
   if wanted is :change_piece(id, _, :place(_)) and model.pots[id].placement is none { return none }
   if wanted is :swap_piece(..) and model.placed().size < before.placed().size { return none }
-  if model.is_allowed_but_for_air_and_tipping() { model } else { none }
+  model
 }
 
 fn expect_same(safe: SafePlan, model: Model) {
@@ -118,21 +117,20 @@ fn Both.new() -> Both {
 // Returns whether the edit was accepted.
 fn Both.make(edit self, wanted: Edit) -> Bool {
   expected = expected_after(@model, wanted)
-  lacks_air = expected is some(model) and model.placed().any(id => model.lacks_air(id))
-  tips = expected is some(model) and model.placed().any(id => model.tips(id) is not none)
+  fault = if expected is some(model) { model.fault() } else { none }
   after = apply(@safe.plan, wanted, "ann") catch refusal {
-    // A lack of air is only the reason if there's no other but tipping, which comes last.
+    // No order is promised among the reasons that come ahead of these two.
     expect match refusal {
-      :too_close(..) => lacks_air
-      :would_tip(piece, carrier) => not lacks_air and expected?.tips(piece) == carrier
-      else => expected is none
+      :too_close(..) => fault == :lacks_air
+      :would_tip(piece, carrier) => fault == :tips and expected?.tips(piece) == carrier
+      else => expected is none or fault is some(:wrong_marks | :no_room | :too_heavy)
     }
 
     @refusals.add(refusal.explanation().error)
     return false
   }
 
-  expect not lacks_air and not tips
+  expect fault is none
   for was in @safe.steps {
     if @model.pots[was.id].is_loaded {
       expect after.steps.any(

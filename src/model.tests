@@ -150,7 +150,7 @@ pub fn Model.spot(self, id: Str) -> Spot {
 
 // Whether a cover that sank by 5 mm would hit anything but the pieces that hold it up. This too
 // goes by the shapes alone.
-pub fn Model.lacks_air(self, id: Str) -> Bool {
+fn Model.lacks_air(self, id: Str) -> Bool {
   @is_cover(id) and @placed().any(other => {
     other != id
       and @spot(other) == @spot(id)
@@ -159,19 +159,41 @@ pub fn Model.lacks_air(self, id: Str) -> Bool {
   })
 }
 
-pub fn Model.is_allowed_but_for_air_and_tipping(self) -> Bool {
-  if @pots.any((_, pot) => pot.is_loaded and pot.placement is none) { return false }
+pub type Fault = wrong_marks | no_room | too_heavy | lacks_air | tips
+
+// The first kind of rule that the plan breaks, or none if it's safe.
+pub fn Model.fault(self) -> Fault? {
+  if @has_wrong_marks() { return :wrong_marks }
+  if @lacks_room() { return :no_room }
+  if @is_too_heavy() { return :too_heavy }
+  if @placed().any(id => @lacks_air(id)) { return :lacks_air }
+  if @placed().any(id => @tips(id) is not none) { return :tips }
+  none
+}
+
+fn Model.has_wrong_marks(self) -> Bool {
+  @pots.any((id, pot) => {
+    pot.is_loaded
+      and (pot.placement is none or @goes_after(id).any(other => not @pots[other].is_loaded))
+  })
+}
+
+fn Model.lacks_room(self) -> Bool {
   placed = @placed()
   for index, id in placed {
-    pot = @pots[id]
-    if @carried_g(id) > pot.planter.limit_g or not @is_within_shelf(id) { return false }
-    if placed[..index].any(other => @are_in_the_way(id, other)) { return false }
-    if pot.is_loaded and @goes_after(id).any(other => not @pots[other].is_loaded) { return false }
+    if not @is_within_shelf(id) { return true }
+    if placed[..index].any(other => @are_in_the_way(id, other)) { return true }
   }
 
-  @shelves.all((number, shelf) => {
+  false
+}
+
+fn Model.is_too_heavy(self) -> Bool {
+  placed = @placed()
+  if placed.any(id => @carried_g(id) > @pots[id].planter.limit_g) { return true }
+  @shelves.any((number, shelf) => {
     placed.filter(id => @spot(id).shelf == number).sum(id => @pots[id].planter.weight_g)
-      <= shelf.limit_g
+      > shelf.limit_g
   })
 }
 
