@@ -2,7 +2,7 @@
 // stacks.
 import ./clay { are_apart, could_sink, share_no_clay }
 import ./covers { is_shut_in }
-import ./layout { Step }
+import ./layout { Step, supports_come_first }
 import ./neighbours { is_apart_from_those_beside, is_beside }
 import ./planter { cover_air_mm }
 import ./shelf { Shelf }
@@ -45,10 +45,7 @@ pub fn collide(a: Step, b: Step, shelf: Shelf, are_side_by_side: Bool = false) -
 // Returns the first step that's ahead of the one at `at`, and collides with it.
 pub fn first_in_the_way(steps: [Step], at: Size, shelf: Shelf) -> Size? {
   require at < steps.size
-  proved require every later in 0..steps.size {
-    if steps[later].support is some(below) { below < later }
-  }
-
+  proved require supports_come_first(steps)
   claim if result is some(other) { other < at }
   claim if result is none {
     is_apart_from_those_beside(steps, at)

@@ -1,5 +1,5 @@
 // What a cover shuts in, and why the loading order has that ahead of it. These are all proofs.
-import ./layout { Step }
+import ./layout { Step, supports_come_first }
 
 // Whether two pieces rest on one planter, and `cover` goes over the other, which is either nested
 // or a narrower cover.
@@ -51,9 +51,6 @@ pub spec fn has_waited_its_turn(step: Step, steps: [Step], count: Int) -> Bool {
 // cover has, so it's ahead too.
 pub proof fn taking_turns_fills_before_covering(steps: [Step]) {
   require every at in 0..steps.size { has_waited_its_turn(steps[at], steps, at) }
-  require every at in 0..steps.size {
-    if steps[at].support is some(below) { below < at }
-  }
-
+  require supports_come_first(steps)
   claim fills_before_covering(steps)
 }

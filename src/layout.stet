@@ -48,6 +48,13 @@ pub spec fn has_step(steps: [Step], id: Str) -> Bool {
   any step in steps { step.id == id }
 }
 
+// So a walk down the supports ends, and a pass over the steps meets each support before its load.
+pub spec fn supports_come_first(steps: [Step]) -> Bool {
+  every at in 0..steps.size {
+    if steps[at].support is some(below) { below < at }
+  }
+}
+
 pub spec fn has_no_repeats(steps: [Step]) -> Bool {
   every at in 0..steps.size {
     every other in 0..at { steps[other].id != steps[at].id }

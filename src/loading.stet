@@ -1,6 +1,6 @@
 // Keeps the loaded marks true to what can be done in a real kiln.
 import ./covers { goes_over, is_shut_in }
-import ./layout { Step }
+import ./layout { Step, supports_come_first }
 import ./plan { Plan }
 import ./refusal { Refusal }
 
@@ -46,10 +46,7 @@ pub spec fn is_under_a_loaded_cover(plan: Plan, steps: [Step], inner: Int) -> Bo
 
 // Fails if a piece that's still to be loaded is inside a pair whose cover is already on.
 pub fn check_covers(plan: Plan, steps: [Step]) {
-  proved require every at in 0..steps.size {
-    if steps[at].support is some(below) { below < at }
-  }
-
+  proved require supports_come_first(steps)
   claim succeeds == every at in 0..steps.size {
     if is_under_a_loaded_cover(plan, steps, at) { is_loaded(plan, steps[at]) }
   }
@@ -61,10 +58,7 @@ pub fn check_covers(plan: Plan, steps: [Step]) {
 
 // From the position of each piece that's shut in to that of a loaded cover over it.
 pub fn loaded_covers_over(plan: Plan, steps: [Step]) -> Map<Size, Size> {
-  proved require every at in 0..steps.size {
-    if steps[at].support is some(below) { below < at }
-  }
-
+  proved require supports_come_first(steps)
   claim every inner, cover in result { inner < steps.size and cover < steps.size }
   claim every at in 0..steps.size { result.has(at) == is_under_a_loaded_cover(plan, steps, at) }
 

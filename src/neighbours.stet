@@ -1,7 +1,7 @@
 // Which pieces stand side by side, and where the loading order has them. These are all proofs.
 import ./clay { are_apart }
 import ./covers { has_waited_its_turn }
-import ./layout { Step }
+import ./layout { Step, supports_come_first }
 import ./weights { is_above }
 
 // Whether two steps stand upright on the floor of one planter, or on its base.
@@ -63,10 +63,7 @@ pub spec fn is_apart_from_those_beside(steps: [Step], at: Int) -> Bool {
 
 pub proof fn those_beside_are_all_the_neighbours(steps: [Step]) {
   require every at in 0..steps.size { has_waited_its_turn(steps[at], steps, at) }
-  require every at in 0..steps.size {
-    if steps[at].support is some(below) { below < at }
-  }
-
+  require supports_come_first(steps)
   require every at in 0..steps.size { is_apart_from_those_beside(steps, at) }
   claim keeps_neighbours_apart(steps)
 
@@ -93,7 +90,7 @@ pub proof fn those_beside_are_all_the_neighbours(steps: [Step]) {
 proof fn goes_in_whole(steps: [Step], first: Int, second: Int, upper: Int) {
   require every at in 0..steps.size { has_waited_its_turn(steps[at], steps, at) }
   require stand_together(steps, first, second) and is_or_is_above(steps, upper, first)
-  require steps[first].support is some(below) and below < first
+  require supports_come_first(steps)
   claim upper < second
   decreases upper
 

@@ -2,7 +2,9 @@
 import ./clay { could_sink }
 import ./clearance { first_in_the_way, is_too_tall, leave_room, overhangs, too_close_under }
 import ./covers { fills_before_covering, has_waited_its_turn, is_shut_in }
-import ./layout { Step, has_step, is_supported, lay_out, would_stand }
+import ./layout {
+  Step, has_no_repeats, has_step, is_supported, lay_out, supports_come_first, would_stand,
+}
 import ./loading {
   check_covers, check_supports, is_loaded, is_on_loaded, is_under_a_loaded_cover,
   loaded_covers_over,
@@ -23,9 +25,7 @@ pub type SafePlan { pub readonly plan: Plan, pub readonly steps: List<Step> }
   // Nothing floats: each placed piece is in the order, once, after a support that fits it.
   claim every id, piece in @plan.pieces { piece.placement() is none or has_step(@steps, id) }
   claim every at in 0..@steps.size { is_supported(@steps[at], @plan, @steps, at) }
-  claim every at in 0..@steps.size {
-    every other in 0..at { @steps[other].id != @steps[at].id }
-  }
+  claim has_no_repeats(@steps)
   // Nothing carries more than its limit.
   claim every at in 0..@steps.size { weight_above(@steps, at) <= @steps[at].pose.planter.limit_g }
   claim every number, shelf in @plan.shelves { weight_on_shelf(@steps, number) <= shelf.limit_g }
@@ -187,10 +187,7 @@ fn without_floating(proposed: Plan, standing: Set<Text>, potter: Str) -> Plan {
 
 fn check_clearance(plan: Plan, steps: [Step]) {
   proved require every at in 0..steps.size { has_waited_its_turn(steps[at], steps, at) }
-  proved require every at in 0..steps.size {
-    if steps[at].support is some(below) { below < at }
-  }
-
+  proved require supports_come_first(steps)
   claim if succeeds {
     every at in 0..steps.size { has_room(plan, steps, at) }
   }

@@ -1,6 +1,6 @@
 // Keeps each piece's centre over the base of every planter that carries it.
 import ./circles { is_in_circle, is_within }
-import ./layout { Step }
+import ./layout { Step, supports_come_first }
 import ./planter { Pose }
 import ./refusal { Refusal }
 import ./weights { is_above }
@@ -31,10 +31,7 @@ pub spec fn is_steady(steps: [Step]) -> Bool {
 
 // Fails for the first piece whose centre is beyond the base of a planter that carries it.
 pub fn check_tipping(steps: [Step]) {
-  proved require every at in 0..steps.size {
-    if steps[at].support is some(below) { below < at }
-  }
-
+  proved require supports_come_first(steps)
   claim succeeds == is_steady(steps)
 
   for at, step in steps {
@@ -53,10 +50,7 @@ pub fn check_tipping(steps: [Step]) {
 // centre.
 fn lowest_tipped(steps: [Step], upper: Size) -> Size? {
   proved require upper < steps.size
-  proved require every at in 0..steps.size {
-    if steps[at].support is some(below) { below < at }
-  }
-
+  proved require supports_come_first(steps)
   claim if result is some(lower) { would_tip(steps, upper, lower) }
   claim every lower in 0..(result else steps.size) { not would_tip(steps, upper, lower) }
 

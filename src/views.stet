@@ -3,7 +3,7 @@ part views_claims
 
 import format { Flat }
 import json { Json }
-import ./layout { Step, has_step, is_layout, lay_out }
+import ./layout { Step, has_step, is_layout, lay_out, supports_come_first }
 import ./piece { Details }
 import ./placement { Placement, Seat, Spot }
 import ./plan { Plan, has_same_rows }
@@ -75,6 +75,7 @@ fn piece_at(plan: Plan, id: Str, position: Position?) -> PieceView {
 
 // Returns none if the plan has no such piece.
 pub fn of_piece(plan: Plan, steps: [Step], id: Str) -> PieceView? {
+  proved require supports_come_first(steps)
   claim (result is not none) == plan.pieces.has(id)
   claim if result is some(view) { shows_piece(view, plan, steps, id) }
 

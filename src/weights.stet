@@ -1,5 +1,5 @@
 // What each planter and each shelf carries.
-import ./layout { Step }
+import ./layout { Step, supports_come_first }
 import ./shelf { ShelfNumber }
 
 // Whether the weight of the step at `upper` passes through the one at `lower`.
@@ -27,10 +27,7 @@ pub spec fn weight_above(steps: [Step], lower: Int) -> Int {
 
 // Returns the grams that each step carries, not counting its own weight.
 pub fn carried_by_steps(steps: [Step]) -> List<Int> {
-  require every at in 0..steps.size {
-    if steps[at].support is some(below) { below < at }
-  }
-
+  proved require supports_come_first(steps)
   claim result.size == steps.size
   claim every at in 0..steps.size { result[at] == weight_above(steps, at) }
 
@@ -89,7 +86,7 @@ spec fn adds_its_load(steps: [Step], rider: Int, lower: Int) -> Bool {
 
 proof fn each_rider_adds_its_load(steps: [Step], rider: Int, lower: Int) {
   require 0 <= rider < steps.size and 0 <= lower < steps.size
-  require if steps[rider].support is some(below) { below < rider }
+  require supports_come_first(steps)
   claim adds_its_load(steps, rider, lower)
 
   prove every upper in 0..steps.size { is_rider_just_if_under(steps, rider, lower, upper) } by {
@@ -114,7 +111,7 @@ spec fn is_rider_just_if_under(steps: [Step], rider: Int, lower: Int, upper: Int
 
 proof fn finds_the_rider(steps: [Step], rider: Int, lower: Int, upper: Int) {
   require 0 <= rider < steps.size
-  require if steps[rider].support is some(below) { below < rider }
+  require supports_come_first(steps)
   claim is_rider_just_if_under(steps, rider, lower, upper)
   decreases upper
 
