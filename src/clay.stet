@@ -1,6 +1,8 @@
 // Where a planter has clay, point by point. This is what the claims on fit and collisions mean, so
 // it uses none of the code that it judges.
-import ./circles { circles_scale, circles_widen, distances_add, is_in_circle, is_inside_circle }
+import ./circles {
+  circles_scale, circles_widen, distances_add, is_in_or_on_circle, is_strictly_in_circle,
+}
 import ./planter { Planter, Pose }
 
 // A place on a shelf, and a height above it. All are counted in parts of a millimetre, which can be
@@ -43,9 +45,9 @@ spec fn is_in_clay(point: Point, pose: Pose) -> Bool {
   along = from_base(pose, level, parts_per_mm)
   parts_per_mm > 0
     and 0 < along < pose.planter.height_mm * parts_per_mm
-    and is_inside_circle(x, y, outside(pose, level, parts_per_mm))
+    and is_strictly_in_circle(x, y, outside(pose, level, parts_per_mm))
     and (along < pose.planter.wall_mm * parts_per_mm
-      or not is_in_circle(x, y, hollow(pose, level, parts_per_mm)))
+      or not is_in_or_on_circle(x, y, hollow(pose, level, parts_per_mm)))
 }
 
 // Whether two planters on one shelf have no clay in the same place.
@@ -82,7 +84,7 @@ pub proof fn every_planter_has_clay(pose: Pose) {
 // millimetres, in which a radius is a whole number.
 pub spec fn are_apart(a: Pose, b: Pose, gap_mm: Int) -> Bool {
   reach = a.planter.rim_mm + 2 * gap_mm + b.planter.rim_mm
-  not is_inside_circle(2 * b.x_mm - 2 * a.x_mm, 2 * b.y_mm - 2 * a.y_mm, reach)
+  not is_strictly_in_circle(2 * b.x_mm - 2 * a.x_mm, 2 * b.y_mm - 2 * a.y_mm, reach)
 }
 
 pub proof fn apart_rims_are_enough(a: Pose, b: Pose, gap_mm: Int) {
@@ -122,7 +124,7 @@ proof fn clay_is_within_the_rim(pose: Pose, point: Point) {
   spec x = 2 * (point.x - pose.x_mm * point.parts_per_mm)
   spec y = 2 * (point.y - pose.y_mm * point.parts_per_mm)
   spec rim = pose.planter.rim_mm * point.parts_per_mm
-  claim is_inside_circle(x, y, rim)
+  claim is_strictly_in_circle(x, y, rim)
 
   height_mm = pose.planter.height_mm
   circles_widen(
@@ -137,7 +139,7 @@ proof fn clay_is_within_the_rim(pose: Pose, point: Point) {
 // ## Why it's enough to look at two levels
 
 // How much wider `outer`'s hollow is than `inner`, times both heights.
-spec fn spare(outer: Pose, inner: Pose, level: Int, parts_per_mm: Int) -> Int {
+spec fn leeway(outer: Pose, inner: Pose, level: Int, parts_per_mm: Int) -> Int {
   hollow(outer, level, parts_per_mm) * inner.planter.height_mm
     - outside(inner, level, parts_per_mm) * outer.planter.height_mm
 }
@@ -146,7 +148,7 @@ pub spec fn is_in_hollow_at(outer: Pose, inner: Pose, level_mm: Int) -> Bool {
   scale = 2 * outer.planter.height_mm * inner.planter.height_mm
   (x, y) = ((inner.x_mm - outer.x_mm) * scale, (inner.y_mm - outer.y_mm) * scale)
   from_base(outer, level_mm, 1) >= outer.planter.wall_mm
-    and is_in_circle(x, y, spare(outer, inner, level_mm, 1))
+    and is_in_or_on_circle(x, y, leeway(outer, inner, level_mm, 1))
 }
 
 spec fn lowest_shared(a: Pose, b: Pose) -> Int { max(a.bottom_mm, b.bottom_mm) }
@@ -189,7 +191,11 @@ proof fn shared_clay_is_not_in_hollow(outer: Pose, inner: Pose, point: Point) {
 spec fn is_point_in_hollow(point: Point, pose: Pose) -> Bool {
   Point { parts_per_mm, level, .. } = point
   from_base(pose, level, parts_per_mm) >= pose.planter.wall_mm * parts_per_mm
-    and is_in_circle(across(pose, point), forward(pose, point), hollow(pose, level, parts_per_mm))
+    and is_in_or_on_circle(
+      across(pose, point),
+      forward(pose, point),
+      hollow(pose, level, parts_per_mm),
+    )
 }
 
 // From the outer centre to the inner one, and from there to the point, is no further than the
@@ -217,7 +223,7 @@ proof fn clay_stays_in_hollow(outer: Pose, inner: Pose, point: Point) {
     outside(inner, level, parts_per_mm) * outer_mm,
     (inner.x_mm - outer.x_mm) * scale * parts_per_mm,
     (inner.y_mm - outer.y_mm) * scale * parts_per_mm,
-    spare(outer, inner, level, parts_per_mm),
+    leeway(outer, inner, level, parts_per_mm),
   )
   circles_scale(
     across(outer, point),
@@ -236,16 +242,20 @@ proof fn has_room_between(outer: Pose, inner: Pose, level: Int, parts_per_mm: In
   spec scale = 2 * outer.planter.height_mm * inner.planter.height_mm
   spec x = (inner.x_mm - outer.x_mm) * scale
   spec y = (inner.y_mm - outer.y_mm) * scale
-  claim is_in_circle(x * parts_per_mm, y * parts_per_mm, spare(outer, inner, level, parts_per_mm))
+  claim is_in_or_on_circle(
+    x * parts_per_mm,
+    y * parts_per_mm,
+    leeway(outer, inner, level, parts_per_mm),
+  )
 
   (low, high) = (lowest_shared(outer, inner), highest_shared(outer, inner))
-  least = min(spare(outer, inner, low, 1), spare(outer, inner, high, 1))
-  spare_is_linear(outer, inner, low, 1)
-  spare_is_linear(outer, inner, high, 1)              // Both ends are on the line,
-  spare_is_linear(outer, inner, level, parts_per_mm)  // and so is this level.
+  least = min(leeway(outer, inner, low, 1), leeway(outer, inner, high, 1))
+  leeway_is_linear(outer, inner, low, 1)
+  leeway_is_linear(outer, inner, high, 1)              // Both ends are on the line,
+  leeway_is_linear(outer, inner, level, parts_per_mm)  // and so is this level.
   line_stays_up(
-    spare(outer, inner, 0, 1) - least,
-    spare(outer, inner, 1, 0),
+    leeway(outer, inner, 0, 1) - least,
+    leeway(outer, inner, 1, 0),
     low,
     high,
     level,
@@ -256,7 +266,7 @@ proof fn has_room_between(outer: Pose, inner: Pose, level: Int, parts_per_mm: In
     x * parts_per_mm,
     y * parts_per_mm,
     least * parts_per_mm,
-    spare(outer, inner, level, parts_per_mm),
+    leeway(outer, inner, level, parts_per_mm),
   )
 }
 
@@ -266,26 +276,26 @@ pub proof fn the_tighter_level_is_enough(outer: Pose, inner: Pose, level_mm: Int
   spec low = lowest_shared(outer, inner)
   spec high = highest_shared(outer, inner)
 
-  require low <= high and level_mm == if spare(outer, inner, 1, 0) >= 0 { low } else { high }
+  require low <= high and level_mm == if leeway(outer, inner, 1, 0) >= 0 { low } else { high }
   require min(from_base(outer, low, 1), from_base(outer, high, 1)) >= outer.planter.wall_mm
 
   claim is_in_hollow(outer, inner) == is_in_hollow_at(outer, inner, level_mm)
 
-  spare_is_linear(outer, inner, low, 1)
-  spare_is_linear(outer, inner, high, 1)  // So the slope says which has less.
+  leeway_is_linear(outer, inner, low, 1)
+  leeway_is_linear(outer, inner, high, 1)  // So the slope says which has less.
   scale = 2 * outer.planter.height_mm * inner.planter.height_mm
   (x, y) = ((inner.x_mm - outer.x_mm) * scale, (inner.y_mm - outer.y_mm) * scale)
   circles_widen(
     x,
     y,
-    spare(outer, inner, level_mm, 1),
-    spare(outer, inner, low + high - level_mm, 1),
+    leeway(outer, inner, level_mm, 1),
+    leeway(outer, inner, low + high - level_mm, 1),
   )
 }
 
-proof fn spare_is_linear(outer: Pose, inner: Pose, level: Int, parts_per_mm: Int) {
-  claim spare(outer, inner, level, parts_per_mm)
-    == spare(outer, inner, 0, 1) * parts_per_mm + spare(outer, inner, 1, 0) * level
+proof fn leeway_is_linear(outer: Pose, inner: Pose, level: Int, parts_per_mm: Int) {
+  claim leeway(outer, inner, level, parts_per_mm)
+    == leeway(outer, inner, 0, 1) * parts_per_mm + leeway(outer, inner, 1, 0) * level
 }
 
 // A line that's not below 0 at two levels isn't below 0 between them.

@@ -30,7 +30,8 @@ pub spec fn leave_room(a: Step, b: Step, shelf: Shelf) -> Bool {
 
 // Whether two pieces are in each other's way. Pieces of different stacks have to be apart as seen
 // from above, whatever their heights, so that either can be lowered in after the other. So do those
-// that are side by side in a planter, but with no gap.
+// that are side by side in a planter, but with no gap. Of any other two in a stack, one has to be
+// above the other or in its hollow.
 pub fn collide(a: Step, b: Step, shelf: Shelf, are_side_by_side: Bool = false) -> Bool {
   claim result or leave_room(a, b, shelf)
   claim if are_side_by_side and not are_apart(a.pose, b.pose, 0) { result }
@@ -39,7 +40,7 @@ pub fn collide(a: Step, b: Step, shelf: Shelf, are_side_by_side: Bool = false) -
   if are_side_by_side and not a.pose.is_apart_from(b.pose, 0) { return true }
   if a.spot.shelf != b.spot.shelf { return false }
   if a.spot != b.spot { return not a.pose.is_apart_from(b.pose, shelf.gap_mm) }
-  not are_side_by_side and a.pose.runs_into(b.pose)
+  not are_side_by_side and a.pose.must_stand_apart_from(b.pose)
 }
 
 // Returns the first step that's ahead of the one at `at`, and collides with it.
@@ -52,7 +53,9 @@ pub fn first_in_the_way(steps: [Step], at: Size, shelf: Shelf) -> Size? {
       and every other in 0..at { leave_room(steps[other], steps[at], shelf) }
   }
 
-  // This goes back through the order, from each of the step's supports to the next.
+  // Whether an earlier piece stands beside this one depends on which two of this one's supports it
+  // comes between. Those can only be followed downwards, so the stretches between them are searched
+  // from the last to the first, and a collision in an earlier stretch replaces one in a later.
   step = steps[at]
   var reached = at, first: Size? = none
   while steps[reached].support is some(below) {
@@ -70,7 +73,9 @@ pub fn first_in_the_way(steps: [Step], at: Size, shelf: Shelf) -> Size? {
 
     is_upright = not steps[reached].pose.is_upside_down
     for other in below..reached {
-      if collide(steps[other], step, shelf, is_upright and other > below) {
+      // What comes between an upright piece and its support is beside it. A cover goes over that.
+      are_side_by_side = is_upright and other > below
+      if collide(steps[other], step, shelf, are_side_by_side) {
         first = other
         break
       }
@@ -79,6 +84,7 @@ pub fn first_in_the_way(steps: [Step], at: Size, shelf: Shelf) -> Size? {
     reached = below
   }
 
+  // The other stacks come ahead of all that.
   steps[..reached].find_where(other => collide(other, step, shelf)) else first
 }
 

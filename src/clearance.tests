@@ -1,6 +1,6 @@
 import ./layout { lay_out }
 import ./placement { Placement }
-import ./samples { at, large, medium, on, plan_of, wide_shelf }
+import ./samples { at, inside, large, medium, on, plan_of, small, wide_shelf }
 
 const airy_shelf = Shelf { ..wide_shelf, gap_mm: 100 }
 
@@ -37,4 +37,16 @@ test "a planter has room for one piece in its middle, and one on its rim" {
 
   expect collide(steps[1], steps[2], wide_shelf) and collide(steps[3], steps[4], wide_shelf)
   expect not collide(steps[0], steps[1], wide_shelf) and not collide(steps[1], steps[3], wide_shelf)
+}
+
+test "of several pieces that are in the way, the first in the order is found" {
+  steps = lay_out(plan_of([
+    ("bottom", large, at(1, 500, 500)),
+    ("left", medium, inside("bottom", -1, 0)),
+    ("right", medium, inside("bottom", 1, 0)),
+    ("in_right", small, inside("right", -1, 0)),
+    ("last", small, inside("right", 1, 0)),
+  ]))
+
+  expect first_in_the_way(steps, 4, wide_shelf).map(other => steps[other].id) == "left"
 }

@@ -167,8 +167,12 @@ fn packed_placement(edit rng: random.Rng, planter: Planter, support: Step) -> Pl
   rim_mm = support.pose.planter.rim_mm
   if support.pose.is_upside_down { return on(support.id, :base_to_base) }
   if rim_mm <= planter.rim_mm + 1 and rng.below(3) > 0 { return on(support.id, :rim_to_rim) }
-  spare_mm = (rim_mm - planter.base_mm).abs() / 2
-  inside(support.id, between(edit rng, -spare_mm, spare_mm), between(edit rng, -spare_mm, spare_mm))
+  leeway_mm = (rim_mm - planter.base_mm).abs() / 2
+  inside(
+    support.id,
+    between(edit rng, -leeway_mm, leeway_mm),
+    between(edit rng, -leeway_mm, leeway_mm),
+  )
 }
 
 fn packed_edit(edit rng: random.Rng, safe: SafePlan) -> Edit {

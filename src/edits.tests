@@ -151,7 +151,7 @@ fn Both.rarities_between(self, earlier: Step, step: Step) -> List<Rarity> {
   if earlier.spot.shelf == step.spot.shelf
       and earlier.spot != step.spot
       and @model.shelves[step.spot.shelf].gap_mm > 0
-      and @model.spare_mm(step.id, earlier.id) == 0.0 {
+      and @model.beyond_gap_mm(step.id, earlier.id) == 0.0 {
     found.push(:rims_exactly_a_gap_apart)
   }
 

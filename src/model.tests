@@ -211,7 +211,7 @@ fn Model.are_in_the_way(self, a: Str, b: Str) -> Bool {
   (here, there) = (@spot(a), @spot(b))
   if @neighbours_under(a, b) is not none and @between_rims_mm(a, b) < 0.0 { return true }
   if here == there { return shares_clay(@pose(a), @pose(b)) }
-  here.shelf == there.shelf and @spare_mm(a, b) < 0.0
+  here.shelf == there.shelf and @beyond_gap_mm(a, b) < 0.0
 }
 
 // As seen from above.
@@ -220,7 +220,7 @@ pub fn Model.between_rims_mm(self, a: Str, b: Str) -> F64 {
 }
 
 // How much more air than the shelf's gap there is between two rims.
-pub fn Model.spare_mm(self, a: Str, b: Str) -> F64 {
+pub fn Model.beyond_gap_mm(self, a: Str, b: Str) -> F64 {
   @between_rims_mm(a, b) - F64(@shelves[@spot(a).shelf].gap_mm)
 }
 

@@ -7,7 +7,7 @@ import ./clay {
   apart_rims_are_enough, are_apart, could_sink, is_in_hollow, is_in_hollow_at, share_no_clay,
   sinking_all_the_way_is_enough, the_tighter_level_is_enough, two_levels_are_enough,
 }
-import ./circles { is_within }
+import ./circles { is_no_further_than }
 import ./units { Distance, Length, Offset, Weight, WeightLimit }
 
 // The rim and the base are outside diameters. The floor is as thick as the wall. The limit is the
@@ -106,9 +106,10 @@ pub fn Pose.can_seat(
   }
 }
 
-// Whether two planters share some heights, with neither in the other's hollow. They may touch. If
-// one is over the other's centre, that's just when they'd need the same space.
-pub fn Pose.runs_into(self, other: Pose) -> Bool {
+// Whether two planters share some heights, with neither in the other's hollow, so that they can
+// only be side by side. This doesn't look at whether they are. If one is over the other's centre,
+// it's true just when they'd need the same space. They may touch.
+pub fn Pose.must_stand_apart_from(self, other: Pose) -> Bool {
   claim result or share_no_clay(self, other)
 
   proof two_levels_are_enough(self, other)
@@ -167,12 +168,12 @@ fn Pose.has_room_at(self, level_mm: Int, inner: Pose) -> Bool {
   }
 
   hollow = @scaled_width_at(level_mm) - 2 * @planter.wall_mm * @planter.height_mm
-  spare = hollow * inner.planter.height_mm - inner.scaled_width_at(level_mm) * @planter.height_mm
-  if inner.x_mm == @x_mm and inner.y_mm == @y_mm { return spare >= 0 }
+  leeway = hollow * inner.planter.height_mm - inner.scaled_width_at(level_mm) * @planter.height_mm
+  if inner.x_mm == @x_mm and inner.y_mm == @y_mm { return leeway >= 0 }
 
   // It can be off centre by half of what's left of the diameter.
   scale = 2 * @planter.height_mm * inner.planter.height_mm
-  is_within((inner.x_mm - @x_mm) * scale, (inner.y_mm - @y_mm) * scale, spare)
+  is_no_further_than((inner.x_mm - @x_mm) * scale, (inner.y_mm - @y_mm) * scale, leeway)
 }
 
 // How much wider its top is than its bottom.

@@ -40,7 +40,7 @@ test "a nested planter has to clear the wall all the way up" {
 
 test "a nested planter may stand off centre until its base or its rim touches the wall" {
   tub = Pose.on_shelf(pot(900, 700, 500, wall_mm: 20), 500, 500)
-  fern = pot(150, 100, 140)  // Its base has 284 mm to spare.
+  fern = pot(150, 100, 140)  // Its base has 284 mm of leeway.
   expect tub.can_seat(fern, :nested, (each(284, -284), 0))
     and tub.can_seat(fern, :nested, (-200, 201))
   expect not tub.can_seat(fern, :nested, (0, each(285, -285)))
@@ -51,9 +51,13 @@ test "a nested planter may stand off centre until its base or its rim touches th
 }
 
 test "a planter that sticks out may be covered, if it fits in the cover too" {
-  expect not upright.seat(pot(200, 150, 580), :nested).runs_into(cover)
-  expect upright.seat(pot(200, 150, 581), :nested).runs_into(cover)  // It hits the cover's floor.
-  expect upright.seat(pot(340, 150, 500), :nested).runs_into(cover)  // It hits the cover's side.
+  expect not upright.seat(pot(200, 150, 580), :nested).must_stand_apart_from(cover)
+
+  // It hits the cover's floor.
+  expect upright.seat(pot(200, 150, 581), :nested).must_stand_apart_from(cover)
+
+  // It hits the cover's side.
+  expect upright.seat(pot(340, 150, 500), :nested).must_stand_apart_from(cover)
 }
 
 type Few = Int where 0 <= it <= 12
@@ -94,7 +98,7 @@ test "planters run into each other just when some slice has clay of both in one 
     }
   }
 
-  expect a.runs_into(b) == shares_clay
+  expect a.must_stand_apart_from(b) == shares_clay
 }
 
 test "a cover has air over a piece inside it just when it could sink 5 mm and hit nothing" (
@@ -105,8 +109,11 @@ test "a cover has air over a piece inside it just when it could sink 5 mm and hi
   lid = Sketch { ..outer, hollow: 12, is_upside_down: true }.pose()
   piece = inner.pose()
   if piece.top_mm() > lid.top_mm() or piece.planter.rim_mm >= lid.planter.rim_mm { return }
-  hits =
-    [0, 1, 2, 3, 4, 5].any(mm => lid.runs_into(Pose { ..piece, bottom_mm: piece.bottom_mm + mm }))
+  hits = [0, 1, 2, 3, 4, 5].any(mm => lid.must_stand_apart_from(Pose {
+    ..piece,
+    bottom_mm: piece.bottom_mm + mm,
+  }))
+
   expect lid.has_air_over(piece) == not hits
 }
 
@@ -121,21 +128,23 @@ test "an off-centre planter fits, and has air, just when its slices do" (
   // The outer one is made wide, so that it's always over the other's centre.
   wide = Sketch { ..outer, hollow: 12 }.pose()
   piece = Pose { ..inner.pose(), x_mm, y_mm }
-  expect wide.runs_into(piece) == model.shares_clay(wide, piece)
-  expect piece.runs_into(wide) == wide.runs_into(piece)
+  expect wide.must_stand_apart_from(piece) == model.shares_clay(wide, piece)
+  expect piece.must_stand_apart_from(wide) == wide.must_stand_apart_from(piece)
   if not wide.is_upside_down {
     seated = wide.seat(piece.planter, :nested, (x_mm, y_mm))
     expect wide.can_seat(piece.planter, :nested, (x_mm, y_mm))
       == not model.shares_clay(wide, seated)
   } else if piece.top_mm() <= wide.top_mm() and piece.planter.rim_mm < wide.planter.rim_mm {
     expect wide.has_air_over(piece)
-      == not (wide.runs_into(piece) or model.is_within_5_mm(wide, piece))
+      == not (wide.must_stand_apart_from(piece) or model.is_within_5_mm(wide, piece))
   }
 }
 
 test "a planter never runs into one that can seat it" (lower: Sketch, upper: Sketch, joint: Joint) {
   (support, planter) = (lower.pose(), upper.pose().planter)
-  if support.can_seat(planter, joint) { expect not support.runs_into(support.seat(planter, joint)) }
+  if support.can_seat(planter, joint) {
+    expect not support.must_stand_apart_from(support.seat(planter, joint))
+  }
 }
 
 test "the largest measurements don't overflow" (a: Planter, b: Planter, joint: Joint) {
@@ -148,7 +157,7 @@ test "the largest measurements don't overflow" (a: Planter, b: Planter, joint: J
   }
 
   seated = support.seat(b, joint)
-  if support.can_seat(b, joint) { expect not seated.runs_into(support) }
+  if support.can_seat(b, joint) { expect not seated.must_stand_apart_from(support) }
 }
 
 test "nor do the largest offsets" {

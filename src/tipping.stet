@@ -1,5 +1,5 @@
 // Keeps each piece's centre over the base of every planter that carries it.
-import ./circles { is_in_circle, is_within }
+import ./circles { is_in_or_on_circle, is_no_further_than }
 import ./layout { Step, supports_come_first }
 import ./planter { Pose }
 import ./refusal { Refusal }
@@ -7,7 +7,7 @@ import ./weights { is_above }
 
 // This is in half millimetres, in which a radius is a whole number.
 spec fn is_over_base(upper: Pose, lower: Pose) -> Bool {
-  is_in_circle(
+  is_in_or_on_circle(
     2 * upper.x_mm - 2 * lower.x_mm,
     2 * upper.y_mm - 2 * lower.y_mm,
     lower.planter.base_mm,
@@ -63,7 +63,7 @@ fn lowest_tipped(steps: [Step], upper: Size) -> Size? {
     }
 
     carrier = steps[below].pose
-    if not is_within(
+    if not is_no_further_than(
       2 * (x_mm - carrier.x_mm),
       2 * (y_mm - carrier.y_mm),
       carrier.planter.base_mm,
