@@ -7,7 +7,8 @@ import server/members
 import server/saved_state { Draft }
 import server/verbs { Verbs }
 import ./access { Master, master_role, potter_role, visitor_role }
-import ./state { database, upgrader }
+import ./mending { mender_name }
+import ./state { database }
 
 pub fn add_routes(edit router: http.Router<Text>) {
   router.write("POST /logout", log_out)
@@ -26,7 +27,7 @@ pub fn add_routes(edit router: http.Router<Text>) {
 fn join(_: Anyone<NoLimit>, request: Request) -> Response {
   members.sign_up_and_log_in(request, members.login_in(request, "name"), database, (_, member) => {
     // A piece shows who changed it by name, so this member would pass for the server.
-    if member.name.equals_no_case_ascii(upgrader) {
+    if member.name.equals_no_case_ascii(mender_name) {
       fail error.conflict("that's already taken", code: "taken")
     }
 

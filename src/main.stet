@@ -17,9 +17,10 @@ import server/rules
 import server/saved_state
 import ./access { master_role }
 import ./accounts
+import ./mending { mender_name }
 import ./refusal { Refusal }
 import ./routes
-import ./state { database, upgrader }
+import ./state { database }
 
 fn add_routes(edit router: http.Router<Text>) {
   // So no request passes for the mending at the start.
@@ -55,8 +56,8 @@ fn main() {
   operator = opened.operator()  // A route that had this could change pieces with no potter.
   with saved_state.Store = take opened {
     database.change(rules.no_caller(), (state, tx) => {
-      tx.act_for(operator, upgrader)
-      state.upgrade()
+      tx.act_for(operator, mender_name)
+      state.mend()
     }) catch Refusal(refusal) {
       Log.line("the saved plan breaks a rule, and has to be mended with the version that saved it")
       fail refusal

@@ -5,10 +5,7 @@ import ./covers { fills_before_covering, has_waited_its_turn, is_shut_in }
 import ./layout {
   Step, has_no_repeats, has_step, is_supported, lay_out, supports_come_first, would_stand,
 }
-import ./loading {
-  check_covers, check_supports, is_loaded, is_on_loaded, is_under_a_loaded_cover,
-  loaded_covers_over,
-}
+import ./loading { check_covers, check_supports, is_loaded, is_on_loaded, is_under_a_loaded_cover }
 import ./neighbours {
   is_apart_from_those_beside, keeps_neighbours_apart, those_beside_are_all_the_neighbours,
 }
@@ -120,63 +117,22 @@ pub fn settle(proposed: Plan, potter: Str) -> SafePlan {
   // These are last, so that any other reason is given ahead of them.
   check_air(steps)
   check_tipping(steps)
-  SafePlan { plan: without_floating(proposed, standing, potter), steps }
+  SafePlan { plan: unplace_all_but(proposed, standing, potter), steps }
 }
 
-// Settles a plan that an older version saved. An unmarked piece under a loaded cover can't be
-// loaded now, so it goes to the unplaced list. Then so does each unmarked cover that lacks air over
-// what's left.
-pub fn settle_older(saved: Plan, changed_by: Str) -> SafePlan {
-  claim if succeeds { identical(result.plan.shelves, saved.shelves) }
-  claim if succeeds {
-    every id, _ in result.plan.pieces { saved.pieces.has(id) }
-  }
-
-  claim if succeeds {
-    every id, was in saved.pieces {
-      result.plan.pieces.get(id) is some(now) and is_kept(was, now, changed_by)
-    }
-  }
-
-  loadable = without_floating(saved, in_reach(saved), changed_by)
-  settle(without_floating(loadable, with_air(loadable), changed_by), changed_by)
-}
-
-// The pieces that stand, apart from those under a loaded cover.
-fn in_reach(plan: Plan) -> Set<Text> {
-  steps = lay_out(plan)
-  shut_in = loaded_covers_over(plan, steps)
-  var ids = Set<Text>()
-  for at, step in steps {
-    if not shut_in.has(at) { ids.add(step.id) }
-  }
-
-  ids
-}
-
-// The pieces that stand, apart from the covers that lack air.
-fn with_air(plan: Plan) -> Set<Text> {
-  steps = lay_out(plan)
-  var ids = Set<Text>()
-  for at, step in steps {
-    if too_close_under(steps, at) is none { ids.add(step.id) }
-  }
-
-  ids
-}
-
-fn without_floating(proposed: Plan, standing: Set<Text>, potter: Str) -> Plan {
+// Gives each planned piece that isn't `staying` the status `lost_support`, in the name of `potter`.
+pub fn unplace_all_but(proposed: Plan, staying: Set<Text>, potter: Str) -> Plan {
   claim identical(result.shelves, proposed.shelves)
   claim every id, _ in result.pieces { proposed.pieces.has(id) }
   claim every id, was in proposed.pieces {
     result.pieces.get(id) is some(now)
       and is_kept(was, now, potter)
-      and if standing.has(id) { now == was } else { now.status is not :planned(_) }
+      and if staying.has(id) { now == was } else { now.status is not :planned(_) }
   }
 
   var plan = copy proposed
   for id, edit piece in plan.pieces {
-    if piece.status is :planned(placement) and not standing.has(id) {
+    if piece.status is :planned(placement) and not staying.has(id) {
       piece.status = :lost_support(copy placement)
       piece.note_change(potter)
     }

@@ -2,9 +2,10 @@
 import server/saved_state { Tx }
 import server/store
 import ./access { master_role, potter_role }
+import ./mending { mender_name }
 import ./piece { Piece, is_fit_to_print }
 import ./plan { Plan }
-import ./safe_plan { SafePlan, is_kept, settle, settle_older }
+import ./safe_plan { SafePlan, is_kept, settle }
 import ./same_places { keeps_loaded_places, loaded_pieces_stay }
 import ./shelf { Shelf, ShelfNumber }
 
@@ -31,23 +32,18 @@ pub fn State.save(edit self, safe: SafePlan) {
   set_rows(edit @pieces, safe.plan.pieces)
 }
 
-// Who the mending at the start is made for, and who its pieces say they were changed by. It's no
-// member's id, and acting for it takes the store's Operator, which only main has (package.stet).
-pub const upgrader = "an upgrade"
-
-// An edit is refused unless it leaves the whole plan safe, so rows that an older version saved
-// could block every one. This mends them, or fails with a Refusal if it can't.
-pub fn State.upgrade(edit self) {
+// Mends the rows if they need it, or fails with a Refusal if it can't.
+pub fn State.mend(edit self) {
   claim if succeeds { @is_safe() }
   claim if succeeds {
     every id: Text {
       if (old self).pieces.row(id) is some(was) {
-        @pieces.row(id) is some(now) and is_kept(was, now, upgrader)
+        @pieces.row(id) is some(now) and is_kept(was, now, mender_name)
       }
     }
   }
 
-  if not @is_settled() { @save(settle_older(@plan(), upgrader)) }
+  if not @is_settled() { @save(mending.mend(@plan())) }
 }
 
 // Writes just the rows that differ.
@@ -103,7 +99,7 @@ pub State is saved_state.Stored {
     kept_room = tx.keeps_rule("a shelf that's set has some room", have_room)
     proved require kept_room
 
-    is_mending = tx.user_id == upgrader and not before.is_settled()
+    is_mending = tx.user_id == mender_name and not before.is_settled()
     kept_piece_role = tx.keeps_rule(
       "only potters change pieces",
       tx.role >= potter_role or same_pieces or is_mending,

@@ -72,7 +72,7 @@ test "whatever state the saved plan is in, a change to a piece needs a potter" {
   (user, role) = each(("ann", potter_role), ("vic", visitor_role), ("", visitor_role))
   rule = broken_rule_from(before, user, role, state => {
     if saved is :lacking_air {
-      state.upgrade() catch _ { panic("this plan can be mended") }
+      state.mend() catch _ { panic("this plan can be mended") }
     } else {
       for id in ["top", "cover", "pot"] { state.pieces.remove(id) }
     }

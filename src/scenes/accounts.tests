@@ -2,7 +2,7 @@
 import tasks
 import server/scenarios { anonymous, as_user, kill, start }
 import /src/samples { wide_shelf }
-import /src/state { upgrader }
+import /src/mending { mender_name }
 import ./helpers {
   Kiln, join, log_in, record, refusal, rights, send_join, send_login, set_shelf, with_server,
   with_stack, with_tub,
@@ -42,7 +42,7 @@ test "nobody joins as \"an upgrade\", though a name that's only like another is 
     for name in ["an upgrade", "An UPGRADE"] { expect refusal(send_join(name)) == "taken" }
     expect log_in("mira").get("/members").int_at("members.size") == 1
 
-    for name in ["an upgrader", "Мира", "m\u{456}ra"] { expect send_join(name).status() == 200 }
+    for name in ["an mender_name", "Мира", "m\u{456}ra"] { expect send_join(name).status() == 200 }
   })
 }
 
@@ -51,7 +51,7 @@ test "the name that the server signs with is taken, just as a member's is, in an
 ) {
   with_server(() => {
     var name = ""
-    for at, byte in upgrader.bytes {
+    for at, byte in mender_name.bytes {
       name.push_char(Char(if capitals[at] { byte.upper_ascii() } else { byte.lower_ascii() }))
     }
 

@@ -260,7 +260,7 @@ fn mend_for_nobody(_: Anyone<NoLimit>, request: Request) -> Response {
 }
 
 fn mend(edit state: State) -> Response {
-  state.upgrade() catch _ { return http.empty(409) }
+  state.mend() catch _ { return http.empty(409) }
   http.empty(204)
 }
 
