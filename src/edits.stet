@@ -7,7 +7,7 @@ import ./piece { Details, Piece, Status }
 import ./placement { Placement, Seat }
 import ./plan { Plan, max_pieces }
 import ./refusal { Refusal }
-import ./safe_plan { SafePlan, is_kept, settle }
+import ./safe_plan { Draft, SafePlan, is_kept, settle }
 import ./shelf { Shelf, ShelfNumber }
 
 pub type Edit =
@@ -205,15 +205,11 @@ pub fn apply(before: Plan, wanted: Edit, potter: Str) -> SafePlan {
     }
   }
 
-  proposed = propose(before, wanted, potter)
-  if wanted is :swap_piece(id, _, spare, _) { check_spare_fits(before, proposed, id, spare) }
-  after = settle(proposed, potter)
-  if wanted is :change_piece(id, _, :place(placement))
-      and after.plan.pieces[id].placement() is none {
-    fail why_unsupported(before, after.plan, id, placement)
-  }
+  draft = Draft(propose(before, wanted, potter))
 
-  after
+  // Settling unplaces whatever falls, but an edit mustn't let fall what it places.
+  if first_let_fall(before, wanted, draft) is some(id) { fail why_unsupported(before, draft, id) }
+  settle(draft, potter)
 }
 
 // Makes just the edit that was asked for, without looking at what follows from it.
@@ -300,28 +296,6 @@ fn placement_to_swap(
   placement
 }
 
-// Settling would unplace whatever no longer fits, which would leave a swap half made. So this fails
-// with a Refusal unless every placed piece still stands.
-fn check_spare_fits(before: Plan, swapped: Plan, id: Str, spare: Str) {
-  claim if succeeds {
-    every other, piece in swapped.pieces {
-      piece.placement() is none or has_step(lay_out(swapped), other)
-    }
-  }
-
-  standing = Set.of(lay_out(swapped).map(step => step.id))
-  if swapped.pieces.all((other, piece) => piece.placement() is none or standing.has(other)) {
-    return
-  }
-
-  // Supports come first in the order, so the first piece that fell is one that doesn't fit.
-  order = lay_out(before).map(step => if step.id == id { Text(spare) } else { step.id })
-  misfit = order.first_where(other => not standing.has(other))
-    else panic("nothing floated before the swap")
-  some(:piece(seat)) = swapped.pieces[misfit].placement() else panic("a shelf holds any piece")
-  fail Refusal.does_not_fit(misfit, seat.piece, seat.joint)
-}
-
 fn make_change(edit piece: Piece, id: Str, change: Change) {
   match (piece.status, change) {
     (:loaded(placement), :unmark) => piece.status = :planned(placement)
@@ -345,16 +319,33 @@ pub fn piece_to_edit(plan: Plan, id: Str, version: Int) -> Piece {
   piece
 }
 
-fn why_unsupported(before: Plan, after: Plan, id: Str, placement: Placement) -> Refusal {
-  seat = match placement {
+// Of the pieces that the edit gives a placement, returns the first that nothing holds up.
+fn first_let_fall(before: Plan, wanted: Edit, draft: Draft) -> Text? {
+  match wanted {
+    :change_piece(id, _, :place(_)) if not draft.standing.has(id) => id
+    :swap_piece(id, _, spare, _) if draft.has_floating() => first_misfit(before, draft, id, spare)
+    else => none
+  }
+}
+
+// Supports come first in the order, so the first piece that a swap lets fall is one that doesn't
+// fit.
+fn first_misfit(before: Plan, swapped: Draft, id: Str, spare: Str) -> Text {
+  order = lay_out(before).map(step => if step.id == id { Text(spare) } else { step.id })
+  order.first_where(other => not swapped.standing.has(other))
+    else panic("nothing floated before the swap")
+}
+
+fn why_unsupported(before: Plan, draft: Draft, id: Str) -> Refusal {
+  seat = match draft.plan.pieces[id].placement() else panic("the edit placed it") {
     :shelf(spot) => return :no_such_shelf(spot.shelf)
     :piece(seat) => seat
   }
 
+  if draft.standing.has(seat.piece) { return :does_not_fit(id, seat.piece, seat.joint) }
   support = before.pieces.get(seat.piece) else return :no_such_support
   if support.placement() is none { return :support_unplaced(seat.piece) }
 
   // A support only falls along with the piece if it was resting on that piece.
-  if after.pieces[seat.piece].placement() is none { return :rests_on_itself(id, seat.piece) }
-  :does_not_fit(id, seat.piece, seat.joint)
+  :rests_on_itself(id, seat.piece)
 }

@@ -83,7 +83,11 @@ fn Both.expect_can_be_loaded(edit self, safe: SafePlan) {
 }
 
 fn Both.new(kiln: Kiln) -> Both {
-  var both = Both { safe: settle(Plan {}, "ann"), model: Model { shelves: Map(), pots: Map() } }
+  var both = Both {
+    safe: settle(Draft(Plan {}), "ann"),
+    model: Model { shelves: Map(), pots: Map() },
+  }
+
   for wanted in kiln.set_up() { expect both.make(wanted) is none }
   both
 }

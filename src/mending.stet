@@ -4,7 +4,7 @@ import ./clearance { too_close_under }
 import ./layout { lay_out }
 import ./loading { loaded_covers_over }
 import ./plan { Plan }
-import ./safe_plan { SafePlan, is_kept, settle, unplace_all_but }
+import ./safe_plan { Draft, SafePlan, is_kept, settle, unplace_all_but }
 
 // Who the mending at the start is made for, and who its pieces say they were changed by. It's no
 // member's id, and acting for it takes the store's Operator, which only main has (package.stet).
@@ -26,7 +26,8 @@ pub fn mend(saved: Plan) -> SafePlan {
   }
 
   loadable = unplace_all_but(saved, not_under_loaded_covers(saved), mender_name)
-  settle(unplace_all_but(loadable, not_lacking_air(loadable), mender_name), mender_name)
+  aired = unplace_all_but(loadable, not_lacking_air(loadable), mender_name)
+  settle(Draft(aired), mender_name)
 }
 
 // The pieces that stand, apart from those under a loaded cover.

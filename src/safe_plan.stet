@@ -3,7 +3,8 @@ import ./clay { could_sink }
 import ./clearance { first_in_the_way, is_too_tall, leave_room, overhangs, too_close_under }
 import ./covers { fills_before_covering, has_waited_its_turn, is_shut_in }
 import ./layout {
-  Step, has_no_repeats, has_step, is_supported, lay_out, supports_come_first, would_stand,
+  Step, has_no_repeats, has_step, is_layout, is_supported, lay_out, supports_come_first,
+  would_stand,
 }
 import ./loading { check_covers, check_supports, is_loaded, is_on_loaded, is_under_a_loaded_cover }
 import ./neighbours {
@@ -79,45 +80,63 @@ pub spec fn is_kept(was: Piece, now: Piece, potter: Str) -> Bool {
       and now.version > was.version)
 }
 
+// A plan that has been laid out, but not yet checked. `standing` has the pieces that are held up.
+pub type Draft { pub readonly plan: Plan, steps: List<Step>, pub readonly standing: Set<Text> }
+  claim is_layout(@plan, @steps)
+  claim every at in 0..@steps.size { has_waited_its_turn(@steps[at], @steps, at) }
+  claim every id: Text { @standing.has(id) == has_step(@steps, id) }
+
+pub fn Draft.new(take plan: Plan) -> Draft {
+  claim identical(result.plan, plan)
+
+  steps = lay_out(plan)
+  standing = Set.of(steps.map(step => step.id))
+  Draft { plan, steps, standing }
+}
+
+// Whether any placed piece has nothing to hold it up.
+pub fn Draft.has_floating(self) -> Bool {
+  @plan.pieces.any((id, piece) => piece.placement() is not none and not @standing.has(id))
+}
+
 // Moves the pieces that nothing holds up to the unplaced list, in the name of `potter`. Fails with
 // a Refusal if the rest don't fit, are too heavy, couldn't be loaded or would tip.
-pub fn settle(proposed: Plan, potter: Str) -> SafePlan {
-  claim if succeeds { identical(result.plan.shelves, proposed.shelves) }
+pub fn settle(take draft: Draft, potter: Str) -> SafePlan {
+  claim if succeeds { identical(result.plan.shelves, draft.plan.shelves) }
   claim if succeeds {
-    every id, _ in result.plan.pieces { proposed.pieces.has(id) }
+    every id, _ in result.plan.pieces { draft.plan.pieces.has(id) }
   }
 
   claim if succeeds {
-    every id, was in proposed.pieces {
+    every id, was in draft.plan.pieces {
       result.plan.pieces.get(id) is some(now) and is_kept(was, now, potter)
     }
   }
 
   // Nothing is unplaced while its shelf is there, or while a piece that stands would hold it.
   claim if succeeds {
-    every id, was in proposed.pieces {
-      if would_stand(was, proposed, result.steps) { result.plan.pieces.get(id) == was }
+    every id, was in draft.plan.pieces {
+      if would_stand(was, draft.plan, result.steps) { result.plan.pieces.get(id) == was }
     }
   }
 
   // So a caller can tell beforehand which pieces will stay.
   claim if succeeds {
-    every id, was in proposed.pieces {
-      if has_step(lay_out(proposed), id) { result.plan.pieces.get(id) == was }
+    every id, was in draft.plan.pieces {
+      if draft.standing.has(id) { result.plan.pieces.get(id) == was }
     }
   }
 
-  steps = lay_out(proposed)
-  standing = Set.of(steps.map(step => step.id))
-  check_supports(proposed, steps, standing)
-  check_clearance(proposed, steps)
-  check_weights(proposed, steps)
-  check_covers(proposed, steps)
+  Draft { plan, steps, standing } = take draft
+  check_supports(plan, steps, standing)
+  check_clearance(plan, steps)
+  check_weights(plan, steps)
+  check_covers(plan, steps)
 
   // These are last, so that any other reason is given ahead of them.
   check_air(steps)
   check_tipping(steps)
-  SafePlan { plan: unplace_all_but(proposed, standing, potter), steps }
+  SafePlan { plan: unplace_all_but(plan, standing, potter), steps }
 }
 
 // Gives each planned piece that isn't `staying` the status `lost_support`, in the name of `potter`.
@@ -177,6 +196,7 @@ fn check_air(steps: [Step]) {
 }
 
 fn check_weights(plan: Plan, steps: [Step]) {
+  proved require supports_come_first(steps)
   claim succeeds
     == ((every at in 0..steps.size { weight_above(steps, at) <= steps[at].pose.planter.limit_g })
       and every number, shelf in plan.shelves { weight_on_shelf(steps, number) <= shelf.limit_g })

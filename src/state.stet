@@ -5,7 +5,7 @@ import ./access { master_role, potter_role }
 import ./mending { mender_name }
 import ./piece { Piece, is_fit_to_print }
 import ./plan { Plan }
-import ./safe_plan { SafePlan, is_kept, settle }
+import ./safe_plan { Draft, SafePlan, is_kept, settle }
 import ./same_places { keeps_loaded_places, loaded_pieces_stay }
 import ./shelf { Shelf, ShelfNumber }
 
@@ -72,7 +72,7 @@ fn State.is_settled(self) -> Bool {
   claim if result { @is_safe() }
 
   stored = @plan()
-  settled = settle(stored, "") catch _ { return false }
+  settled = settle(Draft(stored), "") catch _ { return false }
   settled.plan == stored
 }
 

@@ -6,17 +6,14 @@ import ./samples { at, large, medium, on, plan_of, small, touching_plan, wide_sh
 
 // The name of the rule that refuses the edit, or "" if none does.
 fn broken_rule(role: Int, make_edit: fn(edit State)) -> Text {
+  plan = plan_of([
+    ("loaded", large, at(1, 500, 500)),
+    ("middle", medium, on("loaded", :nested)),
+    ("inner", small, on("middle", :nested)),
+  ])
+
   var before = State {}
-  before.save(
-    settle(
-      plan_of([
-        ("loaded", large, at(1, 500, 500)),
-        ("middle", medium, on("loaded", :nested)),
-        ("inner", small, on("middle", :nested)),
-      ]),
-      "ann",
-    )
-  )
+  before.save(settle(Draft(plan), "ann"))
   set_status(edit before, "loaded", :loaded(at(1, 500, 500)))
   broken_rule_from(before, "ann", role, make_edit)
 }

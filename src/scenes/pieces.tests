@@ -66,6 +66,7 @@ test "an edit that can't be made says why, and changes nothing" {
     expect refusal(place(ann, pot, 1, at(3, 500, 500))) == "no_such_shelf"
     expect refusal(place(ann, pot, 1, on("gone", :nested))) == "no_such_support"
     expect refusal(place(ann, pot, 1, on(spare, :nested))) == "support_unplaced"
+    expect refusal(place(ann, pot, 1, on(pot, :nested))) == "support_unplaced"
     expect refusal(place(ann, pot, 1, on(inner, :nested))) == "does_not_fit"
     expect refusal(place(ann, bottom, 2, on(top, :nested))) == "rests_on_itself"
     expect refusal(place(ann, cover, 2, on(cover, :base_to_base))) == "rests_on_itself"
