@@ -2,7 +2,9 @@
 //
 // An edit is applied to the plan as it is now, and not as its potter last saw it. So edits of
 // different pieces merge, and only an edit of a piece that has since changed is out of date.
-import ./layout { has_step, lay_out, would_stand }
+part edits_claims, swaps
+
+import ./layout { lay_out, would_stand }
 import ./piece { Details, Piece, Status }
 import ./placement { Placement, Seat }
 import ./plan { Plan, max_pieces }
@@ -29,54 +31,6 @@ pub fn Edit.piece_id(self) -> Text? {
   }
 }
 
-// What shelf `number` has to be after the edit.
-spec fn shelf_after(before: Plan, wanted: Edit, number: ShelfNumber) -> Shelf? {
-  match wanted {
-    :set_shelf(changed, shelf) if changed == number => shelf
-    :remove_shelf(removed) if removed == number => none
-    else => before.shelves.get(number)
-  }
-}
-
-// Whether `now` is `was` with just this change made to its details and its status.
-spec fn is_changed_as_asked(was: Piece, now: Piece, change: Change) -> Bool {
-  match change {
-    // New measurements may cost the piece its own support.
-    :describe(details) => now.details == details
-      and (now.status == was.status
-        or (was.status is :planned(placement) and now.status == :lost_support(placement)))
-    :place(placement) => now.details == was.details and now.status == :planned(placement)
-    :unplace => now.details == was.details and now.status is :unplaced
-    :mark_loaded => now.details == was.details
-      and was.status is :planned(placement)
-      and now.status == :loaded(placement)
-    // It could only lose its support if it were floating already. same_places.stet proves that in a
-    // saved plan it doesn't.
-    :unmark => now.details == was.details
-      and was.status is :loaded(placement)
-      and (now.status == :planned(placement) or now.status == :lost_support(placement))
-  }
-}
-
-// Whether `now` is `was` with this status, one version on, in the potter's name.
-spec fn has_become(was: Piece, now: Piece, status: Status, potter: Str) -> Bool {
-  now.status == status
-    and now.details == was.details
-    and now.added_by == was.added_by
-    and now.version == was.version + 1
-    and now.changed_by == potter
-}
-
-// Whether a piece that stood in or on piece `id` is on the spare in the same way, and any other is
-// unchanged.
-spec fn is_handed_over(was: Piece, now: Piece, id: Text, spare: Text, potter: Str) -> Bool {
-  if was.status is :planned(:piece(seat)) and seat.piece == id {
-    has_become(was, now, :planned(:piece(Seat { ..seat, piece: spare })), potter)
-  } else {
-    now == was
-  }
-}
-
 // Returns the plan as it would be after the edit, or fails with a Refusal.
 pub fn apply(before: Plan, wanted: Edit, potter: Str) -> SafePlan {
   // A shelf is set or removed as asked, and no other shelf changes.
@@ -86,124 +40,11 @@ pub fn apply(before: Plan, wanted: Edit, potter: Str) -> SafePlan {
     }
   }
 
-  // A new piece starts in the unplaced list, and doesn't replace another.
-  claim if succeeds and wanted is :add_piece(id, details) {
-    not before.pieces.has(id)
-      and result.plan.pieces.get(id)
-        == Piece { details, status: :unplaced, version: 1, added_by: potter, changed_by: potter }
-  }
-
-  // No other edit adds one.
-  claim if succeeds {
-    every id, _ in result.plan.pieces {
-      before.pieces.has(id) or (wanted is :add_piece(added, _) and added == id)
-    }
-  }
-
-  // A piece is changed as asked, in the potter's name.
-  claim if succeeds and wanted is :change_piece(id, _, change) {
-    before.pieces.get(id) is some(was)
-      and result.plan.pieces.get(id) is some(now)
-      and is_changed_as_asked(was, now, change)
-      and now.added_by == was.added_by
-      and now.changed_by == potter
-  }
-
-  claim if succeeds and wanted is :remove_piece(id, _) { not result.plan.pieces.has(id) }
-
-  // A spare comes from the unplaced list, and gets just the placement of the piece that goes there.
-  claim if succeeds and wanted is :swap_piece(id, version, spare, spare_version) {
-    before.pieces.get(id) is some(going)
-      and going.version == version
-      and going.status is :planned(placement)
-      and result.plan.pieces.get(id) is some(gone)
-      and has_become(going, gone, :unplaced, potter)
-      and before.pieces.get(spare) is some(coming)
-      and coming.version == spare_version
-      and coming.status is :unplaced | :lost_support(_)
-      and result.plan.pieces.get(spare) is some(come)
-      and has_become(coming, come, :planned(placement), potter)
-  }
-
-  // The spare takes over all that stood in or on that piece, and no other piece changes.
-  claim if succeeds and wanted is :swap_piece(id, _, spare, _) {
-    every other, was in before.pieces {
-      other == id
-        or other == spare
-        or (result.plan.pieces.get(other) is some(now)
-          and is_handed_over(was, now, id, spare, potter))
-    }
-  }
-
-  // So a swap leaves nobody a piece to place again.
-  claim if succeeds and wanted is :swap_piece(id, _, _, _) {
-    every other, was in before.pieces {
-      if other != id and was.placement() is not none {
-        result.plan.pieces.get(other)?.placement() is not none
-      }
-    }
-  }
-
-  // After any other edit, the other pieces are all still there, and at most have gone to the
-  // unplaced list.
-  claim if succeeds and wanted is not :swap_piece(..) {
-    every id, was in before.pieces {
-      wanted.piece_id() == id
-        or (result.plan.pieces.get(id) is some(now) and is_kept(was, now, potter))
-    }
-  }
-
-  // A piece only loses its support if nothing in the new plan would hold it where it was.
-  claim if succeeds {
-    every id, now in result.plan.pieces {
-      if now.status is :lost_support(last) and before.pieces.get(id)?.status != now.status {
-        not would_stand(Piece { ..now, status: :planned(last) }, result.plan, result.steps)
-      }
-    }
-  }
-
-  // Only an edit of a piece's current version goes through, and then the version goes up.
-  claim if succeeds and wanted is :change_piece(id, version, _) {
-    before.pieces.get(id)?.version == version
-      and result.plan.pieces.get(id) is some(now)
-      and now.version > version
-  }
-
-  claim if succeeds and wanted is :remove_piece(id, version) {
-    before.pieces.get(id)?.version == version
-  }
-
-  // A piece that's placed goes just where its potter asked.
-  claim if succeeds and wanted is :change_piece(id, _, :place(placement)) {
-    result.plan.pieces.get(id)?.status is some(:planned(made)) and made == placement
-  }
-
-  // Only a request to remove a piece takes it out of the records.
-  claim if succeeds {
-    every id, _ in before.pieces {
-      result.plan.pieces.has(id) or (wanted is :remove_piece(removed, _) and removed == id)
-    }
-  }
-
-  // Only marking a piece makes it loaded.
-  claim if succeeds {
-    every id, now in result.plan.pieces {
-      if now.status is :loaded(_) {
-        before.pieces.get(id) == now
-          or (wanted is :change_piece(edited, _, :mark_loaded) and edited == id)
-      }
-    }
-  }
-
-  // A loaded piece stays just as it is, until its own mark is taken back.
-  claim if succeeds {
-    every id, was in before.pieces {
-      if was.status is :loaded(_) {
-        result.plan.pieces.get(id) == was
-          or (wanted is :change_piece(edited, _, :unmark) and edited == id)
-      }
-    }
-  }
+  claim if succeeds { does_as_asked(before, result.plan, wanted, potter) }
+  claim if succeeds { keeps_the_others(before, result.plan, wanted, potter) }
+  claim if succeeds { adds_and_drops_no_other(before, result.plan, wanted) }
+  claim if succeeds { unplaces_only_what_falls(before, result) }
+  claim if succeeds { respects_marks(before, result.plan, wanted) }
 
   draft = Draft(propose(before, wanted, potter))
 
@@ -214,6 +55,15 @@ pub fn apply(before: Plan, wanted: Edit, potter: Str) -> SafePlan {
 
 // Makes just the edit that was asked for, without looking at what follows from it.
 fn propose(before: Plan, wanted: Edit, potter: Str) -> Plan {
+  // No piece has lost its support yet.
+  claim if succeeds {
+    every id, now in result.pieces {
+      if now.status is :lost_support(_) { before.pieces.get(id)?.status == now.status }
+    }
+  }
+
+  claim if succeeds { keeps_the_others(before, result, wanted, potter) }
+
   var plan = copy before
   match wanted {
     :set_shelf(number, shelf) => plan.shelves[number] = shelf
@@ -240,60 +90,6 @@ fn propose(before: Plan, wanted: Edit, potter: Str) -> Plan {
   }
 
   plan
-}
-
-// Unplaces piece `id`, and gives the spare its placement and all that stood in or on it.
-fn swap_in(
-  edit pieces: Map<Text, Piece>,
-  id: Text,
-  spare: Text,
-  placement: Placement,
-  potter: Str,
-) {
-  claim every other, _ in pieces { (old pieces).has(other) }
-  claim every other, was in old pieces {
-    pieces.get(other) is some(now)
-      and if other == id {
-        has_become(was, now, :unplaced, potter)
-      } else if other == spare {
-        has_become(was, now, :planned(placement), potter)
-      } else {
-        is_handed_over(was, now, id, spare, potter)
-      }
-  }
-
-  for other, edit piece in pieces {
-    if other == id {
-      piece.status = :unplaced
-    } else if other == spare {
-      piece.status = :planned(placement)
-    } else if piece.status is :planned(:piece(seat)) and seat.piece == id {
-      piece.status = :planned(:piece(Seat { ..seat, piece: spare }))
-    } else {
-      continue
-    }
-
-    piece.note_change(potter)
-  }
-}
-
-// Returns the placement that the spare takes over, or fails with the first Refusal that applies.
-fn placement_to_swap(
-  plan: Plan,
-  id: Str,
-  version: Int,
-  spare: Str,
-  spare_version: Int,
-) -> Placement {
-  piece = piece_to_edit(plan, id, version)
-  placement = piece.placement() else fail Refusal.not_placed(id)
-  if not plan.pieces.has(spare) { fail Refusal.no_such_spare }
-  if piece_to_edit(plan, spare, spare_version).placement() is not none {
-    fail Refusal.spare_placed(spare)
-  }
-
-  if piece.status is :loaded(_) { fail Refusal.is_loaded(id) }
-  placement
 }
 
 fn make_change(edit piece: Piece, id: Str, change: Change) {
@@ -326,14 +122,6 @@ fn first_let_fall(before: Plan, wanted: Edit, draft: Draft) -> Text? {
     :swap_piece(id, _, spare, _) if draft.has_floating() => first_misfit(before, draft, id, spare)
     else => none
   }
-}
-
-// Supports come first in the order, so the first piece that a swap lets fall is one that doesn't
-// fit.
-fn first_misfit(before: Plan, swapped: Draft, id: Str, spare: Str) -> Text {
-  order = lay_out(before).map(step => if step.id == id { Text(spare) } else { step.id })
-  order.first_where(other => not swapped.standing.has(other))
-    else panic("nothing floated before the swap")
 }
 
 fn why_unsupported(before: Plan, draft: Draft, id: Str) -> Refusal {

@@ -96,6 +96,8 @@ pub fn Draft.new(take plan: Plan) -> Draft {
 
 // Whether any placed piece has nothing to hold it up.
 pub fn Draft.has_floating(self) -> Bool {
+  claim result or every id, piece in @plan.pieces { piece.placement() is none or @standing.has(id) }
+
   @plan.pieces.any((id, piece) => piece.placement() is not none and not @standing.has(id))
 }
 
