@@ -71,77 +71,56 @@ fn set_rows<K: store.SavedKey + Key, V: Copy + Owned + Equal>(
 fn State.is_settled(self) -> Bool {
   claim if result { @is_safe() }
 
+  // The name only goes on pieces that settling unplaces, and this plan is never saved.
   stored = @plan()
   settled = settle(Draft(stored), "") catch _ { return false }
   settled.plan == stored
 }
 
-fn is_loaded(row: Piece?) -> Bool { row?.status is some(:loaded(_)) }
+// ## The rules
 
 pub State is saved_state.Stored {
   keeps_members = true
 
+  // `keeps_rule` refuses a change that breaks a rule as the server runs. The `proved require` after
+  // it never runs, but fails `stet prove` if any route could make such a change. The pairs are
+  // written out, since a proof that failed in a shared helper wouldn't name its rule.
   fn rules(before: State, after: State, edit tx: Tx) {
-    State { shelves, pieces } = after  // A new table won't compile until it's listed here.
+    State { shelves: _, pieces: _ } = after  // A new table won't compile until it's listed here.
 
-    same_shelves = shelves.all_changes(before.shelves, (_, was, now) => was == now)
-    same_pieces = pieces.all_changes(before.pieces, (_, was, now) => was == now)
     kept_shelf_role =
-      tx.keeps_rule("only the kiln master changes shelves", tx.role >= master_role or same_shelves)
+      tx.keeps_rule("only the kiln master changes shelves", has_shelf_role(before, after, tx))
     proved require kept_shelf_role
 
-    // A shelf that an older version saved may stay.
-    have_room = shelves.all_changes(before.shelves, (_, was, now) => {
-      shelf = now else return true
-      was == now or shelf.gap_mm < shelf.headroom_mm
-    })
-
-    kept_room = tx.keeps_rule("a shelf that's set has some room", have_room)
+    kept_room =
+      tx.keeps_rule("a shelf that's set has some room", new_shelves_have_room(before, after))
     proved require kept_room
 
-    is_mending = tx.user_id == mender_name and not before.is_settled()
-    kept_piece_role = tx.keeps_rule(
-      "only potters change pieces",
-      tx.role >= potter_role or same_pieces or is_mending,
-    )
+    kept_piece_role = tx.keeps_rule("only potters change pieces", has_piece_role(before, after, tx))
     proved require kept_piece_role
 
-    has_new_version = pieces.all_changes(before.pieces, (_, was, now) => match (was, now) {
-      (some(earlier), some(later)) => later == earlier or later.version > earlier.version
-      else => true
-    })
-
-    kept_versions = tx.keeps_rule("a piece that changes gets a new version", has_new_version)
+    kept_versions =
+      tx.keeps_rule("a piece that changes gets a new version", versions_go_up(before, after))
     proved require kept_versions
 
-    // A label that an older version saved may stay.
-    has_fit_labels = pieces.all_changes(before.pieces, (_, was, now) => {
-      label = now?.details.label else return true
-      was?.details.label == label or is_fit_to_print(label)
-    })
-
-    kept_labels = tx.keeps_rule("a new label is fit to print", has_fit_labels)
+    kept_labels = tx.keeps_rule("a new label is fit to print", new_labels_are_fit(before, after))
     proved require kept_labels
 
-    keeps_marks = pieces.all_changes(before.pieces, (_, was, now) => {
-      was == now or not (is_loaded(was) or is_loaded(now))
-    })
-
     kept_mark_role =
-      tx.keeps_rule("only the kiln master marks pieces", tx.role >= master_role or keeps_marks)
+      tx.keeps_rule("only the kiln master marks pieces", has_mark_role(before, after, tx))
     proved require kept_mark_role
 
-    loaded_stay = pieces.all_changes(before.pieces, (_, was, now) => {
-      not is_loaded(was) or (now?.details == was?.details and now?.placement() == was?.placement())
-    })
-
+    // These two can only be proved for a change that starts from a safe plan, and an older version
+    // may have saved another kind. So each has a guard for every change, and a proof with that
+    // condition.
+    loaded_stay = keeps_loaded_placements(before, after)
     tx.guard_rule("a loaded piece stays where it is", loaded_stay)
 
-    is_safe = (same_shelves and same_pieces) or after.is_settled()
+    is_safe =
+      (has_same_shelves(before, after) and has_same_pieces(before, after)) or after.is_settled()
     tx.guard_rule("every placed piece is supported, has room and isn't overloaded", is_safe)
 
-    // Those two are proved as well, for every change that starts from a safe plan. They stay as
-    // guards for rows that an older version saved. Only tests skip a proof (package.stet).
+    // Only tests skip a proof (package.stet).
     if not tx.skips_proof {
       proved require if before.is_safe() { after.is_safe() }
       proved require if before.is_safe() { loaded_stay }
@@ -149,6 +128,63 @@ pub State is saved_state.Stored {
       proved require after.keeps_loaded_places(before)
     }
   }
+}
+
+fn has_same_shelves(before: State, after: State) -> Bool {
+  after.shelves.all_changes(before.shelves, (_, was, now) => was == now)
+}
+
+fn has_same_pieces(before: State, after: State) -> Bool {
+  after.pieces.all_changes(before.pieces, (_, was, now) => was == now)
+}
+
+fn is_loaded(row: Piece?) -> Bool { row?.status is some(:loaded(_)) }
+
+fn has_shelf_role(before: State, after: State, tx: Tx) -> Bool {
+  tx.role >= master_role or has_same_shelves(before, after)
+}
+
+fn has_piece_role(before: State, after: State, tx: Tx) -> Bool {
+  is_mending = tx.user_id == mender_name and not before.is_settled()
+  tx.role >= potter_role or has_same_pieces(before, after) or is_mending
+}
+
+fn has_mark_role(before: State, after: State, tx: Tx) -> Bool {
+  keeps_marks = after.pieces.all_changes(before.pieces, (_, was, now) => {
+    was == now or not (is_loaded(was) or is_loaded(now))
+  })
+
+  tx.role >= master_role or keeps_marks
+}
+
+// A shelf that an older version saved may stay.
+fn new_shelves_have_room(before: State, after: State) -> Bool {
+  after.shelves.all_changes(before.shelves, (_, was, now) => {
+    shelf = now else return true
+    was == now or shelf.gap_mm < shelf.headroom_mm
+  })
+}
+
+fn versions_go_up(before: State, after: State) -> Bool {
+  after.pieces.all_changes(before.pieces, (_, was, now) => match (was, now) {
+    (some(earlier), some(later)) => later == earlier or later.version > earlier.version
+    else => true
+  })
+}
+
+// A label that an older version saved may stay.
+fn new_labels_are_fit(before: State, after: State) -> Bool {
+  after.pieces.all_changes(before.pieces, (_, was, now) => {
+    label = now?.details.label else return true
+    was?.details.label == label or is_fit_to_print(label)
+  })
+}
+
+// Whether each piece that was loaded has the same details and placement.
+fn keeps_loaded_placements(before: State, after: State) -> Bool {
+  after.pieces.all_changes(before.pieces, (_, was, now) => {
+    not is_loaded(was) or (now?.details == was?.details and now?.placement() == was?.placement())
+  })
 }
 
 // ## What the claims above mean
