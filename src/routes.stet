@@ -12,7 +12,7 @@ import ./placement { Placement }
 import ./planter { Planter }
 import ./refusal { Refusal }
 import ./safe_plan { SafePlan }
-import ./same_places { keeps_loaded_records, no_edit_moves_a_loaded_piece }
+import ./same_places { keeps_loaded_placements, no_edit_moves_a_loaded_piece }
 import ./shelf { NewShelf, Shelf, ShelfNumber }
 import ./state { State, database }
 import ./views { EditView, OrderView, PieceView, PlanView }
@@ -204,8 +204,11 @@ fn make_edit(edit state: State, tx: Tx, wanted: Edit) -> Response {
   after = edits.apply(before, wanted, member.name) catch refusal { return refuse(refusal) }
 
   state.save(after)
+
+  // `State.rules` needs this to prove that loaded pieces stay. By the claims on `apply` alone, a
+  // piece could lose its support as its mark is taken back, though in a safe plan it never does.
   prove every saved: SafePlan {
-    if (old state).holds(saved.plan) { keeps_loaded_records(saved.plan, after.plan) }
+    if (old state).holds(saved.plan) { keeps_loaded_placements(saved.plan, after.plan) }
   } by {
     no_edit_moves_a_loaded_piece(saved, before, wanted, member.name)
   }

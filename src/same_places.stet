@@ -1,5 +1,6 @@
-// Proofs that compare two layouts. A piece's record names only what's directly under it, so that
-// its record stays doesn't by itself say that the piece does.
+// Why a loaded piece stays where it is. A piece's placement names only what's directly under it,
+// and its position follows from all the placements down to the shelf. So there are two steps: no
+// edit changes a loaded piece's placement, and keeping all of those keeps their positions.
 import ./edits { Edit, apply }
 import ./layout { Step, has_step, is_held_by, is_supported, would_stand }
 import ./loading { is_loaded }
@@ -19,14 +20,15 @@ pub spec fn is_placed_alike(a: Plan, b: Plan, id: Str) -> Bool {
     and in_a.placement() == in_b.placement()
 }
 
-pub spec fn keeps_loaded_records(before: Plan, after: Plan) -> Bool {
+// Whether each piece that was loaded has the same details and placement.
+pub spec fn keeps_loaded_placements(before: Plan, after: Plan) -> Bool {
   every id, was in before.pieces {
     if was.status is :loaded(_) { is_placed_alike(before, after, id) }
   }
 }
 
 // Whether each piece that was loaded is on the same spot, at the same height and the same way up.
-pub spec fn keeps_loaded_places(before: SafePlan, after: SafePlan) -> Bool {
+pub spec fn keeps_loaded_positions(before: SafePlan, after: SafePlan) -> Bool {
   every was in before.steps {
     if is_loaded(before.plan, was) {
       any now in after.steps { is_same_place(was, now) }
@@ -43,7 +45,7 @@ pub proof fn no_edit_moves_a_loaded_piece(
 ) {
   require has_same_rows(saved.plan, before)
   claim if apply(before, wanted, potter) returns after {
-    keeps_loaded_records(saved.plan, after.plan) and keeps_loaded_places(saved, after)
+    keeps_loaded_placements(saved.plan, after.plan) and keeps_loaded_positions(saved, after)
   }
 
   if apply(before, wanted, potter) returns after {
@@ -51,7 +53,7 @@ pub proof fn no_edit_moves_a_loaded_piece(
       unmarking_keeps_the_placement(saved, before, id, version, potter)
     }
 
-    loaded_pieces_stay(saved, after)
+    placements_fix_positions(saved, after)
   }
 }
 
@@ -107,10 +109,10 @@ proof fn still_has_its_support(before: SafePlan, after: SafePlan, at: Int) {
   }
 }
 
-// A loaded piece rests only on loaded ones, so keeping their records keeps their places.
-pub proof fn loaded_pieces_stay(before: SafePlan, after: SafePlan) {
-  require keeps_loaded_records(before.plan, after.plan)
-  claim keeps_loaded_places(before, after)
+// A loaded piece rests only on loaded ones, so keeping their placements keeps their positions.
+pub proof fn placements_fix_positions(before: SafePlan, after: SafePlan) {
+  require keeps_loaded_placements(before.plan, after.plan)
+  claim keeps_loaded_positions(before, after)
 
   prove every was in 0..before.steps.size {
     every now in 0..after.steps.size {

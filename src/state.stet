@@ -6,7 +6,7 @@ import ./mending { mender_name }
 import ./piece { Piece, is_fit_to_print }
 import ./plan { Plan }
 import ./safe_plan { Draft, SafePlan, is_kept, settle }
-import ./same_places { keeps_loaded_places, loaded_pieces_stay }
+import ./same_places { keeps_loaded_placements, keeps_loaded_positions, placements_fix_positions }
 import ./shelf { Shelf, ShelfNumber }
 
 // The tables are private, so that `save` is the only way to change them.
@@ -113,7 +113,7 @@ pub State is saved_state.Stored {
     // These two can only be proved for a change that starts from a safe plan, and an older version
     // may have saved another kind. So each has a guard for every change, and a proof with that
     // condition.
-    loaded_stay = keeps_loaded_placements(before, after)
+    loaded_stay = loaded_pieces_stay(before, after)
     tx.guard_rule("a loaded piece stays where it is", loaded_stay)
 
     is_safe =
@@ -124,8 +124,8 @@ pub State is saved_state.Stored {
     if not tx.skips_proof {
       proved require if before.is_safe() { after.is_safe() }
       proved require if before.is_safe() { loaded_stay }
-      proof keeping_rows_keeps_places(before, after)
-      proved require after.keeps_loaded_places(before)
+      proof comparing_placements_is_enough(before, after)
+      proved require moves_no_loaded_piece(before, after)
     }
   }
 }
@@ -181,7 +181,7 @@ fn new_labels_are_fit(before: State, after: State) -> Bool {
 }
 
 // Whether each piece that was loaded has the same details and placement.
-fn keeps_loaded_placements(before: State, after: State) -> Bool {
+fn loaded_pieces_stay(before: State, after: State) -> Bool {
   after.pieces.all_changes(before.pieces, (_, was, now) => {
     not is_loaded(was) or (now?.details == was?.details and now?.placement() == was?.placement())
   })
@@ -206,40 +206,34 @@ pub proof fn new_state_is_safe() {
   prove State {}.holds(SafePlan.empty().plan)
 }
 
-// Whether each piece that was loaded is on the same spot, at the same height and the same way up.
-spec fn State.keeps_loaded_places(self, before: State) -> Bool {
+// This is `keeps_loaded_positions`, of any safe plans that the two states hold.
+spec fn moves_no_loaded_piece(before: State, after: State) -> Bool {
   opaque
 
   every was: SafePlan {
     every now: SafePlan {
-      if before.holds(was.plan) and @holds(now.plan) { keeps_loaded_places(was, now) }
+      if before.holds(was.plan) and after.holds(now.plan) { keeps_loaded_positions(was, now) }
     }
   }
 }
 
-// Whether each piece that was loaded has the same details and placement.
-spec fn State.keeps_loaded_rows(self, before: State) -> Bool {
-  every id: Text {
-    if before.pieces.row(id) is some(was) and was.status is :loaded(_) {
-      @pieces.row(id) is some(now)
-        and now.details == was.details
-        and now.placement() == was.placement()
+// The rule on loaded pieces doesn't look at their positions, and doesn't have to.
+proof fn comparing_placements_is_enough(before: State, after: State) {
+  spec keeps_placements = every was: SafePlan {
+    every now: SafePlan {
+      if before.holds(was.plan) and after.holds(now.plan) {
+        keeps_loaded_placements(was.plan, now.plan)
+      }
     }
   }
-}
 
-proof fn keeping_rows_keeps_places(before: State, after: State) {
-  claim if not before.is_safe() or after.keeps_loaded_rows(before) {
-    after.keeps_loaded_places(before)
-  }
+  claim if keeps_placements { moves_no_loaded_piece(before, after) }
 
   prove every was: SafePlan {
     every now: SafePlan {
-      if before.holds(was.plan) and after.holds(now.plan) and after.keeps_loaded_rows(before) {
-        keeps_loaded_places(was, now)
-      }
+      if keeps_loaded_placements(was.plan, now.plan) { keeps_loaded_positions(was, now) }
     }
   } by {
-    loaded_pieces_stay(was, now)
+    placements_fix_positions(was, now)
   }
 }
