@@ -142,7 +142,7 @@ pub fn settle(take draft: Draft, potter: Str) -> SafePlan {
 }
 
 // Gives each planned piece that isn't `staying` the status `lost_support`, in the name of `potter`.
-pub fn unplace_all_but(proposed: Plan, staying: Set<Text>, potter: Str) -> Plan {
+pub fn unplace_all_but(take proposed: Plan, staying: Set<Text>, potter: Str) -> Plan {
   claim identical(result.shelves, proposed.shelves)
   claim every id, _ in result.pieces { proposed.pieces.has(id) }
   claim every id, was in proposed.pieces {
@@ -151,7 +151,7 @@ pub fn unplace_all_but(proposed: Plan, staying: Set<Text>, potter: Str) -> Plan 
       and if staying.has(id) { now == was } else { now.status is not :planned(_) }
   }
 
-  var plan = copy proposed
+  var plan = proposed
   for id, edit piece in plan.pieces {
     if piece.status is :planned(placement) and not staying.has(id) {
       piece.status = :lost_support(copy placement)
