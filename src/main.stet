@@ -2,9 +2,9 @@
 // hold, and README.md says what checks each.
 //
 // A request goes from routes.stet to edits.stet, which proposes a new plan. safe_plan.stet settles
-// or refuses that, state.stet saves it, and views.stet makes the reply. clay.stet, covers.stet,
-// neighbours.stet, read_back.stet, same_places.stet and views_claims.stet have only claims and
-// proofs.
+// or refuses that, state.stet saves it, and views.stet makes the reply. mending.stet mends an older
+// plan at the start. clay.stet, covers.stet, edits_claims.stet, neighbours.stet, read_back.stet,
+// same_places.stet and views_claims.stet have only claims and proofs.
 
 import cores
 import settings
