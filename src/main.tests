@@ -1,33 +1,17 @@
 // These tests try all of the real server's routes at once. Those on one subject are in scenes/.
 import json
-import tasks
 import server/access_test { Customer }
 import server/request_search
 import server/scenarios { anonymous }
 import server/two_worlds
 import ./samples { at, inside, large, medium, on, small, wide_shelf }
 import ./scenes/helpers {
-  Kiln, add, admit, join, log_in, mark, place, refusal, send_swap, set_shelf, stand, with_server,
-  with_stack,
+  add, admit, join, log_in, mark, place, send_swap, set_shelf, stand, with_server,
 }
 
 with scenarios
 
 // ## Several callers, faults and outsiders
-
-test "when a piece is moved and marked at once, one of the two is told to look again" {
-  with_stack(Kiln { master, ann, bottom, .. } => {
-    replies = simulate(only: [], () => tasks.map_index(2, i => {
-      if i == 0 { mark(master, bottom) } else { place(ann, bottom, 2, at(2, 500, 500)) }
-    }))
-
-    is_marked = replies[0].status() == 200
-    expect refusal(replies[if is_marked { 1 } else { 0 }]) == "out_of_date"
-    piece = ann.get("/pieces/{bottom}")
-    expect piece.text_at("status") == if is_marked { "loaded" } else { "planned" }
-    expect piece.int_at("position.shelf") == if is_marked { 1 } else { 2 }
-  })
-}
 
 test "someone who hasn't been admitted can't tell what's in the plan" {
   two_worlds.run(with_server, worlds => {

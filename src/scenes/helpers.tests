@@ -1,5 +1,5 @@
 // What the scenes in this folder share. A scene runs the real server on a simulated network, disk
-// and clock.
+// and clock. In one, `simulate(only: [])` has no faults, and just tries other orders of its tasks.
 import json
 import server/scenarios { Reply, TestClient, anonymous, as_user }
 import /src/main

@@ -1,4 +1,5 @@
 // The loading order, and the master's marks.
+import tasks
 import server/scenarios
 import /src/planter { Planter }
 import /src/samples {
@@ -134,6 +135,20 @@ test "a loaded piece is fixed until the master takes the mark back" {
     }
 
     expect place(ann, bottom, 4, at(2, 500, 500)).status() == 200
+  })
+}
+
+test "when a piece is moved and marked at once, one of the two is told to look again" {
+  with_stack(Kiln { master, ann, bottom, .. } => {
+    replies = simulate(only: [], () => tasks.map_index(2, i => {
+      if i == 0 { mark(master, bottom) } else { place(ann, bottom, 2, at(2, 500, 500)) }
+    }))
+
+    is_marked = replies[0].status() == 200
+    expect refusal(replies[if is_marked { 1 } else { 0 }]) == "out_of_date"
+    piece = ann.get("/pieces/{bottom}")
+    expect piece.text_at("status") == if is_marked { "loaded" } else { "planned" }
+    expect piece.int_at("position.shelf") == if is_marked { 1 } else { 2 }
   })
 }
 

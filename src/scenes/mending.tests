@@ -6,18 +6,15 @@ import server/http { Anyone, NoLimit, Request, Response, SignedIn }
 import server/members
 import server/rules
 import server/saved_state
-import server/scenarios { Reply, TestClient, anonymous, as_user, kill, run_command, start }
-import server/store
+import server/scenarios { TestClient, anonymous, kill, run_command, start }
 import server/verbs { Verbs }
 import /src/accounts
 import /src/main
-import /src/piece { Piece }
 import /src/plan { Plan }
 import /src/planter { Planter }
 import /src/samples {
   at, large, narrow_cover, on, plan_of, small, touching_plan, wide_cover, wide_shelf,
 }
-import /src/shelf { Shelf, ShelfNumber }
 import /src/state { State, database }
 import ./helpers { correct, join, loading_order, log_in, mark, place, set_shelf }
 import ./older_version { with_saved }

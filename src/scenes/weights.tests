@@ -33,7 +33,6 @@ test "a tub carries all its pots, up to its limit" {
   })
 }
 
-// `simulate(only: [])` has no faults, and just tries other orders of the server's tasks.
 test "placements from two workshops merge, unless together they're too heavy" {
   (weight_g, accepted) = each((9_250, 2), (9_251, 1))
   with_stack(Kiln { master, ann, bottom, inner, top, .. } => {
